@@ -1,0 +1,94 @@
+// The costs and duties that come with a car, and who could be made to answer for them.
+import json { Json }
+
+// Income is the one kind of money that's received and not paid.
+pub type Kind = cost | income | duty
+
+// `phrase` is how a sentence names the item.
+pub table Item | kind: Kind | label: Str                 | phrase: Str {
+  insurance    | :cost      | "Insurance premium"        | "the insurance premium"
+  registration | :cost      | "Registration fee"         | "the registration fee"
+  fuel         | :cost      | "Fuel"                     | "the fuel for an owner's trip"
+  ticket       | :cost      | "Ticket"                   | "an owner's ticket"
+  service      | :cost      | "Routine service"          | "routine service"
+  breakdown    | :cost      | "Breakdown repair"         | "the repair after a breakdown"
+  tow          | :cost      | "Tow"                      | "the tow after a breakdown"
+  misfuel      | :cost      | "Draining the tank"        | "a repair after an owner uses the wrong fuel"
+  deductible   | :cost      | "Deductible"               | "the deductible after an owner's crash"
+  premium_rise | :cost      | "Rise in the premium"      | "a rise in the premium after a crash"
+  scratch      | :cost      | "Unexplained scratch"      | "damage that nobody can explain"
+  lost_key     | :cost      | "Replacement key"          | "a lost key"
+  guest_fuel   | :cost      | "Guest's fuel"             | "a guest's fuel"
+  guest_ticket | :cost      | "Guest's ticket"           | "a guest's ticket"
+  guest_mess   | :cost      | "Cleaning"                 | "cleaning up after a guest"
+  guest_dent   | :cost      | "Guest's dent"             | "damage done by a guest"
+  old_wear     | :cost      | "Worn-out part"            | "a part that wears out just after an owner moves away"
+  buyout       | :cost      | "Buyout"                   | "buying out an owner who leaves"
+  sale         | :income    | "Sale price"               | "the money from selling the car"
+  renewal      | :duty      | "Renewing on time"         | "renewing the insurance and registration"
+  refill       | :duty      | "Refilling the tank"       | "refilling the tank"
+  shop_run     | :duty      | "Taking it to the shop"    | "taking the car to the shop"
+  insurer_call | :duty      | "Dealing with the insurer" | "dealing with the insurer"
+  retitle      | :duty      | "Changing the title"       | "changing the title when an owner leaves"
+}
+
+pub Item is Json
+
+// These are owed even if the car never moves.
+pub fn Item.is_standing_cost(self) -> Bool { self is :insurance | :premium_rise | :registration }
+
+pub fn Item.is_caused_by_guest(self) -> Bool {
+  self is :guest_fuel | :guest_ticket | :guest_mess | :guest_dent
+}
+
+// Whether the item comes from one outing, so that one owner had the car at the time.
+fn Item.follows_an_outing(self) -> Bool {
+  self is not :insurance | :registration | :service | :old_wear | :buyout | :sale | :renewal
+    | :retitle
+}
+
+// A neighbor keeps one seat for as long as they're on the form, whatever their name or position.
+pub const seat_count = 6
+
+pub type Seat = Int where 0 <= it < seat_count
+
+pub table Basis | phrase: Str {
+  equally       | "equally"
+  by_share      | "by ownership share"
+  by_miles      | "by miles driven"
+  by_money      | "by the money each put in"
+}
+
+// Who takes part in a split once an owner has moved away. In the `usual` circle, that depends on
+// the answer about moving.
+pub type Circle = usual | stayers | everyone
+
+// What a driver pays before the rest of a bill is split, under `Party.driver_first`.
+pub const driver_first_dollars = 500
+
+// Who a term gives a cost or a duty to. The driver may be a guest, but the borrower is always the
+// owner who had the car, or lent it.
+pub type Party = split(Basis, Circle) | driver | driver_first | borrower | named(Seat) | turns
+
+pub Party is Json
+
+// Whether it makes sense to give this item to this party. Nobody knows who was driving when an
+// unexplained scratch was made, for example, and a duty can't be split by miles.
+pub fn Party.suits(self, item: Item) -> Bool {
+  match self {
+    :split(_, circle) => match item {
+      :buyout => circle == :stayers
+      :sale => circle == :everyone
+      else => item.kind == :cost
+    }
+    :driver | :driver_first => item.kind == :cost and item.follows_an_outing() and item != :scratch
+    :borrower => item.follows_an_outing()
+    :named(_) => item is not :buyout | :sale
+    :turns => item.kind == :duty
+  }
+}
+
+// Nobody can be made to buy their own share from themselves.
+claim every party: Party {
+  if party.suits(:buyout) { party is :split(_, :stayers) }
+}
