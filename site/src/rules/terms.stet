@@ -1,0 +1,161 @@
+// The terms that neighbors can agree to. Each comes from one thing that they selected or wrote.
+import json { Json }
+import ./choices { Choice, covers }
+import ./items { Item, Party, Seat }
+import ./questions { Question, Topic }
+
+// `keeper` is the neighbor whom the choice names, if it names one.
+pub data Answer { choice: Choice, keeper: Seat? = none }
+  where choice.names_someone() == (keeper is not none)
+
+// A term for a single cost or duty, which fills a gap between the answers.
+pub data Addition { item: Item, party: Party } where party.suits(item)
+
+pub const max_words_size = 2000
+
+pub type Words = Text where 1 <= it.size <= max_words_size
+
+// A term in the neighbors' own words. The form can't read those, so no situation relies on one.
+pub data Writing { topic: Topic, words: Words }
+
+pub type Term = answer(Answer) | addition(Addition) | writing(Writing)
+
+// The neighbors' decision that for one item, one term applies and another doesn't.
+pub data Ruling { item: Item, winner: Term, loser: Term }
+
+pub Ruling is Json
+pub Term is Json
+
+// Who the term gives this item to, or none if it says nothing about it.
+pub fn Term.party_for(self, item: Item) -> Party? {
+  match self {
+    :answer(answer) if not covers(answer.choice, item) => none
+    :answer(answer) => if answer.keeper is some(seat) {
+      Party.named(seat)
+    } else {
+      answer.choice.party()
+    }
+    :addition(addition) if addition.item == item => addition.party
+    else => none
+  }
+}
+
+pub fn Term.question(self) -> Question? {
+  if self is :answer(answer) { answer.choice.question } else { none }
+}
+
+// Whether the term gives something to this neighbor by name.
+pub fn Term.names(self, seat: Seat) -> Bool {
+  match self {
+    :answer(answer) => answer.keeper == seat
+    :addition(addition) => addition.party == :named(seat)
+    :writing(_) => false
+  }
+}
+
+// A second answer to a question takes the place of the first, as a second addition for an item
+// does.
+pub fn Term.competes_with(self, other: Term) -> Bool {
+  match (self, other) {
+    (:answer(a), :answer(b)) => a.choice.question == b.choice.question
+    (:addition(a), :addition(b)) => a.item == b.item
+    (:writing(a), :writing(b)) => a == b
+    else => false
+  }
+}
+
+// All that the neighbors have agreed to. Only the methods here can change it, and each claims just
+// what it adds and takes away.
+pub type Terms { pub readonly all: List<Term> = [], pub readonly rulings: List<Ruling> = [] }
+  // No question has two answers.
+  // allow(slow-guard): An agreement has a few dozen terms.
+  claim every later in 0..@all.size {
+    every earlier in 0..later { not @all[earlier].competes_with(@all[later]) }
+  }
+  // A ruling never outlives either of the terms that it was about.
+  // allow(slow-guard): An agreement has a few dozen terms.
+  claim every ruling in @rulings { @all.has(ruling.winner) and @all.has(ruling.loser) }
+  // Rulings can't go round in a circle, since whatever wins an item never loses it.
+  // allow(slow-guard): An agreement has a few dozen terms.
+  claim every a in @rulings {
+    every b in @rulings { a.item != b.item or a.winner != b.loser }
+  }
+
+pub Terms is Json
+
+// Nothing is selected for the neighbors in advance.
+pub fn Terms.new() -> Terms {
+  claim result.all.is_empty() and result.rulings.is_empty()
+
+  Terms {}
+}
+
+pub fn Terms.choice_for(self, question: Question) -> Choice? { @answer_to(question)?.choice }
+
+pub fn Terms.answer_to(self, question: Question) -> Answer? {
+  for term in @all {
+    if term is :answer(answer) and answer.choice.question == question { return answer }
+  }
+
+  none
+}
+
+pub fn Terms.is_overruled(self, term: Term, item: Item) -> Bool {
+  @rulings.any(ruling => ruling.item == item and ruling.loser == term)
+}
+
+// Keeps the terms that pass a test, and the rulings between those.
+fn Terms.keep_only(edit self, is_kept: pure fn(Term) -> Bool) {
+  @all.retain(term => is_kept(term))
+  @rulings.retain(ruling => is_kept(ruling.winner) and is_kept(ruling.loser))
+}
+
+pub fn Terms.adopt(edit self, term: Term) {
+  claim @all.has(term)
+  claim every other in @all { other == term or (old @all).has(other) }
+  claim every other in old @all { other.competes_with(term) or @all.has(other) }
+  claim every ruling in @rulings { (old @rulings).has(ruling) }
+
+  if @all.has(term) { return }
+  @keep_only(other => not other.competes_with(term))
+  @all.push(term)
+}
+
+pub fn Terms.withdraw(edit self, term: Term) {
+  claim @all == (old @all).filter(other => other != term)
+  claim every ruling in @rulings { (old @rulings).has(ruling) }
+
+  @keep_only(other => other != term)
+}
+
+pub fn Terms.withdraw_naming(edit self, seat: Seat) {
+  claim @all == (old @all).filter(term => not term.names(seat))
+  claim every ruling in @rulings { (old @rulings).has(ruling) }
+
+  @keep_only(term => not term.names(seat))
+}
+
+// Decides an item afresh. This does nothing if one of the terms has been withdrawn, as it may have
+// been in another tab.
+pub fn Terms.rule(edit self, item: Item, winner: Term, losers: [Term]) {
+  claim @all == old @all
+  claim if @all.has(winner) and losers.all(loser => loser != winner and @all.has(loser)) {
+    not @is_overruled(winner, item) and losers.all(loser => @is_overruled(loser, item))
+  }
+
+  claim every ruling in @rulings {
+    (old @rulings).has(ruling)
+      or (ruling.item == item and ruling.winner == winner and losers.has(ruling.loser))
+  }
+
+  if not @all.has(winner) or losers.any(loser => loser == winner or not @all.has(loser)) { return }
+  @rulings.retain(ruling => ruling.item != item)
+  @rulings.append(losers.map(loser => Ruling { item, winner, loser }))
+}
+
+pub fn Terms.reopen(edit self, item: Item) {
+  claim @all == old @all
+  claim @rulings == (old @rulings).filter(ruling => ruling.item != item)
+
+  @rulings.retain(ruling => ruling.item != item)
+}

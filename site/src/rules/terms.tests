@@ -1,0 +1,64 @@
+pub fn answer(choice: Choice) -> Term { :answer(Answer { choice }) }
+
+pub fn terms_with(choices: [Choice]) -> Terms {
+  var terms = Terms()
+  for choice in choices { terms.adopt(answer(choice)) }
+  terms
+}
+
+fn ruled_for_the_host() -> Terms {
+  var terms = terms_with([:damage_driver, :guest_costs_host])
+  terms.rule(:guest_dent, answer(:guest_costs_host), [answer(:damage_driver)])
+  terms
+}
+
+test "a second answer takes the place of the first" {
+  terms = terms_with([:fuel_driver, :shares_equal, :fuel_equally])
+  expect terms.all == [answer(:shares_equal), answer(:fuel_equally)]
+  expect terms.choice_for(:fuel) == :fuel_equally
+  expect terms.choice_for(:damage) is none
+}
+
+test "a ruling covers only its own item" {
+  terms = ruled_for_the_host()
+  expect terms.is_overruled(answer(:damage_driver), :guest_dent)
+  expect not terms.is_overruled(answer(:damage_driver), :deductible)
+  expect not terms.is_overruled(answer(:guest_costs_host), :guest_dent)
+}
+
+test "a ruling goes when either of its answers changes, and doesn't come back with it" {
+  for (other, first) in [
+    (Choice.damage_equally, Choice.damage_driver),
+    (:guest_costs_guest, :guest_costs_host),
+  ] {
+    var terms = ruled_for_the_host()
+    terms.adopt(answer(other))
+    terms.adopt(answer(first))
+    expect terms.rulings.is_empty()
+  }
+}
+
+test "giving the same answer again keeps its ruling" {
+  var terms = ruled_for_the_host()
+  terms.adopt(answer(:damage_driver))
+  expect terms == ruled_for_the_host()
+}
+
+test "ruling the other way reverses the first ruling" {
+  var terms = ruled_for_the_host()
+  terms.rule(:guest_dent, answer(:damage_driver), [answer(:guest_costs_host)])
+  expect terms.rulings.map(ruling => ruling.winner) == [answer(:damage_driver)]
+}
+
+test "a ruling can't bring in a term that nobody selected" {
+  var terms = terms_with([:damage_driver])
+  terms.rule(:guest_dent, answer(:guest_costs_host), [answer(:damage_driver)])
+  expect terms == terms_with([:damage_driver])
+}
+
+test "saved terms that break the rules aren't read" {
+  saved = json.encode(ruled_for_the_host())
+  expect json.try_decode<Terms>(saved) == ruled_for_the_host()
+  expect json.try_decode<Terms>(saved.replace("guest_costs_host", "damage_equally")) is none
+  expect json.try_decode<Terms>(saved.replace("damage_driver", "shop_named")) is none
+}
