@@ -1,0 +1,34 @@
+// These figures make the three bases differ: money is 40/30/20/10, and miles are 10/20/30/40.
+pub fn sample_neighbors() -> Neighbors {
+  Neighbors {
+    all: [
+      Neighbor { seat: 0, details: Details { name: "Ana", paid_in: 8000, monthly_miles: 100 } },
+      Neighbor { seat: 1, details: Details { name: "Ben", paid_in: 6000, monthly_miles: 200 } },
+      Neighbor { seat: 2, details: Details { name: "Cleo", paid_in: 4000, monthly_miles: 300 } },
+      Neighbor { seat: 3, details: Details { name: "Dev", paid_in: 2000, monthly_miles: 400 } },
+    ],
+  }
+}
+
+fn seats(neighbors: Neighbors) -> List<Int> { neighbors.all.map(neighbor => Int(neighbor.seat)) }
+
+test "there are from two to six neighbors, and a newcomer takes the first free seat" {
+  var neighbors = sample_neighbors()
+  for seat in [Seat(1), 0, 3] { neighbors.remove(seat) }
+  expect seats(neighbors) == [2, 3]
+  for _ in 0..5 { neighbors.add() }
+  expect seats(neighbors) == [2, 3, 0, 1, 4, 5]
+  expect neighbors.name(0) == "Neighbor 1"
+}
+
+test "neighbors can't be told apart if a name is blank, or differs only in case and spaces" {
+  expect sample_neighbors().can_be_told_apart()
+  for name in ["", "  ", " ANA "] {
+    var neighbors = sample_neighbors()
+    neighbors.change(2, details => details.name = name)
+    expect not neighbors.can_be_told_apart()
+  }
+}
+
+expect sample_neighbors().price() == 20_000
+expect Neighbors.four().price() == 0

@@ -1,0 +1,150 @@
+// The awkward things that happen to a shared car.
+import json { Json }
+import ./items { Item, Seat }
+import ./money { Amount, Usd }
+import ./neighbors { Neighbors }
+import ./questions { Topic }
+
+pub table Story       | topic: Topic | title: Str {
+  yearly_bills        | :ownership   | "The yearly bills arrive"
+  road_trip           | :fuel        | "Back from the coast on fumes"
+  service             | :repairs     | "The brakes start to squeal"
+  breakdown           | :repairs     | "Stranded 90 miles from home"
+  wrong_fuel          | :repairs     | "Diesel in the gas tank"
+  crash               | :damage      | "A crash at the stop sign"
+  scratch             | :damage      | "A scratch that nobody made"
+  lost_key            | :damage      | "The key is in the lake"
+  guest_weekend       | :guests      | "A cousin borrows it for the weekend"
+  guest_wont_pay      | :guests      | "The guest stops answering"
+  dent_after_move     | :guests      | "A guest dents the door after an owner moves"
+  renewal_after_move  | :leaving     | "Renewal time, with one owner gone"
+  worn_out_after_move | :leaving     | "The transmission dies a week after a move"
+  buyout              | :leaving     | "An owner wants out"
+  sale                | :leaving     | "Selling the car"
+}
+
+// DRIVER is the owner who had the car, and MOVER is the one who has moved away.
+table plot(story: Story) -> Str {
+  :yearly_bills        => "The insurance and the registration both fall due in March. DRIVER finds the reminders in the glove box."
+  :road_trip           => "DRIVER takes the car to the coast, is caught by a speed camera, and parks it at midnight with the fuel light on."
+  :service             => "DRIVER hears the brakes squeal. The car needs pads, an oil change and a morning at the shop."
+  :breakdown           => "The alternator fails while DRIVER is on the highway. It's nobody's fault, and it's a long tow home."
+  :wrong_fuel          => "DRIVER fills up with diesel, and the car stops a mile later. Is that a breakdown, or is it damage?"
+  :crash               => "DRIVER runs into the back of a van. Insurance pays for all but the deductible, and next year's premium goes up."
+  :scratch             => "A long scratch turns up on the passenger side. DRIVER had the car last, and is sure that it was already there."
+  :lost_key            => "DRIVER drops the only key off a dock. The dealer has to cut and program a new one."
+  :guest_weekend       => "DRIVER lends the car to a cousin, who brings it back with less fuel, a parking ticket and a great deal of dog hair."
+  :guest_wont_pay      => "A friend of DRIVER's backs the car into a post, promises to pay, and then stops answering messages."
+  :dent_after_move     => "MOVER moved away last month, and hasn't been bought out. Now DRIVER's guest opens the door into a pillar."
+  :renewal_after_move  => "MOVER has moved across the country, but is still on the title when the insurance comes up for renewal."
+  :worn_out_after_move => "A week after MOVER moves away, the transmission gives out. It had been slipping all year."
+  :buyout              => "MOVER has moved away for good, and wants to be bought out. Someone has to get a name off the title, too."
+  :sale                => "Five years on, everyone agrees to sell the car."
+}
+
+pub table items_in(story: Story) -> [Item] {
+  :yearly_bills        => [:insurance, :registration, :renewal]
+  :road_trip           => [:fuel, :ticket, :refill]
+  :service             => [:service, :shop_run]
+  :breakdown           => [:breakdown, :tow, :shop_run]
+  :wrong_fuel          => [:misfuel]
+  :crash               => [:deductible, :premium_rise, :insurer_call]
+  :scratch             => [:scratch]
+  :lost_key            => [:lost_key]
+  :guest_weekend       => [:guest_fuel, :guest_ticket, :guest_mess]
+  :guest_wont_pay      => [:guest_dent]
+  :dent_after_move     => [:guest_dent, :shop_run, :insurer_call]
+  :renewal_after_move  => [:insurance, :renewal]
+  :worn_out_after_move => [:old_wear]
+  :buyout              => [:buyout, :retitle]
+  :sale                => [:sale]
+}
+
+// No cost or duty goes untested.
+claim every item: Item {
+  any story: Story { items_in(story).has(item) }
+}
+
+pub fn Story.needs_mover(self) -> Bool {
+  self is :dent_after_move | :renewal_after_move | :worn_out_after_move | :buyout
+}
+
+pub fn Story.mentions_driver(self) -> Bool { plot(self).contains("DRIVER") }
+
+pub fn Story.has_guest(self) -> Bool { items_in(self).any(item => item.is_caused_by_guest()) }
+
+// The bill that the stories use for an item. They're awkward on purpose, so that few divide evenly.
+// For a buyout it's the worth of the whole car, and for a duty it's 0.
+table usual_figure(item: Item, price: Usd) -> Usd {
+  :insurance    | _ => 1487.15
+  :registration | _ => 212.50
+  :fuel         | _ => 58.37
+  :ticket       | _ => 145
+  :service      | _ => 689.99
+  :breakdown    | _ => 1140.25
+  :tow          | _ => 385
+  :misfuel      | _ => 640.10
+  :deductible   | _ => 1000
+  :premium_rise | _ => 316.75
+  :scratch      | _ => 430.01
+  :lost_key     | _ => 329
+  :guest_fuel   | _ => 41.18
+  :guest_ticket | _ => 65
+  :guest_mess   | _ => 120
+  :guest_dent   | _ => 875.50
+  :old_wear     | _ => 2875.33
+  :buyout       | _ => worth(price, 70)
+  :sale         | _ => worth(price, 40)
+  :renewal or :refill or :shop_run or :insurer_call or :retitle | _ => 0
+}
+
+// Until the neighbors have said what they paid, the stories suppose an ordinary used car.
+fn worth(price: Usd, percent: Int) -> Usd {
+  known_price: Usd = if price >= 100 { price } else { 18_000 }
+  (known_price * percent).div(100, :down)
+}
+
+// One cost or duty in a situation.
+pub data Line { item: Item, figure: Amount }
+
+// A story, with particular people and bills.
+pub data Situation { story: Story, driver: Seat, mover: Seat?, lines: List<Line> }
+  where mover != driver
+    and (mover is not none or not story.needs_mover())
+    and lines.map(line => line.item) == items_in(story)
+
+pub Situation is Json
+
+pub fn Situation.involves(self, seat: Seat) -> Bool { @driver == seat or @mover == seat }
+
+pub fn Situation.tell(self, neighbors: Neighbors) -> Text {
+  mover = if @mover is some(seat) { neighbors.name(seat) } else { "" }
+
+  // Both names go in at once, so that one is never searched for the other's placeholder.
+  pieces = plot(@story).split_text("DRIVER").list().map(piece => piece.replace("MOVER", mover))
+  told = pieces.join(neighbors.name(@driver))
+  if @mover is none or @story.needs_mover() { return told }
+  "{told} {mover} moved away last month, and hasn't been bought out."
+}
+
+// The story with each neighbor in each part. Stories start from different neighbors, so that one
+// person doesn't have all the bad luck.
+pub fn casts(story: Story, neighbors: Neighbors) -> List<Situation> {
+  lines = items_in(story).map(item => Line { item, figure: usual_figure(item, neighbors.price()) })
+  first = Int(story) % neighbors.all.size
+  seats = (neighbors.all[first..] + neighbors.all[..first]).map(neighbor => neighbor.seat)
+
+  var found = List<Situation>()
+  for driver in seats {
+    if not story.needs_mover() {
+      found.push(Situation { story, driver, mover: none, lines })
+      continue
+    }
+
+    for mover in reverse seats {
+      if mover != driver { found.push(Situation { story, driver, mover, lines }) }
+    }
+  }
+
+  found
+}
