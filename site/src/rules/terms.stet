@@ -44,12 +44,12 @@ pub fn Term.question(self) -> Question? {
   if self is :answer(answer) { answer.choice.question } else { none }
 }
 
-// Whether the term gives something to this neighbor by name.
-pub fn Term.names(self, seat: Seat) -> Bool {
+// The neighbor whom the term gives something to by name.
+pub fn Term.named_seat(self) -> Seat? {
   match self {
-    :answer(answer) => answer.keeper == seat
-    :addition(addition) => addition.party == :named(seat)
-    :writing(_) => false
+    :answer(answer) => answer.keeper
+    :addition(Addition { party: :named(seat), .. }) => seat
+    else => none
   }
 }
 
@@ -129,10 +129,10 @@ pub fn Terms.withdraw(edit self, term: Term) {
 }
 
 pub fn Terms.withdraw_naming(edit self, seat: Seat) {
-  claim @all == (old @all).filter(term => not term.names(seat))
+  claim @all == (old @all).filter(term => term.named_seat() != seat)
   claim every ruling in @rulings { (old @rulings).has(ruling) }
 
-  @keep_only(term => not term.names(seat))
+  @keep_only(term => term.named_seat() != seat)
 }
 
 // Decides an item afresh. This does nothing if one of the terms has been withdrawn, as it may have

@@ -1,0 +1,81 @@
+// Everything that the neighbors have entered. This is what's saved and shared.
+import json { Json }
+import ./items { Item, Seat }
+import ./neighbors { Details, Neighbors }
+import ./stories { Situation }
+import ./terms { Term, Terms }
+
+// `what_ifs` are the situations that the neighbors have made for themselves.
+pub type Form {
+  pub car: Text,
+  pub readonly neighbors: Neighbors,
+  pub readonly terms: Terms,
+  pub readonly what_ifs: List<Situation>,
+}
+  // Nothing is left to someone who isn't on the form.
+  claim every term in @terms.all { is_within(term.named_seat(), @neighbors) }
+  claim every it in @what_ifs {
+    @neighbors.has(it.driver) and is_within(it.mover, @neighbors)
+  }
+
+pub Form is Json
+
+fn is_within(seat: Seat?, neighbors: Neighbors) -> Bool {
+  if seat is some(taken) { neighbors.has(taken) } else { true }
+}
+
+pub fn Form.blank() -> Form {
+  claim result.terms.all.is_empty() and result.terms.rulings.is_empty()
+
+  Form { car: "", neighbors: Neighbors.four(), terms: Terms(), what_ifs: [] }
+}
+
+pub fn Form.add_neighbor(edit self) {
+  claim @terms == old @terms
+
+  @neighbors.add()
+}
+
+pub fn Form.change_neighbor(edit self, seat: Seat, change: pure fn(edit Details)) {
+  claim @terms == old @terms
+
+  @neighbors.change(seat, change)
+}
+
+// A job that was the neighbor's by name becomes a gap again, and isn't passed to someone else.
+pub fn Form.remove_neighbor(edit self, seat: Seat) {
+  claim every term in @terms.all { (old @terms.all).has(term) }
+  claim every ruling in @terms.rulings { (old @terms.rulings).has(ruling) }
+
+  if not @neighbors.can_remove() { return }
+  @terms.withdraw_naming(seat)
+  @what_ifs.retain(situation => not situation.involves(seat))
+  @neighbors.remove(seat)
+}
+
+pub fn Form.adopt(edit self, term: Term) {
+  claim every other in @terms.all { other == term or (old @terms.all).has(other) }
+
+  if is_within(term.named_seat(), @neighbors) { @terms.adopt(term) }
+}
+
+pub fn Form.withdraw(edit self, term: Term) { @terms.withdraw(term) }
+
+pub fn Form.rule(edit self, item: Item, winner: Term, losers: [Term]) {
+  @terms.rule(item, winner, losers)
+}
+
+pub fn Form.reopen(edit self, item: Item) { @terms.reopen(item) }
+
+pub fn Form.keep(edit self, situation: Situation) {
+  claim @terms == old @terms
+
+  is_cast_here = @neighbors.has(situation.driver) and is_within(situation.mover, @neighbors)
+  if is_cast_here and not @what_ifs.has(situation) { @what_ifs.push(situation) }
+}
+
+pub fn Form.forget(edit self, situation: Situation) {
+  claim @terms == old @terms
+
+  @what_ifs.retain(other => other != situation)
+}

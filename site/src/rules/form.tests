@@ -1,0 +1,40 @@
+import ./choices { Choice }
+import ./neighbors { sample_neighbors }
+import ./stories { cast }
+import ./terms { Addition, Answer, answer, terms_with }
+
+pub fn form_with(choices: [Choice]) -> Form {
+  Form { car: "Blue Fit", neighbors: sample_neighbors(), terms: terms_with(choices), what_ifs: [] }
+}
+
+pub fn naming(choice: Choice, keeper: Seat) -> Term { :answer(Answer { choice, keeper }) }
+
+test "a neighbor's jobs and situations go with them, and a newcomer doesn't inherit those" {
+  var form = form_with([:fuel_driver])
+  form.adopt(naming(:shop_named, 1))
+  form.adopt(naming(:insurer_named, 2))
+  form.adopt(:addition(Addition { item: :retitle, party: :named(1) }))
+  for situation in [cast(:crash, 1, none), cast(:crash, 0, 1), cast(:crash, 0, 2)] {
+    form.keep(situation)
+  }
+
+  form.remove_neighbor(1)
+  form.add_neighbor()
+  expect form.terms.all == [answer(:fuel_driver), naming(:insurer_named, 2)]
+  expect form.what_ifs == [cast(:crash, 0, 2)]
+}
+
+test "nothing can be given to someone who isn't there" {
+  var form = form_with([])
+  form.adopt(naming(:shop_named, 5))
+  form.keep(cast(:crash, 0, 5))
+  expect form == form_with([])
+}
+
+test "a situation that's kept twice is there once" {
+  var form = form_with([])
+  for _ in 0..2 { form.keep(cast(:crash, 0, 1)) }
+  expect form.what_ifs.size == 1
+  form.forget(cast(:crash, 0, 1))
+  expect form.what_ifs.is_empty()
+}
