@@ -1,0 +1,137 @@
+// Sets all the terms that speak to a cost or a duty side by side, and says whether they settle it.
+import ./choices { questions_about }
+import ./items { Party }
+import ./money { Amount }
+import ./questions { Question }
+import ./reading { Assignment, Case, Reading }
+import ./stories { Line }
+import ./terms { Term }
+
+// What one term says about a line.
+pub data Offer { term: Term, reading: Reading, is_overruled: Bool }
+
+pub type Verdict = settled(Assignment) | contradiction | gap
+
+pub fn offers_for(case: Case) -> List<Offer> {
+  // Every term that speaks to the line is heard, and no other.
+  claim every term in case.form.terms.all {
+    if term.party_for(case.line.item) is some(party) { result.has(offer_of(case, term, party)) }
+  }
+
+  claim every offer in result {
+    case.form.terms.all.has(offer.term) and offer.term.party_for(case.line.item) is not none
+  }
+
+  // Only the neighbors' own ruling sets a term aside.
+  claim every offer in result {
+    offer.is_overruled == any ruling in case.form.terms.rulings {
+      ruling.item == case.line.item and ruling.loser == offer.term
+    }
+  }
+
+  case.form.terms.all.filter_map(term => offer_of(case, term, try term.party_for(case.line.item)))
+}
+
+fn offer_of(case: Case, term: Term, party: Party) -> Offer {
+  Offer {
+    term,
+    reading: case.read(party),
+    is_overruled: case.form.terms.is_overruled(term, case.line.item),
+  }
+}
+
+spec fn clash(a: Offer, b: Offer) -> Bool {
+  not a.is_overruled
+    and not b.is_overruled
+    and a.reading is :assigns(_)
+    and b.reading is :assigns(_)
+    and a.reading != b.reading
+}
+
+pub fn judge(offers: [Offer]) -> Verdict {
+  // When two terms assign a line differently, the form doesn't pick one.
+  claim (result == :contradiction) == any a in offers {
+    any b in offers { clash(a, b) }
+  }
+
+  // Nobody is given a cost or a duty unless a term says so, and no standing term says otherwise.
+  claim if result is :settled(assignment) {
+    offers.any(offer => not offer.is_overruled)
+      and offers.all(offer => offer.is_overruled or offer.reading == :assigns(assignment))
+  }
+
+  // A gap is only reported if no term stands, or one can't be worked out.
+  claim if result == :gap {
+    offers.all(offer => offer.is_overruled)
+      or offers.any(offer => not offer.is_overruled and offer.reading is :needs(_))
+  }
+
+  first = offers.first_where(offer => not offer.is_overruled and offer.reading is :assigns(_))
+    else return :gap
+  :assigns(assignment) = first.reading else return :gap
+  others = offers.filter(offer => not offer.is_overruled and offer.reading != first.reading)
+  if others.any(offer => offer.reading is :assigns(_)) { return :contradiction }
+  if others.is_empty() { :settled(assignment) } else { :gap }
+}
+
+pub type Finding {
+  pub readonly line: Line,
+  // This is none for a duty, and for a buyout whose price isn't agreed.
+  pub readonly bill: Amount?,
+  pub readonly offers: List<Offer>,
+  pub readonly verdict: Verdict,
+  // The questions that have a part in the verdict, or could close the gap.
+  pub readonly questions: List<Question>,
+}
+
+pub fn examine(case: Case) -> Finding {
+  claim result.line == case.line
+  claim result.offers == offers_for(case) and result.verdict == judge(result.offers)
+
+  // The shares are of the whole bill that the situation has, and not of some other amount.
+  claim if result.verdict is :settled(:shares(split)) {
+    result.bill == split.bill and split.shares.sum(share => share.units) == split.bill.units
+  }
+
+  claim case.line.item == :buyout or case.line.item.kind == :duty or result.bill == case.line.figure
+
+  offers = offers_for(case)
+  Finding {
+    line: case.line,
+    bill: known_bill(case),
+    offers,
+    verdict: judge(offers),
+    questions: questions_behind(case, offers),
+  }
+}
+
+fn known_bill(case: Case) -> Amount? {
+  if case.line.item.kind == :duty { return none }
+  case.bill() catch _ { return none }
+}
+
+fn questions_behind(case: Case, offers: [Offer]) -> List<Question> {
+  standing = offers.filter(offer => not offer.is_overruled)
+  if standing.is_empty() { return questions_about(case.line.item) }
+
+  var found = Set<Question>()
+  for offer in standing {
+    if offer.term.question() is some(question) { found.add(question) }
+    party = offer.term.party_for(case.line.item) else continue
+    for question in case.relies_on(party) { found.add(question) }
+  }
+
+  Question.all.filter(question => found.has(question))
+}
+
+pub fn Finding.is_settled(self) -> Bool { @verdict is :settled(_) }
+
+pub fn Finding.standing(self) -> List<Offer> { @offers.filter(offer => not offer.is_overruled) }
+
+// The terms to set aside if the neighbors choose this offer. One that agrees with it can stay.
+pub fn Finding.losers_to(self, winner: Offer) -> List<Term> {
+  @offers
+    .filter(offer => offer.term != winner.term)
+    .filter(offer => offer.is_overruled or offer.reading != winner.reading)
+    .map(offer => offer.term)
+}
