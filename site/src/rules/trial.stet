@@ -1,0 +1,73 @@
+// Runs every situation through the neighbors' terms.
+import ./finding { Finding, examine }
+import ./form { Form }
+import ./reading { Case }
+import ./stories { Situation, Story, casts }
+
+pub type Outcome { pub readonly situation: Situation, pub readonly findings: List<Finding> }
+
+pub fn try_out(form: Form, situation: Situation) -> Outcome {
+  claim result.situation == situation
+  claim result.findings == situation.lines.map(line => examine(Case { form, situation, line }))
+
+  Outcome {
+    situation,
+    findings: situation.lines.map(line => examine(Case { form, situation, line })),
+  }
+}
+
+pub fn Outcome.gaps(self) -> Int { @findings.count(finding => finding.verdict == :gap) }
+
+pub fn Outcome.contradictions(self) -> Int {
+  @findings.count(finding => finding.verdict == :contradiction)
+}
+
+pub fn Outcome.open_points(self) -> Int { @findings.count(finding => not finding.is_settled()) }
+
+pub fn Outcome.is_settled(self) -> Bool { @findings.all(finding => finding.is_settled()) }
+
+// Some problems appear only when it's a certain neighbor who drives or moves, such as the one who
+// does the paperwork. So a story is tried with every cast, and the one that goes worst is kept.
+fn hardest(form: Form, story: Story) -> Outcome {
+  claim if result.is_settled() {
+    every situation in casts(story, form.neighbors) { try_out(form, situation).is_settled() }
+  }
+
+  outcomes = casts(story, form.neighbors).map(situation => try_out(form, situation))
+  outcomes.min_by(outcome => -outcome.open_points()) else panic("every story has a cast")
+}
+
+// `stories` has an outcome for each story in order, and `what_ifs` for each that the form keeps.
+pub type Trial { pub readonly stories: List<Outcome>, pub readonly what_ifs: List<Outcome> }
+
+pub fn run(form: Form) -> Trial {
+  // Nothing counts as settled while any story, with any cast, or any kept situation is still open.
+  claim if result.is_settled() {
+    every story: Story {
+      every situation in casts(story, form.neighbors) { try_out(form, situation).is_settled() }
+    }
+  }
+
+  claim if result.is_settled() {
+    every situation in form.what_ifs { try_out(form, situation).is_settled() }
+  }
+
+  Trial {
+    stories: Story.all.map(story => hardest(form, story)),
+    what_ifs: form.what_ifs.map(situation => try_out(form, situation)),
+  }
+}
+
+pub fn Trial.outcomes(self) -> List<Outcome> { @stories + @what_ifs }
+
+pub fn Trial.of_story(self, story: Story) -> read Outcome { @stories[Int(story)] }
+
+pub fn Trial.is_settled(self) -> Bool {
+  @stories.all(outcome => outcome.is_settled()) and @what_ifs.all(outcome => outcome.is_settled())
+}
+
+pub fn Trial.gaps(self) -> Int { @outcomes().sum(outcome => outcome.gaps()) }
+
+pub fn Trial.contradictions(self) -> Int { @outcomes().sum(outcome => outcome.contradictions()) }
+
+pub fn Trial.settled_count(self) -> Int { @outcomes().count(outcome => outcome.is_settled()) }

@@ -1,0 +1,151 @@
+import ./choices { Choice, choices_for }
+import ./example { example_form }
+import ./form { form_with, naming }
+import ./items { Item, Party, Seat }
+import ./money { Amount }
+import ./neighbors { Contribution, Miles }
+import ./stories { Line, cast }
+import ./terms { Addition, Answer, Term }
+
+fn open_points(trial: Trial) -> List<Text> {
+  trial.outcomes().flat_map(
+    outcome => outcome.findings
+      .filter(finding => not finding.is_settled())
+      .map(
+        finding => "{outcome.situation.story.name} {finding.line.item.name} {finding.verdict.name}"
+      )
+  )
+}
+
+test "a blank form settles nothing" {
+  trial = run(Form.blank())
+  expect (trial.settled_count(), trial.gaps(), trial.contradictions()) == (0, 30, 0)
+}
+
+test "the example's neighbors have missed these things" {
+  expect open_points(run(example_form())) == [
+    "breakdown tow gap",
+    "wrong_fuel misfuel contradiction",
+    "lost_key lost_key gap",
+    "guest_weekend guest_fuel contradiction",
+    "guest_wont_pay guest_dent contradiction",
+    "dent_after_move guest_dent contradiction",
+    "renewal_after_move renewal gap",
+    "buyout retitle gap",
+  ]
+}
+
+test "it's whoever does the paperwork who is made to move away" {
+  for keeper in 0..4 {
+    var form = form_with([])
+    form.adopt(naming(:paperwork_named, keeper))
+    expect run(form).of_story(:renewal_after_move).situation.mover == keeper
+  }
+}
+
+test "a kept situation can reopen an agreement" {
+  var form = finished(form_with([:breakdown_driver, :damage_driver]))
+  form.adopt(:addition(Addition { item: :scratch, party: :split(:by_miles, :stayers) }))
+  for seat in 0..3 {
+    form.change_neighbor(seat, details => details.monthly_miles = 0)
+  }
+
+  expect run(form).of_story(:scratch).is_settled()
+  form.keep(cast(:scratch, 0, 3))
+  expect not run(form).what_ifs[0].is_settled()
+}
+
+// Closes each open point as the page would invite someone to.
+pub fn finished(take start: Form) -> Form {
+  var form = start
+  for _ in 0..100 {
+    trial = run(form)
+    if trial.is_settled() { return form }
+    for outcome in trial.outcomes() {
+      for finding in try_out(form, outcome.situation).findings { close(edit form, finding) }
+    }
+  }
+
+  panic("the open points never end")
+}
+
+fn close(edit form: Form, finding: Finding) {
+  (item, standing) = (finding.line.item, finding.standing())
+  if finding.verdict == :contradiction {
+    form.rule(item, standing[0].term, finding.losers_to(standing[0]))
+  } else if standing.is_empty() {
+    parties = [Party.turns, :split(:equally, :stayers), :split(:equally, :everyone)]
+    party = parties.first_where(it => it.suits(item)) else panic("one of those suits any item")
+    form.adopt(:addition(Addition { item, party }))
+  }
+
+  for offer in standing {
+    if offer.reading is :needs(:answers(questions)) {
+      form.adopt(answering(choices_for(questions[0])[0], 0))
+    }
+  }
+}
+
+fn answering(choice: Choice, keeper: Seat) -> Term {
+  :answer(Answer { choice, keeper: if choice.names_someone() { keeper } else { none } })
+}
+
+pub type Step =
+  | choose(Choice, Seat)
+  | add_term(Item, Party)
+  | join
+  | leave(Seat)
+  | put_in(Seat, Contribution?)
+  | drive(Seat, Miles?)
+  | keep(Story, Seat, Seat, Amount)
+
+pub fn after(steps: [Step]) -> Form {
+  var form = example_form()
+  for step in steps {
+    match step {
+      :choose(choice, keeper) => form.adopt(answering(choice, keeper))
+      :add_term(item, party) => if party.suits(item) {
+        form.adopt(:addition(Addition { item, party }))
+      }
+      :join => form.add_neighbor()
+      :leave(seat) => form.remove_neighbor(seat)
+      :put_in(seat, amount) => form.change_neighbor(seat, details => details.paid_in = amount)
+      :drive(seat, miles) => form.change_neighbor(seat, details => details.monthly_miles = miles)
+      :keep(story, driver, mover, figure) => if driver != mover {
+        usual = cast(story, driver, mover)
+        form.keep(Situation { ..usual, lines: usual.lines.map(line => Line { ..line, figure }) })
+      }
+    }
+  }
+
+  form
+}
+
+test "whatever is entered, every offer divides the whole bill, and nobody counts on a guest who won't pay" (
+  steps: List<Step>,
+) {
+  form = after(steps)
+  for outcome in run(form).outcomes() {
+    for finding in outcome.findings {
+      for offer in finding.offers {
+        :assigns(:shares(split)) = offer.reading else continue
+        expect split.shares.size == form.neighbors.all.size + 1
+        expect finding.bill == split.shares.sum()
+        if not finding.line.item.is_caused_by_guest()
+            or outcome.situation.story == :guest_wont_pay {
+          expect split.shares.last() == 0
+        }
+      }
+
+      expect not finding.questions.is_empty()
+        or finding.offers.any(offer => offer.term is :addition(_))
+    }
+  }
+}
+
+test "whatever the answers, the open points can all be closed" (choices: List<(Choice, Seat)>) {
+  set_time_limit(120s)
+  var form = form_with([])
+  for (choice, keeper) in choices { form.adopt(answering(choice, keeper)) }
+  expect run(finished(form)).is_settled()
+}
