@@ -1,7 +1,7 @@
 // The awkward things that happen to a shared car.
 import json { Json }
 import ./items { Item, Seat }
-import ./money { Amount, Usd }
+import ./money { Amount, Usd, dollars }
 import ./neighbors { Neighbors }
 import ./questions { Topic }
 
@@ -122,7 +122,8 @@ pub fn Situation.tell(self, neighbors: Neighbors) -> Text {
 
   // Both names go in at once, so that one is never searched for the other's placeholder.
   pieces = plot(@story).split_text("DRIVER").list().map(piece => piece.replace("MOVER", mover))
-  told = pieces.join(neighbors.name(@driver))
+  var told = pieces.join(neighbors.name(@driver))
+  if @story == :buyout { told += " The car is now worth {dollars(@lines[0].figure)}." }
   if @mover is none or @story.needs_mover() { return told }
   "{told} {mover} moved away last month, and hasn't been bought out."
 }

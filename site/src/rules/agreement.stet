@@ -1,0 +1,124 @@
+// The agreement: numbered clauses, and worked examples that cite them.
+import ./choices { questions_about }
+import ./finding { Finding }
+import ./form { Form }
+import ./money { dollars }
+import ./questions { Topic }
+import ./terms { Ruling, Term, Terms }
+import ./trial { Trial }
+import ./wording { describe, listed, sentence }
+
+// What the neighbors did to put a clause in the agreement.
+pub type Source = term(Term) | ruling(Ruling)
+
+pub data Clause { key number: Int, source: Source, words: Text }
+
+pub fn Source.topic(self) -> Topic {
+  item = match self {
+    :term(:answer(answer)) => return answer.choice.question.topic
+    :term(:writing(writing)) => return writing.topic
+    :term(:addition(addition)) => addition.item
+    :ruling(ruling) => ruling.item
+  }
+
+  // The later of two questions is the more particular, as guests are to fuel.
+  questions_about(item).last()?.topic else panic("every item leads to a question")
+}
+
+// Within a topic, the answers come in the order that they're asked, and the rest as they were made.
+fn Source.rank(self) -> (Int, Int, Int) {
+  topic = Int(@topic())
+  match self {
+    :term(:answer(answer)) => (topic, 0, Int(answer.choice.question))
+    :term(:addition(_)) => (topic, 1, 0)
+    :ruling(_) => (topic, 2, 0)
+    :term(:writing(_)) => (topic, 3, 0)
+  }
+}
+
+fn sources(terms: Terms) -> List<Source> {
+  found =
+    terms.all.map(term => Source.term(term)) + terms.rulings.map(ruling => Source.ruling(ruling))
+  found.sorted_by(source => source.rank())
+}
+
+pub fn clauses(form: Form) -> List<Clause> {
+  // The agreement has no term that the neighbors didn't select or write.
+  claim every clause in result {
+    match clause.source {
+      :term(term) => form.terms.all.has(term) and clause.words == sentence(term, form.neighbors)
+      :ruling(ruling) => form.terms.rulings.has(ruling)
+    }
+  }
+
+  // It leaves out none that they did.
+  claim result.size == form.terms.all.size + form.terms.rulings.size
+  claim every term in form.terms.all { result.any(clause => clause.source == :term(term)) }
+  claim every ruling in form.terms.rulings {
+    result.any(clause => clause.source == :ruling(ruling))
+  }
+
+  ordered = sources(form.terms)
+  List.filled_by(ordered.size, i => Clause {
+    number: i + 1,
+    source: ordered[i],
+    words: match ordered[i] {
+      :term(term) => sentence(term, form.neighbors)
+      :ruling(ruling) => ruling_sentence(ruling, ordered)
+    },
+  })
+}
+
+fn ruling_sentence(ruling: Ruling, ordered: [Source]) -> Text {
+  (winner, loser) = (number_of(ruling.winner, ordered), number_of(ruling.loser, ordered))
+  "For {ruling.item.phrase}, term {winner} applies and term {loser} doesn't."
+}
+
+fn number_of(term: Term, ordered: [Source]) -> Int {
+  (ordered.find(:term(term)) else panic("a ruling's terms are in the agreement")) + 1
+}
+
+// Whether a clause has a part in a finding's verdict.
+fn Clause.bears_on(self, finding: Finding) -> Bool {
+  match @source {
+    :ruling(ruling) => ruling.item == finding.line.item
+    :term(term) => finding.standing().any(offer => offer.term == term)
+      or (term.question() is some(question) and finding.questions.has(question))
+  }
+}
+
+// A line of a worked example, such as "Fuel, $58.37", "Ben pays $58.37." and "term 4".
+pub data Step { heading: Text, outcome: Text, citation: Text }
+
+pub data Example { title: Text, story: Text, steps: List<Step> }
+
+pub fn heading(finding: Finding) -> Text {
+  label = finding.line.item.label
+  if finding.bill is some(bill) { "{label}, {dollars(bill)}" } else { label }
+}
+
+fn step_for(finding: Finding, form: Form, all_clauses: [Clause]) -> Step? {
+  :settled(assignment) = finding.verdict else return none
+  numbers = all_clauses.filter(clause => clause.bears_on(finding)).map(clause => "{clause.number}")
+  Step {
+    heading: heading(finding),
+    outcome: describe(assignment, finding.line.item.kind, form.neighbors),
+    citation: "{if numbers.size == 1 { "term" } else { "terms" }} {listed(numbers)}",
+  }
+}
+
+// Only a situation that's wholly settled makes an example.
+pub fn examples(form: Form, trial: Trial) -> List<Example> {
+  all_clauses = clauses(form)
+  trial.outcomes().filter(outcome => outcome.is_settled()).map(outcome => Example {
+    title: outcome.situation.story.title,
+    story: outcome.situation.tell(form.neighbors),
+    steps: outcome.findings.filter_map(finding => step_for(finding, form, all_clauses)),
+  })
+}
+
+pub fn can_be_signed(form: Form, trial: Trial) -> Bool {
+  claim if result { trial.is_settled() }
+
+  trial.is_settled() and form.neighbors.can_be_told_apart()
+}
