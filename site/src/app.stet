@@ -1,3 +1,13 @@
-view Page() {
-  <main class="flow narrow"><h1>"Shared Car Agreement"</h1></main>
+// An agreement form for neighbors who share a car. The rules are in rules/, what's been entered is
+// in draft.stet, and each screen has a file in views/.
+import calls { CallError }
+import ./views/frame { Frame }
+import ./views/neighbors_screen
+
+view Missing(error: CallError) at else in Frame {
+  <title>"Nothing here"</title>
+  <main class="flow narrow">
+    <h1>"There's nothing at this address"</h1>
+    <p><a href="/">"Go back to the start"</a></p>
+  </main>
 }

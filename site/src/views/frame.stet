@@ -1,0 +1,47 @@
+// The bar across the top, and what every screen shares.
+import icons { Drawing, Icon }
+import router
+import widgets/toasts
+import widgets/tooltips
+import ../draft
+
+pub view Frame(children: view()) {
+  <div class="shell">
+    <header>
+      <a class="brand" href="/"><Icon name={icons.car_front}/>"Shared Car Agreement"</a>
+      <nav aria-label="Steps">
+        <StepLink to="/neighbors" section="neighbors" icon={icons.users}>"Neighbors"</StepLink>
+      </nav>
+      <div class="row tools">
+        <button
+          class="ghost icon"
+          aria-label="Undo"
+          data-tip="Undo"
+          disabled={not draft.can_undo}
+          on.click={draft.step_back()}
+        >
+          <Icon name={icons.undo_2}/>
+        </button>
+        <button
+          class="ghost icon"
+          aria-label="Redo"
+          data-tip="Redo"
+          disabled={not draft.can_redo}
+          on.click={draft.step_forward()}
+        >
+          <Icon name={icons.redo_2}/>
+        </button>
+      </div>
+    </header>
+    children()
+    <toasts.ToastList/>
+    <tooltips.Tooltips/>
+  </div>
+}
+
+view StepLink(to: Href, section: Str, icon: Drawing, children: view()) {
+  <a href={to} aria-current={if router.segments().first() == section { "page" }}>
+    <Icon name={icon}/>
+    children()
+  </a>
+}

@@ -1,0 +1,66 @@
+import test_tabs { css, open_tab }
+
+with test_tabs
+
+test "neighbors are entered, totaled and kept after a reload" {
+  tab = open_tab("/neighbors")
+  tab.type("Name of neighbor 1", "Ana")
+  tab.type("Money put in by Ana", "4,500.50")
+  tab.type("Money put in by Neighbor 3", "2000")
+  tab.type("The car", "Blue Fit")
+  tab.reload()
+  expect tab.texts(css(".total strong")) == ["$6,500.50"]
+  expect tab.texts(css(".nameplate")) == ["Ana", "Neighbor 2", "Neighbor 3", "Neighbor 4"]
+  expect tab.value("The car") == "Blue Fit"
+
+  tab.type("Money put in by Ana", "")
+  tab.press("enter")
+  expect tab.texts(css(".total strong")) == ["$2,000.00"]
+}
+
+test "an amount that can't be right isn't taken" {
+  tab = open_tab("/neighbors")
+  for typed in ["300", "-5", "lots", "1.005", "2000000"] {
+    tab.type("Money put in by Neighbor 1", typed)
+    tab.focus("The car")
+    expect tab.texts(css(".total strong")) == ["$300.00"]
+  }
+}
+
+test "two neighbors with one name are warned" {
+  tab = open_tab("/neighbors")
+  tab.type("Name of neighbor 1", "Sam")
+  expect tab.count(css("small.danger")) == 0
+  tab.type("Name of neighbor 4", "sam ")
+  expect tab.count(css("small.danger")) == 2
+}
+
+test "there can be from two to six neighbors" {
+  tab = open_tab("/neighbors")
+  for _ in 0..2 { tab.click("Add a neighbor") }
+  expect tab.is_disabled("Add a neighbor") and tab.count(css(".remove")) == 6
+  for number in [2, 3, 4, 5] { tab.click("Remove Neighbor {number}") }
+  expect tab.texts(css(".nameplate")) == ["Neighbor 1", "Neighbor 6"]
+  expect tab.count(css(".remove")) == 0
+}
+
+test "a burst of typing is undone in one step, and can be redone" {
+  tab = open_tab("/neighbors")
+  expect tab.is_disabled("Undo")
+  for typed in ["A", "An", "Ana"] { tab.type("Name of neighbor 1", typed) }
+  tab.click("Remove Ana")
+  tab.click("Undo")
+  expect tab.value("Name of neighbor 1") == "Ana"
+  tab.click("Undo")
+  expect tab.value("Name of neighbor 1") == "" and tab.is_disabled("Undo")
+  tab.click("Redo")
+  expect tab.value("Name of neighbor 1") == "Ana"
+}
+
+test "two tabs add to one form, and neither can undo the other's work" {
+  (first, second) = (open_tab("/neighbors"), open_tab("/neighbors"))
+  first.type("Name of neighbor 1", "Ana")
+  second.type("Name of neighbor 2", "Ben")
+  expect first.texts(css(".nameplate"))[..2] == ["Ana", "Ben"]
+  expect first.is_disabled("Undo")
+}
