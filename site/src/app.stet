@@ -3,6 +3,7 @@
 import calls { CallError }
 import ./views/frame { Frame }
 import ./views/neighbors_screen
+import ./views/questions_screen
 
 view Missing(error: CallError) at else in Frame {
   <title>"Nothing here"</title>

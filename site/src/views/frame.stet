@@ -11,6 +11,9 @@ pub view Frame(children: view()) {
       <a class="brand" href="/"><Icon name={icons.car_front}/>"Shared Car Agreement"</a>
       <nav aria-label="Steps">
         <StepLink to="/neighbors" section="neighbors" icon={icons.users}>"Neighbors"</StepLink>
+        <StepLink to="/questions" section="questions" icon={icons.list_checks}>
+          "Questions"
+        </StepLink>
       </nav>
       <div class="row tools">
         <button

@@ -42,6 +42,9 @@ pub view NeighborsScreen() at "/neighbors" in Frame {
         <Icon name={icons.user_plus}/>
         "Add a neighbor"
       </button>
+      <a class="button primary" href="/questions">
+        "Next: the questions" <Icon name={icons.arrow_right}/>
+      </a>
     </div>
   </main>
 }

@@ -1,0 +1,80 @@
+// One question, with the sentence that each answer would put in the agreement.
+import ../draft
+import ../rules/choices { Choice, choices_for }
+import ../rules/questions { Question }
+import ../rules/terms { Answer }
+import ../rules/wording { sentence }
+
+pub view QuestionCard(question: Question, is_asked_for: Bool) {
+  live given = draft.form.terms.answer_to(question)
+
+  <fieldset
+    id="question-{question.name}"
+    class="question"
+    class.asked-for={is_asked_for}
+    tabindex="-1"
+  >
+    <legend>{question.prompt}</legend>
+    <div class="options">
+      for choice in choices_for(question) {
+        if choice.names_someone() {
+          <NamingOption choice={choice} given={@given}/>
+        } else {
+          <label class="option">
+            <AnswerButton answer={Answer { choice }} given={@given}/>
+            <strong>{choice.label}</strong>
+            <span class="sentence">{choice.sentence}</span>
+          </label>
+        }
+      }
+    </div>
+    if @given is some(answer) {
+      <button
+        class="link clear"
+        aria-label="Clear the answer to: {question.prompt}"
+        on.click={clear(answer)}
+      >
+        "Clear"
+      </button>
+    }
+  </fieldset>
+}
+
+// Each neighbor is an answer of their own, so that nobody is volunteered by default.
+view NamingOption(choice: Choice, given: Answer?) {
+  live people = draft.form.neighbors
+
+  <div class="option naming">
+    <strong>{choice.label}</strong>
+    <span class="sentence">
+      if given is some(answer) and answer.choice == choice {
+        {sentence(:answer(answer), @people)}
+      } else {
+        {choice.sentence.replace("NAME", "____")}
+      }
+    </span>
+    <div class="row">
+      for neighbor in @people.all {
+        <label class="person">
+          <AnswerButton answer={Answer { choice, keeper: neighbor.seat }} given={given}/>
+          {neighbor.name()}
+        </label>
+      }
+    </div>
+  </div>
+}
+
+view AnswerButton(answer: Answer, given: Answer?) {
+  <input
+    type="radio"
+    name="answer-{answer.choice.question.name}"
+    data-choice={answer.choice}
+    data-keeper={answer.keeper}
+    checked={given == answer}
+    on.change={choose(answer)}
+  />
+}
+
+fn choose(answer: Answer) { draft.change(form => form.adopt(:answer(answer))) }
+
+fn clear(answer: Answer) { draft.change(form => form.withdraw(:answer(answer))) }

@@ -1,0 +1,50 @@
+import test_tabs { css, open_tab }
+
+with test_tabs
+
+test "nothing is selected in advance" {
+  for topic in Topic.all {
+    tab = open_tab("/questions?topic={topic.name}")
+    expect tab.count(css("input[type=radio]")) > 0 and tab.count(css("input:checked")) == 0
+  }
+}
+
+test "an answer can be given, changed and cleared" {
+  tab = open_tab("/questions")
+  tab.click(css("[data-choice=shares_equal]"))
+  tab.click(css("[data-choice=shares_by_money]"))
+  tab.click(css("[data-choice=paperwork_named][data-keeper='2']"))
+  tab.reload()
+  expect tab.texts(css(".option:has(:checked) .sentence")) == [
+    "We own the car in proportion to the money that each of us put in.",
+    "Neighbor 3 renews the insurance and registration on time.",
+  ]
+  expect tab.texts(css(".count")) == ["2/3", "0/3", "0/3", "0/3", "0/3", "0/6"]
+
+  tab.click("Clear the answer to: How do you own the car?")
+  expect tab.count(css("input:checked")) == 1
+  tab.click("Undo")
+  expect tab.is_checked(css("[data-choice=shares_by_money]"))
+}
+
+test "a link leads to one question" {
+  tab = open_tab("/questions?topic=leaving&ask=price")
+  expect tab.texts(css(".asked-for legend")) == ["What is a leaver's share worth?"]
+  expect tab.is_focused(css(".asked-for"))
+}
+
+test "Next goes on to the next topic" {
+  tab = open_tab("/questions")
+  tab.click("Next: Fuel")
+  expect tab.texts(css("h1")) == ["Fuel"]
+}
+
+test "removing the neighbor who was named leaves the question unanswered" {
+  tab = open_tab("/questions")
+  tab.click(css("[data-keeper='2']"))
+  tab.click("Neighbors")
+  tab.click("Remove Neighbor 3")
+  expect tab.is_visible("The terms that named Neighbor 3 have been taken out too.")
+  tab.click("Next: the questions")
+  expect tab.count(css("input:checked")) == 0
+}
