@@ -24,6 +24,7 @@ input:user-invalid { border-color: var(--destructive) }
 .seat-3 { --seat: #2f9277 }
 .seat-4 { --seat: #c9578c }
 .seat-5 { --seat: #a8821a }
+.seat-6 { --seat: #85898f } /* This is for a guest. */
 
 /* The way onward is at the bottom right of each screen, so notices keep to the left. */
 .toasts { --toasts-inset: auto auto 1rem 1rem }

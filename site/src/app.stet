@@ -1,11 +1,11 @@
 // An agreement form for neighbors who share a car. The rules are in rules/, what's been entered is
 // in draft.stet, and each screen has a file in views/.
-import calls { CallError }
 import ./views/frame { Frame }
 import ./views/neighbors_screen
 import ./views/questions_screen
+import ./views/situation_screen
 
-view Missing(error: CallError) at else in Frame {
+view Missing() at else in Frame {
   <title>"Nothing here"</title>
   <main class="flow narrow">
     <h1>"There's nothing at this address"</h1>

@@ -24,17 +24,22 @@ pub fn Outcome.contradictions(self) -> Int {
 
 pub fn Outcome.open_points(self) -> Int { @findings.count(finding => not finding.is_settled()) }
 
+fn Outcome.questions_raised(self) -> Int { @findings.sum(finding => finding.questions.size) }
+
 pub fn Outcome.is_settled(self) -> Bool { @findings.all(finding => finding.is_settled()) }
 
 // Some problems appear only when it's a certain neighbor who drives or moves, such as the one who
 // does the paperwork. So a story is tried with every cast, and the one that goes worst is kept.
+// On a tie it's the one that raises the most questions, so that a cast stays once its gap is
+// closed.
 fn hardest(form: Form, story: Story) -> Outcome {
   claim if result.is_settled() {
     every situation in casts(story, form.neighbors) { try_out(form, situation).is_settled() }
   }
 
   outcomes = casts(story, form.neighbors).map(situation => try_out(form, situation))
-  outcomes.min_by(outcome => -outcome.open_points()) else panic("every story has a cast")
+  outcomes.min_by(outcome => (-outcome.open_points(), -outcome.questions_raised()))
+    else panic("every story has a cast")
 }
 
 // `stories` has an outcome for each story in order, and `what_ifs` for each that the form keeps.

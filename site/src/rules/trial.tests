@@ -40,6 +40,8 @@ test "it's whoever does the paperwork who is made to move away" {
     var form = form_with([])
     form.adopt(naming(:paperwork_named, keeper))
     expect run(form).of_story(:renewal_after_move).situation.mover == keeper
+    form.adopt(answering(:handover_turns, 0))
+    expect run(form).of_story(:renewal_after_move).situation.mover == keeper
   }
 }
 

@@ -9,6 +9,19 @@
 .count { margin-inline-start: 0.35em; font-variant-numeric: tabular-nums }
 h1 { outline: none }
 
+.way-back {
+  position: sticky;
+  bottom: 1rem;
+  width: fit-content;
+  padding: 0.7rem 1.1rem;
+  border: 1px solid var(--border);
+  border-radius: 1.5rem;
+  background: var(--popover);
+  box-shadow: 0 6px 24px #0003;
+}
+
+.way-back a { display: flex; align-items: center; gap: 0.4rem; font-weight: 600 }
+
 @media (max-width: 58rem) {
   .topic { grid-template-columns: minmax(0, 1fr) }
 }

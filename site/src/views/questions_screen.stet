@@ -3,17 +3,17 @@ import icons { Icon }
 import widgets/tabs
 import ../draft
 import ../rules/questions { Question, Topic }
+import ../rules/stories { Story }
 import ./frame { Frame }
+import ./links { story_address }
+import ./status { OutcomeBadges }
 import ./question_card { QuestionCard }
 
-pub fn link_to(question: Question) -> Href {
-  "/questions?topic={question.topic.name}&ask={question.name}"
-}
-
-// `ask` is the question that a link has led to.
+// `ask` is the question that a link has led to, and `from` is the story that the link was in.
 pub view QuestionsScreen(
   edit topic: Topic = :ownership,
   edit ask: Question? = none,
+  from: Story? = none,
 ) at "/questions" in Frame {
   task show_the_question {
     restart on @ask
@@ -66,6 +66,7 @@ pub view QuestionsScreen(
         </div>
       </div>
     </tabs.Panel>
+    if from is some(story) { <WayBack story={story}/> }
   </main>
 }
 
@@ -75,4 +76,12 @@ view TopicLabel(topic: Topic) {
 
   {topic.title}
   <small class="count" class.success={answered == asked.size}>"{answered}/{asked.size}"</small>
+}
+
+// This stays in sight, so that the neighbors can watch the situation change as they answer.
+view WayBack(story: Story) {
+  <div class="way-back row">
+    <a href={story_address(story)}><Icon name={icons.arrow_left}/>"Back to “{story.title}”"</a>
+    <span class="row" role="status"><OutcomeBadges outcome={draft.results.of_story(story)}/></span>
+  </div>
 }

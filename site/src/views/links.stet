@@ -1,0 +1,16 @@
+// The addresses that tie situations to questions.
+import ../rules/questions { Question }
+import ../rules/stories { Story }
+
+// `from` is the story to offer a way back to.
+pub view QuestionLink(question: Question, from: Story?) {
+  address: Href = if from is some(story) {
+    "/questions?topic={question.topic.name}&ask={question.name}&from={story.name}"
+  } else {
+    "/questions?topic={question.topic.name}&ask={question.name}"
+  }
+
+  <a class="question-link" href={address}>{question.prompt}</a>
+}
+
+pub fn story_address(story: Story) -> Href { "/situations/{story.name}" }

@@ -1,0 +1,19 @@
+.playthrough {
+  display: grid;
+  grid-template-columns: minmax(0, 5fr) minmax(0, 7fr);
+  align-content: start;
+  align-items: start;
+  gap: 1.25rem 2.5rem;
+  width: 100%;
+  max-width: 75rem;
+  margin-inline: auto;
+  padding: 1.5rem 2rem 3rem;
+}
+
+.scene, .findings { display: grid; grid-template-columns: minmax(0, 1fr); gap: 1rem }
+h1 { font-size: 1.9rem }
+.story { font: 1.2rem / 1.45 var(--font-heading); overflow-wrap: anywhere }
+
+@media (max-width: 58rem) {
+  .playthrough { grid-template-columns: minmax(0, 1fr); padding-inline: 1rem }
+}

@@ -1,0 +1,66 @@
+import test_tabs { css }
+import ../helpers { open_with }
+import ../rules/example { example_form }
+import ../rules/form { Form }
+
+with test_tabs
+
+const use_the_limit = "Use this one: Whoever is driving, owner or guest, pays the first $500 of the repair or deductible for damage that they cause. We split the rest equally."
+
+test "a settled bill shows each share, in figures and as a bar" {
+  tab = open_with(example_form(), "/situations/yearly_bills")
+  expect tab.texts(css("#finding-insurance li"))
+    == ["Ana $495.71", "Ben $371.79", "Cleo $371.79", "Dev $247.86", "In all $1,487.15"]
+  expect tab.attribute(css("#finding-insurance .bar .seat-3"), "style")?.contains("24786") == true
+  expect tab.texts(css("#finding-insurance a"))
+    == ["Who pays for insurance and registration?", "How do you own the car?"]
+  expect tab.texts(css(".doer")) == ["Ben does it."]
+}
+
+test "a contradiction shows both ways, and waits for a choice that can be reopened" {
+  tab = open_with(example_form(), "/situations/dent_after_move")
+  expect tab.texts(css(".moved .nameplate")) == ["Ben"]
+  expect tab.texts(css(".offer li")) == [
+    "Ana $93.88", "Ben $93.88", "Cleo $93.87", "Dev $93.87", "The guest $500.00", "In all $875.50",
+    "Cleo $875.50", "In all $875.50",
+  ]
+  expect tab.texts(css("#finding-guest_dent a")) == [
+    "Who pays for damage done while driving?",
+    "Who pays for what a guest runs up?",
+    "Does an owner who moves away keep paying?",
+  ]
+
+  tab.click(use_the_limit)
+  expect tab.texts(css(".badge", text: "Settled")).size == 3
+  expect tab.texts(css("#finding-guest_dent li"))[3..]
+    == ["Dev $93.87", "The guest $500.00", "In all $875.50"]
+  expect tab.texts(css(".set-aside a")) == ["Who pays for what a guest runs up?"]
+
+  tab.click("Reopen the choice about damage done by a guest")
+  expect tab.count(css(".offer")) == 2
+}
+
+test "a gap links to its question, and there's a way back once that's answered" {
+  tab = open_with(example_form(), "/situations/renewal_after_move")
+  expect tab.texts(css(".is-gap h2")) == ["Renewing on time"]
+  tab.click("What happens to their jobs?")
+  expect tab.texts(css(".asked-for legend")) == ["What happens to their jobs?"]
+  tab.click(css("[data-choice=handover_turns]"))
+  tab.click("Back to “Renewal time, with one owner gone”")
+  expect tab.texts(css(".doer")) == ["Whoever's turn it is does it."]
+}
+
+test "a gap says whether its questions are unanswered, or were answered too narrowly" {
+  expect open_with(example_form(), "/situations/breakdown")
+    .has_text(css("#finding-tow"), "That doesn't cover it.")
+  expect open_with(Form.blank(), "/situations/breakdown")
+    .has_text(css("#finding-tow"), "Not answered yet.")
+}
+
+test "a split by miles asks for the miles that are missing" {
+  var form = example_form()
+  form.change_neighbor(2, details => details.monthly_miles = none)
+  tab = open_with(form, "/situations/service")
+  tab.click("Miles a month")
+  expect tab.address() == "/neighbors"
+}
