@@ -1,7 +1,8 @@
 // The terms that neighbors can agree to. Each comes from one thing that they selected or wrote.
 import json { Json }
 import ./choices { Choice, covers }
-import ./items { Item, Party, Seat }
+import ./items { Basis, Circle, Item, Party, Seat }
+import ./neighbors { Neighbors }
 import ./questions { Question, Topic }
 
 // `keeper` is the neighbor whom the choice names, if it names one.
@@ -10,6 +11,20 @@ pub data Answer { choice: Choice, keeper: Seat? = none }
 
 // A term for a single cost or duty, which fills a gap between the answers.
 pub data Addition { item: Item, party: Party } where party.suits(item)
+
+// The terms to offer for a gap.
+pub fn additions_for(item: Item, neighbors: Neighbors) -> List<Addition> {
+  circle: Circle = match item {
+    :buyout => :stayers
+    :sale => :everyone
+    else => :usual
+  }
+
+  splits = [Basis.equally, :by_share, :by_miles].map(basis => Party.split(basis, circle))
+  by_name = neighbors.all.map(neighbor => Party.named(neighbor.seat))
+  parties = splits + [:driver, :driver_first, :borrower, :turns] + by_name
+  parties.filter(party => party.suits(item)).map(party => Addition { item, party })
+}
 
 pub const max_words_size = 2000
 

@@ -5,7 +5,7 @@ import ./items { Item, Party, Seat }
 import ./money { Amount }
 import ./neighbors { Contribution, Miles }
 import ./stories { Line, cast }
-import ./terms { Addition, Answer, Term }
+import ./terms { Addition, Answer, Term, additions_for }
 
 fn open_points(trial: Trial) -> List<Text> {
   trial.outcomes().flat_map(
@@ -76,9 +76,7 @@ fn close(edit form: Form, finding: Finding) {
   if finding.verdict == :contradiction {
     form.rule(item, standing[0].term, finding.losers_to(standing[0]))
   } else if standing.is_empty() {
-    parties = [Party.turns, :split(:equally, :stayers), :split(:equally, :everyone)]
-    party = parties.first_where(it => it.suits(item)) else panic("one of those suits any item")
-    form.adopt(:addition(Addition { item, party }))
+    form.adopt(:addition(additions_for(item, form.neighbors)[0]))
   }
 
   for offer in standing {

@@ -1,11 +1,13 @@
 // One cost or duty in a situation: how it's settled, or what would settle it.
 import ../draft
+import ../rules/agreement { Source }
 import ../rules/finding { Finding, Offer }
 import ../rules/money { dollars }
 import ../rules/reading { Assignment, Need }
 import ../rules/stories { Story }
 import ../rules/terms { Term }
 import ../rules/wording { sentence }
+import ./add_term { AddTermButton }
 import ./links { QuestionLink }
 import ./shares { Assigned }
 import ./status { Badge, status_of }
@@ -89,6 +91,7 @@ view Uncovered(finding: Finding, from: Story?) {
       }
     </div>
   }
+  <div><AddTermButton item={finding.line.item}/></div>
 }
 
 view Incomplete(finding: Finding, from: Story?) {
@@ -151,7 +154,9 @@ view Quote(term: Term, from: Story?) {
     if term.question() is some(question) {
       <QuestionLink question={question} from={from}/>
     } else {
-      <span>"A term that you added"</span>
+      <a href="/questions?topic={Source.term(term).topic().name}#own-terms">
+        "A term that you added"
+      </a>
     }
     <q>{sentence(term, draft.form.neighbors)}</q>
   </div>

@@ -7,6 +7,7 @@ import ../rules/stories { Story }
 import ./frame { Frame }
 import ./links { story_address }
 import ./status { OutcomeBadges }
+import ./own_terms { OwnTerms }
 import ./question_card { QuestionCard }
 
 // `ask` is the question that a link has led to, and `from` is the story that the link was in.
@@ -49,6 +50,7 @@ pub view QuestionsScreen(
           for question in @topic.questions() {
             <QuestionCard question={question} is_asked_for={question == @ask}/>
           }
+          <OwnTerms topic={@topic}/>
           <footer class="row">
             if Topic.all.get(Int(@topic) + 1) is some(next) {
               <button

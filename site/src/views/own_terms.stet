@@ -1,0 +1,76 @@
+// The terms in a topic that don't come from its questions, and a place to write another.
+import icons { Icon }
+import unicode
+import ../draft
+import ../rules/agreement { Clause, Source, clauses }
+import ../rules/questions { Topic }
+import ../rules/terms { Words, Writing }
+import ../rules/wording { sentence }
+
+// Even at four bytes to a character, this many fit in `Words`.
+const max_characters = 500
+
+// What's been typed under each topic and not yet added. It outlasts a look at another screen.
+var unfinished = Map<Topic, Text>()
+
+pub view OwnTerms(topic: Topic) {
+  live typed: Text = @unfinished.get(topic) else ""
+  live own = clauses(draft.form)
+    .filter(clause => clause.source.topic() == topic and clause.source is not :term(:answer(_)))
+
+  fn add() {
+    words = Words.of(unicode.trim(@typed)) else return
+    writing = Writing { topic, words }
+    draft.change(form => form.adopt(:writing(writing)))
+    @unfinished[topic] = ""
+  }
+
+  <div id="own-terms" class="own-terms">
+    <h2>"Anything else?"</h2>
+    if not @own.is_empty() {
+      <ul class="list" tabindex="-1">
+        for clause in @own { <OwnTerm clause={clause}/> }
+      </ul>
+    }
+    <form on.submit={add()}>
+      <label>
+        "A term in your own words"
+        <textarea
+          aria-label="A term in your own words"
+          maxlength={max_characters}
+          value={@typed}
+          on.input={@unfinished[topic] = value}
+        ></textarea>
+        <small>
+          "It goes into the agreement as you write it. The form can't read it, so it isn't tested and doesn't close a gap."
+        </small>
+      </label>
+      <div><button disabled={unicode.trim(@typed).is_empty()}>"Add to the agreement"</button></div>
+    </form>
+  </div>
+}
+
+view OwnTerm(clause: Clause) {
+  words: Text = match clause.source {
+    :term(_) => clause.words
+    :ruling(ruling) => "For {ruling.item.phrase}, you chose “{sentence(ruling.winner, draft.form.neighbors)}” over “{sentence(ruling.loser, draft.form.neighbors)}”"
+  }
+
+  <li>
+    <div class="words">{words}</div>
+    <button
+      class="ghost icon small"
+      aria-label="Take out: {words}"
+      on.click={take_out(clause.source)}
+    >
+      <Icon name={icons.trash_2}/>
+    </button>
+  </li>
+}
+
+fn take_out(source: Source) {
+  draft.change(form => match source {
+    :term(term) => form.withdraw(term)
+    :ruling(ruling) => form.reopen(ruling.item)
+  })
+}

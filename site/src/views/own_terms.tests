@@ -1,0 +1,54 @@
+import test_tabs { css, open_tab, role }
+import ../helpers { open_with }
+import ../rules/example { example_form }
+
+with test_tabs
+
+test "a gap is filled by a term for just that cost, which can be taken out again" {
+  tab = open_with(example_form(), "/situations/lost_key")
+  tab.click("Add a term for a lost key")
+  expect tab.is_disabled("Add this term")
+  tab.click("We split the cost of a lost key by miles driven.")
+  tab.click("Add this term")
+  expect tab.texts(css(".shares li"))
+    == ["Ana $53.64", "Ben $150.20", "Cleo $92.98", "Dev $32.18", "In all $329.00"]
+
+  tab.visit("/questions?topic=damage")
+  tab.click("Take out: We split the cost of a lost key by miles driven.")
+  tab.visit("/situations/lost_key")
+  expect tab.is_visible("Nobody has agreed to pay this.")
+}
+
+test "a term that's picked and then canceled isn't added, or picked the next time" {
+  tab = open_with(example_form(), "/situations/buyout")
+  tab.click("Add a term for changing the title when an owner leaves")
+  expect tab.count(css("dialog input")) == 5
+  tab.click("Cleo is responsible for changing the title when an owner leaves.")
+  tab.press("escape")
+  expect tab.count(role(:dialog)) == 0 and tab.is_disabled("Undo")
+  tab.click("Add a term for changing the title when an owner leaves")
+  expect tab.is_disabled("Add this term")
+}
+
+test "a written term is added once, under its own topic, and never when it's blank" {
+  tab = open_tab("/questions?topic=guests")
+  tab.type("A term in your own words", "  ")
+  expect tab.is_disabled("Add to the agreement")
+  for _ in 0..2 {
+    tab.type("A term in your own words", " No <b>smoking</b>. ")
+    tab.click("Add to the agreement")
+  }
+
+  expect tab.texts(css(".words")) == ["No <b>smoking</b>."]
+  tab.click("Next: Leaving")
+  expect tab.texts(css(".words")).is_empty()
+}
+
+test "a half-written term waits under its topic" {
+  tab = open_tab("/questions?topic=guests")
+  tab.type("A term in your own words", "No dogs")
+  tab.click("Next: Leaving")
+  expect tab.value("A term in your own words") == ""
+  tab.click(css("[role=tab]:nth-child(5)"))
+  expect tab.value("A term in your own words") == "No dogs"
+}
