@@ -1,5 +1,6 @@
 // An agreement form for neighbors who share a car. The rules are in rules/, what's been entered is
 // in draft.stet, and each screen has a file in views/.
+import ./views/board_screen
 import ./views/frame { Frame }
 import ./views/neighbors_screen
 import ./views/questions_screen

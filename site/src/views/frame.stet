@@ -6,6 +6,8 @@ import widgets/tooltips
 import ../draft
 
 pub view Frame(children: view()) {
+  live open_points = draft.results.gaps() + draft.results.contradictions()
+
   <div class="shell">
     <header>
       <a class="brand" href="/"><Icon name={icons.car_front}/>"Shared Car Agreement"</a>
@@ -13,6 +15,12 @@ pub view Frame(children: view()) {
         <StepLink to="/neighbors" section="neighbors" icon={icons.users}>"Neighbors"</StepLink>
         <StepLink to="/questions" section="questions" icon={icons.list_checks}>
           "Questions"
+        </StepLink>
+        <StepLink to="/situations" section="situations" icon={icons.signpost}>
+          "Situations"
+          if @open_points > 0 and not draft.form.terms.all.is_empty() {
+            <span class="badge warning" aria-label="{@open_points} open">"{@open_points}"</span>
+          }
         </StepLink>
       </nav>
       <div class="row tools">

@@ -1,6 +1,7 @@
 // The addresses that tie situations to questions.
 import ../rules/questions { Question }
 import ../rules/stories { Story }
+import ../rules/trial { Outcome, Trial }
 
 // `from` is the story to offer a way back to.
 pub view QuestionLink(question: Question, from: Story?) {
@@ -14,3 +15,15 @@ pub view QuestionLink(question: Question, from: Story?) {
 }
 
 pub fn story_address(story: Story) -> Href { "/situations/{story.name}" }
+
+// A situation that's been tried, and where to see it.
+pub data Stop { key position: Int, address: Href, outcome: Outcome }
+
+pub fn stops(trial: Trial) -> List<Stop> {
+  var found = List<Stop>()
+  for position, outcome in trial.stories {
+    found.push(Stop { position, address: story_address(outcome.situation.story), outcome })
+  }
+
+  found
+}

@@ -43,3 +43,13 @@ label.option:hover { border-color: var(--input) }
 
 .naming .row { --gap: 0.2rem 1.1rem; margin-top: 0.3rem }
 .person { overflow-wrap: anywhere }
+
+.trouble {
+  display: flex;
+  flex-wrap: wrap;
+  gap: 0.1rem 1rem;
+  padding: 0.55rem 0.9rem;
+  border-radius: var(--radius);
+  background: var(--destructive-soft);
+  font-size: 0.9rem;
+}

@@ -4,6 +4,7 @@ import ../rules/choices { Choice, choices_for }
 import ../rules/questions { Question }
 import ../rules/terms { Answer }
 import ../rules/wording { sentence }
+import ./links { stops }
 
 pub view QuestionCard(question: Question, is_asked_for: Bool) {
   live given = draft.form.terms.answer_to(question)
@@ -29,6 +30,7 @@ pub view QuestionCard(question: Question, is_asked_for: Bool) {
       }
     </div>
     if @given is some(answer) {
+      <Trouble answer={answer}/>
       <button
         class="link clear"
         aria-label="Clear the answer to: {question.prompt}"
@@ -38,6 +40,25 @@ pub view QuestionCard(question: Question, is_asked_for: Bool) {
       </button>
     }
   </fieldset>
+}
+
+// Links back to the situations in which this answer contradicts another term.
+view Trouble(answer: Answer) {
+  live troubled = stops(draft.results).filter(
+    stop => stop.outcome.findings.any(
+      finding => finding.verdict == :contradiction
+        and finding.standing().any(offer => offer.term == :answer(answer))
+    )
+  )
+
+  if not @troubled.is_empty() {
+    <div class="trouble">
+      <strong class="danger">"This is part of a contradiction in:"</strong>
+      for stop in @troubled {
+        <a href={stop.address}>{stop.outcome.situation.story.title}</a>
+      }
+    </div>
+  }
 }
 
 // Each neighbor is an answer of their own, so that nobody is volunteered by default.

@@ -9,6 +9,10 @@
 .count { margin-inline-start: 0.35em; font-variant-numeric: tabular-nums }
 h1 { outline: none }
 
+aside { position: sticky; top: 4.5rem; max-height: calc(100dvh - 5rem); overflow-y: auto }
+aside h2 { color: var(--muted-foreground); font: 600 0.9rem var(--font-sans) }
+aside ul { display: grid; gap: 0.6rem; margin: 0.6rem 0 0; padding: 0; list-style: none }
+
 .way-back {
   position: sticky;
   bottom: 1rem;
@@ -24,4 +28,5 @@ h1 { outline: none }
 
 @media (max-width: 58rem) {
   .topic { grid-template-columns: minmax(0, 1fr) }
+  aside { position: static; max-height: none }
 }

@@ -5,7 +5,8 @@ import ../draft
 import ../rules/questions { Question, Topic }
 import ../rules/stories { Story }
 import ./frame { Frame }
-import ./links { story_address }
+import ./links { stops, story_address }
+import ./situation_card { SituationCard }
 import ./status { OutcomeBadges }
 import ./own_terms { OwnTerms }
 import ./question_card { QuestionCard }
@@ -63,13 +64,29 @@ pub view QuestionsScreen(
                 "Next: {next.title}"
                 <Icon name={icons.arrow_right}/>
               </button>
+            } else {
+              <a class="button primary end" href="/situations">
+                "Next: the situations" <Icon name={icons.arrow_right}/>
+              </a>
             }
           </footer>
         </div>
+        <HowItPlays topic={@topic}/>
       </div>
     </tabs.Panel>
     if from is some(story) { <WayBack story={story}/> }
   </main>
+}
+
+view HowItPlays(topic: Topic) {
+  <aside aria-labelledby="how-it-plays">
+    <h2 id="how-it-plays">"How your answers play out"</h2>
+    <ul>
+      for stop in stops(draft.results) if stop.outcome.situation.story.topic == topic {
+        <SituationCard stop={stop} tells_story={false}/>
+      }
+    </ul>
+  </aside>
 }
 
 view TopicLabel(topic: Topic) {

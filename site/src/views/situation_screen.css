@@ -10,6 +10,7 @@
   padding: 1.5rem 2rem 3rem;
 }
 
+.onward { grid-column: 1 / -1 }
 .scene, .findings { display: grid; grid-template-columns: minmax(0, 1fr); gap: 1rem }
 h1 { font-size: 1.9rem }
 .story { font: 1.2rem / 1.45 var(--font-heading); overflow-wrap: anywhere }

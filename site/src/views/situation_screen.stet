@@ -5,20 +5,22 @@ import ../rules/stories { Story }
 import ../rules/trial { Outcome }
 import ./finding_card { FindingCard }
 import ./frame { Frame }
+import ./links { stops }
 import ./status { icon_for }
 import ./street { Street }
 
 pub view StoryScreen(story: Story) at "/situations/{story}" in Frame {
-  <Playthrough outcome={draft.results.of_story(story)}/>
+  <Playthrough outcome={draft.results.of_story(story)} position={Int(story)}/>
 }
 
-view Playthrough(outcome: Outcome) {
+view Playthrough(outcome: Outcome, position: Int) {
   live people = draft.form.neighbors
   live situation = outcome.situation
   live story = @situation.story
 
   <title>"{@story.title} · Shared Car Agreement"</title>
   <main class="playthrough">
+    <Onward position={position} is_done={outcome.is_settled()}/>
     <div class="scene">
       <Street
         neighbors={@people}
@@ -36,4 +38,19 @@ view Playthrough(outcome: Outcome) {
       }
     </div>
   </main>
+}
+
+view Onward(position: Int, is_done: Bool) {
+  live open =
+    stops(draft.results).filter(stop => stop.position != position and not stop.outcome.is_settled())
+  live next = @open.first_where(stop => stop.position > position) else @open.first()
+
+  <div class="onward row">
+    <a class="button ghost" href="/situations"><Icon name={icons.arrow_left}/>"All situations"</a>
+    if @next is some(stop) {
+      <a class="button end" class.primary={is_done} href={stop.address}>
+        "Next open situation" <Icon name={icons.arrow_right}/>
+      </a>
+    }
+  </div>
 }

@@ -16,6 +16,11 @@ pub table status_of(verdict: Verdict) -> Status {
   :contradiction => :contradiction
 }
 
+pub fn worst_status(outcome: Outcome) -> Status {
+  if outcome.contradictions() > 0 { return :contradiction }
+  if outcome.gaps() > 0 { :gap } else { :settled }
+}
+
 pub view Badge(status: Status, count: Int = 1) {
   <span class="badge {status.tone}">
     <Icon name={status.icon}/>

@@ -1,0 +1,44 @@
+// A situation in brief, as a link to the whole of it.
+import icons { Icon }
+import ../draft
+import ../rules/agreement { heading }
+import ../rules/finding { Finding }
+import ./links { Stop }
+import ./shares { Bar }
+import ./status { icon_for, status_of, worst_status }
+
+pub view SituationCard(stop: Stop, tells_story: Bool = true) {
+  situation = stop.outcome.situation
+
+  <li class="card situation is-{worst_status(stop.outcome).name}">
+    <h3>
+      <span class="emblem"><Icon name={icon_for(situation.story)}/></span>
+      <a href={stop.address}>{situation.story.title}</a>
+    </h3>
+    if tells_story {
+      <p class="muted">{situation.tell(draft.form.neighbors)}</p>
+    }
+    <ul class="lines">
+      for finding in stop.outcome.findings key finding.line.item {
+        <LineSummary finding={finding}/>
+      }
+    </ul>
+  </li>
+}
+
+view LineSummary(finding: Finding) {
+  status = status_of(finding.verdict)
+
+  <li>
+    <span>"{heading(finding)} "</span>
+    match finding.verdict {
+      :settled(:shares(split)) => <div class="small-bar">
+        <Bar split={split} neighbors={draft.form.neighbors}/>
+        <span class="sr-only">{status.label}</span>
+      </div>
+      :settled(:job(seat)) => <span class="doer">{draft.form.neighbors.name(seat)}</span>
+      :settled(:turns) => <span class="doer">"In turns"</span>
+      else => <strong class={status.tone}>{status.label}</strong>
+    }
+  </li>
+}
