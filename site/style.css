@@ -28,3 +28,7 @@ input:user-invalid { border-color: var(--destructive) }
 
 /* The way onward is at the bottom right of each screen, so notices keep to the left. */
 .toasts { --toasts-inset: auto auto 1rem 1rem }
+
+@media print {
+  .shell > header { display: none }
+}

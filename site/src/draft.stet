@@ -2,6 +2,7 @@
 // it, and change it only through the functions here.
 import storage
 import extra/undo
+import widgets/dialog
 import ./rules/form { Form }
 import ./rules/trial
 
@@ -26,6 +27,19 @@ pub fn change(make_change: pure fn(edit Form), field: Text? = none) {
   if @store.value == before { return }
   if field is none or field != @typing_in { @history.record(before) }
   @typing_in = field
+}
+
+// Asks first if there's anything to lose, and gives false if the neighbors keep what they have.
+pub fn replace_with(take other: Form, question: Str) -> Bool {
+  if not @is_blank and @form != other {
+    detail = "That takes the place of the form that's in this browser now."
+    is_sure =
+      await dialog.confirm(question, detail: detail, accept: "Replace it", is_destructive: true)
+    if not is_sure { return false }
+  }
+
+  change(it => it = copy other)
+  true
 }
 
 pub fn step_back() {

@@ -28,6 +28,10 @@ pub view BoardScreen() at "/situations" in Frame {
         <a class="button primary" href={first.address}>
           "Work through them" <Icon name={icons.arrow_right}/>
         </a>
+      } else {
+        <a class="button primary" href="/agreement">
+          "Read the agreement" <Icon name={icons.arrow_right}/>
+        </a>
       }
     </header>
     <div class="progress" aria-hidden="true">

@@ -1,6 +1,7 @@
 // The bar across the top, and what every screen shares.
 import icons { Drawing, Icon }
 import router
+import widgets/dialog
 import widgets/toasts
 import widgets/tooltips
 import ../draft
@@ -21,6 +22,9 @@ pub view Frame(children: view()) {
           if @open_points > 0 and not draft.form.terms.all.is_empty() {
             <span class="badge warning" aria-label="{@open_points} open">"{@open_points}"</span>
           }
+        </StepLink>
+        <StepLink to="/agreement" section="agreement" icon={icons.scroll_text}>
+          "Agreement"
         </StepLink>
       </nav>
       <div class="row tools">
@@ -45,6 +49,7 @@ pub view Frame(children: view()) {
       </div>
     </header>
     children()
+    <dialog.ConfirmDialog/>
     <toasts.ToastList/>
     <tooltips.Tooltips/>
   </div>

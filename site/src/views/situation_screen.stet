@@ -51,6 +51,10 @@ view Onward(position: Int, is_done: Bool) {
       <a class="button end" class.primary={is_done} href={stop.address}>
         "Next open situation" <Icon name={icons.arrow_right}/>
       </a>
+    } else if is_done {
+      <a class="button primary end" href="/agreement">
+        "Read the agreement" <Icon name={icons.arrow_right}/>
+      </a>
     }
   </div>
 }

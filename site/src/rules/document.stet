@@ -1,0 +1,109 @@
+// The agreement as a whole. The screen and the text file are both made from this, so they agree.
+import unicode
+import ./agreement { Clause, Example, can_be_signed, clauses, examples, heading }
+import ./form { Form }
+import ./money { dollars }
+import ./neighbors { Neighbor }
+import ./questions { Topic }
+import ./trial { Trial }
+import ./wording { listed }
+
+pub const title = "Shared Car Agreement"
+
+pub const about_examples = "These add no terms. They show how the terms above work out, with made-up bills. A cent that won't divide goes to whoever's share lost the most by rounding, or on a tie to whoever is named first."
+
+pub data Section { key topic: Topic, clauses: List<Clause> }
+
+pub data Document {
+  opening: Text,
+  owners: List<Text>,
+  sections: List<Section>,
+  unsettled: List<Text>,
+  examples: List<Example>,
+  // This is empty for as long as the agreement is a draft.
+  signers: List<Text>,
+}
+
+pub fn draw_up(form: Form, trial: Trial) -> Document {
+  // There's nowhere to sign until the neighbors have closed every gap and made every choice.
+  claim result.signers.is_empty() or trial.is_settled()
+
+  // Every clause that's printed is one of the neighbors' own.
+  claim every section in result.sections {
+    every clause in section.clauses { clauses(form).has(clause) }
+  }
+
+  names = form.neighbors.all.map(neighbor => neighbor.name())
+  car = unicode.trim(form.car)
+  Document {
+    opening: "Between {listed(names)}, about {if car.is_empty() { "the car that we share" } else { "our car: {car}" }}.",
+    owners: form.neighbors.all.filter_map(neighbor => figures_of(neighbor)),
+    sections: by_topic(clauses(form)),
+    unsettled: unsettled(trial),
+    examples: examples(form, trial),
+    signers: if can_be_signed(form, trial) { names } else { [] },
+  }
+}
+
+fn by_topic(all_clauses: [Clause]) -> List<Section> {
+  Topic.all
+    .map(topic => Section {
+      topic,
+      clauses: all_clauses.filter(clause => clause.source.topic() == topic),
+    })
+    .filter(section => not section.clauses.is_empty())
+}
+
+fn figures_of(neighbor: Neighbor) -> Text? {
+  var facts = List<Text>()
+  if neighbor.details.paid_in is some(amount) { facts.push("put in {dollars(amount)}") }
+  if neighbor.details.monthly_miles is some(miles) {
+    facts.push("expects to drive {miles.with_noun("mile", "miles")} a month")
+  }
+
+  if facts.is_empty() { none } else { "{neighbor.name()} {listed(facts)}." }
+}
+
+fn unsettled(trial: Trial) -> List<Text> {
+  var points = List<Text>()
+  for outcome in trial.outcomes() {
+    for finding in outcome.findings {
+      if finding.is_settled() { continue }
+      points.push("{outcome.situation.story.title}. {heading(finding)}: {finding.verdict.name}.")
+    }
+  }
+
+  points
+}
+
+pub fn Document.is_draft(self) -> Bool { @signers.is_empty() }
+
+pub fn Document.as_text(self) -> Text {
+  var blocks: List<Text> = [
+    if @is_draft() { "{title} (draft, not for signing)" } else { title },
+    @opening,
+  ]
+  if not @owners.is_empty() { blocks.push(@owners.join("\n")) }
+  for section in @sections {
+    blocks.push(
+      under(section.topic.title, section.clauses.map(clause => "{clause.number}. {clause.words}"))
+    )
+  }
+
+  if not @unsettled.is_empty() { blocks.push(under("Not yet agreed", @unsettled)) }
+  if not @is_draft() {
+    blocks.push(
+      under("Signed", @signers.map(name => "\n{name}: ____________________  Date: __________"))
+    )
+  }
+
+  if not @examples.is_empty() { blocks.push(under("Worked examples", [about_examples])) }
+  for example in @examples {
+    steps = example.steps.map(step => "- {step.heading}: {step.outcome} ({step.citation})")
+    blocks.push("{example.title}\n{example.story}\n{steps.join("\n")}")
+  }
+
+  blocks.join("\n\n") + "\n"
+}
+
+fn under(caption: Str, lines: [Text]) -> Text { "{caption.upper_ascii()}\n{lines.join("\n")}" }
