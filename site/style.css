@@ -10,11 +10,15 @@
 }
 
 h1 { font-size: clamp(1.8rem, 4vw, 2.4rem); line-height: 1.12 }
-h2 { font-size: 1.4rem }
+h2 { font: 700 1.4rem / 1.2 var(--font-heading) }
+
+/* The layouts space these with gaps. */
+h1, h2, h3, p { margin-block: 0 }
 
 input:user-invalid { border-color: var(--destructive) }
 
 .brand { font-family: var(--font-heading); font-size: 1.15rem }
+nav .badge { background: var(--warning-soft); color: var(--warning); font-weight: 700 }
 .tools { --gap: 0; flex-wrap: nowrap }
 
 /* A neighbor has one color, on their house and on their share of every bill. */

@@ -10,7 +10,7 @@ import ./wording { listed }
 
 pub const title = "Shared Car Agreement"
 
-pub const about_examples = "These add no terms. They show how the terms above work out, with made-up bills. A cent that won't divide goes to whoever's share lost the most by rounding, or on a tie to whoever is named first."
+pub const about_examples = "These add no terms. They show how the terms above work out, with made-up bills and the miles that we expect to drive. In these examples, a cent that won't divide goes to whoever's share lost the most by rounding, or on a tie to whoever is named first."
 
 pub data Section { key topic: Topic, clauses: List<Clause> }
 
@@ -69,7 +69,8 @@ fn unsettled(trial: Trial) -> List<Text> {
   for outcome in trial.outcomes() {
     for finding in outcome.findings {
       if finding.is_settled() { continue }
-      points.push("{outcome.situation.story.title}. {heading(finding)}: {finding.verdict.name}.")
+      problem = if finding.verdict == :gap { "no term settles this" } else { "our terms disagree" }
+      points.push("{outcome.situation.story.title}. {heading(finding)}: {problem}.")
     }
   }
 

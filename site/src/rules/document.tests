@@ -13,7 +13,7 @@ test "a draft says what's still open, and has nowhere to sign" {
     Ana put in $8,000.00 and expects to drive 100 miles a month.
     """)
   expect text.contains("DAMAGE\n1. We split the repair or deductible for damage equally,")
-  expect text.contains("The key is in the lake. Replacement key, $329.00: gap.")
+  expect text.contains("The key is in the lake. Replacement key, $329.00: no term settles this.")
   expect text.contains(
     "- Draining the tank, $640.10: Ana pays $160.03, Ben pays $160.03, Cleo pays $160.02 and Dev pays $160.02. (term 1)"
   )

@@ -26,7 +26,7 @@ view AddTermDialog(item: Item, on.close) {
     Window.focus("finding-{item.name}")
   }
 
-  <dialog.Dialog aria-label="Add a term" on.close={on.close()}>
+  <dialog.Dialog class="sentences" aria-label="Add a term" on.close={on.close()}>
     <form on.submit={add()}>
       <h2>"A term for {item.phrase}"</h2>
       <fieldset>

@@ -28,7 +28,7 @@ test "a draft lists what's open, and can't be signed" {
   expect tab.count(css(".stamp")) == 1 and tab.count(css(".signatures")) == 0
   expect tab.count(css(".unsettled li")) == 8 and tab.count(css(".example")) == 7
   expect tab.texts(css(".unsettled li"))[1]
-    == "Diesel in the gas tank. Draining the tank, $640.10: contradiction."
+    == "Diesel in the gas tank. Draining the tank, $640.10: our terms disagree."
 }
 
 test "a finished agreement can be signed, and its examples have the right figures" {

@@ -1,9 +1,10 @@
 .progress { display: flex; gap: 4px }
 .progress span { flex: 1; height: 0.6rem; border-radius: 1rem }
-.is-settled { background: var(--success-mark) }
-.is-gap { background: var(--warning-mark) }
+.is-settled { background: var(--ring) }
+.is-gap { background: #e8b03a }
 .is-contradiction { background: var(--destructive-fill) }
 
+h2 { margin-top: 1.5rem }
 h2 small { font: 400 0.95rem var(--font-sans) }
 
 .board {

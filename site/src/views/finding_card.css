@@ -3,6 +3,7 @@
 .is-contradiction { border-color: var(--destructive) }
 
 header { --gap: 0.3rem 0.75rem; align-items: baseline }
+header h2 { flex: none; margin: 0 }
 .bill { color: var(--muted-foreground); font-size: 1.2rem; font-variant-numeric: tabular-nums }
 
 .quote {
@@ -29,6 +30,8 @@ q { color: var(--foreground); font: 1.02rem / 1.4 var(--font-heading) }
   background: var(--muted);
 }
 
+.offer button { border: 1px solid var(--ring); background: var(--card); color: var(--primary-text); font-weight: 600 }
+.offer button:hover { background: var(--selected) }
 .offer .quote { padding: 0; border: 0 }
 
 .needed {

@@ -83,9 +83,8 @@ view Uncovered(finding: Finding, from: Story?) {
     <div class="quote">
       <QuestionLink question={question} from={from}/>
       if draft.form.terms.answer_to(question) is some(answer) {
-        <span>
-          <q>{sentence(:answer(answer), draft.form.neighbors)}</q>" That doesn't cover it."
-        </span>
+        <q>{sentence(:answer(answer), draft.form.neighbors)}</q>
+        <span>"That doesn't cover it."</span>
       } else {
         <span>"Not answered yet."</span>
       }

@@ -1,6 +1,6 @@
 .topic {
   display: grid;
-  grid-template-columns: minmax(0, 1fr) 21rem;
+  grid-template-columns: minmax(0, 1fr) 22rem;
   align-items: start;
   gap: 2rem 3rem;
 }

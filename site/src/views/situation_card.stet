@@ -3,6 +3,7 @@ import icons { Icon }
 import ../draft
 import ../rules/agreement { heading }
 import ../rules/finding { Finding }
+import ../rules/wording { portions }
 import ./links { Stop }
 import ./shares { Bar }
 import ./status { icon_for, status_of, worst_status }
@@ -32,6 +33,8 @@ view LineSummary(finding: Finding) {
   <li>
     <span>"{heading(finding)} "</span>
     match finding.verdict {
+      :settled(:shares(split))
+        if portions(split, draft.form.neighbors) is [only] => <span class="doer">{only.name}</span>
       :settled(:shares(split)) => <div class="small-bar">
         <Bar split={split} neighbors={draft.form.neighbors}/>
         <span class="sr-only">{status.label}</span>
