@@ -111,7 +111,7 @@ fn step_for(finding: Finding, form: Form, all_clauses: [Clause]) -> Step? {
 pub fn examples(form: Form, trial: Trial) -> List<Example> {
   all_clauses = clauses(form)
   trial.outcomes().filter(outcome => outcome.is_settled()).map(outcome => Example {
-    title: outcome.situation.story.title,
+    title: outcome.situation.title(),
     story: outcome.situation.tell(form.neighbors),
     steps: outcome.findings.filter_map(finding => step_for(finding, form, all_clauses)),
   })

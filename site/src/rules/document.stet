@@ -70,7 +70,7 @@ fn unsettled(trial: Trial) -> List<Text> {
     for finding in outcome.findings {
       if finding.is_settled() { continue }
       problem = if finding.verdict == :gap { "no term settles this" } else { "our terms disagree" }
-      points.push("{outcome.situation.story.title}. {heading(finding)}: {problem}.")
+      points.push("{outcome.situation.title()}. {heading(finding)}: {problem}.")
     }
   }
 

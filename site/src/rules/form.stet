@@ -67,11 +67,14 @@ pub fn Form.rule(edit self, item: Item, winner: Term, losers: [Term]) {
 
 pub fn Form.reopen(edit self, item: Item) { @terms.reopen(item) }
 
+pub fn Form.has_cast_of(self, situation: Situation) -> Bool {
+  @neighbors.has(situation.driver) and is_within(situation.mover, @neighbors)
+}
+
 pub fn Form.keep(edit self, situation: Situation) {
   claim @terms == old @terms
 
-  is_cast_here = @neighbors.has(situation.driver) and is_within(situation.mover, @neighbors)
-  if is_cast_here and not @what_ifs.has(situation) { @what_ifs.push(situation) }
+  if @has_cast_of(situation) and not @what_ifs.has(situation) { @what_ifs.push(situation) }
 }
 
 pub fn Form.forget(edit self, situation: Situation) {

@@ -107,8 +107,14 @@ fn worth(price: Usd, percent: Int) -> Usd {
 // One cost or duty in a situation.
 pub data Line { item: Item, figure: Amount }
 
-// A story, with particular people and bills.
-pub data Situation { story: Story, driver: Seat, mover: Seat?, lines: List<Line> }
+// A story, with particular people and bills. `is_own` marks one that the neighbors have changed.
+pub data Situation {
+  story: Story,
+  driver: Seat,
+  mover: Seat?,
+  lines: List<Line>,
+  is_own: Bool = false,
+}
   where mover != driver
     and (mover is not none or not story.needs_mover())
     and lines.map(line => line.item) == items_in(story)
@@ -116,6 +122,27 @@ pub data Situation { story: Story, driver: Seat, mover: Seat?, lines: List<Line>
 pub Situation is Json
 
 pub fn Situation.involves(self, seat: Seat) -> Bool { @driver == seat or @mover == seat }
+
+pub fn Situation.title(self) -> Text {
+  if @is_own { "{@story.title} (our version)" } else { @story.title }
+}
+
+// Nobody both drives and moves away, so a neighbor who's given one part trades the other.
+pub fn Situation.with_driver(self, driver: Seat) -> Situation {
+  Situation { ..self, driver, mover: if @mover == driver { @driver } else { @mover }, is_own: true }
+}
+
+pub fn Situation.with_mover(self, mover: Seat?, neighbors: Neighbors) -> Situation {
+  if mover != @driver { return Situation { ..self, mover, is_own: true } }
+  other = neighbors.all.first_where(it => it.seat != mover) else panic("there are two neighbors")
+  Situation { ..self, driver: @mover else other.seat, mover, is_own: true }
+}
+
+pub fn Situation.with_figure(self, position: Int, figure: Amount) -> Situation {
+  var lines = @lines
+  lines[position].figure = figure
+  Situation { ..self, lines, is_own: true }
+}
 
 pub fn Situation.tell(self, neighbors: Neighbors) -> Text {
   mover = if @mover is some(seat) { neighbors.name(seat) } else { "" }

@@ -16,6 +16,8 @@ pub view QuestionLink(question: Question, from: Story?) {
 
 pub fn story_address(story: Story) -> Href { "/situations/{story.name}" }
 
+pub fn kept_address(index: Int) -> Href { "/situations/kept/{index + 1}" }
+
 // A situation that's been tried, and where to see it.
 pub data Stop { key position: Int, address: Href, outcome: Outcome }
 
@@ -23,6 +25,10 @@ pub fn stops(trial: Trial) -> List<Stop> {
   var found = List<Stop>()
   for position, outcome in trial.stories {
     found.push(Stop { position, address: story_address(outcome.situation.story), outcome })
+  }
+
+  for index, outcome in trial.what_ifs {
+    found.push(Stop { position: found.size, address: kept_address(index), outcome })
   }
 
   found

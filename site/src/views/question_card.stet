@@ -55,7 +55,7 @@ view Trouble(answer: Answer) {
     <div class="trouble">
       <strong class="danger">"This is part of a contradiction in:"</strong>
       for stop in @troubled {
-        <a href={stop.address}>{stop.outcome.situation.story.title}</a>
+        <a href={stop.address}>{stop.outcome.situation.title()}</a>
       }
     </div>
   }

@@ -14,7 +14,7 @@ pub view SituationCard(stop: Stop, tells_story: Bool = true) {
   <li class="card situation is-{worst_status(stop.outcome).name}">
     <h3>
       <span class="emblem"><Icon name={icon_for(situation.story)}/></span>
-      <a href={stop.address}>{situation.story.title}</a>
+      <a href={stop.address}>{situation.title()}</a>
     </h3>
     if tells_story {
       <p class="muted">{situation.tell(draft.form.neighbors)}</p>

@@ -1,43 +1,100 @@
 // One situation, played through the neighbors' terms.
 import icons { Icon }
+import router
 import ../draft
-import ../rules/stories { Story }
-import ../rules/trial { Outcome }
+import ../rules/stories { Situation, Story }
+import ../rules/trial { try_out }
 import ./finding_card { FindingCard }
 import ./frame { Frame }
-import ./links { stops }
+import ./links { Stop, kept_address, stops }
 import ./status { icon_for }
 import ./street { Street }
+import ./what_if { WhatIf }
 
 pub view StoryScreen(story: Story) at "/situations/{story}" in Frame {
-  <Playthrough outcome={draft.results.of_story(story)} position={Int(story)}/>
+  <Playthrough stop={stops(draft.results)[Int(story)]}/>
 }
 
-view Playthrough(outcome: Outcome, position: Int) {
-  live people = draft.form.neighbors
-  live situation = outcome.situation
-  live story = @situation.story
+pub view KeptScreen(number: Size) at "/situations/kept/{number}" in Frame {
+  if number >= 1 and stops(draft.results).get(Story.all.size + number - 1) is some(stop) {
+    <Playthrough stop={stop}/>
+  } else {
+    <main class="flow narrow">
+      <h1>"That situation isn't here any more"</h1>
+      <p><a href="/situations">"See all the situations"</a></p>
+    </main>
+  }
+}
 
-  <title>"{@story.title} · Shared Car Agreement"</title>
+view Playthrough(stop: Stop) {
+  // This is a version that's being tried and hasn't been kept.
+  var changed: Situation? = none
+
+  // An Undo or another tab may take away a neighbor who's in it.
+  live is_changed = @changed is some(version) and draft.form.has_cast_of(version)
+  live outcome = if @is_changed and @changed is some(version) {
+    try_out(draft.form, version)
+  } else {
+    stop.outcome
+  }
+
+  live situation = @outcome.situation
+
+  fn keep() {
+    version = copy @situation
+    draft.change(form => form.keep(version))
+    @changed = none
+    if draft.form.what_ifs.find(version) is some(index) { router.push(kept_address(index)) }
+  }
+
+  <title>"{@situation.title()} · Shared Car Agreement"</title>
   <main class="playthrough">
-    <Onward position={position} is_done={outcome.is_settled()}/>
-    <div class="scene">
-      <Street
-        neighbors={@people}
-        driver={if @story.mentions_driver() { @situation.driver } else { none }}
-        mover={@situation.mover}
-      >
-        <Icon name={icon_for(@story)}/>
-      </Street>
-      <h1>{@story.title}</h1>
-      <p class="story">{@situation.tell(@people)}</p>
-    </div>
+    <Onward position={stop.position} is_done={stop.outcome.is_settled()}/>
+    <Scene situation={@situation} title={stop.outcome.situation.title()}/>
     <div class="findings">
-      for finding in outcome.findings key finding.line.item {
-        <FindingCard finding={finding} from={@story}/>
+      for finding in @outcome.findings key finding.line.item {
+        <FindingCard
+          finding={finding}
+          from={if @situation.is_own { none } else { @situation.story }}
+        />
       }
     </div>
+    <WhatIf situation={@situation} on.change={@changed = value}>
+      <div class="row">
+        <button disabled={not @is_changed} on.click={keep()}>"Keep this version"</button>
+        <button class="ghost" disabled={not @is_changed} on.click={@changed = none}>
+          "Put it back"
+        </button>
+        if stop.outcome.situation.is_own {
+          <button class="ghost danger" on.click={forget(stop.outcome.situation)}>
+            "Remove this version"
+          </button>
+        }
+      </div>
+      <small class="muted">
+        "A version that you keep is tried with the rest, and becomes a worked example."
+      </small>
+    </WhatIf>
   </main>
+}
+
+fn forget(take situation: Situation) {
+  draft.change(form => form.forget(situation))
+  router.push("/situations")
+}
+
+view Scene(situation: Situation, title: Str) {
+  <div class="scene">
+    <Street
+      neighbors={draft.form.neighbors}
+      driver={if situation.story.mentions_driver() { situation.driver } else { none }}
+      mover={situation.mover}
+    >
+      <Icon name={icon_for(situation.story)}/>
+    </Street>
+    <h1>{title}</h1>
+    <p class="story">{situation.tell(draft.form.neighbors)}</p>
+  </div>
 }
 
 view Onward(position: Int, is_done: Bool) {

@@ -1,0 +1,66 @@
+import test_tabs { css }
+import ../helpers { open_with }
+import ../rules/example { example_form }
+
+with test_tabs
+
+test "a situation can be tried with other people and another bill, which changes nothing until it's kept" {
+  tab = open_with(example_form(), "/situations/crash")
+  tab.type("Who had the car", "Dev")
+  tab.type("Deductible ($)", "750.01")
+  tab.press("enter")
+  expect tab.texts(css("#finding-deductible li"))
+    == ["Ana $62.51", "Ben $62.50", "Cleo $62.50", "Dev $562.50", "In all $750.01"]
+  expect tab.is_disabled("Undo")
+
+  tab.click("Put it back")
+  expect tab.value("Deductible ($)") == "1000.00" and tab.has_text(css(".story"), "Ben runs into")
+}
+
+test "the driver and the mover are never the same neighbor" {
+  tab = open_with(example_form(), "/situations/dent_after_move")
+  tab.type("Who had the car", "Ben")
+  expect tab.texts(css(".moved .nameplate")) == ["Cleo"]
+  tab.visit("/situations/crash")
+  tab.type("Who has moved away", "Ben")
+  expect tab.has_text(css(".story"), "Ana runs into")
+    and tab.texts(css(".moved .nameplate")) == ["Ben"]
+  tab.type("Who has moved away", "Nobody")
+  expect tab.count(css(".moved")) == 0
+}
+
+test "a kept version is tried with the rest and becomes a worked example, until it's removed" {
+  tab = open_with(example_form(), "/situations/scratch")
+  tab.type("Unexplained scratch ($)", "0.03")
+  tab.click("Keep this version")
+  expect tab.address() == "/situations/kept/1"
+  tab.click("All situations")
+  expect tab.texts(css("h2")) == ["Still open 8 of 16", "Settled 8 of 16"]
+  tab.click("Agreement")
+  expect tab.texts(css(".example li")).last()
+    == "Unexplained scratch, $0.03: Ana pays $0.01, Ben pays $0.01 and Cleo pays $0.01. (term 11)"
+
+  tab.visit("/situations/kept/1")
+  tab.click("Remove this version")
+  expect tab.texts(css("h2")) == ["Still open 8 of 15", "Settled 7 of 15"]
+  tab.back()
+  expect tab.is_visible("That situation isn't here any more")
+}
+
+test "a version that isn't kept is dropped if one of its neighbors leaves the form" {
+  tab = open_with(example_form(), "/neighbors")
+  tab.click("Add a neighbor")
+  tab.click(css("nav a[href='/situations']"))
+  tab.click("A crash at the stop sign")
+  tab.type("Who had the car", "Neighbor 5")
+  tab.click("Undo")
+  expect tab.has_text(css(".story"), "Ben runs into")
+}
+
+test "a bill follows each key, without rewriting what's being typed" {
+  tab = open_with(example_form(), "/situations/scratch")
+  tab.type("Unexplained scratch ($)", "")
+  for key in ["1", "2", ".", "5"] { tab.press(key) }
+  expect tab.value("Unexplained scratch ($)") == "12.5"
+  expect tab.texts(css(".sum")) == ["In all $12.50"]
+}
