@@ -5,6 +5,7 @@ import ./views/board_screen
 import ./views/frame { Frame }
 import ./views/neighbors_screen
 import ./views/questions_screen
+import ./views/shared_screen
 import ./views/situation_screen
 import ./views/welcome_screen
 

@@ -18,6 +18,7 @@ var typing_in: Text? = none
 pub live form = @store.value
 pub live results = trial.run(@form)
 pub live is_blank = @form == Form.blank()
+pub live is_unreadable = @store.is_unreadable
 pub live can_undo = @history.can_undo()
 pub live can_redo = @history.can_redo()
 

@@ -5,8 +5,11 @@ import widgets/dialog
 import widgets/toasts
 import widgets/tooltips
 import ../draft
+import ./share_dialog { ShareDialog }
 
 pub view Frame(children: view()) {
+  var is_sharing = false
+
   live open_points = draft.results.gaps() + draft.results.contradictions()
 
   <div class="shell">
@@ -46,9 +49,19 @@ pub view Frame(children: view()) {
         >
           <Icon name={icons.redo_2}/>
         </button>
+        <button class="ghost" aria-label="Share" on.click={@is_sharing = true}>
+          <Icon name={icons.share_2}/>
+          <span class="wide-only">"Share"</span>
+        </button>
       </div>
     </header>
+    if draft.is_unreadable {
+      <p class="alert warning unreadable" role="alert">
+        "The form that was saved in this browser can't be read, so this one is blank."
+      </p>
+    }
     children()
+    if @is_sharing { <ShareDialog on.close={@is_sharing = false}/> }
     <dialog.ConfirmDialog/>
     <toasts.ToastList/>
     <tooltips.Tooltips/>

@@ -1,0 +1,45 @@
+import test_tabs { css, open_tab, role }
+import ../helpers { open_with }
+import ../rules/example { example_form }
+
+with test_tabs
+
+test "a link carries the agreement to another browser, which takes it only when asked" {
+  sender = open_with(example_form(), "/agreement")
+  sender.click("Share")
+  sender.click("Copy a link")
+  (_, some(code)) = (sender.copied() else "").cut_text("/shared#") else panic("a link was copied")
+
+  neighbor = open_tab("/shared#{code}", browser: "phone")
+  expect neighbor.is_visible("It's for Ana, Ben, Cleo and Dev, and has 19 terms so far.")
+  expect neighbor.is_disabled("Undo")
+  neighbor.click("Open it")
+  expect neighbor.texts(css(".clauses li")) == sender.texts(css(".clauses li"))
+  neighbor.visit("/shared#{code.first_bytes(200)}")
+  expect neighbor.is_visible("This link can't be read")
+}
+
+test "a saved file brings the form back after starting over, and a wrong file changes nothing" {
+  tab = open_with(example_form(), "/neighbors")
+  tab.click("Share")
+  tab.click("Save a file")
+  tab.click("Start over")
+  tab.click("Replace it")
+  expect tab.value("Name of neighbor 1") == "" and tab.count(role(:dialog)) == 0
+
+  tab.add_file("saved.json", "application/json", tab.downloads()[0].text().bytes)
+  tab.add_file("other.json", "application/json", "\{}")
+  tab.click("Share")
+  tab.type(css("input[type=file]"), "other.json")
+  expect tab.is_visible("That isn't a file that this page saved, or it's been damaged.")
+  tab.type(css("input[type=file]"), "saved.json")
+  expect tab.value("Name of neighbor 1") == "Ana"
+}
+
+test "the neighbors are told if what was saved can't be read" {
+  tab = open_tab("/")
+  expect tab.count(css(".unreadable")) == 0
+  tab.store(:unsent, "shared-car", "\{broken")
+  tab.reload()
+  expect tab.count(css(".unreadable")) == 1
+}
