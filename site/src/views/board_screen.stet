@@ -1,14 +1,21 @@
 // The third step: how the answers fare in every situation.
 import icons { Icon }
+import widgets/tabs
 import ../draft
 import ../rules/trial { Trial }
 import ../rules/wording { listed }
 import ./frame { Frame }
+import ./ledger { Ledger }
 import ./links { Stop, stops }
 import ./situation_card { SituationCard }
 import ./status { worst_status }
 
-pub view BoardScreen() at "/situations" in Frame {
+pub table Listing | label: Str {
+  cards           | "By situation"
+  bills           | "Settled bills"
+}
+
+pub view BoardScreen(edit show: Listing = :cards) at "/situations" in Frame {
   live all_stops = stops(draft.results)
   live open = @all_stops.filter(stop => not stop.outcome.is_settled())
   live settled = @all_stops.filter(stop => stop.outcome.is_settled())
@@ -37,8 +44,24 @@ pub view BoardScreen() at "/situations" in Frame {
     <div class="progress" aria-hidden="true">
       for stop in @settled + @open { <span class="is-{worst_status(stop.outcome).name}"></span> }
     </div>
-    <Group title="Still open" group={@open} total={@all_stops.size}/>
-    <Group title="Settled" group={@settled} total={@all_stops.size}/>
+    <tabs.Tabs
+      id="listing"
+      aria-label="Listing"
+      items={Listing.all}
+      selected={@show}
+      on.select={@show = value}
+    >
+      view label(listing) { {listing.label} }
+    </tabs.Tabs>
+    <tabs.Panel id="listing" class="stack">
+      match @show {
+        :cards => {
+          <Group title="Still open" group={@open} total={@all_stops.size}/>
+          <Group title="Settled" group={@settled} total={@all_stops.size}/>
+        }
+        :bills => <Ledger/>
+      }
+    </tabs.Panel>
   </main>
 }
 

@@ -1,0 +1,62 @@
+// Every settled bill in one table, with a column for each payer.
+import fields
+import extra/data_table
+import ../draft
+import ../rules/money { Usd, dollars }
+import ../rules/trial { Trial }
+
+data Entry { id: Text, item: Text, situation: Text, bill: Usd, shares: List<Usd> }
+Entry is fields.Fields
+
+fn entries(trial: Trial) -> List<Entry> {
+  var found = List<Entry>()
+  for position, outcome in trial.outcomes() {
+    for finding in outcome.findings {
+      :settled(:shares(split)) = finding.verdict else continue
+      item = finding.line.item
+      found.push(Entry {
+        id: "{position}-{item.name}",
+        item: if item.kind == :income { "{item.label} (received)" } else { item.label },
+        situation: outcome.situation.title(),
+        bill: split.bill,
+        shares: split.shares,
+      })
+    }
+  }
+
+  found
+}
+
+// A payer's column is named by the position of their share.
+fn columns_for(payers: [Text]) -> List<data_table.Column> {
+  [data_table.column("item", "What", cell_class: "wrap")]
+    + List.filled_by(
+      payers.size,
+      i => data_table.column("{i}", payers[i], numeric: true, has_data: false),
+    )
+    + [data_table.column("bill", "Whole bill")]
+}
+
+pub view Ledger() {
+  live rows = entries(draft.results)
+  live columns =
+    columns_for(draft.form.neighbors.all.map(neighbor => neighbor.name()) + ["A guest"])
+  live table = data_table.table(@rows, entry => entry.id, @columns, is_paged: false)
+
+  <data_table.Table
+    table={@table}
+    label="Settled bills"
+    empty="No bill is settled yet."
+    class="ledger"
+  >
+    view cell(entry, field) {
+      if field.to_int() is some(position) and entry.shares.get(position) is some(share) {
+        if share == 0 { <span class="muted">"–"</span> } else { {dollars(share)} }
+      } else if field == "bill" {
+        <b>{dollars(entry.bill)}</b>
+      } else {
+        "{entry.item} " <small class="muted">{entry.situation}</small>
+      }
+    }
+  </data_table.Table>
+}
