@@ -20,11 +20,30 @@ pub data Case { form: read Form, situation: read Situation, line: Line }
 
 // Works out what giving the line to this party means. A missing answer is never guessed at.
 pub fn Case.read(self, party: Party) -> Reading {
+  // A bill is never left with a guest who didn't cause it, or who won't pay. And an owner who was
+  // told that they'd stop paying when they moved has no part in the usual splits.
+  claim if result is :assigns(:shares(split)) {
+    @spares_the_absent(party, split.shares.map(share => share.units))
+  }
+
   unanswered = @relies_on(party).filter(question => @form.terms.choice_for(question) is none)
   if not unanswered.is_empty() { return :needs(:answers(unanswered)) }
   if @line.item.kind == :duty { return :assigns(@doer(party)) }
   split = @split(party) catch need { return :needs(need) }
   :assigns(:shares(split))
+}
+
+// Whether some shares, or weights, leave out those who mustn't be charged.
+spec fn Case.spares_the_absent(self, party: Party, parts: [Int]) -> Bool {
+  people = @form.neighbors.all
+  guest_may_pay = @line.item.is_caused_by_guest() and @situation.story != :guest_wont_pay
+  mover_is_out = party is :split(_, :usual) and @form.terms.choice_for(:moving) == :moving_stops
+
+  parts.size == people.size + 1
+    and (guest_may_pay or parts[people.size] == 0)
+    and every i in 0..people.size {
+      not mover_is_out or people[i].seat != @situation.mover or parts[i] == 0
+    }
 }
 
 // The other questions whose answers decide what this party means here.
@@ -83,11 +102,17 @@ pub fn Case.bill(self) -> Amount {
 }
 
 fn Case.split(self, party: Party) -> Split {
+  claim if succeeds {
+    @spares_the_absent(party, result.shares.map(share => share.units))
+  }
+
   bill = @bill()
   divide(bill, @weights_for(party, bill)) else panic("every party has someone who pays")
 }
 
 fn Case.weights_for(self, party: Party, bill: Amount) -> List<Int> {
+  claim if succeeds { @spares_the_absent(party, result) }
+
   match party {
     :split(basis, circle) => @weights_by(basis, circle)
     :driver => @for_driver()
@@ -122,12 +147,17 @@ fn Case.for_driver(self) -> List<Int> {
 }
 
 fn Case.weights_by(self, basis: Basis, circle: Circle) -> List<Int> {
-  measure = @measure_for(basis)
-  var weights = List<Int>()
-  for neighbor in @form.neighbors.all {
-    is_in = neighbor.seat != @situation.mover or @includes_mover(circle)
-    weights.push(if is_in { weight_of(neighbor, measure) } else { 0 })
+  claim if succeeds {
+    @spares_the_absent(:split(basis, circle), result) and result.last() == 0
   }
+
+  measure = @measure_for(basis)
+  absent = if @includes_mover(circle) { none } else { @situation.mover }
+  weights = @form.neighbors.all.map(neighbor => if neighbor.seat == absent {
+    0
+  } else {
+    weight_of(neighbor, measure)
+  })
 
   if weights.sum() == 0 { fail Need.figures(measure) }
   weights + [0]

@@ -30,14 +30,19 @@ pub fn Outcome.is_settled(self) -> Bool { @findings.all(finding => finding.is_se
 
 // Some problems appear only when it's a certain neighbor who drives or moves, such as the one who
 // does the paperwork. So a story is tried with every cast, and the one that goes worst is kept.
-// On a tie it's the one that raises the most questions, so that a cast stays once its gap is
-// closed.
 fn hardest(form: Form, story: Story) -> Outcome {
   claim if result.is_settled() {
     every situation in casts(story, form.neighbors) { try_out(form, situation).is_settled() }
   }
 
-  outcomes = casts(story, form.neighbors).map(situation => try_out(form, situation))
+  worst_of(casts(story, form.neighbors).map(situation => try_out(form, situation)))
+}
+
+// A tie goes to the one that raises the most questions, so that a cast stays once its gap is
+// closed.
+fn worst_of(outcomes: [Outcome]) -> Outcome {
+  claim if result.is_settled() { outcomes.all(outcome => outcome.is_settled()) }
+
   outcomes.min_by(outcome => (-outcome.open_points(), -outcome.questions_raised()))
     else panic("every story has a cast")
 }

@@ -24,7 +24,8 @@ legend {
 
 .option {
   display: grid;
-  grid-template-columns: 1.1rem 1fr;
+  grid-template-columns: 1.125rem minmax(0, 1fr);
+  overflow-wrap: anywhere;
   align-items: center;
   gap: 0.1rem 0.7rem;
   padding: 0.65rem 0.9rem;
@@ -42,7 +43,6 @@ label.option:hover { border-color: var(--input) }
 .option:has(:checked) .sentence { color: var(--foreground) }
 
 .naming .row { --gap: 0.2rem 1.1rem; margin-top: 0.3rem }
-.person { overflow-wrap: anywhere }
 
 .trouble {
   display: flex;

@@ -19,5 +19,5 @@ li:not(.sum)::before {
 .sum { margin-left: auto; color: var(--muted-foreground) }
 .sum b { font-weight: 400 }
 
-.doer { display: flex; align-items: center; gap: 0.5rem; font-weight: 600 }
+.doer { display: flex; align-items: center; gap: 0.5rem; font-weight: 600; overflow-wrap: anywhere }
 .doer :global(svg) { color: var(--seat, var(--muted-foreground)) }

@@ -1,7 +1,8 @@
 // Controls that recast a situation, or change its bills.
 import icons { Icon }
 import ../draft
-import ../rules/stories { Situation }
+import ../rules/money { Amount }
+import ../rules/stories { Line, Situation }
 
 pub view WhatIf(situation: Situation, on.change: Situation, children: view()) {
   live people = draft.form.neighbors
@@ -25,18 +26,32 @@ pub view WhatIf(situation: Situation, on.change: Situation, children: view()) {
         </select>
       </label>
       for position, line in situation.lines if line.item.kind != :duty key position {
-        <label>
-          if line.item == :buyout { "The car's worth ($)" } else { "{line.item.label} ($)" }
-          <input
-            inputmode="decimal"
-            value={line.figure}
-            on.input={on.change(situation.with_figure(position, value))}
-          />
-        </label>
+        <Figure line={line} on.change={on.change(situation.with_figure(position, value))}/>
       }
     </div>
     children()
   </div>
+}
+
+// The situation follows each key. The field has its own var, so that it can be blank on the way.
+view Figure(line: Line, on.change: Amount) {
+  var typed: Amount? = line.figure
+
+  task follow_the_line {
+    restart on line.figure
+
+    @typed = line.figure
+  }
+
+  <label>
+    if line.item == :buyout { "The car's worth ($)" } else { "{line.item.label} ($)" }
+    <input
+      inputmode="decimal"
+      value={edit @typed}
+      on.input={if @typed is some(amount) { on.change(amount) }}
+      on.blur={@typed = line.figure}
+    />
+  </label>
 }
 
 view People() {

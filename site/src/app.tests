@@ -1,0 +1,104 @@
+// These go through the whole page. Each screen's own tests are beside it in views/.
+import test_tabs { css, open_tab }
+import ./helpers { open_with }
+import ./rules/example { example_form }
+import ./rules/trial { finished }
+
+with test_tabs
+
+const screens = [
+  "/", "/neighbors", "/questions", "/questions?topic=leaving&from=dent_after_move", "/situations",
+  "/situations?show=bills", "/situations/dent_after_move", "/situations/buyout", "/agreement",
+]
+
+test "the example's neighbors settle each point in turn, and can then sign" {
+  set_time_limit(120s)
+  tab = open_tab("/")
+  tab.click("Try the example")
+  tab.click("Work through them")
+  tab.click(css("#finding-tow a"))
+  tab.click(css("[data-choice=breakdown_by_miles]"))
+  tab.click("Back to “Stranded 90 miles from home”")
+
+  // That answer leaves out a driver's mistakes, so the wrong fuel is no longer in dispute.
+  tab.click("Next open situation")
+  tab.click("Add a term for a lost key")
+  tab.click("The owner who had the car pays for a lost key.")
+  tab.click("Add this term")
+
+  // The second choice, about a guest's damage, settles two situations.
+  for _ in 0..2 {
+    tab.click("Next open situation")
+    tab.click(css(".offer:last-child button"))
+  }
+
+  tab.click("Next open situation")
+  tab.click("What happens to their jobs?")
+  tab.click(css("[data-choice=handover_turns]"))
+  tab.click("Back to “Renewal time, with one owner gone”")
+  tab.click("Next open situation")
+  tab.click("Add a term for changing the title when an owner leaves")
+  tab.click("We take turns changing the title when an owner leaves.")
+  tab.click("Add this term")
+
+  tab.click("Read the agreement")
+  expect tab.is_visible("Ready to sign.")
+  clauses = tab.texts(css(".clauses span"))
+  expect clauses.size == 24
+  expect clauses[15]
+    == "The owner who lends the car pays for the guest's fuel, tickets, cleaning and damage."
+  expect clauses[17..19] == [
+    "For a guest's fuel, term 16 applies and term 5 doesn't.",
+    "For damage done by a guest, term 16 applies and term 11 doesn't.",
+  ]
+}
+
+test "changing an answer after a choice was made takes the agreement back to a draft" {
+  tab = open_with(finished(example_form()), "/questions?topic=damage")
+  expect tab.count(css("nav .badge")) == 0
+  tab.click(css("[data-choice=damage_driver]"))
+  tab.click("Agreement")
+  expect tab.count(css(".signatures")) == 0 and tab.count(css(".unsettled li")) == 2
+}
+
+test "the largest figures are divided to the cent in a browser too" {
+  var form = example_form()
+  for seat in 0..3 {
+    form.change_neighbor(seat, details => details.paid_in = 1_000_000)
+  }
+
+  form.change_neighbor(3, details => details.paid_in = 0)
+  tab = open_with(form, "/situations/yearly_bills")
+  tab.type("Insurance premium ($)", "10,000,000")
+  expect tab.texts(css("#finding-insurance li"))
+    == ["Ana $3,333,333.34", "Ben $3,333,333.33", "Cleo $3,333,333.33", "In all $10,000,000.00"]
+}
+
+test "every screen fits a phone, with six neighbors and a long name" {
+  set_time_limit(120s)
+  var form = example_form()
+  for _ in 0..2 { form.add_neighbor() }
+  form.change_neighbor(1, details => details.name = "W".repeat(40))
+  tab = open_with(form, "/")
+  tab.resize(360, 740)
+  for address in screens {
+    tab.visit(address)
+    expect (address, tab.overflows_horizontally(css("html"))) == (address, false)
+  }
+}
+
+test "an address that leads nowhere says so" {
+  for address in ["/nowhere", "/situations/flood"] {
+    expect open_tab(address).is_visible("There's nothing at this address")
+  }
+
+  for number in [0, 1, Int.max_value()] {
+    expect open_tab("/situations/kept/{number}").count(css(".playthrough")) == 0
+  }
+}
+
+test "nothing that's done at random breaks the page" {
+  set_time_limit(120s)
+  address = each("/neighbors", "/questions", "/situations/dent_after_move")
+  open_with(example_form(), address).run_random_steps(40)
+}
