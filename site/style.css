@@ -15,6 +15,8 @@ h2 { font: 700 1.4rem / 1.2 var(--font-heading) }
 /* The layouts space these with gaps. */
 h1, h2, h3, p { margin-block: 0 }
 
+hgroup p { margin-top: 0.4rem }
+
 input:user-invalid { border-color: var(--destructive) }
 
 .brand { font-family: var(--font-heading); font-size: 1.15rem }
@@ -33,6 +35,8 @@ nav .badge { background: var(--warning-soft); color: var(--warning); font-weight
 /* The way onward is at the bottom right of each screen, so notices keep to the left. */
 .toasts { --toasts-inset: auto auto 1rem 1rem }
 
+.example-note { padding: 0.4rem 1rem; background: var(--selected); font-size: 0.9rem; text-align: center }
+
 @media print {
-  .shell > header { display: none }
+  .shell > header, .example-note { display: none }
 }

@@ -11,7 +11,7 @@ const screens = [
   "/situations?show=bills", "/situations/dent_after_move", "/situations/buyout", "/agreement",
 ]
 
-test "the example's neighbors settle each point in turn, and can then sign" {
+test "the example's neighbors settle each point in turn, until the agreement is complete" {
   set_time_limit(120s)
   tab = open_tab("/")
   tab.click("Try the example")
@@ -42,7 +42,8 @@ test "the example's neighbors settle each point in turn, and can then sign" {
   tab.click("Add this term")
 
   tab.click("Read the agreement")
-  expect tab.is_visible("Ready to sign.")
+  expect tab.is_visible("If this were your own, it would be ready to sign.")
+  expect tab.count(css(".signatures b")) == 4 and tab.has_text(css(".stamp"), "Example")
   clauses = tab.texts(css(".clauses span"))
   expect clauses.size == 24
   expect clauses[15]

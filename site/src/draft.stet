@@ -1,8 +1,10 @@
 // The form that the neighbors are working on, which is saved in the browser. Other files can read
 // it, and change it only through the functions here.
+import router
 import storage
 import extra/undo
 import widgets/dialog
+import ./rules/example { example_form }
 import ./rules/form { Form }
 import ./rules/trial
 
@@ -32,7 +34,7 @@ pub fn change(make_change: pure fn(edit Form), field: Text? = none) {
 
 // Asks first if there's anything to lose, and gives false if the neighbors keep what they have.
 pub fn replace_with(take other: Form, question: Str) -> Bool {
-  if not @is_blank and @form != other {
+  if not @is_blank and @form != example_form() and @form != other {
     detail = "That takes the place of the form that's in this browser now."
     is_sure =
       await dialog.confirm(question, detail: detail, accept: "Replace it", is_destructive: true)
@@ -41,6 +43,12 @@ pub fn replace_with(take other: Form, question: Str) -> Bool {
 
   change(it => it = copy other)
   true
+}
+
+pub action start_afresh() {
+  skip if running
+
+  if await replace_with(Form.blank(), "Start with a blank form?") { router.push("/neighbors") }
 }
 
 pub fn step_back() {

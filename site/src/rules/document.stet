@@ -15,6 +15,8 @@ pub const about_examples = "These add no terms. They show how the terms above wo
 pub data Section { key topic: Topic, clauses: List<Clause> }
 
 pub data Document {
+  // This says why the document isn't for signing, if it isn't.
+  stamp: Text?,
   opening: Text,
   owners: List<Text>,
   sections: List<Section>,
@@ -28,6 +30,9 @@ pub fn draw_up(form: Form, trial: Trial) -> Document {
   // There's nowhere to sign until the neighbors have closed every gap and made every choice.
   claim result.signers.is_empty() or trial.is_settled()
 
+  // The example's terms can't be passed off as the neighbors' own.
+  claim result.stamp is not none or (trial.is_settled() and not form.is_example)
+
   // Every clause that's printed is one of the neighbors' own.
   claim every section in result.sections {
     every clause in section.clauses { clauses(form).has(clause) }
@@ -35,13 +40,16 @@ pub fn draw_up(form: Form, trial: Trial) -> Document {
 
   names = form.neighbors.all.map(neighbor => neighbor.name())
   car = unicode.trim(form.car)
+  is_complete = can_be_signed(form, trial)
+  kind = if form.is_example { "Example" } else { "Draft" }
   Document {
+    stamp: if is_complete and not form.is_example { none } else { "{kind}, not for signing" },
     opening: "Between {listed(names)}, about {if car.is_empty() { "the car that we share" } else { "our car: {car}" }}.",
     owners: form.neighbors.all.filter_map(neighbor => figures_of(neighbor)),
     sections: by_topic(clauses(form)),
     unsettled: unsettled(trial),
     examples: examples(form, trial),
-    signers: if can_be_signed(form, trial) { names } else { [] },
+    signers: if is_complete { names } else { [] },
   }
 }
 
@@ -81,7 +89,7 @@ pub fn Document.is_draft(self) -> Bool { @signers.is_empty() }
 
 pub fn Document.as_text(self) -> Text {
   var blocks: List<Text> = [
-    if @is_draft() { "{title} (draft, not for signing)" } else { title },
+    if @stamp is some(stamp) { "{title} ({stamp.lower_ascii()})" } else { title },
     @opening,
   ]
   if not @owners.is_empty() { blocks.push(@owners.join("\n")) }

@@ -20,6 +20,7 @@ const chosen: [Choice] = [
 
 pub fn example_form() -> Form {
   var form = Form.blank()
+  form.is_example = true
   form.car = "2021 Honda Fit"
   for seat, person in people { form.change_neighbor(seat, details => details = person) }
   for choice in chosen { form.adopt(:answer(Answer { choice })) }

@@ -5,12 +5,14 @@ import ./neighbors { Details, Neighbors }
 import ./stories { Situation }
 import ./terms { Term, Terms }
 
-// `what_ifs` are the situations that the neighbors have made for themselves.
+// `what_ifs` are the situations that the neighbors have made for themselves. `is_example` marks a
+// form that began as the example, whose answers were somebody else's.
 pub type Form {
   pub car: Text,
   pub readonly neighbors: Neighbors,
   pub readonly terms: Terms,
   pub readonly what_ifs: List<Situation>,
+  pub is_example: Bool = false,
 }
   // Nothing is left to someone who isn't on the form.
   claim every term in @terms.all { is_within(term.named_seat(), @neighbors) }

@@ -48,6 +48,8 @@ view Readiness() {
       "You can sign once you've " <a href="/situations">"settled what's open"</a> "."
     } else if not draft.form.neighbors.can_be_told_apart() {
       "You can sign once " <a href="/neighbors">"each of you has a different name"</a> "."
+    } else if draft.form.is_example {
+      <strong class="success">"If this were your own, it would be ready to sign."</strong>
     } else {
       <strong class="success">"Ready to sign."</strong>
     }
@@ -56,7 +58,7 @@ view Readiness() {
 
 view Paper(document: Document) {
   <article class="paper">
-    if document.is_draft() { <p class="stamp">"Draft, not for signing"</p> }
+    if document.stamp is some(stamp) { <p class="stamp">{stamp}</p> }
     <h1>{title}</h1>
     <p class="opening">{document.opening}</p>
     <ul class="owners">

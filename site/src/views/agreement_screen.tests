@@ -32,7 +32,9 @@ test "a draft lists what's open, and can't be signed" {
 }
 
 test "a finished agreement can be signed, and its examples have the right figures" {
-  tab = open_with(finished(example_form()), "/agreement")
+  var form = finished(example_form())
+  form.is_example = false
+  tab = open_with(form, "/agreement")
   expect tab.is_visible("Ready to sign.") and tab.count(css(".stamp")) == 0
   expect tab.texts(css(".signatures b")) == ["Ana", "Ben", "Cleo", "Dev"]
   steps = tab.texts(css(".example li"))

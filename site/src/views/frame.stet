@@ -55,6 +55,12 @@ pub view Frame(children: view()) {
         </button>
       </div>
     </header>
+    if draft.form.is_example {
+      <p class="example-note">
+        "This is the example, with somebody else's answers. "
+        <button class="link" on.click={draft.start_afresh()}>"Start your own"</button>
+      </p>
+    }
     if draft.is_unreadable {
       <p class="alert warning unreadable" role="alert">
         "The form that was saved in this browser can't be read, so this one is blank."

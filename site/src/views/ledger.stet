@@ -29,7 +29,7 @@ fn entries(trial: Trial) -> List<Entry> {
 
 // A payer's column is named by the position of their share.
 fn columns_for(payers: [Text]) -> List<data_table.Column> {
-  [data_table.column("item", "What", cell_class: "wrap")]
+  [data_table.column("item", "What", width: 330, cell_class: "wrap")]
     + List.filled_by(
       payers.size,
       i => data_table.column("{i}", payers[i], numeric: true, has_data: false),

@@ -7,6 +7,7 @@
 
 .questions { display: grid; grid-template-columns: minmax(0, 1fr); gap: 2rem }
 .count { margin-inline-start: 0.35em; font-variant-numeric: tabular-nums }
+main :global([role=tablist]) { flex-wrap: wrap; row-gap: 0 }
 h1 { outline: none }
 
 aside { position: sticky; top: 4.5rem; max-height: calc(100dvh - 5rem); overflow-y: auto }
@@ -29,4 +30,7 @@ aside ul { display: grid; gap: 0.6rem; margin: 0.6rem 0 0; padding: 0; list-styl
 @media (max-width: 58rem) {
   .topic { grid-template-columns: minmax(0, 1fr) }
   aside { position: static; max-height: none }
+
+  /* On a phone the steps are along the bottom. */
+  .way-back { bottom: 4.25rem; padding: 0.5rem 0.9rem; font-size: 0.9rem }
 }

@@ -21,6 +21,7 @@ test "a link carries the agreement to another browser, which takes it only when 
 
 test "a saved file brings the form back after starting over, and a wrong file changes nothing" {
   tab = open_with(example_form(), "/neighbors")
+  tab.type("The car", "Our own Fit")
   tab.click("Share")
   tab.click("Save a file")
   tab.click("Start over")

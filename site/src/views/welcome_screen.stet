@@ -21,10 +21,14 @@ pub view WelcomeScreen() at "/" in Frame {
           "Answer some questions with your neighbors. We'll run your answers through fifteen awkward situations, find the bills and the jobs that nobody has accepted, and write up what you decide."
         </p>
         <div class="row">
-          <a class="button primary" href="/neighbors">
-            if draft.is_blank { "Start your agreement" } else { "Go on with your agreement" }
+          <button class="primary" on.click={begin()}>
+            if draft.is_blank or draft.form.is_example {
+              "Start your agreement"
+            } else {
+              "Go on with your agreement"
+            }
             <Icon name={icons.arrow_right}/>
-          </a>
+          </button>
           <button on.click={open_example()}>"Try the example"</button>
         </div>
         <small class="muted">
@@ -47,6 +51,10 @@ pub view WelcomeScreen() at "/" in Frame {
       </li>
     </ol>
   </main>
+}
+
+fn begin() {
+  if draft.form.is_example { draft.start_afresh() } else { router.push("/neighbors") }
 }
 
 action open_example() {

@@ -32,3 +32,14 @@ test "the example replaces a form that's been begun only if that's confirmed, an
   tab.click("Undo")
   expect tab.value("Name of neighbor 1") == "Zoe"
 }
+
+test "starting an agreement after a look at the example keeps none of its answers" {
+  for start in ["Start your agreement", "Start your own"] {
+    tab = open_tab("/")
+    tab.click("Try the example")
+    tab.click("Shared Car Agreement")
+    tab.click(start)
+    tab.click("Agreement")
+    expect tab.count(css(".clauses")) == 0 and tab.count(css(".example-note")) == 0
+  }
+}
