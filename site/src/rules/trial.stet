@@ -26,7 +26,11 @@ pub fn Outcome.open_points(self) -> Int { @findings.count(finding => not finding
 
 fn Outcome.questions_raised(self) -> Int { @findings.sum(finding => finding.questions.size) }
 
-pub fn Outcome.is_settled(self) -> Bool { @findings.all(finding => finding.is_settled()) }
+pub fn Outcome.is_settled(self) -> Bool {
+  claim result == not @findings.any(finding => finding.verdict is :gap | :contradiction)
+
+  @findings.all(finding => finding.is_settled())
+}
 
 // Some problems appear only when it's a certain neighbor who drives or moves, such as the one who
 // does the paperwork. So a story is tried with every cast, and the one that goes worst is kept.
