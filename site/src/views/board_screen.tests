@@ -49,3 +49,8 @@ test "a question shows the contradictions that its answer is part of, as it's gi
   expect tab.texts(css("#question-tickets .trouble a")) == ["A cousin borrows it for the weekend"]
   expect tab.texts(css("aside h3")) == ["Back from the coast on fumes"]
 }
+
+test "a card names whoever has a job or a whole bill" {
+  tab = open_with(example_form(), "/questions?topic=guests")
+  expect tab.texts(css("aside .doer")) == ["Ana", "Ana", "Cleo", "Cleo"]
+}

@@ -64,3 +64,12 @@ test "two tabs add to one form, and neither can undo the other's work" {
   expect first.texts(css(".nameplate"))[..2] == ["Ana", "Ben"]
   expect first.is_disabled("Undo")
 }
+
+test "a neighbor's figures are printed in the agreement" {
+  tab = open_tab("/neighbors")
+  tab.type("Miles a month for Neighbor 2", "1,250")
+  tab.type("Money put in by Neighbor 2", "40")
+  tab.click("Agreement")
+  expect tab.texts(css(".owners li"))
+    == ["Neighbor 2 put in $40.00 and expects to drive 1,250 miles a month."]
+}

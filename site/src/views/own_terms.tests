@@ -52,3 +52,12 @@ test "a half-written term waits under its topic" {
   tab.click(css("[role=tab]:nth-child(5)"))
   expect tab.value("A term in your own words") == "No dogs"
 }
+
+test "taking out a choice keeps both answers, and brings their contradiction back" {
+  tab = open_with(example_form(), "/situations/wrong_fuel")
+  tab.click(css(".offer:first-child button"))
+  tab.visit("/questions?topic=damage")
+  expect tab.count(css(".trouble a", text: "Diesel in the gas tank")) == 0
+  tab.click(css("#own-terms li button"))
+  expect tab.count(css(".trouble a", text: "Diesel in the gas tank")) == 1
+}

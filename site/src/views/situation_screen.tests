@@ -64,3 +64,22 @@ test "a split by miles asks for the miles that are missing" {
   tab.click("Miles a month")
   expect tab.address() == "/neighbors"
 }
+
+test "the car is parked at the driver's house" {
+  tab = open_with(example_form(), "/situations/dent_after_move")
+  expect tab.attribute(css(".car"), "style")?.contains("62%") == true
+}
+
+test "a buyout's bill is the leaver's part, and not the whole car's worth" {
+  tab = open_with(example_form(), "/situations/buyout")
+  expect tab.has_text(css(".story"), "The car is now worth $12,600.00.")
+  expect tab.texts(css(".bill")) == ["$4,200.00"]
+}
+
+test "the way back counts what's still open in its situation" {
+  tab = open_with(Form.blank(), "/situations/road_trip")
+  tab.click("Who pays for fuel?")
+  expect tab.texts(css(".way-back .badge")) == ["3 gaps"]
+  tab.click(css("[data-choice=fuel_driver]"))
+  expect tab.texts(css(".way-back .badge")) == ["2 gaps"]
+}
