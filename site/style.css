@@ -38,5 +38,6 @@ nav .badge { background: var(--warning-soft); color: var(--warning); font-weight
 .example-note { padding: 0.4rem 1rem; background: var(--selected); font-size: 0.9rem; text-align: center }
 
 @media print {
+  :root { --background: #fff }
   .shell > header, .example-note { display: none }
 }

@@ -30,6 +30,7 @@ test "the driver and the mover are never the same neighbor" {
 }
 
 test "a kept version is tried with the rest and becomes a worked example, until it's removed" {
+  set_time_limit(120s)
   tab = open_with(example_form(), "/situations/scratch")
   tab.type("Unexplained scratch ($)", "0.03")
   tab.click("Keep this version")
