@@ -1,4 +1,4 @@
-import ./form { Form, form_with }
+import ./form { Form, even_form_with, form_with }
 import ./money { Usd }
 import ./stories { Situation, cast }
 import ./terms { Addition, answer }
@@ -9,6 +9,14 @@ fn first_finding(form: Form, situation: Situation) -> Finding {
 
 fn settled_shares(finding: Finding) -> List<Usd> {
   if finding.verdict is :settled(:shares(split)) { split.shares } else { [] }
+}
+
+fn offered_shares(finding: Finding) -> List<List<Usd>> {
+  finding.offers.filter_map(offer => if offer.reading is :assigns(:shares(split)) {
+    split.shares
+  } else {
+    none
+  })
 }
 
 test "a cost that no answer covers is a gap, which leads to the questions that could cover it" {
@@ -51,4 +59,73 @@ test "an added term fills a gap, and has no special rank over a later answer" {
   expect settled_shares(first_finding(form, cast(:scratch, 0, none))) == [0, 0, 0, 430.01, 0]
   form.adopt(answer(:unexplained_equally))
   expect first_finding(form, cast(:scratch, 0, none)).verdict == :contradiction
+}
+
+test "equal guesses at the miles don't make a split by miles agree with an equal one" {
+  var form = even_form_with([:fuel_by_miles, :guest_costs_equally])
+  (weekend, quarters) = (cast(:guest_weekend, 0, none), [Usd(10.30), 10.30, 10.29, 10.29, 0])
+  finding = copy first_finding(form, weekend)
+  expect finding.verdict == :contradiction and finding.questions == [:fuel, :guest_costs]
+  expect offered_shares(finding).all(shares => shares == quarters)
+  expect settled_shares(first_finding(form, cast(:road_trip, 0, none)))
+    == [14.60, 14.59, 14.59, 14.59, 0]
+
+  form.rule(:guest_fuel, answer(:guest_costs_equally), finding.losers_to(finding.offers[1]))
+  expect settled_shares(first_finding(form, weekend)) == quarters
+  for seat, miles in [150, 420, 260, 90] {
+    form.change_neighbor(seat, details => details.monthly_miles = miles)
+  }
+
+  expect settled_shares(first_finding(form, weekend)) == quarters
+}
+
+test "miles that happen to follow the money don't make the two splits agree" {
+  var form = even_form_with([:shares_by_money, :upkeep_by_share, :moving_pays, :old_wear_everyone])
+  for seat, miles in [400, 300, 300, 200] {
+    form.change_neighbor(seat, details => details.monthly_miles = miles)
+  }
+
+  finding = first_finding(form, cast(:worn_out_after_move, 0, 3))
+  expect finding.verdict == :contradiction
+  expect offered_shares(finding).all(shares => shares == [958.45, 718.83, 718.83, 479.22, 0])
+}
+
+test "a small bill doesn't make a limit on what the driver pays agree with no limit" {
+  var form = even_form_with([])
+  form.adopt(:addition(Addition { item: :tow, party: :driver_first }))
+  form.adopt(answer(:breakdown_driver))
+  situation = cast(:breakdown, 1, none)
+  finding = copy examine(Case { form, situation, line: situation.lines[1] })
+  expect finding.verdict == :contradiction
+  expect offered_shares(finding).all(shares => shares == [0, 385, 0, 0, 0])
+
+  winner = finding.offers[each(0, 1)]
+  form.rule(:tow, winner.term, finding.losers_to(winner))
+  expect settled_shares(examine(Case { form, situation, line: situation.lines[1] }))
+    == [0, 385, 0, 0, 0]
+}
+
+test "terms that give the same shares because of the money put in agree" {
+  var form = even_form_with([:shares_by_money, :upkeep_by_share, :moving_stops, :old_wear_stayers])
+  for seat in 0..4 {
+    form.change_neighbor(seat, details => details.paid_in = 4500)
+  }
+
+  expect settled_shares(first_finding(form, cast(:worn_out_after_move, 0, 1)))
+    == [958.45, 0, 958.44, 958.44, 0]
+}
+
+test "two splits by miles among the same people agree" {
+  form = even_form_with([:upkeep_by_miles, :moving_pays, :old_wear_everyone])
+  expect settled_shares(first_finding(form, cast(:worn_out_after_move, 0, 1)))
+    == [718.84, 718.83, 718.83, 718.83, 0]
+}
+
+test "any splits agree if only one neighbor is left to pay, though blank miles are still asked for" {
+  var form = even_form_with([:upkeep_by_miles, :moving_stops, :old_wear_stayers])
+  for seat in 2..4 { form.remove_neighbor(seat) }
+  transmission = cast(:worn_out_after_move, 0, 1)
+  expect settled_shares(first_finding(form, transmission)) == [2875.33, 0, 0]
+  form.change_neighbor(0, details => details.monthly_miles = none)
+  expect first_finding(form, transmission).verdict == :gap
 }

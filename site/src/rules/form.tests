@@ -1,10 +1,22 @@
 import ./choices { Choice }
+import ./money { Usd }
 import ./neighbors { sample_neighbors }
 import ./stories { cast }
 import ./terms { Addition, Answer, answer, terms_with }
 
 pub fn form_with(choices: [Choice]) -> Form {
   Form { car: "Blue Fit", neighbors: sample_neighbors(), terms: terms_with(choices), what_ifs: [] }
+}
+
+// These neighbors all guess the same miles, so a split by miles looks like an equal one.
+pub fn even_form_with(choices: [Choice]) -> Form {
+  var form = form_with(choices)
+  for seat, dollars in [6000, 4500, 4500, 3000] {
+    form.change_neighbor(seat, details => details.paid_in = Usd.units(dollars * 100))
+    form.change_neighbor(seat, details => details.monthly_miles = 200)
+  }
+
+  form
 }
 
 pub fn naming(choice: Choice, keeper: Seat) -> Term { :answer(Answer { choice, keeper }) }
