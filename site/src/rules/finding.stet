@@ -135,3 +135,33 @@ pub fn Finding.losers_to(self, winner: Offer) -> List<Term> {
     .filter(offer => offer.is_overruled or offer.reading != winner.reading)
     .map(offer => offer.term)
 }
+
+// Whether two cases are the same but for the miles that were guessed and the bill that was made up.
+spec fn differ_only_in_guesses(case: Case, other: Case) -> Bool {
+  (people, others) = (case.form.neighbors.all, other.form.neighbors.all)
+
+  case.form.terms == other.form.terms
+    and case.line.item == other.line.item
+    and case.situation.story == other.situation.story
+    and case.situation.driver == other.situation.driver
+    and case.situation.mover == other.situation.mover
+    and people.size == others.size
+    and every i in 0..people.size {
+      people[i].seat == others[i].seat and people[i].details.paid_in == others[i].details.paid_in
+    }
+}
+
+// Once a line is settled, no other miles and no other bill make two standing terms share it out
+// differently.
+pub proof fn no_guess_hides_a_difference(case: Case, other: Case, a: Term, b: Term) {
+  require differ_only_in_guesses(case, other) and examine(case).is_settled()
+  require case.form.terms.all.has(a) and not case.form.terms.is_overruled(a, case.line.item)
+  require case.form.terms.all.has(b) and not case.form.terms.is_overruled(b, case.line.item)
+
+  claim if a.party_for(case.line.item) is some(a_party)
+      and b.party_for(case.line.item) is some(b_party)
+      and other.read(a_party) is :assigns(by_a)
+      and other.read(b_party) is :assigns(by_b) {
+    by_a == by_b
+  }
+}
