@@ -3,7 +3,7 @@ import ./choices { questions_about }
 import ./items { Party }
 import ./money { Amount }
 import ./questions { Question }
-import ./reading { Assignment, Case, Reading }
+import ./reading { Assignment, Case, Reading, agreement_is_no_luck, differ_only_in_guesses }
 import ./stories { Line }
 import ./terms { Term }
 
@@ -43,8 +43,8 @@ fn offer_of(case: Case, term: Term, party: Party) -> Offer {
 spec fn clash(a: Offer, b: Offer) -> Bool {
   not a.is_overruled
     and not b.is_overruled
-    and a.reading is :assigns(_)
-    and b.reading is :assigns(_)
+    and a.reading is :assigns(_, _)
+    and b.reading is :assigns(_, _)
     and a.reading != b.reading
 }
 
@@ -57,7 +57,16 @@ pub fn judge(offers: [Offer]) -> Verdict {
   // Nobody is given a cost or a duty unless a term says so, and no standing term says otherwise.
   claim if result is :settled(assignment) {
     offers.any(offer => not offer.is_overruled)
-      and offers.all(offer => offer.is_overruled or offer.reading == :assigns(assignment))
+      and offers.all(
+        offer => offer.is_overruled or (offer.reading is :assigns(given, _) and given == assignment)
+      )
+  }
+
+  // Standing terms that settle a line have one formula, so they don't agree just by luck.
+  claim if result is :settled(_) {
+    every a in offers {
+      every b in offers { a.is_overruled or b.is_overruled or a.reading == b.reading }
+    }
   }
 
   // A gap is only reported if no term stands, or one can't be worked out.
@@ -66,11 +75,11 @@ pub fn judge(offers: [Offer]) -> Verdict {
       or offers.any(offer => not offer.is_overruled and offer.reading is :needs(_))
   }
 
-  first = offers.first_where(offer => not offer.is_overruled and offer.reading is :assigns(_))
+  first = offers.first_where(offer => not offer.is_overruled and offer.reading is :assigns(_, _))
     else return :gap
-  :assigns(assignment) = first.reading else return :gap
+  :assigns(assignment, _) = first.reading else return :gap
   others = offers.filter(offer => not offer.is_overruled and offer.reading != first.reading)
-  if others.any(offer => offer.reading is :assigns(_)) { return :contradiction }
+  if others.any(offer => offer.reading is :assigns(_, _)) { return :contradiction }
   if others.is_empty() { :settled(assignment) } else { :gap }
 }
 
@@ -136,21 +145,6 @@ pub fn Finding.losers_to(self, winner: Offer) -> List<Term> {
     .map(offer => offer.term)
 }
 
-// Whether two cases are the same but for the miles that were guessed and the bill that was made up.
-spec fn differ_only_in_guesses(case: Case, other: Case) -> Bool {
-  (people, others) = (case.form.neighbors.all, other.form.neighbors.all)
-
-  case.form.terms == other.form.terms
-    and case.line.item == other.line.item
-    and case.situation.story == other.situation.story
-    and case.situation.driver == other.situation.driver
-    and case.situation.mover == other.situation.mover
-    and people.size == others.size
-    and every i in 0..people.size {
-      people[i].seat == others[i].seat and people[i].details.paid_in == others[i].details.paid_in
-    }
-}
-
 // Once a line is settled, no other miles and no other bill make two standing terms share it out
 // differently.
 pub proof fn no_guess_hides_a_difference(case: Case, other: Case, a: Term, b: Term) {
@@ -160,8 +154,16 @@ pub proof fn no_guess_hides_a_difference(case: Case, other: Case, a: Term, b: Te
 
   claim if a.party_for(case.line.item) is some(a_party)
       and b.party_for(case.line.item) is some(b_party)
-      and other.read(a_party) is :assigns(by_a)
-      and other.read(b_party) is :assigns(by_b) {
+      and case.read(a_party) returns _
+      and case.read(b_party) returns _
+      and other.read(a_party) returns :assigns(by_a, _)
+      and other.read(b_party) returns :assigns(by_b, _) {
     by_a == by_b
+  }
+
+  if a.party_for(case.line.item) is some(a_party) and b.party_for(case.line.item) is some(b_party) {
+    prove offers_for(case).has(offer_of(case, a, a_party))
+    prove offers_for(case).has(offer_of(case, b, b_party))
+    agreement_is_no_luck(case, other, a_party, b_party)
   }
 }

@@ -12,7 +12,7 @@ fn settled_shares(finding: Finding) -> List<Usd> {
 }
 
 fn offered_shares(finding: Finding) -> List<List<Usd>> {
-  finding.offers.filter_map(offer => if offer.reading is :assigns(:shares(split)) {
+  finding.offers.filter_map(offer => if offer.reading is :assigns(:shares(split), _) {
     split.shares
   } else {
     none
@@ -128,4 +128,21 @@ test "any splits agree if only one neighbor is left to pay, though blank miles a
   expect settled_shares(first_finding(form, transmission)) == [2875.33, 0, 0]
   form.change_neighbor(0, details => details.monthly_miles = none)
   expect first_finding(form, transmission).verdict == :gap
+}
+
+test "a refund is no made-up bill, so splits of it that come to the same cents agree" {
+  var form = even_form_with([:shares_by_money, :price_refund, :buyers_equally])
+  form.adopt(:addition(Addition { item: :buyout, party: :split(:by_share, :stayers) }))
+  form.change_neighbor(0, details => details.paid_in = 4500.01)
+  leaving = cast(:buyout, 0, 3)
+  expect settled_shares(first_finding(form, leaving)) == [1000, 1000, 1000, 0, 0]
+  form.adopt(answer(:price_market))
+  expect first_finding(form, leaving).verdict == :contradiction
+}
+
+test "there's nothing to choose about buying out someone who put nothing in" {
+  var form = even_form_with([:shares_by_money, each(:price_refund, :price_market), :buyers_equally])
+  form.adopt(:addition(Addition { item: :buyout, party: :split(:by_miles, :stayers) }))
+  form.change_neighbor(3, details => details.paid_in = 0)
+  expect settled_shares(first_finding(form, cast(:buyout, 0, 3))) == [0, 0, 0, 0, 0]
 }

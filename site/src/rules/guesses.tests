@@ -75,7 +75,7 @@ fn with_other_miles(form: Form) -> List<Form> {
 }
 
 fn assigned(case: Case, term: Term) -> Assignment? {
-  :assigns(assignment) = case.read(try term.party_for(case.line.item)) else return none
+  :assigns(assignment, _) = case.read(try term.party_for(case.line.item)) else return none
   assignment
 }
 
@@ -122,7 +122,7 @@ test "a contradiction is closed by choosing any of its sides" (seed: u32) {
         var chosen = copy form
         chosen.rule(line.item, winner.term, finding.losers_to(winner))
         expect examine(Case { form: chosen, situation, line }).verdict == match winner.reading {
-          :assigns(assignment) => :settled(assignment)
+          :assigns(assignment, _) => :settled(assignment)
           :needs(_) => :gap
         }
       }

@@ -13,7 +13,19 @@ pub type Assignment = shares(Split) | job(Seat) | turns
 // blank, or are all zero.
 pub type Need = answers(List<Question>) | figures(Basis)
 
-pub type Reading = assigns(Assignment) | needs(Need)
+// How money is shared out, with no guess in it. Ratios that always give the same shares are equal,
+// since fixed weights are in lowest terms, and `by_miles` always has two or more payers.
+pub type Ratio = fixed(List<Int>) | by_miles(absent: Seat?)
+
+// `first` shares out a bill up to the driver's limit, and `rest` whatever is above that.
+pub data Formula { first: Ratio, rest: Ratio }
+
+pub fn Formula.goes_by_miles(self) -> Bool { @first is :by_miles(_) or @rest is :by_miles(_) }
+
+// The assignment comes from the miles and the bill as entered. Those are guesses, so a reading also
+// has the formula behind it, unless no guess could change it. Terms agree if their readings are
+// equal.
+pub type Reading = assigns(Assignment, Formula?) | needs(Need)
 
 // One line of a situation, with all that's needed to work it out.
 pub data Case { form: read Form, situation: read Situation, line: Line }
@@ -22,15 +34,14 @@ pub data Case { form: read Form, situation: read Situation, line: Line }
 pub fn Case.read(self, party: Party) -> Reading {
   // A bill is never left with a guest who didn't cause it, or who won't pay. And an owner who was
   // told that they'd stop paying when they moved has no part in the usual splits.
-  claim if result is :assigns(:shares(split)) {
+  claim if result is :assigns(:shares(split), _) {
     @spares_the_absent(party, split.shares.map(share => share.units))
   }
 
   unanswered = @relies_on(party).filter(question => @form.terms.choice_for(question) is none)
   if not unanswered.is_empty() { return :needs(:answers(unanswered)) }
-  if @line.item.kind == :duty { return :assigns(@doer(party)) }
-  split = @split(party) catch need { return :needs(need) }
-  :assigns(:shares(split))
+  if @line.item.kind == :duty { return :assigns(@doer(party), none) }
+  @share_out(party) catch need { :needs(need) }
 }
 
 // Whether some shares, or weights, leave out those who mustn't be charged.
@@ -89,41 +100,61 @@ fn Case.doer(self, party: Party) -> Assignment {
 // The amount to divide. A buyout's depends on the answer about price.
 pub fn Case.bill(self) -> Amount {
   if @line.item != :buyout { return @line.figure }
-  position = @form.neighbors.all.find_where(neighbor => neighbor.seat == @situation.mover)
-    else panic("a buyout has a mover")
+  position = @leaver()
   match @form.terms.choice_for(:price) else fail Need.answers([:price]) {
     :price_market => {
-      parts =
-        divide(@line.figure, @weights_by(:by_share, :everyone)) else panic("someone owns the car")
+      parts = divide(@line.figure, @ownership()) else panic("someone owns the car")
       parts.shares[position]
     }
     else => @form.neighbors.all[position].details.paid_in else fail Need.figures(:by_money)
   }
 }
 
-fn Case.split(self, party: Party) -> Split {
-  claim if succeeds {
-    @spares_the_absent(party, result.shares.map(share => share.units))
+fn Case.leaver(self) -> Int {
+  @form.neighbors.all.find_where(neighbor => neighbor.seat == @situation.mover)
+    else panic("a buyout has a mover")
+}
+
+// Every bill is made up, except a buyout's if it's a refund, or the leaver owns none of the car.
+fn Case.is_bill_a_fact(self) -> Bool {
+  if @line.item != :buyout { return false }
+  not @is_at_market_price() or @ownership()[@leaver()] == 0
+}
+
+fn Case.share_out(self, party: Party) -> Reading {
+  claim if succeeds and result is :assigns(:shares(split), _) {
+    @spares_the_absent(party, split.shares.map(share => share.units))
   }
 
   bill = @bill()
-  divide(bill, @weights_for(party, bill)) else panic("every party has someone who pays")
+  formula = @formula_for(party)
+  split = divide(bill, @weights_for(formula, bill)) else panic("every party has someone who pays")
+  can_vary = not @is_bill_a_fact() or (bill > 0 and formula.goes_by_miles())
+  :assigns(:shares(split), if can_vary { formula } else { none })
 }
 
-fn Case.weights_for(self, party: Party, bill: Amount) -> List<Int> {
-  claim if succeeds { @spares_the_absent(party, result) }
-
-  match party {
-    :split(basis, circle) => @weights_by(basis, circle)
-    :driver => @for_driver()
-    :driver_first => {
-      first = driver_first_dollars * 100
-      if bill.units <= first { return @for_driver() }
-      blend(@for_driver(), first, @weights_by(:equally, :usual), bill.units - first)
-    }
+fn Case.formula_for(self, party: Party) -> Formula {
+  first = match party {
+    :split(basis, circle) => @ratio_by(basis, circle)
+    :driver | :driver_first => @for_driver()
     :borrower => @alone(@situation.driver)
     :named(seat) => @alone(seat)
     :turns => panic("nobody takes turns at a cost")
+  }
+
+  Formula { first, rest: if party == :driver_first { @ratio_by(:equally, :usual) } else { first } }
+}
+
+fn Case.weights_for(self, formula: Formula, bill: Amount) -> List<Int> {
+  (first, limit) = (@weights_in(formula.first), driver_first_dollars * 100)
+  if formula.rest == formula.first or bill.units <= limit { return first }
+  blend(first, limit, @weights_in(formula.rest), bill.units - limit)
+}
+
+fn Case.weights_in(self, ratio: Ratio) -> List<Int> {
+  match ratio {
+    :fixed(weights) => weights
+    :by_miles(absent) => @weigh(:by_miles, absent)
   }
 }
 
@@ -132,27 +163,42 @@ fn blend(a: [Int], a_part: Int, b: [Int], b_part: Int) -> List<Int> {
   List.filled_by(a.size, i => a[i] * a_part * b.sum() + b[i] * b_part * a.sum())
 }
 
-fn Case.alone(self, seat: Seat) -> List<Int> {
-  @form.neighbors.all.map(neighbor => if neighbor.seat == seat { 1 } else { 0 }) + [0]
+fn Case.alone(self, seat: Seat) -> Ratio {
+  :fixed(@form.neighbors.all.map(neighbor => if neighbor.seat == seat { 1 } else { 0 }) + [0])
 }
 
 // The driver, or whoever stands behind a guest who won't pay.
-fn Case.for_driver(self) -> List<Int> {
+fn Case.for_driver(self) -> Ratio {
   if not @line.item.is_caused_by_guest() { return @alone(@situation.driver) }
-  if not @is_left_unpaid(:driver) { return List.filled(@form.neighbors.all.size, 0) + [1] }
+  if not @is_left_unpaid(:driver) {
+    return :fixed(List.filled(@form.neighbors.all.size, 0) + [1])
+  }
+
   match @form.terms.choice_for(:guest_unpaid) {
     some(:guest_unpaid_host) => @alone(@situation.driver)
-    else => @weights_by(:equally, :usual)
+    else => @ratio_by(:equally, :usual)
   }
 }
 
-fn Case.weights_by(self, basis: Basis, circle: Circle) -> List<Int> {
-  claim if succeeds {
-    @spares_the_absent(:split(basis, circle), result) and result.last() == 0
-  }
+fn Case.ratio_by(self, basis: Basis, circle: Circle) -> Ratio {
+  (measure, absent) = (@measure_for(basis), @absent_from(circle))
+  weights = @weigh(measure, absent)
+  if measure != :by_miles { return :fixed(in_lowest_terms(weights)) }
 
-  measure = @measure_for(basis)
-  absent = if @includes_mover(circle) { none } else { @situation.mover }
+  // Someone who's left to pay alone pays it all, however far they drive.
+  payers = @form.neighbors.all.filter(neighbor => neighbor.seat != absent)
+  if payers is [only] { @alone(only.seat) } else { :by_miles(absent) }
+}
+
+fn in_lowest_terms(weights: [Int]) -> List<Int> {
+  var divisor = 0
+  for weight in weights { divisor = divisor.gcd(weight) }
+  weights.map(weight => weight / divisor)
+}
+
+fn Case.ownership(self) -> List<Int> { @weigh(@measure_for(:by_share), none) }
+
+fn Case.weigh(self, measure: Basis, absent: Seat?) -> List<Int> {
   weights = @form.neighbors.all.map(neighbor => if neighbor.seat == absent {
     0
   } else {
@@ -180,10 +226,105 @@ fn weight_of(neighbor: Neighbor, measure: Basis) -> Int {
   }
 }
 
+fn Case.absent_from(self, circle: Circle) -> Seat? {
+  if @includes_mover(circle) { none } else { @situation.mover }
+}
+
 fn Case.includes_mover(self, circle: Circle) -> Bool {
   match (circle, @form.terms.choice_for(:moving)) {
     (:everyone, _) | (:usual, some(:moving_pays)) => true
     (:usual, some(:moving_standing)) => @line.item.is_standing_cost()
     else => false
   }
+}
+
+// Whether two cases are the same but for the miles that were guessed and the bill that was made up.
+pub spec fn differ_only_in_guesses(case: Case, other: Case) -> Bool {
+  (people, others) = (case.form.neighbors.all, other.form.neighbors.all)
+
+  case.form.terms == other.form.terms
+    and case.line.item == other.line.item
+    and case.situation.story == other.situation.story
+    and case.situation.driver == other.situation.driver
+    and case.situation.mover == other.situation.mover
+    and people.size == others.size
+    and every i in 0..people.size {
+      people[i].seat == others[i].seat and people[i].details.paid_in == others[i].details.paid_in
+    }
+}
+
+// Parties whose readings are equal are still given the same shares under any other guesses.
+pub proof fn agreement_is_no_luck(case: Case, other: Case, a: Party, b: Party) {
+  require differ_only_in_guesses(case, other)
+
+  claim if case.read(a) returns here_a
+      and case.read(b) returns here_b
+      and here_a is :assigns(_, _)
+      and here_a == here_b
+      and other.read(a) returns :assigns(by_a, _)
+      and other.read(b) returns :assigns(by_b, _) {
+    by_a == by_b
+  }
+
+  if case.line.item.kind != :duty { shares_are_no_luck(case, other, a, b) }
+}
+
+proof fn shares_are_no_luck(case: Case, other: Case, a: Party, b: Party) {
+  require differ_only_in_guesses(case, other)
+
+  claim if case.share_out(a) returns here_a
+      and case.share_out(b) returns here_b
+      and here_a == here_b
+      and other.share_out(a) returns :assigns(by_a, _)
+      and other.share_out(b) returns :assigns(by_b, _) {
+    by_a == by_b
+  }
+
+  formula_has_no_guess(case, other, a)
+  formula_has_no_guess(case, other, b)
+  fact_has_no_guess(case, other)
+}
+
+proof fn formula_has_no_guess(case: Case, other: Case, party: Party) {
+  require differ_only_in_guesses(case, other)
+
+  claim if case.formula_for(party) returns here and other.formula_for(party) returns there {
+    here == there
+  }
+
+  ratio_has_no_guess(case, other, :equally, :usual)
+  if party is :split(basis, circle) { ratio_has_no_guess(case, other, basis, circle) }
+}
+
+proof fn ratio_has_no_guess(case: Case, other: Case, basis: Basis, circle: Circle) {
+  require differ_only_in_guesses(case, other)
+
+  claim if case.ratio_by(basis, circle) returns here
+      and other.ratio_by(basis, circle) returns there {
+    here == there
+  }
+
+  weights_have_no_guess(case, other, :equally, case.absent_from(circle))
+  weights_have_no_guess(case, other, :by_money, case.absent_from(circle))
+}
+
+proof fn weights_have_no_guess(case: Case, other: Case, measure: Basis, absent: Seat?) {
+  require differ_only_in_guesses(case, other) and measure != :by_miles
+
+  claim if case.weigh(measure, absent) returns here and other.weigh(measure, absent) returns there {
+    here == there
+  }
+}
+
+proof fn fact_has_no_guess(case: Case, other: Case) {
+  require differ_only_in_guesses(case, other)
+
+  claim if case.is_bill_a_fact() returns true
+      and case.bill() returns here
+      and other.bill() returns there {
+    here == there
+  }
+
+  weights_have_no_guess(case, other, :equally, none)
+  weights_have_no_guess(case, other, :by_money, none)
 }

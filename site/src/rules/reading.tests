@@ -9,7 +9,7 @@ fn read_in(form: Form, situation: Situation, party: Party, line: Int = 0) -> Rea
 }
 
 fn shares(choices: [Choice], situation: Situation, party: Party) -> List<Usd> {
-  :assigns(:shares(split)) = read_in(form_with(choices), situation, party) else return []
+  :assigns(:shares(split), _) = read_in(form_with(choices), situation, party) else return []
   split.shares
 }
 
@@ -78,16 +78,18 @@ test "a figure that's blank, or that's zero for all who would pay, is asked for"
     form.change_neighbor(seat, details => details.monthly_miles = 0)
   }
 
-  expect read_in(form, cast(:service, 0, none), by_miles) is :assigns(_)
+  expect read_in(form, cast(:service, 0, none), by_miles) is :assigns(_, _)
   expect read_in(form, cast(:service, 0, 3), by_miles) == :needs(:figures(:by_miles))
 }
 
 test "a job that was the mover's depends on the answer about handing over" {
   renewal = cast(:renewal_after_move, 0, 1)
-  expect read_in(form_with([]), renewal, :named(2), line: 1) == :assigns(:job(2))
+  expect read_in(form_with([]), renewal, :named(2), line: 1) == :assigns(:job(2), none)
   expect read_in(form_with([]), renewal, :named(1), line: 1) == :needs(:answers([:handover]))
-  expect read_in(form_with([:handover_keeps]), renewal, :named(1), line: 1) == :assigns(:job(1))
-  expect read_in(form_with([:handover_turns]), renewal, :named(1), line: 1) == :assigns(:turns)
+  expect read_in(form_with([:handover_keeps]), renewal, :named(1), line: 1)
+    == :assigns(:job(1), none)
+  expect read_in(form_with([:handover_turns]), renewal, :named(1), line: 1)
+    == :assigns(:turns, none)
 }
 
 test "the largest bill can pass through the limit and then an unpaid guest" {
@@ -98,6 +100,7 @@ test "the largest bill can pass through the limit and then an unpaid guest" {
     lines: [Line { item: :guest_dent, figure: 9_999_999.96 }],
   }
 
-  :assigns(:shares(split)) = read_in(form, huge, :driver_first) else panic("it should be assigned")
+  :assigns(:shares(split), _) =
+    read_in(form, huge, :driver_first) else panic("it should be assigned")
   expect split.shares == List.filled(6, Usd.units(166_666_666)) + [0]
 }

@@ -128,7 +128,7 @@ test "whatever is entered, every offer divides the whole bill, and nobody counts
   for outcome in run(form).outcomes() {
     for finding in outcome.findings {
       for offer in finding.offers {
-        :assigns(:shares(split)) = offer.reading else continue
+        :assigns(:shares(split), _) = offer.reading else continue
         expect split.shares.size == form.neighbors.all.size + 1
         expect finding.bill == split.shares.sum()
         if not finding.line.item.is_caused_by_guest()

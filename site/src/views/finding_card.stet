@@ -47,7 +47,7 @@ view Contradiction(finding: Finding, from: Story?) {
       <div class="offer">
         <Quote term={offer.term} from={from}/>
         match offer.reading {
-          :assigns(assignment) => <Assigned
+          :assigns(assignment, _) => <Assigned
             assignment={assignment}
             neighbors={draft.form.neighbors}
           />

@@ -77,7 +77,7 @@ view Teaser(form: Form) {
     for i, offer in dent.offers key i {
       <div class="offer">
         <q>{sentence(offer.term, form.neighbors)}</q>
-        if offer.reading is :assigns(assignment) {
+        if offer.reading is :assigns(assignment, _) {
           <Assigned assignment={assignment} neighbors={form.neighbors}/>
         }
       </div>
