@@ -145,6 +145,30 @@ pub fn Finding.losers_to(self, winner: Offer) -> List<Term> {
     .map(offer => offer.term)
 }
 
+// What would have to change for two terms to stop giving the same shares.
+pub table Change | phrase: Str {
+  miles | "other miles"
+  bill | "another bill"
+  both | "other miles and another bill"
+}
+
+// Why the neighbors have to choose between sides that show the same amounts. It's empty if no two
+// sides agree by luck.
+pub fn Finding.hidden_differences(self) -> List<Change> {
+  sides = @standing()
+  Change.all.filter(change => sides.any(a => sides.any(b => parted_by(a.reading, b.reading) == change)))
+}
+
+fn parted_by(a: Reading, b: Reading) -> Change? {
+  :assigns(:shares(a_split), a_formula) = a else return none
+  :assigns(:shares(b_split), b_formula) = b else return none
+  if a_split != b_split or a_formula == b_formula { return none }
+  if a_formula?.goes_by_miles() != true and b_formula?.goes_by_miles() != true { return :bill }
+
+  // No miles make a difference to a bill of nothing.
+  if a_split.bill == 0 { :both } else { :miles }
+}
+
 // Once a line is settled, no other miles and no other bill make two standing terms share it out
 // differently.
 pub proof fn no_guess_hides_a_difference(case: Case, other: Case, a: Term, b: Term) {

@@ -110,6 +110,33 @@ test "it's a contradiction just when some miles or some bill would part two term
   }
 }
 
+test "sides that look alike get a reason if they can part, and every reason is true" (seed: u32) {
+  var rng = random.new(seed)
+  form = drawn_form(edit rng)
+  forms = with_other_miles(form) + [form]
+  for story in Story.all {
+    situation = drawn_situation(story, form, edit rng)
+    for line in situation.lines {
+      case = Case { form, situation, line }
+      finding = examine(case)
+      terms = sides(finding)
+      alike = terms
+        .flat_map(a => terms.map(b => (a, b)))
+        .filter(((a, b)) => a != b and assigned(case, a) == assigned(case, b))
+      figures: List<Amount> = [line.figure, 100, max_amount]
+      changes = finding.hidden_differences()
+      expect changes.is_empty() != alike.any(((a, b)) => ever_differ(case, a, b, forms, figures))
+      for change in changes {
+        expect alike.any(((a, b)) => match change {
+          :miles => ever_differ(case, a, b, forms, [line.figure])
+          :bill => ever_differ(case, a, b, [form], figures)
+          :both => ever_differ(case, a, b, forms, figures)
+        })
+      }
+    }
+  }
+}
+
 test "a contradiction is closed by choosing any of its sides" (seed: u32) {
   var rng = random.new(seed)
   form = drawn_form(edit rng)

@@ -18,6 +18,8 @@ header h2 { flex: none; margin: 0 }
 
 q { color: var(--foreground); font: 1.02rem / 1.4 var(--font-heading) }
 
+.luck { font-weight: 600 }
+
 .offers { display: grid; grid-template-columns: repeat(auto-fit, minmax(min(15rem, 100%), 1fr)); gap: 0.75rem }
 
 .offer {

@@ -42,6 +42,12 @@ view Contradiction(finding: Finding, from: Story?) {
   <p>
     "Your answers assign this differently, so you have to choose. The one that you pick becomes the rule for {finding.line.item.phrase}, and the rest still apply to everything else."
   </p>
+  for change in finding.hidden_differences() {
+    <p class="luck">
+      if finding.standing().size == 2 { "These" } else { "Some of these" }
+      " come to the same amounts here, but they would differ with {change.phrase}."
+    </p>
+  }
   <div class="offers">
     for i, offer in finding.standing() key i {
       <div class="offer">

@@ -1,7 +1,8 @@
 import test_tabs { css }
 import ../helpers { open_with }
 import ../rules/example { example_form }
-import ../rules/form { Form }
+import ../rules/form { Form, even_form_with }
+import ../rules/trial { finished }
 
 with test_tabs
 
@@ -38,6 +39,58 @@ test "a contradiction shows both ways, and waits for a choice that can be reopen
 
   tab.click("Reopen the choice about damage done by a guest")
   expect tab.count(css(".offer")) == 2
+}
+
+test "a contradiction that equal miles would hide says why there's a choice, which becomes a clause" {
+  tab = open_with(
+    even_form_with([:fuel_by_miles, :guest_costs_equally]),
+    "/situations/guest_weekend",
+  )
+  quarters: List<Text> = ["Ana $10.30", "Ben $10.30", "Cleo $10.29", "Dev $10.29", "In all $41.18"]
+  expect tab.texts(css(".is-contradiction h2")) == ["Guest's fuel"]
+  expect tab.texts(css(".offer li")) == quarters + quarters
+  expect tab.texts(css(".offer a")) == ["Who pays for fuel?", "Who pays for what a guest runs up?"]
+  expect tab.texts(css(".luck"))
+    == ["These come to the same amounts here, but they would differ with other miles."]
+
+  tab.click("Use this one: We split a guest's fuel, tickets, cleaning and damage equally.")
+  expect tab.texts(css("#finding-guest_fuel li")) == quarters and tab.count(css(".luck")) == 0
+  tab.click("Agreement")
+  expect tab.texts(css(".clauses span"))[2]
+    == "For a guest's fuel, term 2 applies and term 1 doesn't."
+}
+
+test "a contradiction that a small bill would hide says so, until the bill shows it" {
+  tab = open_with(even_form_with([]), "/situations/breakdown")
+  tab.click("Add a term for the tow after a breakdown")
+  tab.click(
+    "Whoever was driving pays the first $500 of the cost of the tow after a breakdown. We split the rest equally."
+  )
+  tab.click("Add this term")
+  tab.click(css("#finding-breakdown a"))
+  tab.click(css("[data-choice=breakdown_driver]"))
+  tab.click("Back to “Stranded 90 miles from home”")
+  expect tab.texts(css(".offer li"))
+    == ["Dev $385.00", "In all $385.00", "Dev $385.00", "In all $385.00"]
+  expect tab.texts(css(".luck"))
+    == ["These come to the same amounts here, but they would differ with another bill."]
+
+  tab.type("Tow ($)", "700")
+  expect tab.count(css(".offer")) == 2 and tab.count(css(".luck")) == 0
+}
+
+test "terms that agree by luck are counted, and stop the signing until one is chosen" {
+  var form = finished(even_form_with([:fuel_by_miles, :guest_costs_equally]))
+  form.reopen(:guest_fuel)
+  tab = open_with(form, "/agreement")
+  expect tab.count(css(".signatures")) == 0 and tab.texts(css("nav .badge")) == ["1"]
+  expect tab.texts(css(".unsettled li"))
+    == ["A cousin borrows it for the weekend. Guest's fuel, $41.18: our terms disagree."]
+
+  tab.visit("/situations/guest_weekend")
+  tab.click(css(".offer:first-child button"))
+  tab.click("Agreement")
+  expect tab.is_visible("Ready to sign.")
 }
 
 test "a gap links to its question, and there's a way back once that's answered" {
