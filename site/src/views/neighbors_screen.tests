@@ -1,4 +1,6 @@
-import test_tabs { css, open_tab }
+import test_tabs { css, open_blank_tab, open_tab }
+import ../helpers { open_with }
+import ../rules/form { even_form_with }
 
 with test_tabs
 
@@ -72,4 +74,37 @@ test "a neighbor's figures are printed in the agreement" {
   tab.click("Agreement")
   expect tab.texts(css(".owners li"))
     == ["Neighbor 2 put in $40.00 and expects to drive 1,250 miles a month."]
+}
+
+test "money is taken with a dollar sign, and a refusal says what the field takes" {
+  tab = open_with(even_form_with([]), "/neighbors")
+  tab.type("Money put in by Ana", "$4,500.50")
+  tab.press("enter")
+  expect tab.texts(css(".total strong")) == ["$16,500.50"] and tab.count(css(".toast")) == 0
+
+  tab.type("Money put in by Ana", each("2000000", "-3", "abc"))
+  tab.press("enter")
+  expect tab.has_text(
+    css(".toast"),
+    "Money put in by Ana: Enter dollars and cents from 0 to 1,000,000.",
+  )
+  expect tab.texts(css(".total strong")) == ["$16,500.50"]
+  expect tab.value("Money put in by Ana") == "4500.50"
+}
+
+test "miles that are refused stay as they were, and the refusal says what the field takes" {
+  tab = open_with(even_form_with([]), "/neighbors")
+  tab.type("Miles a month for Ana", each("200.5", "20,001", "$200"))
+  tab.focus("The car")
+  expect tab.has_text(css(".toast"), "Miles a month for Ana: Enter whole miles from 0 to 20,000.")
+  expect tab.value("Miles a month for Ana") == "200" and tab.is_disabled("Undo")
+}
+
+test "a browser whose language has a decimal comma can use it" {
+  tab = open_blank_tab()
+  tab.set_language("de")
+  tab.visit("/neighbors")
+  tab.type("Money put in by Neighbor 1", "4500,5")
+  tab.press("enter")
+  expect tab.texts(css(".total strong")) == ["$4,500.50"]
 }

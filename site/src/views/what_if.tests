@@ -65,3 +65,26 @@ test "a bill follows each key, without rewriting what's being typed" {
   expect tab.value("Unexplained scratch ($)") == "12.5"
   expect tab.texts(css(".sum")) == ["In all $12.50"]
 }
+
+test "a bill is taken with a dollar sign" {
+  tab = open_with(example_form(), "/situations/breakdown")
+  tab.type("Tow ($)", "$700")
+  expect tab.texts(css("#finding-tow .bill")) == ["$700.00"]
+}
+
+test "a refused bill changes nothing, even if its first keys made a good one" {
+  tab = open_with(example_form(), "/situations/breakdown")
+  tab.type("Tow ($)", "2000000")
+  tab.press("0")
+  tab.press("enter")
+  expect tab.texts(css("#finding-tow .bill")) == ["$385.00"] and tab.value("Tow ($)") == "385.00"
+  expect tab.has_text(css(".toast"), "Tow ($): Enter dollars and cents from 0 to 10,000,000.")
+  expect tab.is_disabled("Keep this version")
+
+  tab.type("Tow ($)", "700")
+  tab.press("enter")
+  tab.type("Tow ($)", "7")
+  tab.press("x")
+  tab.focus("Who had the car")
+  expect tab.texts(css("#finding-tow .bill")) == ["$700.00"] and tab.count(css(".toast")) == 2
+}
