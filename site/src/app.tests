@@ -1,7 +1,10 @@
 // These go through the whole page. Each screen's own tests are beside it in views/.
-import test_tabs { css, open_tab }
+import random
+import test_tabs { BrowserTab, css, open_tab }
 import ./helpers { open_with }
 import ./rules/example { example_form }
+import ./rules/money { Usd, dollars, max_amount }
+import ./rules/stories { Story, items_in }
 import ./rules/trial { finished }
 
 with test_tabs
@@ -73,6 +76,37 @@ test "the largest figures are divided to the cent in a browser too" {
   tab.type("Insurance premium ($)", "10,000,000")
   expect tab.texts(css("#finding-insurance li"))
     == ["Ana $3,333,333.34", "Ben $3,333,333.33", "Cleo $3,333,333.33", "In all $10,000,000.00"]
+}
+
+// Tries every money field on the screen with a drawn amount, and then with a cent too much.
+fn try_money_fields(tab: BrowserTab, labels: [Text], most: Usd, edit rng: random.Rng) {
+  expect tab.count(css("input[inputmode=decimal]")) == labels.size
+  for label in labels {
+    amount = Usd.units(rng.below(most.units + 1))
+    for typed in [dollars(amount), dollars(most + 0.01)] {
+      tab.type(label, typed)
+      tab.press("enter")
+      expect (label, tab.value(label)) == (label, "{amount}")
+    }
+
+    range = "from 0 to {(most.units / 100).with_commas()}."
+    expect tab.texts(css(".toast")).any(text => text.starts_with(label) and text.contains(range))
+  }
+}
+
+test "every money field takes an amount as the page writes it, or else gives its range" {
+  set_time_limit(180s)
+  var rng = random.new(1)
+  tab = open_with(example_form(), "/neighbors")
+  owners = example_form().neighbors.all.map(neighbor => "Money put in by {neighbor.name()}")
+  try_money_fields(tab, owners, 1_000_000, edit rng)
+  for story in Story.all {
+    tab.visit("/situations/{story.name}")
+    bills = items_in(story)
+      .filter(item => item.kind != :duty)
+      .map(item => "{if item == :buyout { "The car's worth" } else { item.label }} ($)")
+    try_money_fields(tab, bills, max_amount, edit rng)
+  }
 }
 
 test "every screen fits a phone, with six neighbors and a long name" {
