@@ -4,7 +4,9 @@ pub type Usd = Decimal(2)
 
 pub const max_amount: Usd = 10_000_000
 
-pub type Amount = Usd where 0 <= it <= max_amount, "Enter an amount from 0 to 10,000,000."
+pub type Amount = Usd where 0 <= it <= max_amount
+
+pub const amount_advice = "Enter dollars and cents from 0 to 10,000,000."
 
 // A bill and what each payer owes of it. Only this file can make one, so any shares that the page
 // shows have to keep the claims below.

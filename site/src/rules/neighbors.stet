@@ -7,8 +7,11 @@ import ./money { Usd }
 pub const min_neighbors = 2
 pub const max_name_length = 40
 
-pub type Contribution = Usd where 0 <= it <= 1_000_000, "Enter an amount from 0 to 1,000,000."
-pub type Miles = Int where 0 <= it <= 20_000, "Enter whole miles, from 0 to 20,000."
+pub type Contribution = Usd where 0 <= it <= 1_000_000
+pub type Miles = Int where 0 <= it <= 20_000
+
+pub const contribution_advice = "Enter dollars and cents from 0 to 1,000,000."
+pub const miles_advice = "Enter whole miles from 0 to 20,000."
 
 // A figure that's left blank is none, so that it's asked for and never taken to be zero.
 pub data Details { name: Text = "", paid_in: Contribution? = none, monthly_miles: Miles? = none }

@@ -1,10 +1,15 @@
 // The first step: who the neighbors are, and the figures that their shares may go by.
 import icons { Icon }
+import unicode
 import widgets/toasts
 import ../draft
 import ../rules/items { Seat }
 import ../rules/money { dollars }
-import ../rules/neighbors { Details, Neighbor, max_name_length }
+import ../rules/neighbors {
+  Contribution, Details, Miles, Neighbor, contribution_advice, max_name_length, miles_advice,
+}
+import ../rules/typed { read_whole }
+import ./entries { dollars_in, refuse }
 import ./frame { Frame }
 import ./street { Street }
 
@@ -51,6 +56,23 @@ pub view NeighborsScreen() at "/neighbors" in Frame {
 
 view NeighborCard(neighbor: Neighbor, number: Int) {
   live people = draft.form.neighbors
+  live money_label = "Money put in by {neighbor.name()}"
+  live miles_label = "Miles a month for {neighbor.name()}"
+
+  fn enter_money(entry: Str) {
+    paid_in = if dollars_in(entry) is some(amount) { Contribution.of(amount) } else { none }
+    if paid_in is none and not is_cleared(entry) {
+      return refuse(@money_label, contribution_advice)
+    }
+
+    change(neighbor.seat, "money", details => details.paid_in = paid_in)
+  }
+
+  fn enter_miles(entry: Str) {
+    miles = if read_whole(entry) is some(whole) { Miles.of(whole) } else { none }
+    if miles is none and not is_cleared(entry) { return refuse(@miles_label, miles_advice) }
+    change(neighbor.seat, "miles", details => details.monthly_miles = miles)
+  }
 
   <li class="card stack seat-{neighbor.seat}">
     <label>
@@ -69,19 +91,19 @@ view NeighborCard(neighbor: Neighbor, number: Int) {
     <label>
       "Money put in, in dollars"
       <input
-        aria-label="Money put in by {neighbor.name()}"
+        aria-label={@money_label}
         inputmode="decimal"
-        value={neighbor.details.paid_in}
-        on.change={change(neighbor.seat, "money", details => details.paid_in = value)}
+        value={if neighbor.details.paid_in is some(amount) { "{amount}" } else { "" }}
+        on.change={enter_money(value)}
       />
     </label>
     <label>
       "Miles a month, roughly"
       <input
-        aria-label="Miles a month for {neighbor.name()}"
+        aria-label={@miles_label}
         inputmode="numeric"
-        value={neighbor.details.monthly_miles}
-        on.change={change(neighbor.seat, "miles", details => details.monthly_miles = value)}
+        value={if neighbor.details.monthly_miles is some(miles) { "{miles}" } else { "" }}
+        on.change={enter_miles(value)}
       />
     </label>
     if @people.can_remove() {
@@ -95,6 +117,8 @@ view NeighborCard(neighbor: Neighbor, number: Int) {
     }
   </li>
 }
+
+fn is_cleared(entry: Str) -> Bool { unicode.trim(entry).is_empty() }
 
 fn change(seat: Seat, field: Str, make_change: pure fn(edit Details)) {
   draft.change(form => form.change_neighbor(seat, make_change), field: "{field} {seat}")

@@ -1,8 +1,9 @@
 // Controls that recast a situation, or change its bills.
 import icons { Icon }
 import ../draft
-import ../rules/money { Amount }
-import ../rules/stories { Line, Situation }
+import ../rules/money { Amount, amount_advice }
+import ../rules/stories { Situation }
+import ./entries { dollars_in, refuse }
 
 pub view WhatIf(situation: Situation, on.change: Situation, children: view()) {
   live people = draft.form.neighbors
@@ -26,33 +27,49 @@ pub view WhatIf(situation: Situation, on.change: Situation, children: view()) {
         </select>
       </label>
       for position, line in situation.lines if line.item.kind != :duty key position {
-        <Figure line={line} on.change={on.change(situation.with_figure(position, value))}/>
+        <Figure situation={situation} position={position} on.change={on.change(value)}/>
       }
     </div>
     children()
   </div>
 }
 
-// The situation follows each key. The field has its own var, so that it can be blank on the way.
-view Figure(line: Line, on.change: Amount) {
-  var typed: Amount? = line.figure
+// What's being typed in a field, and the situation as it was before the first key.
+data Entry { text: Text, before: Situation }
 
-  task follow_the_line {
-    restart on line.figure
+// The situation follows each key. While the text isn't an amount, the situation is as it was.
+view Figure(situation: Situation, position: Int, on.change: Situation) {
+  var entry: Entry? = none
 
-    @typed = line.figure
+  live line = situation.lines[position]
+  live label = "{if @line.item == :buyout { "The car's worth" } else { @line.item.label }} ($)"
+
+  fn follow(text: Text) {
+    before = copy (@entry?.before else situation)
+    @entry = Entry { text, before }
+    on.change(
+      if amount_in(text) is some(bill) { before.with_figure(position, bill) } else { before }
+    )
+  }
+
+  fn finish() {
+    if @entry is some(entry) and amount_in(entry.text) is none { refuse(@label, amount_advice) }
+    @entry = none
   }
 
   <label>
-    if line.item == :buyout { "The car's worth ($)" } else { "{line.item.label} ($)" }
+    {@label}
     <input
       inputmode="decimal"
-      value={edit @typed}
-      on.input={if @typed is some(amount) { on.change(amount) }}
-      on.blur={@typed = line.figure}
+      value={@entry?.text else "{@line.figure}"}
+      on.input={follow(value)}
+      on.keydown.enter={finish()}
+      on.blur={finish()}
     />
   </label>
 }
+
+fn amount_in(text: Str) -> Amount? { Amount.of(try dollars_in(text)) }
 
 view People() {
   for neighbor in draft.form.neighbors.all {
