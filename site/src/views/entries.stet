@@ -4,6 +4,9 @@ import widgets/toasts
 import ../rules/money { Usd }
 import ../rules/typed { read_dollars }
 
+// The label of the field that last refused an entry.
+var refused_field = ""
+
 pub fn dollars_in(entry: Str) -> Usd? {
   read_dollars(entry, has_decimal_comma: has_decimal_comma())
 }
@@ -16,7 +19,15 @@ fn has_decimal_comma() -> Bool {
   numbers.format(1.5).has(',')
 }
 
-// This is a toast so that it's still seen if the field was left for another screen.
-pub fn refuse(label: Str, advice: Str) {
-  toasts.show("{label}: {advice}", kind: :error, duration: 10s)
+// This is a toast so that it's still seen if the field was left for another screen. Only the
+// latest shows, since a pile of them would cover the fields.
+pub action refuse(label: Text, advice: Text) {
+  restart if running
+
+  @refused_field = label
+  _ = await toasts.show_with_button("{label}: {advice}", "OK", kind: :error)
+}
+
+pub fn withdraw_refusal(label: Str) {
+  if label == @refused_field { refuse.stop() }
 }

@@ -9,7 +9,7 @@ import ../rules/neighbors {
   Contribution, Details, Miles, Neighbor, contribution_advice, max_name_length, miles_advice,
 }
 import ../rules/typed { read_whole }
-import ./entries { dollars_in, refuse }
+import ./entries { dollars_in, withdraw_refusal }
 import ./frame { Frame }
 import ./street { Street }
 
@@ -62,15 +62,17 @@ view NeighborCard(neighbor: Neighbor, number: Int) {
   fn enter_money(entry: Str) {
     paid_in = if dollars_in(entry) is some(amount) { Contribution.of(amount) } else { none }
     if paid_in is none and not is_cleared(entry) {
-      return refuse(@money_label, contribution_advice)
+      return entries.refuse(@money_label, contribution_advice)
     }
 
+    withdraw_refusal(@money_label)
     change(neighbor.seat, "money", details => details.paid_in = paid_in)
   }
 
   fn enter_miles(entry: Str) {
     miles = if read_whole(entry) is some(whole) { Miles.of(whole) } else { none }
-    if miles is none and not is_cleared(entry) { return refuse(@miles_label, miles_advice) }
+    if miles is none and not is_cleared(entry) { return entries.refuse(@miles_label, miles_advice) }
+    withdraw_refusal(@miles_label)
     change(neighbor.seat, "miles", details => details.monthly_miles = miles)
   }
 

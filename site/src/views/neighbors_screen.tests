@@ -82,14 +82,21 @@ test "money is taken with a dollar sign, and a refusal says what the field takes
   tab.press("enter")
   expect tab.texts(css(".total strong")) == ["$16,500.50"] and tab.count(css(".toast")) == 0
 
-  tab.type("Money put in by Ana", each("2000000", "-3", "abc"))
+  for typed in ["2000000", "-3", "abc"] {
+    tab.type("Money put in by Ana", typed)
+    tab.press("enter")
+    expect tab.count(css(".toast")) == 1
+    expect tab.has_text(
+      css(".toast"),
+      "Money put in by Ana: Enter dollars and cents from 0 to 1,000,000.",
+    )
+    expect tab.texts(css(".total strong")) == ["$16,500.50"]
+    expect tab.value("Money put in by Ana") == "4500.50"
+  }
+
+  tab.type("Money put in by Ana", "$6,000")
   tab.press("enter")
-  expect tab.has_text(
-    css(".toast"),
-    "Money put in by Ana: Enter dollars and cents from 0 to 1,000,000.",
-  )
-  expect tab.texts(css(".total strong")) == ["$16,500.50"]
-  expect tab.value("Money put in by Ana") == "4500.50"
+  expect tab.texts(css(".total strong")) == ["$18,000.00"] and tab.count(css(".toast")) == 0
 }
 
 test "miles that are refused stay as they were, and the refusal says what the field takes" {

@@ -3,7 +3,7 @@ import icons { Icon }
 import ../draft
 import ../rules/money { Amount, amount_advice }
 import ../rules/stories { Situation }
-import ./entries { dollars_in, refuse }
+import ./entries { dollars_in, withdraw_refusal }
 
 pub view WhatIf(situation: Situation, on.change: Situation, children: view()) {
   live people = draft.form.neighbors
@@ -47,13 +47,17 @@ view Figure(situation: Situation, position: Int, on.change: Situation) {
   fn follow(text: Text) {
     before = copy (@entry?.before else situation)
     @entry = Entry { text, before }
+    withdraw_refusal(@label)
     on.change(
       if amount_in(text) is some(bill) { before.with_figure(position, bill) } else { before }
     )
   }
 
   fn finish() {
-    if @entry is some(entry) and amount_in(entry.text) is none { refuse(@label, amount_advice) }
+    if @entry is some(entry) and amount_in(entry.text) is none {
+      entries.refuse(@label, amount_advice)
+    }
+
     @entry = none
   }
 

@@ -83,8 +83,9 @@ test "a refused bill changes nothing, even if its first keys made a good one" {
 
   tab.type("Tow ($)", "700")
   tab.press("enter")
+  expect tab.count(css(".toast")) == 0
   tab.type("Tow ($)", "7")
   tab.press("x")
   tab.focus("Who had the car")
-  expect tab.texts(css("#finding-tow .bill")) == ["$700.00"] and tab.count(css(".toast")) == 2
+  expect tab.texts(css("#finding-tow .bill")) == ["$700.00"] and tab.count(css(".toast")) == 1
 }
