@@ -1,5 +1,5 @@
 import ./example { example_form }
-import ./trial { Step, after, finished }
+import ./trial { Step, after, finished, run }
 
 test "a form comes back from its link as it was" (steps: List<Step>, car: Text) {
   var form = after(steps)
@@ -23,4 +23,19 @@ test "a file that breaks a rule isn't read" {
   for (was, now) in doctored {
     expect file.contains(was) and from_file(file.replace(was, now)) is none
   }
+}
+
+// The first version of the page wrote this. Its choice leaves two terms that agree only by luck.
+const early_file = `{"car":"Blue Fit","neighbors":{"all":[{"seat":0,"details":{"name":"Ana","paid_in":6000.00,"monthly_miles":200}},{"seat":1,"details":{"name":"Ben","paid_in":4500.00,"monthly_miles":200}},{"seat":2,"details":{"name":"Cleo","paid_in":4500.00,"monthly_miles":200}},{"seat":3,"details":{"name":"Dev","paid_in":3000.00,"monthly_miles":200}}]},"terms":{"all":[{"answer":{"choice":"fuel_by_miles"}},{"answer":{"choice":"guests_banned"}},{"answer":{"choice":"guest_costs_equally"}}],"rulings":[{"item":"guest_fuel","winner":{"answer":{"choice":"fuel_by_miles"}},"loser":{"answer":{"choice":"guests_banned"}}}]},"what_ifs":[],"is_example":false}`
+
+test "an early file opens with all its terms and choices, and one more choice settles it" {
+  var form = from_file(early_file) else panic("it should open")
+  expect to_file(form) == early_file
+  fuel = copy run(form).of_story(:guest_weekend).findings[0]
+  expect fuel.verdict == :contradiction and fuel.standing().size == 2
+
+  winner = copy fuel.standing()[each(0, 1)]
+  form.rule(:guest_fuel, winner.term, fuel.losers_to(winner))
+  expect run(form).of_story(:guest_weekend).findings[0].is_settled()
+  expect form.terms.is_overruled(form.terms.all[1], :guest_fuel)
 }
