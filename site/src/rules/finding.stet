@@ -147,16 +147,18 @@ pub fn Finding.losers_to(self, winner: Offer) -> List<Term> {
 
 // What would have to change for two terms to stop giving the same shares.
 pub table Change | phrase: Str {
-  miles | "other miles"
-  bill | "another bill"
-  both | "other miles and another bill"
+  miles          | "other miles"
+  bill           | "another bill"
+  both           | "other miles and another bill"
 }
 
 // Why the neighbors have to choose between sides that show the same amounts. It's empty if no two
 // sides agree by luck.
 pub fn Finding.hidden_differences(self) -> List<Change> {
   sides = @standing()
-  Change.all.filter(change => sides.any(a => sides.any(b => parted_by(a.reading, b.reading) == change)))
+  Change.all.filter(
+    change => sides.any(a => sides.any(b => parted_by(a.reading, b.reading) == change))
+  )
 }
 
 fn parted_by(a: Reading, b: Reading) -> Change? {

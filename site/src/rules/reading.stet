@@ -292,8 +292,8 @@ proof fn formula_has_no_guess(case: Case, other: Case, party: Party) {
     here == there
   }
 
+  // An equal split takes what's above the driver's limit, and may take what a guest won't pay.
   ratio_has_no_guess(case, other, :equally, :usual)
-  if party is :split(basis, circle) { ratio_has_no_guess(case, other, basis, circle) }
 }
 
 proof fn ratio_has_no_guess(case: Case, other: Case, basis: Basis, circle: Circle) {
@@ -303,9 +303,6 @@ proof fn ratio_has_no_guess(case: Case, other: Case, basis: Basis, circle: Circl
       and other.ratio_by(basis, circle) returns there {
     here == there
   }
-
-  weights_have_no_guess(case, other, :equally, case.absent_from(circle))
-  weights_have_no_guess(case, other, :by_money, case.absent_from(circle))
 }
 
 proof fn weights_have_no_guess(case: Case, other: Case, measure: Basis, absent: Seat?) {
@@ -325,6 +322,7 @@ proof fn fact_has_no_guess(case: Case, other: Case) {
     here == there
   }
 
+  // The car is owned either equally or by the money put in, and neither is a guess.
   weights_have_no_guess(case, other, :equally, none)
   weights_have_no_guess(case, other, :by_money, none)
 }

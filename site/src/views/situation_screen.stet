@@ -59,7 +59,10 @@ view Playthrough(stop: Stop) {
         />
       }
     </div>
-    <WhatIf situation={@situation} on.change={@changed = if value == stop.outcome.situation { none } else { value }}>
+    <WhatIf
+      situation={@situation}
+      on.change={@changed = if value == stop.outcome.situation { none } else { value }}
+    >
       <div class="row">
         <button disabled={not @is_changed} on.click={keep()}>"Keep this version"</button>
         <button class="ghost" disabled={not @is_changed} on.click={@changed = none}>
