@@ -1,4 +1,6 @@
 import ./example { example_form }
+import ./form { form_with }
+import ./terms { answer }
 import ./trial { Step, after, finished, run }
 
 test "a form comes back from its link as it was" (steps: List<Step>, car: Text) {
@@ -23,6 +25,24 @@ test "a file that breaks a rule isn't read" {
   for (was, now) in doctored {
     expect file.contains(was) and from_file(file.replace(was, now)) is none
   }
+}
+
+test "a file isn't read if one of its choices has a term that doesn't cover that cost" {
+  var form = form_with([:shares_equal, :fuel_driver, :guest_costs_equally])
+  form.rule(:guest_fuel, answer(:guest_costs_equally), [answer(:fuel_driver)])
+  file = to_file(form)
+  expect from_file(file) == form
+
+  (was, now) = each(
+    (
+      `"winner":{"answer":{"choice":"guest_costs_equally"`,
+      `"winner":{"answer":{"choice":"shares_equal"`,
+    ),
+    (`"loser":{"answer":{"choice":"fuel_driver"`, `"loser":{"answer":{"choice":"shares_equal"`),
+    (`"item":"guest_fuel"`, `"item":"fuel"`),
+    (`"item":"guest_fuel"`, `"item":"guest_mess"`),
+  )
+  expect file.contains(was) and from_file(file.replace(was, now)) is none
 }
 
 // The first version of the page wrote this. Its choice leaves two terms that agree only by luck.

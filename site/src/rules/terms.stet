@@ -41,8 +41,20 @@ pub data Ruling { item: Item, winner: Term, loser: Term }
 pub Ruling is Json
 pub Term is Json
 
+// Whether the term says who answers for this item.
+pub fn Term.speaks_to(self, item: Item) -> Bool {
+  match self {
+    :answer(answer) => covers(answer.choice, item)
+    :addition(addition) => addition.item == item
+    :writing(_) => false
+  }
+}
+
 // Who the term gives this item to, or none if it says nothing about it.
 pub fn Term.party_for(self, item: Item) -> Party? {
+  claim (result is not none) == @speaks_to(item)
+  claim if result is some(party) { party.suits(item) }
+
   match self {
     :answer(answer) if not covers(answer.choice, item) => none
     :answer(answer) => if answer.keeper is some(seat) {
@@ -90,6 +102,11 @@ pub type Terms { pub readonly all: List<Term> = [], pub readonly rulings: List<R
   // A ruling never outlives either of the terms that it was about.
   // allow(slow-guard): An agreement has a few dozen terms.
   claim every ruling in @rulings { @all.has(ruling.winner) and @all.has(ruling.loser) }
+  // A ruling is between terms that both cover its item, so the one that wins has something to say.
+  // allow(slow-guard): An agreement has a few dozen terms.
+  claim every ruling in @rulings {
+    ruling.winner.speaks_to(ruling.item) and ruling.loser.speaks_to(ruling.item)
+  }
   // Rulings can't go round in a circle, since whatever wins an item never loses it.
   // allow(slow-guard): An agreement has a few dozen terms.
   claim every a in @rulings {
@@ -150,11 +167,18 @@ pub fn Terms.withdraw_naming(edit self, seat: Seat) {
   @keep_only(term => term.named_seat() != seat)
 }
 
-// Decides an item afresh. This does nothing if one of the terms has been withdrawn, as it may have
-// been in another tab.
+// Whether these are different terms of the agreement, which all cover the item. One may have been
+// withdrawn in another tab since the neighbors were asked.
+pub fn Terms.can_rule(self, item: Item, winner: Term, losers: [Term]) -> Bool {
+  @all.has(winner)
+    and winner.speaks_to(item)
+    and losers.all(loser => loser != winner and @all.has(loser) and loser.speaks_to(item))
+}
+
+// Decides an item afresh, or does nothing if there's no such choice to make.
 pub fn Terms.rule(edit self, item: Item, winner: Term, losers: [Term]) {
   claim @all == old @all
-  claim if @all.has(winner) and losers.all(loser => loser != winner and @all.has(loser)) {
+  claim if old @can_rule(item, winner, losers) {
     not @is_overruled(winner, item) and losers.all(loser => @is_overruled(loser, item))
   }
 
@@ -163,7 +187,7 @@ pub fn Terms.rule(edit self, item: Item, winner: Term, losers: [Term]) {
       or (ruling.item == item and ruling.winner == winner and losers.has(ruling.loser))
   }
 
-  if not @all.has(winner) or losers.any(loser => loser == winner or not @all.has(loser)) { return }
+  if not @can_rule(item, winner, losers) { return }
   @rulings.retain(ruling => ruling.item != item)
   @rulings.append(losers.map(loser => Ruling { item, winner, loser }))
 }

@@ -56,6 +56,18 @@ test "a ruling can't bring in a term that nobody selected" {
   expect terms == terms_with([:damage_driver])
 }
 
+test "a ruling is only made between terms that both cover its item" {
+  var terms = ruled_for_the_host()
+  terms.adopt(answer(:shares_equal))
+  before = copy terms
+  terms.rule(:guest_dent, answer(:shares_equal), [answer(:damage_driver)])
+  terms.rule(:guest_dent, answer(:damage_driver), [
+    answer(:guest_costs_host), answer(:shares_equal),
+  ])
+  terms.rule(:deductible, answer(:guest_costs_host), [answer(:damage_driver)])
+  expect terms == before
+}
+
 test "saved terms that break the rules aren't read" {
   saved = json.encode(ruled_for_the_host())
   expect json.try_decode<Terms>(saved) == ruled_for_the_host()
