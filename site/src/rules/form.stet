@@ -3,7 +3,7 @@ import json { Json }
 import ./items { Item, Seat }
 import ./neighbors { Details, Neighbors }
 import ./stories { Situation }
-import ./terms { Term, Terms }
+import ./terms { Term, Terms, ruled }
 
 // `what_ifs` are the situations that the neighbors have made for themselves. `is_example` marks a
 // form that began as the example, whose answers were somebody else's.
@@ -18,6 +18,11 @@ pub type Form {
   claim every term in @terms.all { is_within(term.named_seat(), @neighbors) }
   claim every it in @what_ifs {
     @neighbors.has(it.driver) and is_within(it.mover, @neighbors)
+  }
+  // No method, even one that's added later, brings in a term or a choice as a side effect.
+  claim every method except [adopt] { @terms.all.all(term => (old @terms.all).has(term)) }
+  claim every method except [rule] {
+    @terms.rulings.all(ruling => (old @terms.rulings).has(ruling))
   }
 
 pub Form is Json
@@ -46,8 +51,14 @@ pub fn Form.change_neighbor(edit self, seat: Seat, change: pure fn(edit Details)
 
 // A job that was the neighbor's by name becomes a gap again, and isn't passed to someone else.
 pub fn Form.remove_neighbor(edit self, seat: Seat) {
-  claim every term in @terms.all { (old @terms.all).has(term) }
-  claim every ruling in @terms.rulings { (old @terms.rulings).has(ruling) }
+  claim if old @neighbors.can_remove() {
+    not @neighbors.has(seat)
+      and @terms.all == (old @terms.all).filter(term => term.named_seat() != seat)
+      and @terms.has_what_remains_of(old @terms.rulings)
+      and @what_ifs == (old @what_ifs).filter(situation => not situation.involves(seat))
+  } else {
+    self == old self
+  }
 
   if not @neighbors.can_remove() { return }
   @terms.withdraw_naming(seat)
@@ -56,18 +67,50 @@ pub fn Form.remove_neighbor(edit self, seat: Seat) {
 }
 
 pub fn Form.adopt(edit self, term: Term) {
+  claim @terms.all.has(term) == is_within(term.named_seat(), @neighbors)
   claim every other in @terms.all { other == term or (old @terms.all).has(other) }
+  claim every other in old @terms.all { other.competes_with(term) or @terms.all.has(other) }
+  claim @terms.has_what_remains_of(old @terms.rulings)
+  claim @differs_only_in_terms(old self)
 
   if is_within(term.named_seat(), @neighbors) { @terms.adopt(term) }
 }
 
-pub fn Form.withdraw(edit self, term: Term) { @terms.withdraw(term) }
+pub fn Form.withdraw(edit self, term: Term) {
+  claim @terms.all == (old @terms.all).filter(other => other != term)
+  claim @terms.has_what_remains_of(old @terms.rulings)
+  claim @differs_only_in_terms(old self)
+
+  @terms.withdraw(term)
+}
 
 pub fn Form.rule(edit self, item: Item, winner: Term, losers: [Term]) {
+  claim @terms.all == old @terms.all
+  claim if old @terms.can_rule(item, winner, losers) {
+    @terms.rulings == ruled(old @terms.rulings, item, winner, losers)
+  } else {
+    @terms.rulings == old @terms.rulings
+  }
+
+  claim @differs_only_in_terms(old self)
+
   @terms.rule(item, winner, losers)
 }
 
-pub fn Form.reopen(edit self, item: Item) { @terms.reopen(item) }
+pub fn Form.reopen(edit self, item: Item) {
+  claim @terms.all == old @terms.all
+  claim @terms.rulings == (old @terms.rulings).filter(ruling => ruling.item != item)
+  claim @differs_only_in_terms(old self)
+
+  @terms.reopen(item)
+}
+
+pub spec fn Form.differs_only_in_terms(self, other: Form) -> Bool {
+  @car == other.car
+    and @neighbors == other.neighbors
+    and @what_ifs == other.what_ifs
+    and @is_example == other.is_example
+}
 
 pub fn Form.has_cast_of(self, situation: Situation) -> Bool {
   @neighbors.has(situation.driver) and is_within(situation.mover, @neighbors)
@@ -75,12 +118,15 @@ pub fn Form.has_cast_of(self, situation: Situation) -> Bool {
 
 pub fn Form.keep(edit self, situation: Situation) {
   claim @terms == old @terms
+  claim @what_ifs.has(situation) == @has_cast_of(situation)
+  claim every other in old @what_ifs { @what_ifs.has(other) }
 
   if @has_cast_of(situation) and not @what_ifs.has(situation) { @what_ifs.push(situation) }
 }
 
 pub fn Form.forget(edit self, situation: Situation) {
   claim @terms == old @terms
+  claim @what_ifs == (old @what_ifs).filter(other => other != situation)
 
   @what_ifs.retain(other => other != situation)
 }

@@ -125,6 +125,13 @@ pub fn Terms.new() -> Terms {
 pub fn Terms.choice_for(self, question: Question) -> Choice? { @answer_to(question)?.choice }
 
 pub fn Terms.answer_to(self, question: Question) -> Answer? {
+  // It's the neighbors' own answer, and is none only if they gave none.
+  claim if result is some(answer) {
+    @all.has(:answer(answer)) and answer.choice.question == question
+  }
+
+  claim (result is none) == @all.all(term => term.question() != question)
+
   for term in @all {
     if term is :answer(answer) and answer.choice.question == question { return answer }
   }
@@ -134,6 +141,13 @@ pub fn Terms.answer_to(self, question: Question) -> Answer? {
 
 pub fn Terms.is_overruled(self, term: Term, item: Item) -> Bool {
   @rulings.any(ruling => ruling.item == item and ruling.loser == term)
+}
+
+// Whether the rulings are just those from before whose terms are both still here.
+pub spec fn Terms.has_what_remains_of(self, before: [Ruling]) -> Bool {
+  @rulings.all(ruling => before.has(ruling)) and every ruling in before {
+    @rulings.has(ruling) == (@all.has(ruling.winner) and @all.has(ruling.loser))
+  }
 }
 
 // Keeps the terms that pass a test, and the rulings between those.
@@ -146,7 +160,7 @@ pub fn Terms.adopt(edit self, term: Term) {
   claim @all.has(term)
   claim every other in @all { other == term or (old @all).has(other) }
   claim every other in old @all { other.competes_with(term) or @all.has(other) }
-  claim every ruling in @rulings { (old @rulings).has(ruling) }
+  claim @has_what_remains_of(old @rulings)
 
   if @all.has(term) { return }
   @keep_only(other => not other.competes_with(term))
@@ -155,14 +169,14 @@ pub fn Terms.adopt(edit self, term: Term) {
 
 pub fn Terms.withdraw(edit self, term: Term) {
   claim @all == (old @all).filter(other => other != term)
-  claim every ruling in @rulings { (old @rulings).has(ruling) }
+  claim @has_what_remains_of(old @rulings)
 
   @keep_only(other => other != term)
 }
 
 pub fn Terms.withdraw_naming(edit self, seat: Seat) {
   claim @all == (old @all).filter(term => term.named_seat() != seat)
-  claim every ruling in @rulings { (old @rulings).has(ruling) }
+  claim @has_what_remains_of(old @rulings)
 
   @keep_only(term => term.named_seat() != seat)
 }
@@ -175,11 +189,20 @@ pub fn Terms.can_rule(self, item: Item, winner: Term, losers: [Term]) -> Bool {
     and losers.all(loser => loser != winner and @all.has(loser) and loser.speaks_to(item))
 }
 
+// The rulings about other items are left alone, and this item has one for each loser.
+pub spec fn ruled(before: [Ruling], item: Item, winner: Term, losers: [Term]) -> [Ruling] {
+  before.filter(ruling => ruling.item != item) + losers.map(loser => Ruling { item, winner, loser })
+}
+
 // Decides an item afresh, or does nothing if there's no such choice to make.
 pub fn Terms.rule(edit self, item: Item, winner: Term, losers: [Term]) {
   claim @all == old @all
   claim if old @can_rule(item, winner, losers) {
-    not @is_overruled(winner, item) and losers.all(loser => @is_overruled(loser, item))
+    @rulings == ruled(old @rulings, item, winner, losers)
+      and not @is_overruled(winner, item)
+      and losers.all(loser => @is_overruled(loser, item))
+  } else {
+    @rulings == old @rulings
   }
 
   claim every ruling in @rulings {
