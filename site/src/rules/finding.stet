@@ -3,9 +3,12 @@ import ./choices { questions_about }
 import ./items { Party }
 import ./money { Amount }
 import ./questions { Question }
-import ./reading { Assignment, Case, Reading, agreement_is_no_luck, differ_only_in_guesses }
+import ./reading {
+  Assignment, Case, Reading, agreement_is_no_luck, differ_only_in_guesses,
+  rulings_change_no_reading,
+}
 import ./stories { Line }
-import ./terms { Term }
+import ./terms { Ruling, Term }
 
 // What one term says about a line.
 pub data Offer { term: Term, reading: Reading, is_overruled: Bool }
@@ -18,8 +21,14 @@ pub fn offers_for(case: Case) -> List<Offer> {
     if term.party_for(case.line.item) is some(party) { result.has(offer_of(case, term, party)) }
   }
 
+  claim result.map(offer => offer.term)
+    == case.form.terms.all.filter(term => term.speaks_to(case.line.item))
+
+  // What a term offers is what its own party comes to.
   claim every offer in result {
-    case.form.terms.all.has(offer.term) and offer.term.party_for(case.line.item) is not none
+    case.form.terms.all.has(offer.term)
+      and offer.term.party_for(case.line.item) is some(party)
+      and offer.reading == case.read(party)
   }
 
   // Only the neighbors' own ruling sets a term aside.
@@ -139,6 +148,21 @@ pub fn Finding.standing(self) -> List<Offer> { @offers.filter(offer => not offer
 
 // The terms to set aside if the neighbors choose this offer. One that agrees with it can stay.
 pub fn Finding.losers_to(self, winner: Offer) -> List<Term> {
+  // Every other term that says something else is set aside, and one that was already stays so.
+  claim every offer in @offers {
+    if offer.term != winner.term and (offer.is_overruled or offer.reading != winner.reading) {
+      result.has(offer.term)
+    }
+  }
+
+  // The neighbors don't lose the term that they chose, or a standing one that says the same.
+  claim every term in result {
+    term != winner.term
+      and @offers.any(
+        offer => offer.term == term and (offer.is_overruled or offer.reading != winner.reading)
+      )
+  }
+
   @offers
     .filter(offer => offer.term != winner.term)
     .filter(offer => offer.is_overruled or offer.reading != winner.reading)
@@ -191,5 +215,52 @@ pub proof fn no_guess_hides_a_difference(case: Case, other: Case, a: Term, b: Te
     prove offers_for(case).has(offer_of(case, a, a_party))
     prove offers_for(case).has(offer_of(case, b, b_party))
     agreement_is_no_luck(case, other, a_party, b_party)
+  }
+}
+
+// Choosing a side as the page does is never refused, and settles the line as that side showed it.
+pub fn choosing_settles(case: Case, winner: Offer) -> Bool {
+  claim result
+
+  before = examine(case)
+  if not before.offers.has(winner) { return true }
+  :assigns(assignment, _) = winner.reading else return true
+  losers = before.losers_to(winner)
+  prove case.form.terms.can_rule(case.line.item, winner.term, losers)
+  var form = copy case.form
+  form.rule(case.line.item, winner.term, losers)
+  chosen = Case { form, situation: case.situation, line: case.line }
+  after = examine(chosen)
+  prove not form.terms.is_overruled(winner.term, case.line.item)
+  prove losers.all(loser => form.terms.is_overruled(loser, case.line.item))
+  prove every offer in after.offers {
+    before.offers.any(was => was.term == offer.term and was.reading == offer.reading)
+  } by {
+    if offer.term.party_for(case.line.item) is some(party) {
+      rulings_change_no_reading(case, chosen, party)
+      prove before.offers.has(offer_of(case, offer.term, party))
+    }
+  }
+
+  prove every offer in after.offers { offer.is_overruled or offer.reading == winner.reading }
+  prove after.offers.map(offer => offer.term).has(winner.term)
+  prove after.offers.any(offer => offer.term == winner.term and not offer.is_overruled)
+  after.verdict == :settled(assignment)
+}
+
+// Where the agreement says that a term applies to a cost, that cost is never settled another way.
+pub proof fn the_chosen_term_applies(case: Case, ruling: Ruling) {
+  require case.form.terms.rulings.has(ruling) and ruling.item == case.line.item
+
+  claim ruling.winner.party_for(ruling.item) is not none
+  claim if examine(case) returns finding
+      and finding.verdict is :settled(assignment)
+      and ruling.winner.party_for(ruling.item) is some(party)
+      and case.read(party) returns reading {
+    reading is :assigns(given, _) and given == assignment
+  }
+
+  if examine(case) returns finding {
+    prove finding.offers.map(offer => offer.term).has(ruling.winner)
   }
 }

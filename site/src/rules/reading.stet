@@ -326,3 +326,16 @@ proof fn fact_has_no_guess(case: Case, other: Case) {
   weights_have_no_guess(case, other, :equally, none)
   weights_have_no_guess(case, other, :by_money, none)
 }
+
+// A choice between terms changes which of them stand, and not what any of them comes to.
+pub proof fn rulings_change_no_reading(case: Case, other: Case, party: Party) {
+  require case.form.terms.all == other.form.terms.all
+  require case.form.neighbors == other.form.neighbors
+  require case.situation == other.situation and case.line == other.line
+
+  claim if case.read(party) returns here and other.read(party) returns there { here == there }
+
+  prove every question: Question {
+    case.form.terms.choice_for(question) == other.form.terms.choice_for(question)
+  }
+}
