@@ -17,7 +17,7 @@ const guesses: [Miles] = [200, 200, 200, 201, 300, 0]
 const bills: [Amount] = [0, 0.01, 385, 500, 500.01, 2875.33]
 
 // Every question is answered, and every item has an added term too.
-fn drawn_form(edit rng: random.Rng) -> Form {
+pub fn drawn_form(edit rng: random.Rng) -> Form {
   var form = Form.blank()
   for _ in 0..2 { form.add_neighbor() }
   for _ in 0..rng.below(5) {
@@ -44,7 +44,7 @@ fn drawn_form(edit rng: random.Rng) -> Form {
 }
 
 // As "What if…" can, this may have someone move away in any story, and changes the bills.
-fn drawn_situation(story: Story, form: Form, edit rng: random.Rng) -> Situation {
+pub fn drawn_situation(story: Story, form: Form, edit rng: random.Rng) -> Situation {
   var situation = one_of(casts(story, form.neighbors), edit rng)
   if rng.below(2) == 0 {
     situation = situation.with_mover(one_of(form.neighbors.all, edit rng).seat, form.neighbors)
@@ -57,7 +57,7 @@ fn drawn_situation(story: Story, form: Form, edit rng: random.Rng) -> Situation 
   situation
 }
 
-fn one_of<T: Copy + Owned>(options: [T], edit rng: random.Rng) -> T {
+pub fn one_of<T: Copy + Owned>(options: [T], edit rng: random.Rng) -> T {
   options[rng.below(options.size)]
 }
 
