@@ -6,6 +6,8 @@ import ./neighbors { Neighbor }
 import ./questions { Question }
 import ./stories { Line, Situation }
 
+part dues
+
 // A split has a share for each neighbor, in their order on the form, and then one for a guest.
 pub type Assignment = shares(Split) | job(Seat) | turns
 
@@ -191,9 +193,25 @@ fn Case.ratio_by(self, basis: Basis, circle: Circle) -> Ratio {
 }
 
 fn in_lowest_terms(weights: [Int]) -> List<Int> {
-  var divisor = 0
-  for weight in weights { divisor = divisor.gcd(weight) }
+  divisor = common_divisor(weights)
   weights.map(weight => weight / divisor)
+}
+
+fn common_divisor(weights: [Int]) -> Int {
+  claim weights.all(weight => divides(result, weight))
+
+  var divisor = 0
+  for at, weight in weights {
+    invariant every i in 0..at { divides(divisor, weights[i]) }
+
+    spec before = divisor
+    divisor = divisor.gcd(weight)
+    prove every i in 0..at { divides(divisor, weights[i]) } by {
+      dividing_is_passed_on(divisor, before, weights[i])
+    }
+  }
+
+  divisor
 }
 
 fn Case.ownership(self) -> List<Int> { @weigh(@measure_for(:by_share), none) }
