@@ -33,135 +33,50 @@ pub spec fn is_in_proportion(split: Split, stakes: [Int]) -> Bool {
   }
 }
 
-// A cost that's split goes by the measure that its term names, among those who take part.
-pub proof fn a_split_follows_the_stakes(case: Case, basis: Basis, circle: Circle) {
-  claim if case.read(:split(basis, circle)) returns :assigns(:shares(split), _) {
-    is_in_proportion(split, case.stakes(basis, circle))
-  }
-
-  if case.line.item.kind != :duty { shares_follow_the_stakes(case, basis, circle) }
+pub spec fn Case.all_on(self, seat: Seat) -> [Int] {
+  @form.neighbors.all.map(person => if person.seat == seat { 1 } else { 0 }) + [0]
 }
 
-proof fn shares_follow_the_stakes(case: Case, basis: Basis, circle: Circle) {
-  claim if case.share_out(:split(basis, circle)) returns :assigns(:shares(split), _) {
-    is_in_proportion(split, case.stakes(basis, circle))
+// The driver is a guest if a guest ran up the bill, and the owners stand behind one who won't pay.
+pub spec fn Case.driver_stakes(self) -> [Int] {
+  if @line.item is not :guest_fuel | :guest_ticket | :guest_mess | :guest_dent {
+    return @all_on(@situation.driver)
   }
 
-  if case.share_out(:split(basis, circle)) returns :assigns(:shares(split), _)
-      and case.ratio_by(basis, circle) returns ratio
-      and case.weights_in(ratio) returns weights {
-    ratio_follows_the_stakes(case, basis, circle)
-    prove is_in_proportion(split, weights)
-    scaling_keeps_proportion(split, weights, case.stakes(basis, circle))
+  if @situation.story != :guest_wont_pay { return @form.neighbors.all.map(_ => 0) + [1] }
+  if @form.terms.choice_for(:guest_unpaid) == :guest_unpaid_host {
+    return @all_on(@situation.driver)
   }
+
+  @stakes(:equally, :usual)
 }
 
-// Whether one list of weights is a multiple of the other.
-spec fn is_scaled(weights: [Int], stakes: [Int]) -> Bool {
-  weights.size == stakes.size
-    and stakes.sum() > 0
-    and every i in 0..stakes.size { weights[i] * stakes.sum() == stakes[i] * weights.sum() }
-}
-
-proof fn scaling_keeps_proportion(split: Split, weights: [Int], stakes: [Int]) {
-  require is_in_proportion(split, weights) and is_scaled(weights, stakes)
-
-  claim is_in_proportion(split, stakes)
-
-  prove every i in 0..stakes.size {
-    -stakes.sum()
-      < split.shares[i].units * stakes.sum() - split.bill.units * stakes[i]
-      < stakes.sum()
-  } by {
-    rescale(
-      split.shares[i].units,
-      split.bill.units,
-      weights[i],
-      weights.sum(),
-      stakes[i],
-      stakes.sum(),
-    )
+// Who a bill falls on, or the first $500 of it if that's all that the driver pays.
+pub spec fn Case.first_stakes(self, party: Party) -> [Int] {
+  match party {
+    :split(basis, circle) => @stakes(basis, circle)
+    :named(seat) => @all_on(seat)
+    :borrower => @all_on(@situation.driver)
+    :driver | :driver_first | :turns => @driver_stakes()
   }
 }
 
-proof fn rescale(share: Int, bill: Int, a: Int, a_whole: Int, b: Int, b_whole: Int) {
-  require -a_whole < share * a_whole - bill * a < a_whole
-  require b_whole > 0 and a * b_whole == b * a_whole
-
-  claim -b_whole < share * b_whole - bill * b < b_whole
-
-  prove (share * a_whole - bill * a) * b_whole == (share * b_whole - bill * b) * a_whole
+// The exact fractions of a bill, over a common denominator.
+pub spec fn Case.due(self, party: Party, cents: Int) -> [Int] {
+  if party != :driver_first or cents <= 50_000 { return @first_stakes(party) }
+  in_two_parts(@driver_stakes(), 50_000, @stakes(:equally, :usual), cents - 50_000)
 }
 
-proof fn weights_are_the_stakes(case: Case, basis: Basis, circle: Circle) {
-  claim if case.measure_for(basis) returns measure
-      and case.weigh(measure, case.absent_from(circle)) returns weights {
-    weights == case.stakes(basis, circle) and weights.sum() > 0
-  }
+pub spec fn in_two_parts(first: [Int], first_cents: Int, rest: [Int], rest_cents: Int) -> [Int] {
+  range_list(0, first.size)
+    .map(i => first[i] * first_cents * rest.sum() + rest[i] * rest_cents * first.sum())
 }
 
-proof fn ratio_follows_the_stakes(case: Case, basis: Basis, circle: Circle) {
-  claim if case.ratio_by(basis, circle) returns ratio and case.weights_in(ratio) returns weights {
-    is_scaled(weights, case.stakes(basis, circle))
+// Everyone's share is less than a cent from what's due from them, so one who has no part pays 0.
+pub proof fn each_pays_what_is_due(case: Case, party: Party) {
+  claim if case.read(party) returns :assigns(:shares(split), _) {
+    is_in_proportion(split, case.due(party, split.bill.units))
   }
 
-  weights_are_the_stakes(case, basis, circle)
-  if case.measure_for(basis) returns measure
-      and case.weigh(measure, case.absent_from(circle)) returns weights {
-    lowest_terms_are_scaled(weights)
-    people = case.form.neighbors.all
-    absent = case.absent_from(circle)
-    payers = people.filter(neighbor => neighbor.seat != absent)
-    if measure == :by_miles and payers is [only] {
-      prove every person in people { person.seat == only.seat or person.seat == absent } by {
-        prove person.seat == absent or payers.has(person)
-      }
-
-      position = people.find(only) else 0
-      prove people[position] == only
-      if case.alone(only.seat) returns :fixed(alone) {
-        only_one(weights, position)
-        only_one(alone, position)
-        prove is_scaled(alone, weights)
-      }
-    }
-  }
-}
-
-proof fn only_one(weights: [Int], position: Int) {
-  require 0 <= position < weights.size
-  require every i in 0..weights.size { i == position or weights[i] == 0 }
-
-  claim weights.sum() == weights[position]
-}
-
-proof fn lowest_terms_are_scaled(weights: [Int]) {
-  require weights.sum() > 0
-
-  claim if in_lowest_terms(weights) returns lowest { is_scaled(lowest, weights) }
-
-  if in_lowest_terms(weights) returns lowest and common_divisor(weights) returns divisor {
-    prove every i in 0..weights.size { weights[i] == lowest[i] * divisor }
-    sums_scale(lowest, weights, divisor)
-  }
-}
-
-proof fn sums_scale(small: [Int], large: [Int], factor: Int) {
-  require small.size == large.size and every i in 0..large.size { large[i] == small[i] * factor }
-
-  claim large.sum() == small.sum() * factor
-
-  if small.size > 0 { sums_scale(small[1..], large[1..], factor) }
-}
-
-spec fn divides(divisor: Int, number: Int) -> Bool {
-  number == 0 or (divisor > 0 and number % divisor == 0)
-}
-
-proof fn dividing_is_passed_on(a: Int, b: Int, c: Int) {
-  require divides(a, b) and divides(b, c)
-
-  claim divides(a, c)
-
-  if c != 0 { prove c == a * ((b / a) * (c / b)) }
+  if case.line.item.kind != :duty { shares_are_due(case, party) }
 }

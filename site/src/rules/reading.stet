@@ -7,6 +7,7 @@ import ./questions { Question }
 import ./stories { Line, Situation }
 
 part dues
+part lemmas/dues
 
 // A split has a share for each neighbor, in their order on the form, and then one for a guest.
 pub type Assignment = shares(Split) | job(Seat) | turns
