@@ -80,3 +80,81 @@ pub proof fn each_pays_what_is_due(case: Case, party: Party) {
 
   if case.line.item.kind != :duty { shares_are_due(case, party) }
 }
+
+// A buyout is a refund of what the leaver put in, or else their share of the car to within a cent.
+pub proof fn the_leaver_gets_the_agreed_price(case: Case, party: Party, position: Int) {
+  require case.line.item == :buyout and 0 <= position < case.form.neighbors.all.size
+  require case.form.neighbors.all[position].seat == case.situation.mover
+
+  spec price = case.form.terms.choice_for(:price)
+  spec owned = case.stakes(:by_share, :everyone)
+  claim if case.read(party) returns :assigns(:shares(split), _) {
+    if price == :price_refund {
+      case.form.neighbors.all[position].details.paid_in?.units == split.bill.units
+    } else {
+      price == :price_market
+        and -owned.sum()
+          < split.bill.units * owned.sum() - case.line.figure.units * owned[position]
+          < owned.sum()
+    }
+  }
+
+  weights_are_the_stakes(case, :by_share, :everyone)
+}
+
+// A job goes to the one whom its term names. If they've moved, that's up to the answer about jobs.
+pub proof fn each_job_has_its_doer(case: Case, party: Party) {
+  require case.line.item.kind == :duty
+
+  claim if case.read(party) returns :assigns(assignment, _) {
+    match party {
+      :borrower => assignment == :job(case.situation.driver)
+      :named(seat) if seat != case.situation.mover => assignment == :job(seat)
+      :named(seat) if case.form.terms.choice_for(:handover) == :handover_keeps =>
+        assignment == :job(seat)
+      else => assignment == :turns
+    }
+  }
+}
+
+// An owner who was told that they'd stop paying is charged only by a term that names them, or that
+// says that they're included.
+pub proof fn a_mover_who_stopped_pays_nothing(case: Case, party: Party, position: Int) {
+  require case.form.terms.choice_for(:moving) == :moving_stops
+  require 0 <= position < case.form.neighbors.all.size
+  require case.form.neighbors.all[position].seat == case.situation.mover
+  require party is not :split(_, :everyone)
+    and party != :named(case.form.neighbors.all[position].seat)
+
+  claim if case.read(party) returns :assigns(:shares(split), _) { split.shares[position] == 0 }
+
+  each_pays_what_is_due(case, party)
+}
+
+// A split never rests on an answer or a figure that wasn't given, and no question that has been
+// answered is asked for.
+pub proof fn nothing_is_guessed(case: Case, party: Party) {
+  spec terms = case.form.terms
+  spec people = case.form.neighbors.all
+
+  claim if case.read(party) returns :assigns(:shares(_), _) and party is :split(basis, circle) {
+    (basis != :by_share or terms.choice_for(:shares) is not none)
+      and (circle != :usual
+        or case.situation.mover is none
+        or terms.choice_for(:moving) is not none)
+      and every person in people {
+        if case.takes_part(person, circle) {
+          match basis {
+            :by_miles => person.details.monthly_miles is not none
+            :by_share if terms.choice_for(:shares) == :shares_equal => true
+            :by_share | :by_money => person.details.paid_in is not none
+            :equally => true
+          }
+        }
+      }
+  }
+
+  claim if case.read(party) returns :needs(:answers(questions)) {
+    not questions.is_empty() and questions.all(question => terms.choice_for(question) is none)
+  }
+}
