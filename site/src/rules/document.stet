@@ -30,6 +30,13 @@ pub fn draw_up(form: Form, trial: Trial) -> Document {
   // There's nowhere to sign until the neighbors have closed every gap and made every choice.
   claim result.signers.is_empty() or trial.is_settled()
 
+  // Once they have, and each has a name of their own, there's a line for every one of them.
+  claim if trial.is_settled() and form.neighbors.can_be_told_apart() {
+    result.signers == form.neighbors.all.map(neighbor => neighbor.name())
+  } else {
+    result.signers.is_empty() and result.stamp is not none
+  }
+
   // The example's terms can't be passed off as the neighbors' own.
   claim result.stamp is not none or (trial.is_settled() and not form.is_example)
 

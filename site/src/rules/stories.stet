@@ -155,21 +155,41 @@ pub fn Situation.tell(self, neighbors: Neighbors) -> Text {
   "{told} {mover} moved away last month, and hasn't been bought out."
 }
 
+// Whether the neighbor is the driver in one of these, with each of the others as the mover if the
+// story has one.
+pub spec fn has_every_turn(found: [Situation], story: Story, driver: Seat, seats: [Seat]) -> Bool {
+  if not story.needs_mover() {
+    return found.any(it => it.driver == driver and it.mover is none)
+  }
+
+  seats.all(mover => mover == driver or found.any(it => it.driver == driver and it.mover == mover))
+}
+
 // The story with each neighbor in each part. Stories start from different neighbors, so that one
 // person doesn't have all the bad luck.
 pub fn casts(story: Story, neighbors: Neighbors) -> List<Situation> {
+  spec everyone = neighbors.all.map(neighbor => neighbor.seat)
+  claim result.all(situation => situation.story == story)
+  claim every driver in everyone { has_every_turn(result, story, driver, everyone) }
+
   lines = items_in(story).map(item => Line { item, figure: usual_figure(item, neighbors.price()) })
   first = Int(story) % neighbors.all.size
   seats = (neighbors.all[first..] + neighbors.all[..first]).map(neighbor => neighbor.seat)
+  prove everyone.all(seat => seats.has(seat))
 
   var found = List<Situation>()
-  for driver in seats {
+  for done, driver in seats {
+    invariant every earlier in seats[..done] { has_every_turn(found, story, earlier, seats) }
+
     if not story.needs_mover() {
       found.push(Situation { story, driver, mover: none, lines })
       continue
     }
 
-    for mover in reverse seats {
+    for at, mover in reverse seats {
+      invariant every earlier in seats[..done] { has_every_turn(found, story, earlier, seats) }
+      invariant has_every_turn(found, story, driver, seats[at..])
+
       if mover != driver { found.push(Situation { story, driver, mover, lines }) }
     }
   }

@@ -39,6 +39,9 @@ fn hardest(form: Form, story: Story) -> Outcome {
     every situation in casts(story, form.neighbors) { try_out(form, situation).is_settled() }
   }
 
+  claim casts(story, form.neighbors).has(result.situation)
+  claim result == try_out(form, result.situation)
+
   worst_of(casts(story, form.neighbors).map(situation => try_out(form, situation)))
 }
 
@@ -46,6 +49,7 @@ fn hardest(form: Form, story: Story) -> Outcome {
 // closed.
 fn worst_of(outcomes: [Outcome]) -> Outcome {
   claim if result.is_settled() { outcomes.all(outcome => outcome.is_settled()) }
+  claim outcomes.has(result)
 
   outcomes.min_by(outcome => (-outcome.open_points(), -outcome.questions_raised()))
     else panic("every story has a cast")
@@ -66,6 +70,11 @@ pub fn run(form: Form) -> Trial {
     every situation in form.what_ifs { try_out(form, situation).is_settled() }
   }
 
+  // What's shown is a true run of each story and each kept situation, so no problem is made up.
+  claim result.stories.map(outcome => outcome.situation.story) == Story.all
+  claim result.what_ifs.map(outcome => outcome.situation) == form.what_ifs
+  claim every outcome in result.outcomes() { outcome == try_out(form, outcome.situation) }
+
   Trial {
     stories: Story.all.map(story => hardest(form, story)),
     what_ifs: form.what_ifs.map(situation => try_out(form, situation)),
@@ -77,6 +86,10 @@ pub fn Trial.outcomes(self) -> List<Outcome> { @stories + @what_ifs }
 pub fn Trial.of_story(self, story: Story) -> read Outcome { @stories[Int(story)] }
 
 pub fn Trial.is_settled(self) -> Bool {
+  claim result == every outcome in @stories + @what_ifs {
+    not outcome.findings.any(finding => finding.verdict is :gap | :contradiction)
+  }
+
   @stories.all(outcome => outcome.is_settled()) and @what_ifs.all(outcome => outcome.is_settled())
 }
 
