@@ -42,6 +42,16 @@ fn sources(terms: Terms) -> List<Source> {
   found.sorted_by(source => source.rank())
 }
 
+pub spec fn cites_its_terms(words: Str, ruling: Ruling, ordered: [Source]) -> Bool {
+  any winner in 1..=ordered.size {
+    any loser in 1..=ordered.size {
+      ordered[winner - 1] == :term(ruling.winner)
+        and ordered[loser - 1] == :term(ruling.loser)
+        and words == "For {ruling.item.phrase}, term {winner} applies and term {loser} doesn't."
+    }
+  }
+}
+
 pub fn clauses(form: Form) -> List<Clause> {
   // The agreement has no term that the neighbors didn't select or write.
   claim every clause in result {
@@ -58,6 +68,14 @@ pub fn clauses(form: Form) -> List<Clause> {
     result.any(clause => clause.source == :ruling(ruling))
   }
 
+  // A choice refers to its two terms by the numbers that they're printed under.
+  claim every i, clause in result { clause.number == i + 1 }
+  claim every clause in result {
+    if clause.source is :ruling(ruling) {
+      cites_its_terms(clause.words, ruling, result.map(other => other.source))
+    }
+  }
+
   ordered = sources(form.terms)
   List.filled_by(ordered.size, i => Clause {
     number: i + 1,
@@ -70,6 +88,8 @@ pub fn clauses(form: Form) -> List<Clause> {
 }
 
 fn ruling_sentence(ruling: Ruling, ordered: [Source]) -> Text {
+  claim cites_its_terms(result, ruling, ordered)
+
   (winner, loser) = (number_of(ruling.winner, ordered), number_of(ruling.loser, ordered))
   "For {ruling.item.phrase}, term {winner} applies and term {loser} doesn't."
 }

@@ -45,6 +45,11 @@ pub fn draw_up(form: Form, trial: Trial) -> Document {
     every clause in section.clauses { clauses(form).has(clause) }
   }
 
+  // And every one of theirs is printed.
+  claim every clause in clauses(form) {
+    result.sections.any(section => section.clauses.has(clause))
+  }
+
   names = form.neighbors.all.map(neighbor => neighbor.name())
   car = unicode.trim(form.car)
   is_complete = can_be_signed(form, trial)

@@ -19,8 +19,10 @@ const chosen: [Choice] = [
 ]
 
 pub fn example_form() -> Form {
+  claim result.is_example
+
   var form = Form.blank()
-  form.is_example = true
+  form.mark_as_example()
   form.car = "2021 Honda Fit"
   for seat, person in people { form.change_neighbor(seat, details => details = person) }
   for choice in chosen { form.adopt(:answer(Answer { choice })) }

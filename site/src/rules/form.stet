@@ -12,7 +12,7 @@ pub type Form {
   pub readonly neighbors: Neighbors,
   pub readonly terms: Terms,
   pub readonly what_ifs: List<Situation>,
-  pub is_example: Bool = false,
+  pub readonly is_example: Bool = false,
 }
   // Nothing is left to someone who isn't on the form.
   claim every term in @terms.all { is_within(term.named_seat(), @neighbors) }
@@ -24,6 +24,8 @@ pub type Form {
   claim every method except [rule] {
     @terms.rulings.all(ruling => (old @terms.rulings).has(ruling))
   }
+  // However much of the example is changed, it's still the example.
+  claim every method { @is_example or not old @is_example }
 
 pub Form is Json
 
@@ -33,8 +35,15 @@ fn is_within(seat: Seat?, neighbors: Neighbors) -> Bool {
 
 pub fn Form.blank() -> Form {
   claim result.terms.all.is_empty() and result.terms.rulings.is_empty()
+  claim not result.is_example
 
   Form { car: "", neighbors: Neighbors.four(), terms: Terms(), what_ifs: [] }
+}
+
+pub fn Form.mark_as_example(edit self) {
+  claim @is_example and @terms == old @terms
+
+  @is_example = true
 }
 
 pub fn Form.add_neighbor(edit self) {

@@ -19,6 +19,9 @@ pub fn even_form_with(choices: [Choice]) -> Form {
   form
 }
 
+// The form as if the neighbors had entered all of it themselves.
+pub fn as_their_own(form: Form) -> Form { Form { ..form, is_example: false } }
+
 pub fn naming(choice: Choice, keeper: Seat) -> Term { :answer(Answer { choice, keeper }) }
 
 test "a neighbor's jobs and situations go with them, and a newcomer doesn't inherit those" {

@@ -40,10 +40,24 @@ fn added_sentence(item: Item, party: Party, neighbors: Neighbors) -> Text {
 // One payer's part of a bill. `seat` is none for a guest.
 pub data Portion { seat: Seat?, name: Text, amount: Usd }
 
+pub spec fn is_share_of(portion: Portion, split: Split, neighbors: Neighbors) -> Bool {
+  any i in 0..split.shares.size {
+    portion.amount == split.shares[i]
+      and if i < neighbors.all.size {
+        portion.seat == neighbors.all[i].seat and portion.name == neighbors.all[i].name()
+      } else {
+        portion.seat is none and portion.name == "The guest"
+      }
+  }
+}
+
 // The shares that aren't zero, with whose they are.
 pub fn portions(split: Split, neighbors: Neighbors) -> List<Portion> {
   // No cent is lost between the split and the list that people read.
   claim result.sum(portion => portion.amount.units) == split.bill.units
+
+  // Each amount is shown against the one whose share it is.
+  claim every portion in result { is_share_of(portion, split, neighbors) }
 
   var found = List<Portion>()
   for position, amount in split.shares {

@@ -1,6 +1,7 @@
 import test_tabs { css, open_tab }
 import ../helpers { open_with }
 import ../rules/example { example_form }
+import ../rules/form { as_their_own }
 import ../rules/trial { finished }
 
 with test_tabs
@@ -32,9 +33,7 @@ test "a draft lists what's open, and can't be signed" {
 }
 
 test "a finished agreement can be signed, and its examples have the right figures" {
-  var form = finished(example_form())
-  form.is_example = false
-  tab = open_with(form, "/agreement")
+  tab = open_with(as_their_own(finished(example_form())), "/agreement")
   expect tab.is_visible("Ready to sign.") and tab.count(css(".stamp")) == 0
   expect tab.texts(css(".signatures b")) == ["Ana", "Ben", "Cleo", "Dev"]
   steps = tab.texts(css(".example li"))
