@@ -130,23 +130,28 @@ fn rounded(cents: Int, weights: [Int]) -> List<Int> {
 
 fn written(cents: Int) -> Text { "${(cents / 100).with_commas()}.{(cents % 100).zero_pad(2)}" }
 
-// Every way of answering the questions that other terms lean on.
-fn every_background() -> List<List<Choice>> {
+// Other terms lean on the answers to these.
+pub const background_questions: [Question] = [:shares, :guest_unpaid, :moving, :handover, :price]
+
+pub fn every_background() -> List<List<Choice>> {
   var found: List<List<Choice>> = [[]]
-  for question in [Question.shares, :guest_unpaid, :moving, :handover, :price] {
+  for question in background_questions {
     found = found.flat_map(so_far => choices_for(question).map(choice => so_far + [choice]))
   }
 
   found
 }
 
+pub fn with_and_without_a_mover() -> List<Situation> {
+  Story.all.map(story => cast(story, 2, 1))
+    + Story.all.filter(story => not story.needs_mover()).map(story => cast(story, 3, none))
+}
+
 test "every term comes to what its words say, in every story, whatever the other answers" {
   background = form_with(each(every_background()))
   people = background.neighbors
   clauses = background.terms.all.map(term => meaning_of(sentence(term, people), people))
-  situations = Story.all.map(story => cast(story, 2, 1))
-    + Story.all.filter(story => not story.needs_mover()).map(story => cast(story, 3, none))
-
+  situations = with_and_without_a_mover()
   for term in every_term() {
     words = sentence(term, people)
     meaning = meaning_of(words, people)

@@ -1,4 +1,7 @@
+import ./by_hand { background_questions, every_background, with_and_without_a_mover }
+import ./choices { choices_for }
 import ./form { Form, even_form_with, form_with }
+import ./glossary { every_term }
 import ./money { Usd }
 import ./stories { Situation, cast }
 import ./terms { Addition, answer }
@@ -145,4 +148,46 @@ test "there's nothing to choose about buying out someone who put nothing in" {
   form.adopt(:addition(Addition { item: :buyout, party: :split(:by_miles, :stayers) }))
   form.change_neighbor(3, details => details.paid_in = 0)
   expect settled_shares(first_finding(form, cast(:buyout, 0, 3))) == [0, 0, 0, 0, 0]
+}
+
+fn check_links(form: Form, term: Term, situation: Situation, line: Line) {
+  finding = examine(Case { form, situation, line })
+  var linked = List<Question>()
+  if term.question() is some(question) { linked.push(question) }
+  for question in background_questions {
+    var other = copy form
+    var matters = false
+    for choice in choices_for(question) {
+      other.adopt(answer(choice))
+      if examine(Case { form: other, situation, line }).verdict != finding.verdict {
+        matters = true
+      }
+    }
+
+    other.withdraw(:answer(other.terms.answer_to(question) else panic("it was just answered")))
+    unanswered = examine(Case { form: other, situation, line })
+    expect (term, question, unanswered.verdict)
+      == (term, question, if matters { :gap } else { finding.verdict })
+    expect unanswered.questions.has(question) == matters
+    if matters { linked.push(question) }
+  }
+
+  expect (term, finding.questions) == (term, linked.sorted_by(question => Int(question)))
+}
+
+test "a question is linked, and leaves a gap if it's unanswered, just when its answer matters" {
+  background = form_with(each(every_background()))
+  situations = with_and_without_a_mover()
+  for term in every_term() {
+    var form = copy background
+    form.adopt(term)
+    for situation in situations {
+      for line in situation.lines {
+        // This bill is over a driver's limit, so that the rest of it matters too.
+        if term.speaks_to(line.item) {
+          check_links(form, term, situation, Line { ..line, figure: 2875.33 })
+        }
+      }
+    }
+  }
 }

@@ -82,6 +82,15 @@ pub fn Form.adopt(edit self, term: Term) {
   claim @terms.has_what_remains_of(old @terms.rulings)
   claim @differs_only_in_terms(old self)
 
+  // The neighbors never lose what they wrote, or an answer or added term about something else.
+  claim every other in old @terms.all {
+    @terms.all.has(other) or match other {
+      :answer(lost) => term is :answer(given) and given.choice.question == lost.choice.question
+      :addition(lost) => term is :addition(added) and added.item == lost.item
+      :writing(_) => false
+    }
+  }
+
   if is_within(term.named_seat(), @neighbors) { @terms.adopt(term) }
 }
 

@@ -221,3 +221,30 @@ test "a term covers just the costs that its words name, and gives them to whom i
     }
   }
 }
+
+// A label is shown in bold beside its sentence, and may be all that someone reads.
+test "an answer's label names the measure or the person that its sentence does" {
+  for term in every_term() {
+    :answer(answer) = term else continue
+    meaning = meaning_of(sentence(term, sample_neighbors()), sample_neighbors())
+    label = answer.choice.label.lower_ascii()
+    fits = match (meaning.subject, meaning.who, meaning.basis) {
+      _ if answer.choice.question is :guests | :moving | :old_wear => continue
+      (:price, _, some(:by_share)) => label == "its market value"
+      (_, some(:driver), _) => label.starts_with("the driver")
+      (_, some(:guest), _) => label == "the guest"
+      (_, some(:had_the_car), _) =>
+        label.starts_with("the owner who") or label == "whoever had it last"
+      (_, some(:named(_)), _) => label == "one of us"
+      (_, some(:turns), _) => label.ends_with("take turns")
+      (_, some(:mover), _) => label == "they keep them"
+      (_, _, some(:equally)) => label.contains("equal")
+      (_, _, some(:by_share)) => label.starts_with("by ownership") or label.ends_with("by share")
+      (_, _, some(:by_miles)) => label == "by miles driven"
+      (_, _, some(:by_money)) => label.ends_with("put in")
+      else => false
+    }
+
+    expect (answer.choice, fits) == (answer.choice, true)
+  }
+}

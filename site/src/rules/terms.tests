@@ -1,3 +1,5 @@
+import ./neighbors { sample_neighbors }
+
 pub fn answer(choice: Choice) -> Term { :answer(Answer { choice }) }
 
 pub fn terms_with(choices: [Choice]) -> Terms {
@@ -17,6 +19,33 @@ test "a second answer takes the place of the first" {
   expect terms.all == [answer(:shares_equal), answer(:fuel_equally)]
   expect terms.choice_for(:fuel) == :fuel_equally
   expect terms.choice_for(:damage) is none
+}
+
+test "a second added term for a cost takes the place of the first, but written terms all stay" {
+  key = Term.addition(Addition { item: :lost_key, party: :driver })
+  tow = Term.addition(Addition { item: :tow, party: :driver })
+  other_tow = Term.addition(Addition { item: :tow, party: :named(1) })
+  written =
+    ["No dogs.", "No smoking."].map(words => Term.writing(Writing { topic: :guests, words }))
+  var terms = Terms()
+  for term in [key, tow] + written + [other_tow] { terms.adopt(term) }
+  expect terms.all == [key] + written + [other_tow]
+}
+
+test "the splits that are offered for a gap follow the answer about moving, unless it's the car itself" {
+  for item in Item.all {
+    parties = additions_for(item, sample_neighbors()).map(addition => addition.party)
+    circles = parties.filter_map(party => if party is :split(_, circle) { circle } else { none })
+    expect (item, circles)
+      == (
+        item,
+        match item {
+          :buyout => List.filled(3, Circle.stayers)
+          :sale => List.filled(3, Circle.everyone)
+          else => List.filled(if item.kind == :duty { 0 } else { 3 }, Circle.usual)
+        },
+      )
+  }
 }
 
 test "a ruling covers only its own item" {
