@@ -1,5 +1,10 @@
+import ./agreement
 import ./example { example_form }
-import ./form { form_with }
+import ./form { as_their_own, blank_form_for, form_with }
+import ./items { Item }
+import ./neighbors { Neighbors }
+import ./stories { Situation, cast }
+import ./terms { Addition, Term, answer }
 import ./trial { Step, after, finished, run }
 
 test "a draft says what's still open, and has nowhere to sign" {
@@ -31,4 +36,89 @@ test "a finished agreement has a line for each neighbor, and an example for each
 test "the sections hold every clause once, in order" (steps: List<Step>) {
   form = after(steps)
   expect draw_up(form, run(form)).sections.flat_map(section => section.clauses) == clauses(form)
+}
+
+test "the text file has each part of the document once, and not a word besides" {
+  form = form_with([:fuel_driver, :guest_costs_equally])
+  step = agreement.Step { heading: "Fuel, $5.00", outcome: "Ana pays $5.00.", citation: "term 1" }
+  document = Document {
+    stamp: none,
+    opening: "Between Ana and Ben.",
+    owners: ["Ana put in $1.00.", "Ben put in $2.00."],
+    sections: by_topic(clauses(form)),
+    unsettled: [],
+    examples: [Example { title: "A trip", story: "Ana drives.", steps: [step, step] }],
+    signers: ["Ana", "Ben"],
+  }
+
+  expect document.as_text() == """
+    Shared Car Agreement
+
+    Between Ana and Ben.
+
+    Ana put in $1.00.
+    Ben put in $2.00.
+
+    FUEL
+    1. Whoever drives, owner or guest, pays for the fuel that they use.
+
+    GUEST DRIVERS
+    2. We split a guest's fuel, tickets, cleaning and damage equally.
+
+    SIGNED
+
+    Ana: ____________________  Date: __________
+
+    Ben: ____________________  Date: __________
+
+    WORKED EXAMPLES
+    {about_examples}
+
+    A trip
+    Ana drives.
+    - Fuel, $5.00: Ana pays $5.00. (term 1)
+    - Fuel, $5.00: Ana pays $5.00. (term 1)
+
+    """
+}
+
+test "the text of a finished example still says that it isn't for signing" {
+  form = finished(example_form())
+  expect draw_up(form, run(form)).as_text().lines()[0]
+    == "Shared Car Agreement (example, not for signing)"
+  expect draw_up(as_their_own(form), run(form)).as_text().lines()[0] == "Shared Car Agreement"
+}
+
+test "what's open in a kept version alone is counted and listed, and stops the signing" {
+  // These two agree until someone has moved away, whom only one of them leaves out.
+  var form = form_with([:unexplained_equally, :moving_pays])
+  form.adopt(:addition(Addition { item: :scratch, party: :split(:equally, :stayers) }))
+  form = finished(form)
+  form.keep(Situation { ..cast(:scratch, 0, 3), is_own: true })
+  trial = run(form)
+  expect (trial.gaps(), trial.contradictions()) == (0, 1)
+  expect draw_up(form, trial).signers.is_empty()
+  expect draw_up(form, trial).unsettled == [
+    "A scratch that nobody made (our version). Unexplained scratch, $430.01: our terms disagree.",
+  ]
+
+  form.withdraw(answer(:moving_pays))
+  expect run(form).gaps() == run(form).stories.sum(outcome => outcome.gaps()) + 1
+}
+
+// A file can have terms, choices and situations that no screen offers.
+test "any form that a file could hold can be tried and drawn up" (
+  neighbors: Neighbors,
+  terms: List<Term>,
+  what_ifs: List<Situation>,
+) {
+  var form = blank_form_for(neighbors)
+  for term in terms { form.adopt(term) }
+  for situation in what_ifs { form.keep(situation) }
+  for item in Item.all {
+    rivals = form.terms.all.filter(term => term.speaks_to(item))
+    if rivals.size >= 2 { form.rule(item, rivals[1], rivals[..1]) }
+  }
+
+  expect draw_up(form, run(form)).as_text().starts_with(title)
 }

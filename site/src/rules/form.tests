@@ -8,6 +8,8 @@ pub fn form_with(choices: [Choice]) -> Form {
   Form { car: "Blue Fit", neighbors: sample_neighbors(), terms: terms_with(choices), what_ifs: [] }
 }
 
+pub fn blank_form_for(neighbors: Neighbors) -> Form { Form { ..Form.blank(), neighbors } }
+
 // These neighbors all guess the same miles, so a split by miles looks like an equal one.
 pub fn even_form_with(choices: [Choice]) -> Form {
   var form = form_with(choices)

@@ -27,6 +27,11 @@ test "a file that breaks a rule isn't read" {
   }
 }
 
+test "a file is read up to the largest size, and no further" {
+  largest = to_file(example_form()).pad_end(500_000)
+  expect from_file(largest) == example_form() and from_file("{largest} ") is none
+}
+
 test "a file isn't read if one of its choices has a term that doesn't cover that cost" {
   var form = form_with([:shares_equal, :fuel_driver, :guest_costs_equally])
   form.rule(:guest_fuel, answer(:guest_costs_equally), [answer(:fuel_driver)])

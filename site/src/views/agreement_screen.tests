@@ -2,7 +2,7 @@ import test_tabs { css, open_tab }
 import ../helpers { open_with }
 import ../rules/example { example_form }
 import ../rules/form { as_their_own }
-import ../rules/trial { finished }
+import ../rules/trial { finished, run }
 
 with test_tabs
 
@@ -58,4 +58,34 @@ test "the copy and the download have every clause that's on the screen" {
   copied = tab.copied() else ""
   for words in tab.texts(css(".clauses span")) { expect copied.contains(words) }
   expect tab.downloads().map(file => file.text()) == [copied]
+}
+
+fn without_spaces(text: Str) -> Text { text.replace(" ", "").replace("\n", "") }
+
+fn all_words_of(document: Document) -> Text {
+  var parts: List<Text> = [document.stamp else "", title, document.opening] + document.owners
+  for section in document.sections {
+    parts.push(section.topic.title)
+    parts += section.clauses.map(clause => "{clause.number}. {clause.words}")
+  }
+
+  if not document.unsettled.is_empty() { parts += ["Not yet agreed"] + document.unsettled }
+  if not document.signers.is_empty() {
+    parts += ["Signed"] + document.signers.map(name => "{name} Date")
+  }
+
+  parts += ["Worked examples", about_examples]
+  for example in document.examples {
+    parts += [example.title, example.story]
+    parts += example.steps.map(step => "{step.heading}: {step.outcome} ({step.citation})")
+  }
+
+  parts.join(" ")
+}
+
+test "the paper has each part of the document once, in order, and not a word besides" {
+  form = if each(true, false) { example_form() } else { as_their_own(finished(example_form())) }
+  shown = open_with(form, "/agreement").texts(css(".paper"))
+  expect shown.map(text => without_spaces(text))
+    == [without_spaces(all_words_of(draw_up(form, run(form))))]
 }
