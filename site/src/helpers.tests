@@ -9,3 +9,7 @@ pub fn open_with(form: Form, address: Str) -> BrowserTab {
   tab.reload()
   tab
 }
+
+pub fn saved_form(tab: BrowserTab) -> Form {
+  json.try_decode<Form>(tab.stored(:unsent, "shared-car") else "") else panic("a form is saved")
+}

@@ -1,6 +1,8 @@
 import test_tabs { css, open_tab }
 import ../helpers { open_with }
 import ../rules/example { example_form }
+import ../rules/form { form_with }
+import ../rules/stories { cast }
 
 with test_tabs
 
@@ -12,6 +14,28 @@ test "the table has each payer's share of each settled bill" {
   cells = tab.texts(css("tbody tr:has(small) > *"))
   expect cells[1..7] == ["$495.71", "$371.79", "$371.79", "$247.86", "–", "$1,487.15"]
   expect cells[15..21] == ["–", "$58.37", "–", "–", "–", "$58.37"]
+}
+
+test "the table has kept versions too, and marks money that's received" {
+  var form = form_with([:sale_by_money])
+  form.keep(cast(:sale, 0, none).with_figure(0, 100))
+  tab = open_with(form, "/situations?show=bills")
+  expect tab.texts(css("tbody tr:has(small) > *")) == [
+    "Sale price (received) Selling the car",
+    "$3,200.00",
+    "$2,400.00",
+    "$1,600.00",
+    "$800.00",
+    "–",
+    "$8,000.00",
+    "Sale price (received) Selling the car (our version)",
+    "$40.00",
+    "$30.00",
+    "$20.00",
+    "$10.00",
+    "–",
+    "$100.00",
+  ]
 }
 
 test "a blank form has no settled bills" {

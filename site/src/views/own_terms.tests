@@ -1,5 +1,6 @@
 import test_tabs { css, open_tab, role }
 import ../helpers { open_with }
+import ../rules/choices { Choice }
 import ../rules/example { example_form }
 
 with test_tabs
@@ -44,6 +45,19 @@ test "a written term is added once, under its own topic, and never when it's bla
   expect tab.texts(css(".words")).is_empty()
 }
 
+test "the longest term that the field takes is added whole, beside the one before it" {
+  tab = open_tab("/questions?topic=guests")
+  most = tab.attribute(css("textarea"), "maxlength")?.to_int() else panic("the field has a limit")
+  written: List<Text> = ["No dogs.", "車".repeat(most)]
+  for words in written {
+    tab.type("A term in your own words", words)
+    tab.click("Add to the agreement")
+  }
+
+  tab.click("Agreement")
+  expect tab.texts(css(".clauses span")) == written
+}
+
 test "a half-written term waits under its topic" {
   tab = open_tab("/questions?topic=guests")
   tab.type("A term in your own words", "No dogs")
@@ -58,6 +72,9 @@ test "taking out a choice keeps both answers, and brings their contradiction bac
   tab.click(css(".offer:first-child button"))
   tab.visit("/questions?topic=damage")
   expect tab.count(css(".trouble a", text: "Diesel in the gas tank")) == 0
+  expect tab.texts(css(".words")) == [
+    "For a repair after an owner uses the wrong fuel, you chose “{Choice.breakdown_equally.sentence}” over “{Choice.damage_driver_first.sentence}”",
+  ]
   tab.click(css("#own-terms li button"))
   expect tab.count(css(".trouble a", text: "Diesel in the gas tank")) == 1
 }

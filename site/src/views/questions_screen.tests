@@ -1,4 +1,8 @@
 import test_tabs { css, open_tab }
+import ../helpers { open_with, saved_form }
+import ../rules/choices { choices_for }
+import ../rules/form { form_with }
+import ../rules/terms { Answer }
 
 with test_tabs
 
@@ -25,6 +29,31 @@ test "an answer can be given, changed and cleared" {
   expect tab.count(css("input:checked")) == 1
   tab.click("Undo")
   expect tab.is_checked(css("[data-choice=shares_by_money]"))
+}
+
+test "every answer saves the term whose sentence is beside it, and no other" {
+  set_time_limit(120s)
+  topic = each(Topic.all)
+  tab = open_with(form_with([]), "/questions?topic={topic.name}")
+  for question in topic.questions() {
+    for choice in choices_for(question) {
+      if choice.names_someone() {
+        expect tab.texts(css("#question-{question.name} .naming .sentence"))
+          == [choice.sentence.replace("NAME", "____")]
+        tab.click(css("#question-{question.name} .person", text: "Cleo"))
+      } else {
+        tab.click(
+          css("#question-{question.name} .option", text: "{choice.label} {choice.sentence}")
+        )
+      }
+
+      saved = saved_form(tab).terms
+      expect saved.answer_to(question)
+        == Answer { choice, keeper: if choice.names_someone() { 2 } else { none } }
+    }
+  }
+
+  expect saved_form(tab).terms.all.size == topic.questions().size
 }
 
 test "a link leads to one question" {

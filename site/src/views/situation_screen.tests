@@ -1,7 +1,8 @@
-import test_tabs { css }
+import test_tabs { css, open_tab }
 import ../helpers { open_with }
 import ../rules/example { example_form }
-import ../rules/form { Form, even_form_with }
+import ../rules/form { Form, even_form_with, form_with }
+import ../rules/terms { answer }
 import ../rules/trial { finished }
 
 with test_tabs
@@ -39,6 +40,43 @@ test "a contradiction shows both ways, and waits for a choice that can be reopen
 
   tab.click("Reopen the choice about damage done by a guest")
   expect tab.count(css(".offer")) == 2
+}
+
+test "a choice among three sets aside the term that differs, and keeps the one that agrees" {
+  tab = open_with(
+    form_with([:damage_equally, :guests_banned, :guest_costs_host]),
+    "/situations/guest_wont_pay",
+  )
+  expect tab.count(css(".offer")) == 3
+  tab.click(css(".offer:last-child button"))
+  expect tab.texts(css("#finding-guest_dent > .quote a"))
+    == ["May guests drive?", "Who pays for what a guest runs up?"]
+  expect tab.texts(css(".set-aside a")) == ["Who pays for damage done while driving?"]
+  tab.click("Agreement")
+  expect tab.texts(css(".clauses span"))[3..]
+    == ["For damage done by a guest, term 3 applies and term 1 doesn't."]
+}
+
+test "a second choice about a cost offers only what still stands, and keeps the first loser out" {
+  var form = form_with([:fuel_equally, :guests_banned, :guest_costs_guest])
+  form.rule(:guest_fuel, answer(:guests_banned), [answer(:fuel_equally)])
+  tab = open_with(form, "/situations/guest_weekend")
+  expect tab.texts(css("#finding-guest_fuel .offer a"))
+    == ["May guests drive?", "Who pays for what a guest runs up?"]
+  tab.click(css("#finding-guest_fuel .offer:last-child button"))
+  expect tab.texts(css("#finding-guest_fuel li")) == ["The guest $41.18", "In all $41.18"]
+  expect tab.texts(css(".set-aside a")) == ["Who pays for fuel?", "May guests drive?"]
+}
+
+test "a choice that's made in one tab lapses when another tab changes one of its answers" {
+  first = open_with(form_with([:fuel_equally, :guest_costs_host]), "/situations/guest_weekend")
+  second = open_tab("/questions?topic=fuel")
+  first.click(css(".offer:last-child button"))
+  expect second.count(css(".trouble")) == 0 and first.count(css(".set-aside")) == 1
+  second.click(css("[data-choice=fuel_by_miles]"))
+  expect first.count(css(".offer")) == 2 and first.count(css(".set-aside")) == 0
+  first.click("Agreement")
+  expect first.count(css(".clauses li")) == 2
 }
 
 test "a contradiction that equal miles would hide says why there's a choice, which becomes a clause" {
@@ -116,6 +154,13 @@ test "a split by miles asks for the miles that are missing" {
   tab = open_with(form, "/situations/service")
   tab.click("Miles a month")
   expect tab.address() == "/neighbors"
+}
+
+test "a split by ownership asks for the money that's missing" {
+  var form = example_form()
+  form.change_neighbor(2, details => details.paid_in = none)
+  tab = open_with(form, "/situations/yearly_bills")
+  expect tab.texts(css("#finding-insurance .needed a")) == ["Money put in"]
 }
 
 test "the car is parked at the driver's house" {
