@@ -233,18 +233,19 @@ pub fn choosing_settles(case: Case, winner: Offer) -> Bool {
   after = examine(chosen)
   prove not form.terms.is_overruled(winner.term, case.line.item)
   prove losers.all(loser => form.terms.is_overruled(loser, case.line.item))
+
+  // Each term still says what it said before the choice.
   prove every offer in after.offers {
     before.offers.any(was => was.term == offer.term and was.reading == offer.reading)
   } by {
+    // A reading depends on the terms, and not on the choices between them.
     if offer.term.party_for(case.line.item) is some(party) {
       rulings_change_no_reading(case, chosen, party)
-      prove before.offers.has(offer_of(case, offer.term, party))
     }
   }
 
   prove every offer in after.offers { offer.is_overruled or offer.reading == winner.reading }
   prove after.offers.map(offer => offer.term).has(winner.term)
-  prove after.offers.any(offer => offer.term == winner.term and not offer.is_overruled)
   after.verdict == :settled(assignment)
 }
 

@@ -353,8 +353,4 @@ pub proof fn rulings_change_no_reading(case: Case, other: Case, party: Party) {
   require case.situation == other.situation and case.line == other.line
 
   claim if case.read(party) returns here and other.read(party) returns there { here == there }
-
-  prove every question: Question {
-    case.form.terms.choice_for(question) == other.form.terms.choice_for(question)
-  }
 }

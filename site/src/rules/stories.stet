@@ -179,6 +179,7 @@ pub fn casts(story: Story, neighbors: Neighbors) -> List<Situation> {
 
   var found = List<Situation>()
   for done, driver in seats {
+    // Everyone before this driver has had all of their turns.
     invariant every earlier in seats[..done] { has_every_turn(found, story, earlier, seats) }
 
     if not story.needs_mover() {

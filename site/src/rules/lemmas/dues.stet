@@ -22,6 +22,7 @@ proof fn weights_are_due(case: Case, party: Party, bill: Amount) {
     is_scaled(weights, case.due(party, bill.units))
   }
 
+  // One ratio shares out the whole bill, unless that's over a driver's limit.
   first_follows_the_stakes(case, party)
   if party == :driver_first and bill.units > 50_000 { weights_over_the_limit_are_due(case, bill) }
 }
@@ -62,15 +63,11 @@ proof fn two_parts_are_scaled(a: [Int], first: [Int], b: [Int], rest: [Int], low
 
   claim is_scaled(in_two_parts(a, low, b, high), in_two_parts(first, low, rest, high))
 
-  two_parts_add_up(a, b, low, high)
   two_parts_add_up(first, rest, low, high)
   (weights, stakes) = (in_two_parts(a, low, b, high), in_two_parts(first, low, rest, high))
   prove every i in 0..a.size { weights[i] * stakes.sum() == stakes[i] * weights.sum() } by {
-    prove a[i] * first.sum() == first[i] * a.sum()
-    prove b[i] * rest.sum() == rest[i] * b.sum()
     prove weights[i] == a[i] * low * b.sum() + b[i] * high * a.sum()
     prove stakes[i] == first[i] * low * rest.sum() + rest[i] * high * first.sum()
-    prove weights[i] * first.sum() * rest.sum() == stakes[i] * a.sum() * b.sum()
   }
 }
 
@@ -79,11 +76,9 @@ proof fn equal_parts_are_scaled(a: [Int], first: [Int], rest: [Int], low: Int, h
 
   claim is_scaled(a, in_two_parts(first, low, rest, high))
 
-  two_parts_add_up(first, rest, low, high)
   stakes = in_two_parts(first, low, rest, high)
   prove every i in 0..a.size { a[i] * stakes.sum() == stakes[i] * a.sum() } by {
     prove a[i] * first.sum() == first[i] * a.sum()
-    prove a[i] * rest.sum() == rest[i] * a.sum()
     prove stakes[i] == first[i] * low * rest.sum() + rest[i] * high * first.sum()
   }
 }
@@ -113,7 +108,6 @@ proof fn first_follows_the_stakes(case: Case, party: Party) {
   }
 
   if party is :split(basis, circle) { ratio_follows_the_stakes(case, basis, circle) }
-  ratio_follows_the_stakes(case, :equally, :usual)
 }
 
 // Whether the weights are in the same proportions as the stakes.
@@ -127,30 +121,6 @@ proof fn scaling_keeps_proportion(split: Split, weights: [Int], stakes: [Int]) {
   require is_in_proportion(split, weights) and is_scaled(weights, stakes)
 
   claim is_in_proportion(split, stakes)
-
-  prove every i in 0..stakes.size {
-    -stakes.sum()
-      < split.shares[i].units * stakes.sum() - split.bill.units * stakes[i]
-      < stakes.sum()
-  } by {
-    rescale(
-      split.shares[i].units,
-      split.bill.units,
-      weights[i],
-      weights.sum(),
-      stakes[i],
-      stakes.sum(),
-    )
-  }
-}
-
-proof fn rescale(share: Int, bill: Int, a: Int, a_whole: Int, b: Int, b_whole: Int) {
-  require -a_whole < share * a_whole - bill * a < a_whole
-  require b_whole > 0 and a * b_whole == b * a_whole
-
-  claim -b_whole < share * b_whole - bill * b < b_whole
-
-  prove (share * a_whole - bill * a) * b_whole == (share * b_whole - bill * b) * a_whole
 }
 
 proof fn weights_are_the_stakes(case: Case, basis: Basis, circle: Circle) {
@@ -201,7 +171,6 @@ proof fn lowest_terms_are_scaled(weights: [Int]) {
   claim if in_lowest_terms(weights) returns lowest { is_scaled(lowest, weights) }
 
   if in_lowest_terms(weights) returns lowest and common_divisor(weights) returns divisor {
-    prove every i in 0..weights.size { weights[i] == lowest[i] * divisor }
     sums_combine(weights, lowest, divisor, lowest, 0)
   }
 }
@@ -214,6 +183,4 @@ proof fn dividing_is_passed_on(a: Int, b: Int, c: Int) {
   require divides(a, b) and divides(b, c)
 
   claim divides(a, c)
-
-  if c != 0 { prove c == a * ((b / a) * (c / b)) }
 }
