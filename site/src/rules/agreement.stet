@@ -138,7 +138,7 @@ pub fn examples(form: Form, trial: Trial) -> List<Example> {
 }
 
 pub fn can_be_signed(form: Form, trial: Trial) -> Bool {
-  claim if result { trial.is_settled() }
+  claim result == (trial.is_settled() and form.neighbors.can_be_told_apart())
 
   trial.is_settled() and form.neighbors.can_be_told_apart()
 }

@@ -299,8 +299,22 @@ proof fn shares_are_no_luck(case: Case, other: Case, a: Party, b: Party) {
     by_a == by_b
   }
 
+  // Either the two have one formula, or else neither's shares can change.
   formula_has_no_guess(case, other, a)
   formula_has_no_guess(case, other, b)
+  fixed_shares_have_no_guess(case, other, a)
+  fixed_shares_have_no_guess(case, other, b)
+}
+
+proof fn fixed_shares_have_no_guess(case: Case, other: Case, party: Party) {
+  require differ_only_in_guesses(case, other)
+
+  claim if case.share_out(party) returns :assigns(here, none)
+      and other.share_out(party) returns :assigns(there, _) {
+    here == there
+  }
+
+  formula_has_no_guess(case, other, party)
   fact_has_no_guess(case, other)
 }
 
