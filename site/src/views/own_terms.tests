@@ -78,3 +78,17 @@ test "taking out a choice keeps both answers, and brings their contradiction bac
   tab.click(css("#own-terms li button"))
   expect tab.count(css(".trouble a", text: "Diesel in the gas tank")) == 1
 }
+
+test "a pasted term that's too long waits whole, until it's been shortened" {
+  tab = open_tab("/questions?topic=fuel")
+  ending = "Dev pays for all of the fuel, unless he is away."
+  pasted = "We talked. ".repeat(43) + ending
+  tab.paste("A term in your own words", pasted)
+  expect tab.value("A term in your own words").ends_with(ending)
+  expect tab.is_disabled("Add to the agreement")
+  expect tab.is_visible("A term can have up to 500 characters, and this has 521.")
+
+  tab.type("A term in your own words", ending)
+  tab.click("Add to the agreement")
+  expect tab.texts(css(".words")) == [ending]
+}
