@@ -122,6 +122,15 @@ test "every screen fits a phone, with six neighbors and a long name" {
   }
 }
 
+test "no field has a maxlength, with which a browser cuts off a paste and says nothing" {
+  set_time_limit(120s)
+  tab = open_with(example_form(), "/")
+  for address in screens {
+    tab.visit(address)
+    expect (address, tab.count(css("[maxlength]"))) == (address, 0)
+  }
+}
+
 test "an address that leads nowhere says so" {
   for address in ["/nowhere", "/situations/flood"] {
     expect open_tab(address).is_visible("There's nothing at this address")
