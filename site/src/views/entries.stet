@@ -19,6 +19,13 @@ fn has_decimal_comma() -> Bool {
   numbers.format(1.5).has(',')
 }
 
+// Refuses words that are too long. A field's maxlength would cut a paste short, and say nothing.
+pub fn check_length(label: Str, words: Str, most: Int) -> Bool {
+  fits = words.char_count() <= most
+  if fits { withdraw_refusal(label) } else { refuse(label, "Enter up to {most} characters.") }
+  fits
+}
+
 // This is a toast so that it's still seen if the field was left for another screen. Only the
 // latest shows, since a pile of them would cover the fields.
 pub action refuse(label: Text, advice: Text) {

@@ -13,19 +13,23 @@ test "words of any length are taken whole, or else change nothing and are told t
     ("/neighbors", "The car", 80),
     ("/questions", "A term in your own words", 500),
   )
-  size = each(1, most, most + 1, most * 3)
-  words = each("w", "🚗").repeat(size)
   tab = open_with(form_with([]), address)
-  tab.type(label, "")
-  before = saved_form(tab)
-  tab.paste(label, words)
-  if address == "/questions" and not tab.is_disabled("Add to the agreement") {
-    tab.click("Add to the agreement")
-  }
+  for words in ["w".repeat(most), "w".repeat(most + 1), "🚗".repeat(most), "🚗".repeat(most * 3)] {
+    tab.type(label, "")
+    before = saved_form(tab)
+    tab.paste(label, words)
+    if address == "/questions" and not tab.is_disabled("Add to the agreement") {
+      tab.click("Add to the agreement")
+    }
 
-  form = saved_form(tab)
-  entered =
-    [form.car, form.neighbors.name(0)] + form.terms.all.map(term => sentence(term, form.neighbors))
-  expect if size <= most { entered.has(words) } else { form == before }
-  expect tab.has_text(css("body"), "up to {most} characters") == (size > most)
+    form = saved_form(tab)
+    written = form.terms.all.map(term => sentence(term, form.neighbors))
+    is_refused = words.char_count() > most
+    expect tab.has_text(css("body"), "up to {most} characters") == is_refused
+    expect if is_refused {
+      form == before
+    } else {
+      (written + [form.car, form.neighbors.name(0)]).has(words)
+    }
+  }
 }

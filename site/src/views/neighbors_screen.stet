@@ -9,9 +9,11 @@ import ../rules/neighbors {
   Contribution, Details, Miles, Neighbor, contribution_advice, max_name_length, miles_advice,
 }
 import ../rules/typed { read_whole }
-import ./entries { dollars_in, withdraw_refusal }
+import ./entries { check_length, dollars_in, withdraw_refusal }
 import ./frame { Frame }
 import ./street { Street }
+
+const max_car_length = 80
 
 pub view NeighborsScreen() at "/neighbors" in Frame {
   live people = draft.form.neighbors
@@ -33,9 +35,8 @@ pub view NeighborsScreen() at "/neighbors" in Frame {
         "The car"
         <input
           placeholder="Year, make and model"
-          maxlength="80"
           value={draft.form.car}
-          on.input={draft.change(form => form.car = copy value, field: "car")}
+          on.input={enter_car(value)}
         />
       </label>
       <p class="total">"Put in altogether " <strong>{dollars(@people.price())}</strong></p>
@@ -56,8 +57,14 @@ pub view NeighborsScreen() at "/neighbors" in Frame {
 
 view NeighborCard(neighbor: Neighbor, number: Int) {
   live people = draft.form.neighbors
+  live name_label = "Name of neighbor {number}"
   live money_label = "Money put in by {neighbor.name()}"
   live miles_label = "Miles a month for {neighbor.name()}"
+
+  fn enter_name(name: Str) {
+    if not check_length(@name_label, name, max_name_length) { return }
+    change(neighbor.seat, "name", details => details.name = name)
+  }
 
   fn enter_money(entry: Str) {
     paid_in = if dollars_in(entry) is some(amount) { Contribution.of(amount) } else { none }
@@ -80,11 +87,10 @@ view NeighborCard(neighbor: Neighbor, number: Int) {
     <label>
       "Name"
       <input
-        aria-label="Name of neighbor {number}"
+        aria-label={@name_label}
         autocomplete="off"
-        maxlength={max_name_length}
         value={neighbor.details.name}
-        on.input={change(neighbor.seat, "name", details => details.name = copy value)}
+        on.input={enter_name(value)}
       />
     </label>
     if neighbor.has_name() and @people.has_namesake(neighbor) {
@@ -118,6 +124,11 @@ view NeighborCard(neighbor: Neighbor, number: Int) {
       </button>
     }
   </li>
+}
+
+fn enter_car(car: Str) {
+  if not check_length("The car", car, max_car_length) { return }
+  draft.change(form => form.car = car, field: "car")
 }
 
 fn is_cleared(entry: Str) -> Bool { unicode.trim(entry).is_empty() }

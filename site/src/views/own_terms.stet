@@ -15,6 +15,7 @@ var unfinished = Map<Topic, Text>()
 
 pub view OwnTerms(topic: Topic) {
   live typed: Text = @unfinished.get(topic) else ""
+  live length = unicode.trim(@typed).char_count()
   live own = clauses(draft.form)
     .filter(clause => clause.source.topic() == topic and clause.source is not :term(:answer(_)))
 
@@ -37,7 +38,6 @@ pub view OwnTerms(topic: Topic) {
         "A term in your own words"
         <textarea
           aria-label="A term in your own words"
-          maxlength={max_characters}
           value={@typed}
           on.input={@unfinished[topic] = value}
         ></textarea>
@@ -45,7 +45,14 @@ pub view OwnTerms(topic: Topic) {
           "It goes into the agreement as you write it. The form can't read it, so it isn't tested and doesn't close a gap."
         </small>
       </label>
-      <div><button disabled={unicode.trim(@typed).is_empty()}>"Add to the agreement"</button></div>
+      if @length > max_characters {
+        <small class="danger" role="alert">
+          "A term can have up to {max_characters} characters, and this has {@length.with_commas()}."
+        </small>
+      }
+      <div>
+        <button disabled={@length == 0 or @length > max_characters}>"Add to the agreement"</button>
+      </div>
     </form>
   </div>
 }
