@@ -115,3 +115,14 @@ test "a browser whose language has a decimal comma can use it" {
   tab.press("enter")
   expect tab.texts(css(".total strong")) == ["$4,500.50"]
 }
+
+test "undoing a mistaken amount brings back the one that was there" {
+  tab = open_tab("/neighbors")
+  for typed in ["4500", "45"] {
+    tab.type("Money put in by Neighbor 1", typed)
+    tab.press("enter")
+  }
+
+  tab.click("Undo")
+  expect tab.value("Money put in by Neighbor 1") == "4500.00"
+}
