@@ -1,7 +1,7 @@
 // What every field has to do with what's entered in it, whichever screen it's on.
-import test_tabs { css }
+import test_tabs { BrowserTab, css }
 import ../helpers { open_with, saved_form }
-import ../rules/form { form_with }
+import ../rules/form { Form, form_with }
 import ../rules/wording { sentence }
 
 with test_tabs
@@ -31,5 +31,58 @@ test "words of any length are taken whole, or else change nothing and are told t
     } else {
       (written + [form.car, form.neighbors.name(0)]).has(words)
     }
+  }
+}
+
+const neighbors_fields = [
+  "Name of neighbor 2",
+  "The car",
+  "Money put in by Ana",
+  "Miles a month for Ana",
+]
+
+type Ending = enter | other_field | other_screen | back
+
+fn end_entry(tab: BrowserTab, ending: Ending) {
+  match ending {
+    :enter => tab.press("enter")
+    :other_field => tab.press("tab")
+    :other_screen => {
+      tab.click("Agreement")
+      tab.back()
+    }
+    :back => {
+      tab.back()
+      tab.forward()
+    }
+  }
+}
+
+fn type_by_key(tab: BrowserTab, label: Str, entry: Str) {
+  tab.type(label, "")
+  for key in entry.chars { tab.press("{key}") }
+}
+
+test "each entry in a field is one step to undo and redo, however it's ended" {
+  set_time_limit(180s)
+  label = each(neighbors_fields)
+  tab = open_with(form_with([]), "/agreement")
+  tab.click("Neighbors")
+  var forms: List<Form> = [saved_form(tab)]
+  for ending in Ending.all {
+    type_by_key(tab, label, "1{Int(ending)}")
+    end_entry(tab, ending)
+    if saved_form(tab) != forms.last() { forms.push(saved_form(tab)) }
+  }
+
+  for form in reverse forms[..forms.size - 1] {
+    tab.click("Undo")
+    expect saved_form(tab) == form
+  }
+
+  expect tab.is_disabled("Undo")
+  for form in forms[1..] {
+    tab.click("Redo")
+    expect saved_form(tab) == form
   }
 }
