@@ -14,22 +14,31 @@ live store =
 
 var history = undo.History<Form>.new(max_steps: 200)
 
-// The field that was changed last, so that a burst of typing in it is one step to undo.
-var typing_in: Text? = none
+// The form as it was before the step that's still being made, which isn't in the history yet.
+var before_step: Form? = none
+live has_open_step = @before_step is some(before) and before != @form
 
 pub live form = @store.value
 pub live results = trial.run(@form)
 pub live is_blank = @form == Form.blank()
 pub live is_unreadable = @store.is_unreadable
-pub live can_undo = @history.can_undo()
-pub live can_redo = @history.can_redo()
+pub live can_undo = @history.can_undo() or @has_open_step
+pub live can_redo = @history.can_redo() and not @has_open_step
 
-pub fn change(make_change: pure fn(edit Form), field: Text? = none) {
-  before = copy @store.value
+pub fn change(make_change: pure fn(edit Form)) {
+  end_step()
+  add_to_step(make_change)
+  end_step()
+}
+
+// Saves a change at once, as part of a longer step to undo, such as the keys of one entry.
+pub fn add_to_step(make_change: pure fn(edit Form)) {
+  if @before_step is none { @before_step = @store.value }
   @store.change(it => make_change(edit it))
-  if @store.value == before { return }
-  if field is none or field != @typing_in { @history.record(before) }
-  @typing_in = field
+}
+
+pub fn end_step() {
+  if @before_step.take() is some(before) and before != @store.value { @history.record(before) }
 }
 
 // Asks first if there's anything to lose, and gives false if the neighbors keep what they have.
@@ -52,21 +61,18 @@ pub action start_afresh() {
 }
 
 pub fn step_back() {
+  end_step()
   var shown = copy @store.value
-  if @history.undo(edit shown) { restore(shown) }
+  if @history.undo(edit shown) { @store.set(shown) }
 }
 
 pub fn step_forward() {
+  end_step()
   var shown = copy @store.value
-  if @history.redo(edit shown) { restore(shown) }
-}
-
-fn restore(version: Form) {
-  @store.set(version)
-  @typing_in = none
+  if @history.redo(edit shown) { @store.set(shown) }
 }
 
 fn forget_history() {
   @history.clear()
-  @typing_in = none
+  @before_step = none
 }

@@ -19,7 +19,9 @@ pub view NeighborsScreen() at "/neighbors" in Frame {
   live people = draft.form.neighbors
 
   <title>"Neighbors · Shared Car Agreement"</title>
-  <main class="flow">
+
+  // Each entry in a field is one step to undo.
+  <main class="flow" on.focusin={draft.end_step()} on.keydown.enter={draft.end_step()}>
     <hgroup>
       <h1>"Who's buying the car?"</h1>
       <p>"The money and the miles matter only if you choose to split something by them."</p>
@@ -63,7 +65,8 @@ view NeighborCard(neighbor: Neighbor, number: Int) {
 
   fn enter_name(name: Str) {
     if not check_length(@name_label, name, max_name_length) { return }
-    change(neighbor.seat, "name", details => details.name = name)
+    seat = neighbor.seat
+    draft.add_to_step(form => form.change_neighbor(seat, details => details.name = name))
   }
 
   fn enter_money(entry: Str) {
@@ -73,14 +76,14 @@ view NeighborCard(neighbor: Neighbor, number: Int) {
     }
 
     withdraw_refusal(@money_label)
-    change(neighbor.seat, "money", details => details.paid_in = paid_in)
+    change(neighbor.seat, details => details.paid_in = paid_in)
   }
 
   fn enter_miles(entry: Str) {
     miles = if read_whole(entry) is some(whole) { Miles.of(whole) } else { none }
     if miles is none and not is_cleared(entry) { return entries.refuse(@miles_label, miles_advice) }
     withdraw_refusal(@miles_label)
-    change(neighbor.seat, "miles", details => details.monthly_miles = miles)
+    change(neighbor.seat, details => details.monthly_miles = miles)
   }
 
   <li class="card stack seat-{neighbor.seat}">
@@ -128,13 +131,13 @@ view NeighborCard(neighbor: Neighbor, number: Int) {
 
 fn enter_car(car: Str) {
   if not check_length("The car", car, max_car_length) { return }
-  draft.change(form => form.car = car, field: "car")
+  draft.add_to_step(form => form.car = car)
 }
 
 fn is_cleared(entry: Str) -> Bool { unicode.trim(entry).is_empty() }
 
-fn change(seat: Seat, field: Str, make_change: pure fn(edit Details)) {
-  draft.change(form => form.change_neighbor(seat, make_change), field: "{field} {seat}")
+fn change(seat: Seat, make_change: pure fn(edit Details)) {
+  draft.change(form => form.change_neighbor(seat, make_change))
 }
 
 fn remove(neighbor: Neighbor) {
