@@ -126,3 +126,12 @@ test "undoing a mistaken amount brings back the one that was there" {
   tab.click("Undo")
   expect tab.value("Money put in by Neighbor 1") == "4500.00"
 }
+
+test "an amount isn't lost if the browser's Back button is pressed straight after it" {
+  tab = open_tab("/")
+  tab.click("Start your agreement")
+  tab.type("Money put in by Neighbor 1", "4500")
+  tab.back()
+  tab.forward()
+  expect tab.value("Money put in by Neighbor 1") == "4500.00"
+}

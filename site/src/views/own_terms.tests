@@ -91,3 +91,16 @@ test "a pasted term that's too long waits whole, until it's been shortened" {
   tab.click("Add to the agreement")
   expect tab.texts(css(".words")) == [ending]
 }
+
+test "a half-written term outlasts a reload, and isn't in the agreement until it's added" {
+  tab = open_tab("/questions?topic=guests")
+  tab.type("A term in your own words", "No dogs")
+  tab.visit("/agreement")
+  expect tab.count(css(".clauses")) == 0
+  tab.visit("/questions?topic=guests")
+  expect tab.value("A term in your own words") == "No dogs"
+
+  tab.click("Add to the agreement")
+  tab.reload()
+  expect tab.value("A term in your own words") == "" and tab.texts(css(".words")) == ["No dogs"]
+}

@@ -1,6 +1,7 @@
 import test_tabs { css }
 import ../helpers { open_with }
 import ../rules/example { example_form }
+import ../rules/form { form_with }
 
 with test_tabs
 
@@ -88,4 +89,20 @@ test "a refused bill changes nothing, even if its first keys made a good one" {
   tab.press("x")
   tab.focus("Who had the car")
   expect tab.texts(css("#finding-tow .bill")) == ["$700.00"] and tab.count(css(".toast")) == 1
+}
+
+test "a version is still there after its gap's link is followed, though the story itself is unchanged" {
+  set_time_limit(120s)
+  tab = open_with(form_with([:unexplained_equally]), "/situations/scratch")
+  tab.type("Who has moved away", "Ben")
+  tab.type("Unexplained scratch ($)", "900")
+  tab.click("Does an owner who moves away keep paying?")
+  tab.click(css("[data-choice=moving_stops]"))
+  tab.back()
+  expect tab.texts(css(".shares li"))
+    == ["Ana $300.00", "Cleo $300.00", "Dev $300.00", "In all $900.00"]
+
+  tab.click("All situations")
+  tab.click("A scratch that nobody made")
+  expect tab.texts(css(".sum")) == ["In all $430.01"]
 }
