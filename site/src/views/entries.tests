@@ -2,6 +2,7 @@
 import test_tabs { BrowserTab, css }
 import ../helpers { open_with, saved_form }
 import ../rules/form { Form, form_with }
+import ../rules/stories { cast }
 import ../rules/wording { sentence }
 
 with test_tabs
@@ -72,7 +73,8 @@ test "each entry in a field is one step to undo and redo, however it's ended" {
   for ending in Ending.all {
     type_by_key(tab, label, "1{Int(ending)}")
     end_entry(tab, ending)
-    if saved_form(tab) != forms.last() { forms.push(saved_form(tab)) }
+    expect saved_form(tab) != forms.last()
+    forms.push(saved_form(tab))
   }
 
   for form in reverse forms[..forms.size - 1] {
@@ -84,5 +86,43 @@ test "each entry in a field is one step to undo and redo, however it's ended" {
   for form in forms[1..] {
     tab.click("Redo")
     expect saved_form(tab) == form
+  }
+}
+
+// Every field on a screen, and something to enter in it.
+fn entries_for(address: Str) -> List<(Text, Text)> {
+  match address {
+    "/neighbors" => [
+      ("Money put in by Ana", "12.50"),
+      ("Miles a month for Ana", "13"),
+      ("Name of neighbor 1", "Zoe"),
+      ("Money put in by Ben", ""),
+      ("Miles a month for Ben", ""),
+      ("Name of neighbor 2", ""),
+      ("The car", "A van"),
+    ]
+    "/questions" => [("A term in your own words", "No dogs")]
+    else => [
+      ("Who had the car", "Ben"),
+      ("Who has moved away", "Ana"),
+      ("Unexplained scratch ($)", "14.50"),
+    ]
+  }
+}
+
+test "whatever is entered in any field is still there after a reload" {
+  set_time_limit(180s)
+  address = each("/neighbors", "/questions", "/situations/scratch", "/situations/kept/1")
+  var form = form_with([])
+  for seat in 2..4 { form.remove_neighbor(seat) }
+  form.keep(cast(:scratch, 0, none).with_figure(0, 900))
+  tab = open_with(form, address)
+  expect tab.count(css("input:not([type=radio]), textarea, select")) == entries_for(address).size
+  for (label, entry) in entries_for(address) {
+    before = tab.value(label)
+    tab.type(label, entry)
+    entered = tab.value(label)
+    tab.reload()
+    expect entered != before and (label, tab.value(label)) == (label, entered)
   }
 }
