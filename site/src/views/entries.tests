@@ -89,6 +89,16 @@ test "each entry in a field is one step to undo and redo, however it's ended" {
   }
 }
 
+test "a refused figure changes nothing and isn't a step, even if its first keys made a good one" {
+  tab = open_with(form_with([]), "/neighbors")
+  for label in ["Money put in by Ana", "Miles a month for Ana"] {
+    type_by_key(tab, label, "2000000")
+    tab.press("tab")
+    expect tab.has_text(css(".toast"), label)
+    expect saved_form(tab) == form_with([]) and tab.is_disabled("Undo")
+  }
+}
+
 // Every field on a screen, and something to enter in it.
 fn entries_for(address: Str) -> List<(Text, Text)> {
   match address {

@@ -1,15 +1,11 @@
 // The first step: who the neighbors are, and the figures that their shares may go by.
 import icons { Icon }
-import unicode
 import widgets/toasts
 import ../draft
 import ../rules/items { Seat }
 import ../rules/money { dollars }
-import ../rules/neighbors {
-  Contribution, Details, Miles, Neighbor, contribution_advice, max_name_length, miles_advice,
-}
-import ../rules/typed { read_whole }
-import ./entries { check_length, dollars_in, withdraw_refusal }
+import ../rules/neighbors { Details, Neighbor, max_name_length }
+import ./entries { FigureField, check_length, contribution_in, miles_in }
 import ./frame { Frame }
 import ./street { Street }
 
@@ -65,25 +61,16 @@ view NeighborCard(neighbor: Neighbor, number: Int) {
 
   fn enter_name(name: Str) {
     if not check_length(@name_label, name, max_name_length) { return }
-    seat = neighbor.seat
-    draft.add_to_step(form => form.change_neighbor(seat, details => details.name = name))
+    change(neighbor.seat, details => details.name = name)
   }
 
   fn enter_money(entry: Str) {
-    paid_in = if dollars_in(entry) is some(amount) { Contribution.of(amount) } else { none }
-    if paid_in is none and not is_cleared(entry) {
-      return entries.refuse(@money_label, contribution_advice)
-    }
-
-    withdraw_refusal(@money_label)
+    paid_in = contribution_in(entry)
     change(neighbor.seat, details => details.paid_in = paid_in)
   }
 
   fn enter_miles(entry: Str) {
-    miles = if read_whole(entry) is some(whole) { Miles.of(whole) } else { none }
-    if miles is none and not is_cleared(entry) { return entries.refuse(@miles_label, miles_advice) }
-    withdraw_refusal(@miles_label)
-    change(neighbor.seat, details => details.monthly_miles = miles)
+    change(neighbor.seat, details => details.monthly_miles = miles_in(entry))
   }
 
   <li class="card stack seat-{neighbor.seat}">
@@ -101,19 +88,19 @@ view NeighborCard(neighbor: Neighbor, number: Int) {
     }
     <label>
       "Money put in, in dollars"
-      <input
-        aria-label={@money_label}
-        inputmode="decimal"
-        value={if neighbor.details.paid_in is some(amount) { "{amount}" } else { "" }}
+      <FigureField
+        label={@money_label}
+        figure={:contribution}
+        shown={if neighbor.details.paid_in is some(amount) { "{amount}" } else { "" }}
         on.change={enter_money(value)}
       />
     </label>
     <label>
       "Miles a month, roughly"
-      <input
-        aria-label={@miles_label}
-        inputmode="numeric"
-        value={if neighbor.details.monthly_miles is some(miles) { "{miles}" } else { "" }}
+      <FigureField
+        label={@miles_label}
+        figure={:miles}
+        shown={if neighbor.details.monthly_miles is some(miles) { "{miles}" } else { "" }}
         on.change={enter_miles(value)}
       />
     </label>
@@ -134,10 +121,8 @@ fn enter_car(car: Str) {
   draft.add_to_step(form => form.car = car)
 }
 
-fn is_cleared(entry: Str) -> Bool { unicode.trim(entry).is_empty() }
-
 fn change(seat: Seat, make_change: pure fn(edit Details)) {
-  draft.change(form => form.change_neighbor(seat, make_change))
+  draft.add_to_step(form => form.change_neighbor(seat, make_change))
 }
 
 fn remove(neighbor: Neighbor) {

@@ -1,5 +1,6 @@
 // The terms in a topic that don't come from its questions, and a place to write another.
 import icons { Icon }
+import storage
 import unicode
 import ../draft
 import ../rules/agreement { Clause, Source, clauses }
@@ -10,11 +11,14 @@ import ../rules/wording { sentence }
 // Even at four bytes to a character, this many fit in `Words`.
 const max_characters = 500
 
-// What's been typed under each topic and not yet added. It outlasts a look at another screen.
-var unfinished = Map<Topic, Text>()
+// What's been typed under each topic and not yet added. It's no part of the form, so it isn't
+// shared.
+live unfinished = storage.slot("unfinished-terms", Map<Topic, Text>(), area: :unsent)
+
+fn set_unfinished(topic: Topic, words: Str) { @unfinished.change(all => all[topic] = words) }
 
 pub view OwnTerms(topic: Topic) {
-  live typed: Text = @unfinished.get(topic) else ""
+  live typed: Text = @unfinished.value.get(topic) else ""
   live length = unicode.trim(@typed).char_count()
   live own = clauses(draft.form)
     .filter(clause => clause.source.topic() == topic and clause.source is not :term(:answer(_)))
@@ -23,7 +27,7 @@ pub view OwnTerms(topic: Topic) {
     words = Words.of(unicode.trim(@typed)) else return
     writing = Writing { topic, words }
     draft.change(form => form.adopt(:writing(writing)))
-    @unfinished[topic] = ""
+    set_unfinished(topic, "")
   }
 
   <div id="own-terms" class="own-terms">
@@ -39,7 +43,7 @@ pub view OwnTerms(topic: Topic) {
         <textarea
           aria-label="A term in your own words"
           value={@typed}
-          on.input={@unfinished[topic] = value}
+          on.input={set_unfinished(topic, value)}
         ></textarea>
         <small>
           "It goes into the agreement as you write it. The form can't read it, so it isn't tested and doesn't close a gap."

@@ -1,7 +1,9 @@
 // One situation, played through the neighbors' terms.
 import icons { Icon }
+import json
 import router
 import ../draft
+import ../rules/form { Form }
 import ../rules/stories { Situation, Story }
 import ../rules/trial { try_out }
 import ./finding_card { FindingCard }
@@ -27,23 +29,22 @@ pub view KeptScreen(number: Size) at "/situations/kept/{number}" in Frame {
 }
 
 view Playthrough(stop: Stop) {
-  // This is a version that's being tried and hasn't been kept.
-  var changed: Situation? = none
-
-  // An Undo or another tab may take away a neighbor who's in it.
-  live is_changed = @changed is some(version) and draft.form.has_cast_of(version)
-  live outcome = if @is_changed and @changed is some(version) {
-    try_out(draft.form, version)
-  } else {
-    stop.outcome
-  }
-
+  // A version that hasn't been kept is held in the address, so that Back and a reload return to it.
+  // It's after the #, which a browser doesn't send to the host.
+  live changed = version_in(router.fragment(), stop.outcome.situation.story, draft.form)
+  live is_changed = @changed is not none
+  live outcome = if @changed is some(version) { try_out(draft.form, version) } else { stop.outcome }
   live situation = @outcome.situation
+
+  fn try_version(version: Situation) {
+    is_as_it_was = version == Situation { ..stop.outcome.situation, is_own: true }
+    router.replace(if is_as_it_was { stop.address } else { "#{json.encode(version)}" })
+  }
 
   fn keep() {
     version = copy @situation
     draft.change(form => form.keep(version))
-    @changed = none
+    router.replace(stop.address)
     if draft.form.what_ifs.find(version) is some(index) { router.push(kept_address(index)) }
   }
 
@@ -59,13 +60,10 @@ view Playthrough(stop: Stop) {
         />
       }
     </div>
-    <WhatIf
-      situation={@situation}
-      on.change={@changed = if value == stop.outcome.situation { none } else { value }}
-    >
+    <WhatIf situation={@situation} on.change={try_version(value)}>
       <div class="row">
         <button disabled={not @is_changed} on.click={keep()}>"Keep this version"</button>
-        <button class="ghost" disabled={not @is_changed} on.click={@changed = none}>
+        <button class="ghost" disabled={not @is_changed} on.click={router.replace(stop.address)}>
           "Put it back"
         </button>
         if stop.outcome.situation.is_own {
@@ -79,6 +77,12 @@ view Playthrough(stop: Stop) {
       </small>
     </WhatIf>
   </main>
+}
+
+// An Undo or another tab may have taken away a neighbor who's in it, or renumbered the kept ones.
+fn version_in(fragment: Str, story: Story, form: Form) -> Situation? {
+  version = try json.try_decode<Situation>(fragment)
+  if version.story == story and form.has_cast_of(version) { version } else { none }
 }
 
 fn forget(take situation: Situation) {

@@ -1,9 +1,8 @@
 // Controls that recast a situation, or change its bills.
 import icons { Icon }
 import ../draft
-import ../rules/money { Amount, amount_advice }
 import ../rules/stories { Situation }
-import ./entries { dollars_in, withdraw_refusal }
+import ./entries { FigureField, bill_in }
 
 pub view WhatIf(situation: Situation, on.change: Situation, children: view()) {
   live people = draft.form.neighbors
@@ -27,53 +26,27 @@ pub view WhatIf(situation: Situation, on.change: Situation, children: view()) {
         </select>
       </label>
       for position, line in situation.lines if line.item.kind != :duty key position {
-        <Figure situation={situation} position={position} on.change={on.change(value)}/>
+        <Bill situation={situation} position={position} on.change={on.change(value)}/>
       }
     </div>
     children()
   </div>
 }
 
-// What's being typed in a field, and the situation as it was before the first key.
-data Entry { text: Text, before: Situation }
-
-// The situation follows each key. While the text isn't an amount, the situation is as it was.
-view Figure(situation: Situation, position: Int, on.change: Situation) {
-  var entry: Entry? = none
-
+view Bill(situation: Situation, position: Int, on.change: Situation) {
   live line = situation.lines[position]
   live label = "{if @line.item == :buyout { "The car's worth" } else { @line.item.label }} ($)"
 
-  fn follow(text: Text) {
-    before = copy (@entry?.before else situation)
-    @entry = Entry { text, before }
-    withdraw_refusal(@label)
-    on.change(
-      if amount_in(text) is some(bill) { before.with_figure(position, bill) } else { before }
-    )
-  }
-
-  fn finish() {
-    if @entry is some(entry) and amount_in(entry.text) is none {
-      entries.refuse(@label, amount_advice)
-    }
-
-    @entry = none
+  fn enter(entry: Str) {
+    bill = bill_in(entry) else panic("the field passes on only what it accepts")
+    on.change(situation.with_figure(position, bill))
   }
 
   <label>
     {@label}
-    <input
-      inputmode="decimal"
-      value={@entry?.text else "{@line.figure}"}
-      on.input={follow(value)}
-      on.keydown.enter={finish()}
-      on.blur={finish()}
-    />
+    <FigureField label={@label} figure={:bill} shown="{@line.figure}" on.change={enter(value)}/>
   </label>
 }
-
-fn amount_in(text: Str) -> Amount? { Amount.of(try dollars_in(text)) }
 
 view People() {
   for neighbor in draft.form.neighbors.all {
