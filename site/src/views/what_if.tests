@@ -1,5 +1,5 @@
 import test_tabs { css }
-import ../helpers { open_with }
+import ../helpers { open_with, saved_form }
 import ../rules/example { example_form }
 import ../rules/form { form_with }
 
@@ -105,4 +105,22 @@ test "a version is still there after its gap's link is followed, though the stor
   tab.click("All situations")
   tab.click("A scratch that nobody made")
   expect tab.texts(css(".sum")) == ["In all $430.01"]
+}
+
+test "removing a neighbor takes only the versions that they're in, and says so" {
+  set_time_limit(120s)
+  tab = open_with(form_with([]), "/situations/sale")
+  tab.type("Sale price ($)", "9000")
+  tab.click("Keep this version")
+  tab.visit("/situations/crash")
+  tab.type("Who had the car", "Dev")
+  tab.click("Keep this version")
+
+  tab.click("Neighbors")
+  tab.click("Remove Cleo")
+  expect saved_form(tab).what_ifs.map(it => it.story) == [:sale, :crash]
+  expect tab.count(css(".toast")) == 0
+  tab.click("Remove Dev")
+  expect saved_form(tab).what_ifs.map(it => it.story) == [:sale]
+  expect tab.has_text(css(".toast"), "The kept situations that named Dev have been taken out too.")
 }
