@@ -64,10 +64,18 @@ pub fn Form.remove_neighbor(edit self, seat: Seat) {
     not @neighbors.has(seat)
       and @terms.all == (old @terms.all).filter(term => term.named_seat() != seat)
       and @terms.has_what_remains_of(old @terms.rulings)
-      and @what_ifs == (old @what_ifs).filter(situation => not situation.involves(seat))
   } else {
     self == old self
   }
+
+  // A kept situation stays as it was told unless the neighbor is in it, and none is made up.
+  claim every was in old @what_ifs {
+    was.mover == seat
+      or (was.driver == seat and was.story.mentions_driver())
+      or @what_ifs.any(now => now.reads_as(was))
+  }
+
+  claim every now in @what_ifs { (old @what_ifs).any(was => now.reads_as(was)) }
 
   if not @neighbors.can_remove() { return }
   @terms.withdraw_naming(seat)

@@ -1,7 +1,7 @@
 import ./choices { Choice }
 import ./money { Usd }
 import ./neighbors { sample_neighbors }
-import ./stories { cast }
+import ./stories { Story, cast, casts }
 import ./terms { Addition, Answer, answer, terms_with }
 
 pub fn form_with(choices: [Choice]) -> Form {
@@ -54,4 +54,17 @@ test "a situation that's kept twice is there once" {
   expect form.what_ifs.size == 1
   form.forget(cast(:crash, 0, 1))
   expect form.what_ifs.is_empty()
+}
+
+test "a kept situation goes with a neighbor just when their name is in its telling" {
+  for situation in casts(each(Story.all), sample_neighbors()) {
+    told = situation.tell(sample_neighbors())
+    for leaver in sample_neighbors().all {
+      var form = form_with([])
+      form.keep(situation)
+      form.remove_neighbor(leaver.seat)
+      left = form.what_ifs.map(it => it.tell(form.neighbors))
+      expect if told.contains(leaver.name()) { left.is_empty() } else { left == [told] }
+    }
+  }
 }

@@ -123,6 +123,15 @@ pub Situation is Json
 
 pub fn Situation.involves(self, seat: Seat) -> Bool { @driver == seat or @mover == seat }
 
+// Whether the two differ only in a driver whom the story doesn't mention.
+pub spec fn Situation.reads_as(self, other: Situation) -> Bool {
+  @story == other.story
+    and @mover == other.mover
+    and @lines == other.lines
+    and @is_own == other.is_own
+    and (@driver == other.driver or not @story.mentions_driver())
+}
+
 pub fn Situation.title(self) -> Text {
   if @is_own { "{@story.title} (our version)" } else { @story.title }
 }
