@@ -79,8 +79,8 @@ pub fn Form.remove_neighbor(edit self, seat: Seat) {
 
   if not @neighbors.can_remove() { return }
   @terms.withdraw_naming(seat)
-  @what_ifs.retain(situation => not situation.involves(seat))
   @neighbors.remove(seat)
+  @what_ifs = @what_ifs.filter_map(situation => situation.without(seat, @neighbors))
 }
 
 pub fn Form.adopt(edit self, term: Term) {

@@ -156,3 +156,17 @@ test "a contradiction is closed by choosing any of its sides" (seed: u32) {
     }
   }
 }
+
+test "a driver whom the story doesn't mention makes no difference to it" (seed: u32) {
+  var rng = random.new(seed)
+  form = drawn_form(edit rng)
+  for story in Story.all.filter(it => not it.mentions_driver()) {
+    situation = drawn_situation(story, form, edit rng)
+    stayer = one_of(form.neighbors.all.filter(it => it.seat != situation.mover), edit rng)
+    recast = situation.with_driver(stayer.seat)
+    for line in situation.lines {
+      expect examine(Case { form, situation: recast, line })
+        == examine(Case { form, situation, line })
+    }
+  }
+}

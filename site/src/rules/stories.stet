@@ -121,7 +121,20 @@ pub data Situation {
 
 pub Situation is Json
 
-pub fn Situation.involves(self, seat: Seat) -> Bool { @driver == seat or @mover == seat }
+// The situation once a neighbor is off the form, or none if they're in it. Where the story doesn't
+// mention the driver, no term turns on who that is, so any of the others will do.
+pub fn Situation.without(self, seat: Seat, others: Neighbors) -> Situation? {
+  claim (result is none) == (@mover == seat or (@driver == seat and @story.mentions_driver()))
+  claim if result is some(left) {
+    left.reads_as(self) and if @driver == seat { others.has(left.driver) } else { left == self }
+  }
+
+  if @mover == seat { return none }
+  if @driver != seat { return self }
+  if @story.mentions_driver() { return none }
+  stand_in = others.all.first_where(it => it.seat != @mover) else panic("there are two neighbors")
+  Situation { ..self, driver: stand_in.seat }
+}
 
 // Whether the two differ only in a driver whom the story doesn't mention.
 pub spec fn Situation.reads_as(self, other: Situation) -> Bool {

@@ -128,8 +128,13 @@ fn change(seat: Seat, make_change: pure fn(edit Details)) {
 fn remove(neighbor: Neighbor) {
   (seat, name) = (neighbor.seat, neighbor.name())
   was_named = draft.form.terms.all.any(term => term.named_seat() == seat)
+  kept_before = draft.form.what_ifs.size
   draft.change(form => form.remove_neighbor(seat))
   if was_named {
     toasts.show("The terms that named {name} have been taken out too.")
+  }
+
+  if draft.form.what_ifs.size < kept_before {
+    toasts.show("The kept situations that named {name} have been taken out too.")
   }
 }
