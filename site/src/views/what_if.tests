@@ -2,6 +2,7 @@ import test_tabs { css }
 import ../helpers { open_with, saved_form }
 import ../rules/example { example_form }
 import ../rules/form { form_with }
+import ../rules/stories { cast }
 
 with test_tabs
 
@@ -123,4 +124,18 @@ test "removing a neighbor takes only the versions that they're in, and says so" 
   tab.click("Remove Dev")
   expect saved_form(tab).what_ifs.map(it => it.story) == [:sale]
   expect tab.has_text(css(".toast"), "The kept situations that named Dev have been taken out too.")
+}
+
+test "a kept version can't be removed while a different one is on the screen" {
+  var form = example_form()
+  form.keep(cast(:sale, 0, none).with_figure(0, 700))
+  form.keep(cast(:sale, 0, none).with_figure(0, 9000))
+  tab = open_with(form, "/situations/kept/1")
+  tab.click("Remove this version")
+  tab.click("Selling the car (our version)")
+  tab.type("Sale price ($)", "9500")
+
+  // This brings back the sale for $700, which takes this screen's number.
+  tab.click("Undo")
+  expect tab.texts(css(".bill")) == ["$9,500.00"] and tab.is_disabled("Remove this version")
 }
