@@ -139,3 +139,27 @@ test "a kept version can't be removed while a different one is on the screen" {
   tab.click("Undo")
   expect tab.texts(css(".bill")) == ["$9,500.00"] and tab.is_disabled("Remove this version")
 }
+
+test "a version can be removed just when what's shown is kept, and then that one goes" {
+  set_time_limit(120s)
+
+  // A file can hold a kept situation that isn't marked as the neighbors' own, like the last here.
+  kept = [
+    cast(:sale, 0, none).with_figure(0, 700),
+    cast(:sale, 0, 1).with_figure(0, 800),
+    cast(:sale, 0, none),
+  ]
+  var form = example_form()
+  for situation in kept { form.keep(situation) }
+  tab = open_with(form, "/situations/sale")
+  expect not tab.is_visible("Remove this version")
+  for index, situation in kept {
+    tab.visit("/situations/kept/1")
+    tab.type("Sale price ($)", "1")
+    expect tab.is_disabled("Remove this version")
+    tab.click("Put it back")
+    expect tab.value("Sale price ($)") == "{situation.lines[0].figure}"
+    tab.click("Remove this version")
+    expect saved_form(tab).what_ifs == kept[index + 1..]
+  }
+}
