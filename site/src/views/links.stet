@@ -21,6 +21,8 @@ pub fn kept_address(index: Int) -> Href { "/situations/kept/{index + 1}" }
 // A situation that's been tried, and where to see it.
 pub data Stop { key position: Int, address: Href, outcome: Outcome }
 
+pub fn Stop.is_kept(self) -> Bool { @position >= Story.all.size }
+
 pub fn stops(trial: Trial) -> List<Stop> {
   var found = List<Stop>()
   for position, outcome in trial.stories {

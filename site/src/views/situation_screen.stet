@@ -66,8 +66,8 @@ view Playthrough(stop: Stop) {
         <button class="ghost" disabled={not @is_changed} on.click={router.replace(stop.address)}>
           "Put it back"
         </button>
-        if stop.outcome.situation.is_own {
-          <button class="ghost danger" on.click={forget(stop.outcome.situation)}>
+        if stop.is_kept() {
+          <button class="ghost danger" disabled={@is_changed} on.click={forget(stop.outcome.situation)}>
             "Remove this version"
           </button>
         }
