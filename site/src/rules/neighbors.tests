@@ -30,5 +30,11 @@ test "neighbors can't be told apart if a name is blank, or differs only in case 
   }
 }
 
+test "a name that's pasted with an invisible mark is still the same name" {
+  var neighbors = sample_neighbors()
+  neighbors.change(2, details => details.name = "\u{200E}Ana")
+  expect not neighbors.can_be_told_apart()
+}
+
 expect sample_neighbors().price() == 20_000
 expect Neighbors.four().price() == 0
