@@ -36,5 +36,18 @@ test "a name that's pasted with an invisible mark is still the same name" {
   expect not neighbors.can_be_told_apart()
 }
 
+test "nothing that leaves no ink makes a name, or tells two names apart" {
+  for code in 0..=0x10FFFF {
+    char = Char.of(code) else continue
+    if not char.is_space() and not unicode.is_default_ignorable(char) { continue }
+    for name in ["{char}", "{char} Ana B", "Ana {char}B", "Ana B {char}", "Ana {char}C"] {
+      var neighbors = sample_neighbors()
+      neighbors.change(0, details => details.name = "Ana B")
+      neighbors.change(2, details => details.name = name)
+      expect (code, name, neighbors.can_be_told_apart()) == (code, name, name.ends_with("C"))
+    }
+  }
+}
+
 expect sample_neighbors().price() == 20_000
 expect Neighbors.four().price() == 0
