@@ -47,3 +47,7 @@ test "a decimal comma doesn't turn thousands into cents" {
 test "miles are whole, and aren't money" {
   for typed in ["", "200.5", "200,5", "1.250", "$200"] { expect read_whole(typed) is none }
 }
+
+test "a slip from 3 to the key below it isn't taken for an exponent" {
+  expect read_dollars("45e0") is none
+}
