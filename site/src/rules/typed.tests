@@ -51,3 +51,15 @@ test "miles are whole, and aren't money" {
 test "a slip from 3 to the key below it isn't taken for an exponent" {
   expect read_dollars("45e0") is none
 }
+
+test "a wrong key anywhere in a figure is refused, unless it's a digit or a figure's own mark" {
+  for typed in ["4530", "4,530", "45.30"] {
+    for at in 0..typed.size {
+      for key in u8('!')..=u8('~') {
+        if "0123456789,.$+-".has(key) { continue }
+        slip = "{typed[..at]}{Char(key)}{typed[at + 1..]}"
+        expect (slip, read_dollars(slip), read_whole(slip)) == (slip, none, none)
+      }
+    }
+  }
+}
