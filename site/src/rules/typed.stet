@@ -6,6 +6,9 @@ import ./money { Usd }
 pub fn read_dollars(typed: Str, has_decimal_comma: Bool = false) -> Usd? {
   text = in_ascii(typed)
   number = unicode.trim(text.strip_prefix("$") else text)
+
+  // Usd.read would take a slip such as "45e0" for an exponent.
+  if number.lower_ascii().has('e') { return none }
   ends_in_cents = number.cut(',').1 is some(rest) and rest.size <= 2
   (whole, cents) = number.cut(if has_decimal_comma and ends_in_cents { ',' } else { '.' })
   digits = try without_commas(whole)
