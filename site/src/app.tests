@@ -122,6 +122,13 @@ test "every screen fits a phone, with six neighbors and a long name" {
   }
 }
 
+test "Share is on the screen of an upright tablet" {
+  tab = open_with(example_form(), "/situations")
+  tab.resize(820, 1180)
+  share = tab.bounding_box("Share")
+  expect share.x + share.width <= 820
+}
+
 test "no field has a maxlength, with which a browser cuts off a paste and says nothing" {
   set_time_limit(120s)
   tab = open_with(example_form(), "/")
