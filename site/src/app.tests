@@ -3,6 +3,7 @@ import random
 import test_tabs { BrowserTab, css, open_tab }
 import ./helpers { open_with }
 import ./rules/example { example_form }
+import ./rules/form { form_with }
 import ./rules/money { Usd, dollars, max_amount }
 import ./rules/stories { Story, items_in }
 import ./rules/trial { finished }
@@ -127,6 +128,16 @@ test "Share is on the screen of an upright tablet" {
   tab.resize(820, 1180)
   share = tab.bounding_box("Share")
   expect share.x + share.width <= 820
+}
+
+test "the bar across the top fits a window of any width" {
+  set_time_limit(120s)
+  tab = open_with(form_with([:fuel_driver]), "/nowhere")
+  for width in 321..1300 by 16 {
+    tab.resize(width, 700)
+    expect (width, tab.overflows_horizontally(css("html"))) == (width, false)
+    expect (width, tab.bounding_box(css(".brand")).y >= 0) == (width, true)
+  }
 }
 
 test "no field has a maxlength, with which a browser cuts off a paste and says nothing" {
