@@ -19,9 +19,14 @@ hgroup p { margin-top: 0.4rem }
 
 input:user-invalid { border-color: var(--destructive) }
 
-.brand { font-family: var(--font-heading); font-size: 1.15rem }
+.brand { font-family: var(--font-heading); font-size: 1.15rem; line-height: 1.15 }
 nav .badge { background: var(--warning-soft); color: var(--warning); font-weight: 700 }
 .tools { --gap: 0; flex-wrap: nowrap }
+
+/* On a tablet the steps are still in the bar, so the title and Share keep just their icons. */
+@media (48rem < width < 60rem) {
+  .wordmark, .tools .wide-only { display: none }
+}
 
 /* A neighbor has one color, on their house and on their share of every bill. */
 .seat-0 { --seat: #d1603d }

@@ -14,7 +14,10 @@ pub view Frame(children: view()) {
 
   <div class="shell">
     <header>
-      <a class="brand" href="/"><Icon name={icons.car_front}/>"Shared Car Agreement"</a>
+      <a class="brand" href="/" aria-label="Shared Car Agreement">
+        <Icon name={icons.car_front}/>
+        <span class="wordmark">"Shared Car Agreement"</span>
+      </a>
       <nav aria-label="Steps">
         <StepLink to="/neighbors" section="neighbors" icon={icons.users}>"Neighbors"</StepLink>
         <StepLink to="/questions" section="questions" icon={icons.list_checks}>
