@@ -1,6 +1,7 @@
 import test_tabs { css, open_tab }
 import ../helpers { open_with, saved_form }
 import ../rules/choices { choices_for }
+import ../rules/example { example_form }
 import ../rules/form { form_with }
 import ../rules/terms { Answer }
 
@@ -76,4 +77,16 @@ test "removing the neighbor who was named leaves the question unanswered" {
   expect tab.is_visible("The terms that named Neighbor 3 have been taken out too.")
   tab.click("Next: the questions")
   expect tab.count(css("input:checked")) == 0
+}
+
+test "the way back never covers the answer that has the keyboard's focus" {
+  set_time_limit(120s)
+  tab = open_with(example_form(), "/")
+  tab.resize(900, 700)
+  tab.visit("/questions?topic=leaving&ask=moving&from=dent_after_move")
+  for _ in 0..11 {
+    tab.press("tab")
+    (focused, bar) = (tab.bounding_box(css(":focus")), tab.bounding_box(css(".way-back")))
+    expect focused.y + focused.height <= bar.y
+  }
 }
