@@ -79,14 +79,16 @@ test "removing the neighbor who was named leaves the question unanswered" {
   expect tab.count(css("input:checked")) == 0
 }
 
-test "the way back never covers the answer that has the keyboard's focus" {
+test "no bar covers the control that has the keyboard's focus, going either way" {
   set_time_limit(120s)
   tab = open_with(example_form(), "/")
-  tab.resize(900, 700)
+  (width, height) = each((900, 700), (1280, 800), (390, 740))
+  tab.resize(width, height)
   tab.visit("/questions?topic=leaving&ask=moving&from=dent_after_move")
-  for _ in 0..11 {
-    tab.press("tab")
+  top = tab.bounding_box(css(".shell > header"))
+  for step in 0..21 {
+    tab.press(if step < 11 { "tab" } else { "shift+tab" })
     (focused, bar) = (tab.bounding_box(css(":focus")), tab.bounding_box(css(".way-back")))
-    expect focused.y + focused.height <= bar.y
+    expect top.y + top.height <= focused.y and focused.y + focused.height <= bar.y
   }
 }
