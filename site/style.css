@@ -40,6 +40,9 @@ nav .badge { background: var(--warning-soft); color: var(--warning); font-weight
 /* The way onward is at the bottom right of each screen, so notices keep to the left. */
 .toasts { --toasts-inset: auto auto 1rem 1rem }
 
+/* A control that gets the focus is scrolled clear of the link that floats over the questions. */
+html:has(.way-back) { scroll-padding-bottom: 11rem }
+
 .example-note { padding: 0.4rem 1rem; background: var(--selected); font-size: 0.9rem; text-align: center }
 
 @media print {
