@@ -158,3 +158,24 @@ pub proof fn nothing_is_guessed(case: Case, party: Party) {
     not questions.is_empty() and questions.all(question => terms.choice_for(question) is none)
   }
 }
+
+// Nor is a guest's debt, a mover's part in what's left of a bill, a mover's job or a leaver's share
+// of the car ever decided by default.
+pub proof fn nothing_falls_to_a_default(case: Case, party: Party) {
+  spec terms = case.form.terms
+  spec is_unpaid = case.situation.story == :guest_wont_pay and party is :driver | :driver_first
+  spec owners_pay_the_rest =
+    party == :driver_first or (is_unpaid and terms.choice_for(:guest_unpaid) != :guest_unpaid_host)
+  spec is_movers_job =
+    case.line.item.kind == :duty and party is :named(seat) and case.situation.mover == seat
+  spec is_priced_by_share = case.line.item == :buyout and terms.choice_for(:price) != :price_refund
+
+  claim if case.read(party) returns :assigns(_, _) {
+    (not is_unpaid or terms.choice_for(:guest_unpaid) is not none)
+      and (not owners_pay_the_rest
+        or case.situation.mover is none
+        or terms.choice_for(:moving) is not none)
+      and (not is_movers_job or terms.choice_for(:handover) is not none)
+      and (not is_priced_by_share or terms.choice_for(:shares) is not none)
+  }
+}

@@ -67,7 +67,11 @@ view Playthrough(stop: Stop) {
           "Put it back"
         </button>
         if stop.is_kept() {
-          <button class="ghost danger" disabled={@is_changed} on.click={forget(stop.outcome.situation)}>
+          <button
+            class="ghost danger"
+            disabled={@is_changed}
+            on.click={forget(stop.outcome.situation)}
+          >
             "Remove this version"
           </button>
         }
