@@ -5,7 +5,7 @@ import ./form { Form }
 import ./money { dollars }
 import ./questions { Topic }
 import ./terms { Ruling, Term, Terms }
-import ./trial { Trial }
+import ./trial { Outcome, Trial }
 import ./wording { describe, listed, sentence }
 
 // What the neighbors did to put a clause in the agreement.
@@ -117,7 +117,22 @@ pub fn heading(finding: Finding) -> Text {
   if finding.bill is some(bill) { "{label}, {dollars(bill)}" } else { label }
 }
 
+pub spec fn Step.tells(self, finding: Finding, form: Form) -> Bool {
+  finding.verdict is :settled(assignment)
+    and @heading == heading(finding)
+    and @outcome == describe(assignment, finding.line.item.kind, form.neighbors)
+}
+
+// Whether the example has the situation's story, all of its costs and duties, and no others.
+pub spec fn Example.tells(self, outcome: Outcome, form: Form) -> Bool {
+  @story == outcome.situation.tell(form.neighbors)
+    and outcome.findings.all(finding => @steps.any(step => step.tells(finding, form)))
+    and @steps.all(step => outcome.findings.any(finding => step.tells(finding, form)))
+}
+
 fn step_for(finding: Finding, form: Form, all_clauses: [Clause]) -> Step? {
+  claim if result is some(step) { step.tells(finding, form) } else { not finding.is_settled() }
+
   :settled(assignment) = finding.verdict else return none
   numbers = all_clauses.filter(clause => clause.bears_on(finding)).map(clause => "{clause.number}")
   Step {
@@ -129,6 +144,10 @@ fn step_for(finding: Finding, form: Form, all_clauses: [Clause]) -> Step? {
 
 // Only a situation that's wholly settled makes an example.
 pub fn examples(form: Form, trial: Trial) -> List<Example> {
+  spec settled = trial.outcomes().filter(outcome => outcome.is_settled())
+  claim result.size == settled.size
+  claim every i, example in result { example.tells(settled[i], form) }
+
   all_clauses = clauses(form)
   trial.outcomes().filter(outcome => outcome.is_settled()).map(outcome => Example {
     title: outcome.situation.title(),

@@ -50,6 +50,8 @@ pub fn draw_up(form: Form, trial: Trial) -> Document {
     result.sections.any(section => section.clauses.has(clause))
   }
 
+  claim result.examples == examples(form, trial)
+
   names = form.neighbors.all.map(neighbor => neighbor.name())
   car = unicode.trim(form.car)
   is_complete = can_be_signed(form, trial)
