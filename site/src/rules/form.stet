@@ -55,6 +55,9 @@ pub fn Form.add_neighbor(edit self) {
 pub fn Form.change_neighbor(edit self, seat: Seat, change: pure fn(edit Details)) {
   claim @terms == old @terms
 
+  // Nobody else's name or figures change.
+  claim every other in old @neighbors.all { other.seat == seat or @neighbors.all.has(other) }
+
   @neighbors.change(seat, change)
 }
 
