@@ -71,8 +71,6 @@ pub fn Story.needs_mover(self) -> Bool {
 
 pub fn Story.mentions_driver(self) -> Bool { plot(self).contains("DRIVER") }
 
-pub fn Story.has_guest(self) -> Bool { items_in(self).any(item => item.is_caused_by_guest()) }
-
 // The bill that the stories use for an item. They're awkward on purpose, so that few divide evenly.
 // For a buyout it's the worth of the whole car, and for a duty it's 0.
 table usual_figure(item: Item, price: Usd) -> Usd {
