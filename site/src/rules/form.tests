@@ -1,6 +1,6 @@
 import ./choices { Choice }
 import ./money { Usd }
-import ./neighbors { sample_neighbors }
+import ./neighbors { Miles, sample_neighbors }
 import ./stories { Story, cast, casts }
 import ./terms { Addition, Answer, answer, terms_with }
 
@@ -16,6 +16,28 @@ pub fn even_form_with(choices: [Choice]) -> Form {
   for seat, dollars in [6000, 4500, 4500, 3000] {
     form.change_neighbor(seat, details => details.paid_in = Usd.units(dollars * 100))
     form.change_neighbor(seat, details => details.monthly_miles = 200)
+  }
+
+  form
+}
+
+// These neighbors can sign, though they've said nothing about a mover's jobs or about late wear.
+pub fn ready_form() -> Form {
+  var form = even_form_with([
+    :shares_by_money, :standing_by_share, :paperwork_turns, :fuel_driver, :refill_borrower,
+    :tickets_driver, :upkeep_by_miles, :breakdown_driver, :shop_turns, :damage_driver,
+    :unexplained_equally, :insurer_borrower, :guests_welcome, :guest_costs_guest,
+    :guest_unpaid_host, :moving_pays, :price_market, :buyers_equally, :sale_by_share,
+  ])
+  form.adopt(:addition(Addition { item: :lost_key, party: :driver }))
+  form.adopt(:addition(Addition { item: :retitle, party: :turns }))
+  with_miles(form, [150, 420, 260, 90])
+}
+
+pub fn with_miles(take start: Form, each_drives: [Miles]) -> Form {
+  var form = start
+  for seat, miles in each_drives {
+    form.change_neighbor(seat, details => details.monthly_miles = miles)
   }
 
   form
