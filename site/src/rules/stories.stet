@@ -105,6 +105,10 @@ fn worth(price: Usd, percent: Int) -> Usd {
 // One cost or duty in a situation.
 pub data Line { item: Item, figure: Amount }
 
+fn usual_lines(story: Story, neighbors: Neighbors) -> List<Line> {
+  items_in(story).map(item => Line { item, figure: usual_figure(item, neighbors.price()) })
+}
+
 // A story, with particular people and bills. `is_own` marks one that the neighbors have changed.
 pub data Situation {
   story: Story,
@@ -141,6 +145,14 @@ pub spec fn Situation.reads_as(self, other: Situation) -> Bool {
     and @lines == other.lines
     and @is_own == other.is_own
     and (@driver == other.driver or not @story.mentions_driver())
+}
+
+// Whether it's a story with its usual bills, and with any of these neighbors in its parts.
+pub spec fn Situation.could_befall(self, neighbors: Neighbors) -> Bool {
+  not @is_own
+    and @lines == usual_lines(@story, neighbors)
+    and neighbors.has(@driver)
+    and (@mover is none or neighbors.all.any(neighbor => neighbor.seat == @mover))
 }
 
 pub fn Situation.title(self) -> Text {
@@ -192,7 +204,7 @@ pub fn casts(story: Story, neighbors: Neighbors) -> List<Situation> {
   claim result.all(situation => situation.story == story)
   claim every driver in everyone { has_every_turn(result, story, driver, everyone) }
 
-  lines = items_in(story).map(item => Line { item, figure: usual_figure(item, neighbors.price()) })
+  lines = usual_lines(story, neighbors)
   first = Int(story) % neighbors.all.size
   seats = (neighbors.all[first..] + neighbors.all[..first]).map(neighbor => neighbor.seat)
   prove everyone.all(seat => seats.has(seat))

@@ -66,6 +66,13 @@ pub fn run(form: Form) -> Trial {
     }
   }
 
+  // That's so whoever has the car, and whoever has moved away.
+  claim if result.is_settled() {
+    every situation: Situation {
+      if situation.could_befall(form.neighbors) { try_out(form, situation).is_settled() }
+    }
+  }
+
   claim if result.is_settled() {
     every situation in form.what_ifs { try_out(form, situation).is_settled() }
   }

@@ -1,6 +1,8 @@
+import random
 import ./choices { Choice, choices_for }
 import ./example { example_form }
 import ./form { form_with, naming }
+import ./guesses { drawn_form }
 import ./items { Item, Party, Seat }
 import ./money { Amount }
 import ./neighbors { Contribution, Miles }
@@ -42,6 +44,36 @@ test "it's whoever does the paperwork who is made to move away" {
     expect run(form).of_story(:renewal_after_move).situation.mover == keeper
     form.adopt(answering(:handover_turns, 0))
     expect run(form).of_story(:renewal_after_move).situation.mover == keeper
+  }
+}
+
+// The most open points that any driver gives a story, with this mover.
+fn most_open(form: Form, shown: Situation, mover: Seat?) -> Int {
+  drivers = form.neighbors.all.map(neighbor => neighbor.seat).filter(seat => seat != mover)
+  drivers.map(driver => try_out(form, Situation { ..shown, driver, mover }).open_points()).max()
+    else panic("someone stays")
+}
+
+test "a story is shown at its worst, with a move just if it has one or only a move leaves it open" (
+  seed: u32,
+) {
+  var rng = random.new(seed)
+  var form = drawn_form(edit rng)
+  for term in copy form.terms.all {
+    if rng.below(3) == 0 { form.withdraw(term) }
+  }
+
+  for outcome in run(form).stories {
+    shown = outcome.situation
+    has_own_move = shown.story.needs_mover()
+    as_it_stands = if has_own_move { 0 } else { most_open(form, shown, none) }
+    after_a_move = form.neighbors.all.map(it => most_open(form, shown, it.seat)).max() else 0
+    expect (shown.story, shown.mover is not none, outcome.open_points())
+      == if as_it_stands > 0 {
+        (shown.story, false, as_it_stands)
+      } else {
+        (shown.story, has_own_move or after_a_move > 0, after_a_move)
+      }
   }
 }
 
