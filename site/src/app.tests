@@ -20,6 +20,12 @@ test "the example's neighbors settle each point in turn, until the agreement is 
   tab = open_tab("/")
   tab.click("Try the example")
   tab.click("Work through them")
+
+  // This answer also settles the renewal with one owner gone.
+  tab.click("What happens to their jobs?")
+  tab.click(css("[data-choice=handover_turns]"))
+  tab.click("Back to “The yearly bills arrive”")
+  tab.click("Next open situation")
   tab.click(css("#finding-tow a"))
   tab.click(css("[data-choice=breakdown_by_miles]"))
   tab.click("Back to “Stranded 90 miles from home”")
@@ -36,10 +42,6 @@ test "the example's neighbors settle each point in turn, until the agreement is 
     tab.click(css(".offer:last-child button"))
   }
 
-  tab.click("Next open situation")
-  tab.click("What happens to their jobs?")
-  tab.click(css("[data-choice=handover_turns]"))
-  tab.click("Back to “Renewal time, with one owner gone”")
   tab.click("Next open situation")
   tab.click("Add a term for changing the title when an owner leaves")
   tab.click("We take turns changing the title when an owner leaves.")

@@ -1,6 +1,6 @@
 import ./agreement
 import ./example { example_form }
-import ./form { as_their_own, blank_form_for, form_with }
+import ./form { as_their_own, blank_form_for, form_with, ready_form }
 import ./items { Item }
 import ./neighbors { Neighbors }
 import ./stories { Situation, cast }
@@ -8,7 +8,7 @@ import ./terms { Addition, Term, answer }
 import ./trial { Step, after, finished, run }
 
 test "a draft says what's still open, and has nowhere to sign" {
-  form = form_with([:damage_equally])
+  form = form_with([:damage_equally, :moving_stops])
   text = draw_up(form, run(form)).as_text()
   expect text.starts_with("""
     Shared Car Agreement (draft, not for signing)
@@ -89,16 +89,16 @@ test "the text of a finished example still says that it isn't for signing" {
   expect draw_up(as_their_own(form), run(form)).as_text().lines()[0] == "Shared Car Agreement"
 }
 
-test "what's open in a kept version alone is counted and listed, and stops the signing" {
+test "what's open in a kept version is counted and listed beside its story, and stops the signing" {
   // These two agree until someone has moved away, whom only one of them leaves out.
-  var form = form_with([:unexplained_equally, :moving_pays])
+  var form = ready_form()
   form.adopt(:addition(Addition { item: :scratch, party: :split(:equally, :stayers) }))
-  form = finished(form)
   form.keep(Situation { ..cast(:scratch, 0, 3), is_own: true })
   trial = run(form)
-  expect (trial.gaps(), trial.contradictions()) == (0, 1)
+  expect (trial.gaps(), trial.contradictions()) == (0, 2)
   expect draw_up(form, trial).signers.is_empty()
   expect draw_up(form, trial).unsettled == [
+    "A scratch that nobody made. Unexplained scratch, $430.01: our terms disagree.",
     "A scratch that nobody made (our version). Unexplained scratch, $430.01: our terms disagree.",
   ]
 

@@ -106,6 +106,8 @@ fn worth(price: Usd, percent: Int) -> Usd {
 pub data Line { item: Item, figure: Amount }
 
 fn usual_lines(story: Story, neighbors: Neighbors) -> List<Line> {
+  claim result.map(line => line.item) == items_in(story)
+
   items_in(story).map(item => Line { item, figure: usual_figure(item, neighbors.price()) })
 }
 
@@ -152,8 +154,11 @@ pub spec fn Situation.could_befall(self, neighbors: Neighbors) -> Bool {
   not @is_own
     and @lines == usual_lines(@story, neighbors)
     and neighbors.has(@driver)
-    and (@mover is none or neighbors.all.any(neighbor => neighbor.seat == @mover))
+    and if @mover is some(seat) { neighbors.has(seat) }
 }
+
+// Whether someone has moved away, in a story that can be told without that.
+pub fn Situation.has_added_move(self) -> Bool { @mover is not none and not @story.needs_mover() }
 
 pub fn Situation.title(self) -> Text {
   if @is_own { "{@story.title} (our version)" } else { @story.title }
@@ -183,42 +188,56 @@ pub fn Situation.tell(self, neighbors: Neighbors) -> Text {
   pieces = plot(@story).split_text("DRIVER").list().map(piece => piece.replace("MOVER", mover))
   var told = pieces.join(neighbors.name(@driver))
   if @story == :buyout { told += " The car is now worth {dollars(@lines[0].figure)}." }
-  if @mover is none or @story.needs_mover() { return told }
+  if not @has_added_move() { return told }
   "{told} {mover} moved away last month, and hasn't been bought out."
 }
 
-// Whether the neighbor is the driver in one of these, with each of the others as the mover if the
-// story has one.
-pub spec fn has_every_turn(found: [Situation], story: Story, driver: Seat, seats: [Seat]) -> Bool {
-  if not story.needs_mover() {
-    return found.any(it => it.driver == driver and it.mover is none)
+// The story with each neighbor driving, with each of the others moved away, and with nobody moved
+// if it can be told that way. Stories start from different neighbors, so that one person doesn't
+// have all the bad luck.
+pub fn casts(story: Story, neighbors: Neighbors) -> List<Situation> {
+  claim result.all(situation => situation.story == story and situation.could_befall(neighbors))
+  claim every situation: Situation {
+    if situation.story == story and situation.could_befall(neighbors) { result.has(situation) }
   }
 
-  seats.all(mover => mover == driver or found.any(it => it.driver == driver and it.mover == mover))
-}
-
-// The story with each neighbor in each part. Stories start from different neighbors, so that one
-// person doesn't have all the bad luck.
-pub fn casts(story: Story, neighbors: Neighbors) -> List<Situation> {
-  spec everyone = neighbors.all.map(neighbor => neighbor.seat)
-  claim result.all(situation => situation.story == story)
-  claim every driver in everyone { has_every_turn(result, story, driver, everyone) }
-
-  lines = usual_lines(story, neighbors)
   first = Int(story) % neighbors.all.size
   seats = (neighbors.all[first..] + neighbors.all[..first]).map(neighbor => neighbor.seat)
-  prove everyone.all(seat => seats.has(seat))
+  prove every seat: Seat { seats.has(seat) == neighbors.has(seat) }
+  found = in_every_part(story, usual_lines(story, neighbors), seats)
+
+  // Its driver has had a turn with its mover, and all else about it is as usual.
+  prove every situation: Situation {
+    if situation.story == story and situation.could_befall(neighbors) { found.has(situation) }
+  } by {
+    if situation.story == story and situation.could_befall(neighbors) {
+      prove seats.has(situation.driver)
+      prove has_every_turn(found, story, situation.driver, seats)
+      prove situation.mover != situation.driver
+      prove found.any(it => it.driver == situation.driver and it.mover == situation.mover)
+    }
+  }
+
+  found
+}
+
+fn in_every_part(story: Story, lines: List<Line>, seats: [Seat]) -> List<Situation> {
+  claim every it in result {
+    it.story == story
+      and it.lines == lines
+      and not it.is_own
+      and seats.has(it.driver)
+      and if it.mover is some(seat) { seats.has(seat) }
+  }
+
+  claim every driver in seats { has_every_turn(result, story, driver, seats) }
 
   var found = List<Situation>()
   for done, driver in seats {
     // Everyone before this driver has had all of their turns.
     invariant every earlier in seats[..done] { has_every_turn(found, story, earlier, seats) }
 
-    if not story.needs_mover() {
-      found.push(Situation { story, driver, mover: none, lines })
-      continue
-    }
-
+    if not story.needs_mover() { found.push(Situation { story, driver, mover: none, lines }) }
     for at, mover in reverse seats {
       invariant every earlier in seats[..done] { has_every_turn(found, story, earlier, seats) }
       invariant has_every_turn(found, story, driver, seats[at..])
@@ -228,4 +247,13 @@ pub fn casts(story: Story, neighbors: Neighbors) -> List<Situation> {
   }
 
   found
+}
+
+// Whether the neighbor is the driver in one of these with each of the others as the mover, and with
+// no mover if the story can do without one.
+pub spec fn has_every_turn(found: [Situation], story: Story, driver: Seat, seats: [Seat]) -> Bool {
+  (story.needs_mover() or found.any(it => it.driver == driver and it.mover is none))
+    and seats.all(
+      mover => mover == driver or found.any(it => it.driver == driver and it.mover == mover)
+    )
 }

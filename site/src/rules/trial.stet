@@ -36,21 +36,40 @@ pub fn Outcome.is_settled(self) -> Bool {
 // does the paperwork. So a story is tried with every cast, and the one that goes worst is kept.
 fn hardest(form: Form, story: Story) -> Outcome {
   claim if result.is_settled() {
-    every situation in casts(story, form.neighbors) { try_out(form, situation).is_settled() }
+    every situation: Situation {
+      if situation.story == story and situation.could_befall(form.neighbors) {
+        try_out(form, situation).is_settled()
+      }
+    }
   }
 
-  claim casts(story, form.neighbors).has(result.situation)
+  claim result.situation.story == story and casts(story, form.neighbors).has(result.situation)
   claim result == try_out(form, result.situation)
 
-  worst_of(casts(story, form.neighbors).map(situation => try_out(form, situation)))
+  // A move is added only to show what nothing else would, so a settled story never has one.
+  claim if result.situation.has_added_move() {
+    not result.is_settled() and every situation in casts(story, form.neighbors) {
+      situation.has_added_move() or try_out(form, situation).is_settled()
+    }
+  }
+
+  all_casts = casts(story, form.neighbors)
+  as_it_stands = worst_of(form, all_casts.filter(situation => not situation.has_added_move()))
+  if not as_it_stands.is_settled() or story.needs_mover() { return as_it_stands }
+  after_a_move = worst_of(form, all_casts.filter(situation => situation.has_added_move()))
+  if after_a_move.is_settled() { as_it_stands } else { after_a_move }
 }
 
 // A tie goes to the one that raises the most questions, so that a cast stays once its gap is
 // closed.
-fn worst_of(outcomes: [Outcome]) -> Outcome {
-  claim if result.is_settled() { outcomes.all(outcome => outcome.is_settled()) }
-  claim outcomes.has(result)
+fn worst_of(form: Form, situations: [Situation]) -> Outcome {
+  claim if result.is_settled() {
+    every situation in situations { try_out(form, situation).is_settled() }
+  }
 
+  claim situations.has(result.situation) and result == try_out(form, result.situation)
+
+  outcomes = situations.map(situation => try_out(form, situation))
   outcomes.min_by(outcome => (-outcome.open_points(), -outcome.questions_raised()))
     else panic("every story has a cast")
 }
@@ -59,14 +78,8 @@ fn worst_of(outcomes: [Outcome]) -> Outcome {
 pub type Trial { pub readonly stories: List<Outcome>, pub readonly what_ifs: List<Outcome> }
 
 pub fn run(form: Form) -> Trial {
-  // Nothing counts as settled while any story, with any cast, or any kept situation is still open.
-  claim if result.is_settled() {
-    every story: Story {
-      every situation in casts(story, form.neighbors) { try_out(form, situation).is_settled() }
-    }
-  }
-
-  // That's so whoever has the car, and whoever has moved away.
+  // Nothing counts as settled while a story is open, whoever has the car and whoever has moved
+  // away, or while a kept situation is.
   claim if result.is_settled() {
     every situation: Situation {
       if situation.could_befall(form.neighbors) { try_out(form, situation).is_settled() }

@@ -26,6 +26,7 @@ test "a blank form settles nothing" {
 
 test "the example's neighbors have missed these things" {
   expect open_points(run(example_form())) == [
+    "yearly_bills renewal gap",
     "breakdown tow gap",
     "wrong_fuel misfuel contradiction",
     "lost_key lost_key gap",
@@ -77,16 +78,16 @@ test "a story is shown at its worst, with a move just if it has one or only a mo
   }
 }
 
-test "a kept situation can reopen an agreement" {
+test "a kept situation is tried just as it was kept, with no other mover" {
   var form = finished(form_with([:breakdown_driver, :damage_driver]))
   form.adopt(:addition(Addition { item: :scratch, party: :split(:by_miles, :stayers) }))
   for seat in 0..3 {
     form.change_neighbor(seat, details => details.monthly_miles = 0)
   }
 
-  expect run(form).of_story(:scratch).is_settled()
-  form.keep(cast(:scratch, 0, 3))
-  expect not run(form).what_ifs[0].is_settled()
+  for mover in [none, some(1), some(3)] { form.keep(cast(:scratch, 0, mover)) }
+  expect run(form).of_story(:scratch).situation.mover == 3
+  expect run(form).what_ifs.map(outcome => outcome.is_settled()) == [true, true, false]
 }
 
 // Closes each open point as the page would invite someone to.

@@ -27,8 +27,8 @@ test "the agreement has no terms until some are picked, and then has just those"
 test "a draft lists what's open, and can't be signed" {
   tab = open_with(example_form(), "/agreement")
   expect tab.count(css(".stamp")) == 1 and tab.count(css(".signatures")) == 0
-  expect tab.count(css(".unsettled li")) == 8 and tab.count(css(".example")) == 7
-  expect tab.texts(css(".unsettled li"))[1]
+  expect tab.count(css(".unsettled li")) == 9 and tab.count(css(".example")) == 6
+  expect tab.texts(css(".unsettled li"))[2]
     == "Diesel in the gas tank. Draining the tank, $640.10: our terms disagree."
 }
 

@@ -13,12 +13,13 @@ test "a blank form has only gaps" {
 
 test "the board counts and lists what's open" {
   tab = open_with(example_form(), "/situations")
-  expect tab.texts(css("h1")) == ["4 contradictions and 4 gaps to settle"]
-  expect tab.texts(css("h2")) == ["Still open 8 of 15", "Settled 7 of 15"]
-  expect tab.texts(css("nav .badge")) == ["8"]
+  expect tab.texts(css("h1")) == ["4 contradictions and 5 gaps to settle"]
+  expect tab.texts(css("h2")) == ["Still open 9 of 15", "Settled 6 of 15"]
+  expect tab.texts(css("nav .badge")) == ["9"]
   expect ["settled", "gap", "contradiction"].map(name => tab.count(css(".progress .is-{name}")))
-    == [7, 4, 4]
+    == [6, 5, 4]
   expect tab.texts(css(".lines li:has(strong) > span")).map(text => Text(text.trim())) == [
+    "Renewing on time",
     "Tow, $385.00",
     "Draining the tank, $640.10",
     "Replacement key, $329.00",
@@ -33,12 +34,12 @@ test "the board counts and lists what's open" {
 test "the open situations can be gone through in order, and round again" {
   tab = open_with(example_form(), "/situations")
   tab.click("Work through them")
-  expect tab.address() == "/situations/breakdown"
+  expect tab.address() == "/situations/yearly_bills"
   tab.click("Next open situation")
-  expect tab.address() == "/situations/wrong_fuel"
+  expect tab.address() == "/situations/breakdown"
   tab.visit("/situations/buyout")
   tab.click("Next open situation")
-  expect tab.address() == "/situations/breakdown"
+  expect tab.address() == "/situations/yearly_bills"
 }
 
 test "a question shows the contradictions that its answer is part of, as it's given" {

@@ -10,7 +10,7 @@ with test_tabs
 const use_the_limit = "Use this one: Whoever is driving, owner or guest, pays the first $500 of the repair or deductible for damage that they cause. We split the rest equally."
 
 test "a settled bill shows each share, in figures and as a bar" {
-  tab = open_with(example_form(), "/situations/yearly_bills")
+  tab = open_with(finished(example_form()), "/situations/yearly_bills")
   expect tab.texts(css("#finding-insurance li"))
     == ["Ana $495.71", "Ben $371.79", "Cleo $371.79", "Dev $247.86", "In all $1,487.15"]
   expect tab.attribute(css("#finding-insurance .bar .seat-3"), "style")?.contains("24786") == true
@@ -81,7 +81,7 @@ test "a choice that's made in one tab lapses when another tab changes one of its
 
 test "a contradiction that equal miles would hide says why there's a choice, which becomes a clause" {
   tab = open_with(
-    even_form_with([:fuel_by_miles, :guest_costs_equally]),
+    even_form_with([:fuel_by_miles, :guest_costs_equally, :moving_stops]),
     "/situations/guest_weekend",
   )
   quarters: List<Text> = ["Ana $10.30", "Ben $10.30", "Cleo $10.29", "Dev $10.29", "In all $41.18"]

@@ -15,7 +15,7 @@ test "the first screen shows a real contradiction, and selects nothing for the v
 test "the example opens at once on a blank form" {
   tab = open_tab("/")
   tab.click("Try the example")
-  expect tab.texts(css("h1")) == ["4 contradictions and 4 gaps to settle"]
+  expect tab.texts(css("h1")) == ["4 contradictions and 5 gaps to settle"]
 }
 
 test "the example replaces a form that's been begun only if that's confirmed, and it can be undone" {

@@ -38,14 +38,14 @@ test "a kept version is tried with the rest and becomes a worked example, until 
   tab.click("Keep this version")
   expect tab.address() == "/situations/kept/1"
   tab.click("All situations")
-  expect tab.texts(css("h2")) == ["Still open 8 of 16", "Settled 8 of 16"]
+  expect tab.texts(css("h2")) == ["Still open 9 of 16", "Settled 7 of 16"]
   tab.click("Agreement")
   expect tab.texts(css(".example li")).last()
     == "Unexplained scratch, $0.03: Ana pays $0.01, Ben pays $0.01 and Cleo pays $0.01. (term 11)"
 
   tab.visit("/situations/kept/1")
   tab.click("Remove this version")
-  expect tab.texts(css("h2")) == ["Still open 8 of 15", "Settled 7 of 15"]
+  expect tab.texts(css("h2")) == ["Still open 9 of 15", "Settled 6 of 15"]
   tab.back()
   expect tab.is_visible("That situation isn't here any more")
 }
