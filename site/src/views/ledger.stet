@@ -3,12 +3,23 @@ import fields
 import extra/data_table
 import ../draft
 import ../rules/money { Usd, dollars }
+import ../rules/neighbors { Neighbors }
+import ../rules/stories { Situation }
 import ../rules/trial { Trial }
 
 data Entry { id: Text, item: Text, situation: Text, bill: Usd, shares: List<Usd> }
 Entry is fields.Fields
 
-fn entries(trial: Trial) -> List<Entry> {
+// A move that's been added to a story may change its shares, and its title doesn't mention one.
+fn caption(situation: Situation, neighbors: Neighbors) -> Text {
+  if not situation.is_own and situation.has_added_move() and situation.mover is some(mover) {
+    return "{situation.title()}, with {neighbors.name(mover)} moved away"
+  }
+
+  situation.title()
+}
+
+fn entries(trial: Trial, neighbors: Neighbors) -> List<Entry> {
   var found = List<Entry>()
   for position, outcome in trial.outcomes() {
     for finding in outcome.findings {
@@ -17,7 +28,7 @@ fn entries(trial: Trial) -> List<Entry> {
       found.push(Entry {
         id: "{position}-{item.name}",
         item: if item.kind == :income { "{item.label} (received)" } else { item.label },
-        situation: outcome.situation.title(),
+        situation: caption(outcome.situation, neighbors),
         bill: split.bill,
         shares: split.shares,
       })
@@ -38,7 +49,7 @@ fn columns_for(payers: [Text]) -> List<data_table.Column> {
 }
 
 pub view Ledger() {
-  live rows = entries(draft.results)
+  live rows = entries(draft.results, draft.form.neighbors)
   live columns =
     columns_for(draft.form.neighbors.all.map(neighbor => neighbor.name()) + ["A guest"])
   live table = data_table.table(@rows, entry => entry.id, @columns, is_paged: false)

@@ -3,6 +3,7 @@ import ../helpers { open_with }
 import ../rules/example { example_form }
 import ../rules/form { form_with }
 import ../rules/stories { cast }
+import ../rules/terms { answer }
 
 with test_tabs
 
@@ -36,6 +37,18 @@ test "the table has kept versions too, and marks money that's received" {
     "–",
     "$100.00",
   ]
+}
+
+test "a bill that's shared out after a move says who has moved, until its story is settled" {
+  var form = example_form()
+  form.adopt(answer(:moving_stops))
+  tab = open_with(form, "/situations?show=bills")
+  expect tab.texts(css("tbody tr:has(small) > *"))[..3]
+    == ["Insurance premium The yearly bills arrive, with Ben moved away", "$660.95", "–"]
+
+  form.adopt(answer(:handover_turns))
+  expect open_with(form, "/situations?show=bills").texts(css("tbody tr:has(small) > *"))[..3]
+    == ["Insurance premium The yearly bills arrive", "$495.71", "$371.79"]
 }
 
 test "a blank form has no settled bills" {
