@@ -1,7 +1,7 @@
-import test_tabs { css, open_tab }
+import test_tabs { BrowserTab, css, open_tab }
 import ../helpers { open_with }
 import ../rules/example { example_form }
-import ../rules/form { as_their_own }
+import ../rules/form { as_their_own, ready_form }
 import ../rules/trial { finished, run }
 
 with test_tabs
@@ -58,6 +58,62 @@ test "the copy and the download have every clause that's on the screen" {
   copied = tab.copied() else ""
   for words in tab.texts(css(".clauses span")) { expect copied.contains(words) }
   expect tab.downloads().map(file => file.text()) == [copied]
+}
+
+const usual_note = "These add no terms. They show how the terms above work out, with made-up bills and the miles that we expect to drive. In these examples, a cent that won't divide goes to whoever's share lost the most by rounding, or on a tie to whoever is named first."
+
+// The note on the examples, which has to be the same on the screen, on paper and in the text.
+fn note_in(tab: BrowserTab) -> Text {
+  note = tab.texts(css(".appendix + p"))[0]
+  tab.click("Copy")
+  tab.click("Download")
+  for text in [tab.copied() else "", tab.downloads().last()?.text() else ""] {
+    expect text.contains("WORKED EXAMPLES\n{note}\n")
+  }
+
+  tab.set_printing(true)
+  expect tab.texts(css(".appendix + p")) == [note]
+  tab.set_printing(false)
+  note
+}
+
+fn expect_to_check(tab: BrowserTab, terms: Str) {
+  expect note_in(tab) == usual_note.replace(
+    "They show how the terms",
+    "They leave out {terms}, which we wrote ourselves, and show how the other terms",
+  )
+  expect tab.texts(css(".controls p")) == [
+    "Ready to sign. Check {terms} against the rest yourselves, since the form can't read what you wrote.",
+  ]
+  expect tab.count(css(".signatures b")) == 4 and tab.count(css(".stamp")) == 0
+}
+
+test "written terms don't stop the signing, but the page and the paper say that they weren't tried" {
+  set_time_limit(120s)
+  tab = open_with(ready_form(), "/questions")
+  written = [("ownership", "Dev pays no insurance."), ("fuel", "Nobody smokes in the car.")]
+  for (topic, words) in written {
+    tab.visit("/questions?topic={topic}")
+    tab.type("A term in your own words", words)
+    tab.click("Add to the agreement")
+  }
+
+  tab.click("Agreement")
+  terms = tab.texts(css(".clauses span"))
+  expect (terms.size, terms[4], terms[8]) == (23, written[0].1, written[1].1)
+  expect tab.texts(css(".example li"))[0].contains("Dev pays $247.86.")
+  expect_to_check(tab, "terms 5 and 9")
+
+  tab.visit("/questions?topic=ownership")
+  tab.click("Take out: Dev pays no insurance.")
+  tab.click("Agreement")
+  expect_to_check(tab, "term 8")
+
+  tab.visit("/questions?topic=fuel")
+  tab.click("Take out: Nobody smokes in the car.")
+  tab.click("Agreement")
+  expect note_in(tab) == usual_note and tab.texts(css(".controls p")) == ["Ready to sign."]
+  expect tab.count(css(".clauses li")) == 21
 }
 
 fn without_spaces(text: Str) -> Text { text.replace(" ", "").replace("\n", "") }
