@@ -194,7 +194,7 @@ fn read_paper(document: Document, form: Form) -> Paper {
   paper
 }
 
-fn numbers_in(text: Str) -> List<Int> {
+pub fn numbers_in(text: Str) -> List<Int> {
   plain = text.replace(",", "")
   plain.split(' ').list().filter_map(word => word.to_int())
 }

@@ -1,10 +1,11 @@
 import ./agreement
+import ./by_hand { numbers_in }
 import ./example { example_form }
 import ./form { as_their_own, blank_form_for, form_with, ready_form }
 import ./items { Item }
 import ./neighbors { Neighbors }
 import ./stories { Situation, cast }
-import ./terms { Addition, Term, answer }
+import ./terms { Addition, Term, Writing, answer }
 import ./trial { Step, after, finished, run }
 
 test "a draft says what's still open, and has nowhere to sign" {
@@ -36,6 +37,23 @@ test "a finished agreement has a line for each neighbor, and an example for each
 test "the sections hold every clause once, in order" (steps: List<Step>) {
   form = after(steps)
   expect draw_up(form, run(form)).sections.flat_map(section => section.clauses) == clauses(form)
+}
+
+test "the note on the examples gives the printed number of every written term, and no other" (
+  topics: List<Topic>,
+  is_finished: Bool,
+) {
+  var form = if is_finished { finished(example_form()) } else { example_form() }
+  for i, topic in topics {
+    form.adopt(:writing(Writing { topic, words: "Our own rule {i}." }))
+  }
+
+  lines = draw_up(form, run(form)).as_text().lines()
+  written =
+    lines.filter(line => line.contains("Our own rule")).filter_map(line => line.cut('.').0.to_int())
+  note = lines[(lines.find("WORKED EXAMPLES") else panic("some stories are settled")) + 1]
+  expect written.size == topics.size and numbers_in(note) == written
+  expect note.contains("leave out") != topics.is_empty()
 }
 
 test "the text file has each part of the document once, and not a word besides" {
