@@ -6,7 +6,7 @@ import ./money { dollars }
 import ./questions { Topic }
 import ./terms { Ruling, Term, Terms }
 import ./trial { Outcome, Trial }
-import ./wording { describe, listed, sentence }
+import ./wording { cited, describe, sentence }
 
 // What the neighbors did to put a clause in the agreement.
 pub type Source = term(Term) | ruling(Ruling)
@@ -134,11 +134,11 @@ fn step_for(finding: Finding, form: Form, all_clauses: [Clause]) -> Step? {
   claim if result is some(step) { step.tells(finding, form) } else { not finding.is_settled() }
 
   :settled(assignment) = finding.verdict else return none
-  numbers = all_clauses.filter(clause => clause.bears_on(finding)).map(clause => "{clause.number}")
+  numbers = all_clauses.filter(clause => clause.bears_on(finding)).map(clause => clause.number)
   Step {
     heading: heading(finding),
     outcome: describe(assignment, finding.line.item.kind, form.neighbors),
-    citation: "{if numbers.size == 1 { "term" } else { "terms" }} {listed(numbers)}",
+    citation: cited(numbers),
   }
 }
 

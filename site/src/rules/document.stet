@@ -6,11 +6,9 @@ import ./money { dollars }
 import ./neighbors { Neighbor }
 import ./questions { Topic }
 import ./trial { Trial }
-import ./wording { listed }
+import ./wording { cited, listed }
 
 pub const title = "Shared Car Agreement"
-
-pub const about_examples = "These add no terms. They show how the terms above work out, with made-up bills and the miles that we expect to drive. In these examples, a cent that won't divide goes to whoever's share lost the most by rounding, or on a tie to whoever is named first."
 
 pub data Section { key topic: Topic, clauses: List<Clause> }
 
@@ -20,6 +18,8 @@ pub data Document {
   opening: Text,
   owners: List<Text>,
   sections: List<Section>,
+  // The numbers of the terms in the neighbors' own words, which no situation has tried.
+  untried: List<Int>,
   unsettled: List<Text>,
   examples: List<Example>,
   // This is empty for as long as the agreement is a draft.
@@ -52,15 +52,24 @@ pub fn draw_up(form: Form, trial: Trial) -> Document {
 
   claim result.examples == examples(form, trial)
 
+  // No written term passes for one that was tried, and no other term is said not to have been.
+  claim every clause in clauses(form) {
+    result.untried.has(clause.number) == (clause.source is :term(:writing(_)))
+  }
+
   names = form.neighbors.all.map(neighbor => neighbor.name())
   car = unicode.trim(form.car)
   is_complete = can_be_signed(form, trial)
+  all_clauses = clauses(form)
   kind = if form.is_example { "Example" } else { "Draft" }
   Document {
     stamp: if is_complete and not form.is_example { none } else { "{kind}, not for signing" },
     opening: "Between {listed(names)}, about {if car.is_empty() { "the car that we share" } else { "our car: {car}" }}.",
     owners: form.neighbors.all.filter_map(neighbor => figures_of(neighbor)),
-    sections: by_topic(clauses(form)),
+    sections: by_topic(all_clauses),
+    untried: all_clauses
+      .filter(clause => clause.source is :term(:writing(_)))
+      .map(clause => clause.number),
     unsettled: unsettled(trial),
     examples: examples(form, trial),
     signers: if is_complete { names } else { [] },
@@ -101,6 +110,16 @@ fn unsettled(trial: Trial) -> List<Text> {
 
 pub fn Document.is_draft(self) -> Bool { @signers.is_empty() }
 
+pub fn Document.about_examples(self) -> Text {
+  what_they_show: Text = if @untried.is_empty() {
+    "They show how the terms above work out"
+  } else {
+    "They leave out {cited(@untried)}, which we wrote ourselves, and show how the other terms above work out"
+  }
+
+  "These add no terms. {what_they_show}, with made-up bills and the miles that we expect to drive. In these examples, a cent that won't divide goes to whoever's share lost the most by rounding, or on a tie to whoever is named first."
+}
+
 pub fn Document.as_text(self) -> Text {
   var blocks: List<Text> = [
     if @stamp is some(stamp) { "{title} ({stamp.lower_ascii()})" } else { title },
@@ -120,7 +139,7 @@ pub fn Document.as_text(self) -> Text {
     )
   }
 
-  if not @examples.is_empty() { blocks.push(under("Worked examples", [about_examples])) }
+  if not @examples.is_empty() { blocks.push(under("Worked examples", [@about_examples()])) }
   for example in @examples {
     steps = example.steps.map(step => "- {step.heading}: {step.outcome} ({step.citation})")
     blocks.push("{example.title}\n{example.story}\n{steps.join("\n")}")

@@ -64,6 +64,7 @@ test "the text file has each part of the document once, and not a word besides" 
     opening: "Between Ana and Ben.",
     owners: ["Ana put in $1.00.", "Ben put in $2.00."],
     sections: by_topic(clauses(form)),
+    untried: [],
     unsettled: [],
     examples: [Example { title: "A trip", story: "Ana drives.", steps: [step, step] }],
     signers: ["Ana", "Ben"],
@@ -90,7 +91,7 @@ test "the text file has each part of the document once, and not a word besides" 
     Ben: ____________________  Date: __________
 
     WORKED EXAMPLES
-    {about_examples}
+    {document.about_examples()}
 
     A trip
     Ana drives.

@@ -96,3 +96,8 @@ pub fn listed(words: [Text]) -> Text {
   last = words.last() else return ""
   if words.size == 1 { last } else { "{words[..words.size - 1].join(", ")} and {last}" }
 }
+
+// Refers to terms by their numbers, as in "term 8" or "terms 5 and 9".
+pub fn cited(numbers: [Int]) -> Text {
+  "{if numbers.size == 1 { "term" } else { "terms" }} {listed(numbers.map(number => "{number}"))}"
+}

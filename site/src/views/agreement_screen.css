@@ -1,5 +1,8 @@
 main { max-width: 56rem }
 
+/* A long status wraps, so that the buttons stay together beside it. */
+.controls p { flex: 1 1 20rem }
+
 .paper {
   display: grid;
   grid-template-columns: minmax(0, 1fr);

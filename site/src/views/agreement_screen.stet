@@ -4,7 +4,8 @@ import icons { Icon }
 import widgets/toasts
 import ../draft
 import ../rules/agreement { Example }
-import ../rules/document { Document, Section, about_examples, draw_up, title }
+import ../rules/document { Document, Section, draw_up, title }
+import ../rules/wording { cited }
 import ./frame { Frame }
 
 pub view AgreementScreen() at "/agreement" in Frame {
@@ -13,7 +14,7 @@ pub view AgreementScreen() at "/agreement" in Frame {
   <title>{title}</title>
   <main class="flow">
     <div class="row controls">
-      <Readiness/>
+      <Readiness document={@document}/>
       <button class="ghost end" on.click={copy_text(@document.as_text())}>
         <Icon name={icons.copy_icon}/>"Copy"
       </button>
@@ -42,16 +43,23 @@ action copy_text(text: Text) {
   )
 }
 
-view Readiness() {
+view Readiness(document: Document) {
   <p role="status">
     if not draft.results.is_settled() {
       "You can sign once you've " <a href="/situations">"settled what's open"</a> "."
     } else if not draft.form.neighbors.can_be_told_apart() {
       "You can sign once " <a href="/neighbors">"each of you has a different name"</a> "."
-    } else if draft.form.is_example {
-      <strong class="success">"If this were your own, it would be ready to sign."</strong>
     } else {
-      <strong class="success">"Ready to sign."</strong>
+      <strong class="success">
+        if draft.form.is_example {
+          "If this were your own, it would be ready to sign."
+        } else {
+          "Ready to sign."
+        }
+      </strong>
+      if not document.untried.is_empty() {
+        " Check {cited(document.untried)} against the rest yourselves, since the form can't read what you wrote."
+      }
     }
   </p>
 }
@@ -77,7 +85,7 @@ view Paper(document: Document) {
     if not document.is_draft() { <Signatures names={document.signers}/> }
     if not document.examples.is_empty() {
       <h2 class="appendix">"Worked examples"</h2>
-      <p class="muted">{about_examples}</p>
+      <p class="muted">{document.about_examples()}</p>
       for i, example in document.examples key i { <WorkedExample example={example}/> }
     }
   </article>

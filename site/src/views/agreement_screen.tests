@@ -130,7 +130,7 @@ fn all_words_of(document: Document) -> Text {
     parts += ["Signed"] + document.signers.map(name => "{name} Date")
   }
 
-  parts += ["Worked examples", about_examples]
+  parts += ["Worked examples", document.about_examples()]
   for example in document.examples {
     parts += [example.title, example.story]
     parts += example.steps.map(step => "{step.heading}: {step.outcome} ({step.citation})")
