@@ -1,7 +1,9 @@
-import test_tabs { BrowserTab, css, open_tab }
-import ../helpers { open_with }
+import test_tabs { BrowserTab, css, open_tab, role }
+import ../helpers { open_with, saved_form }
+import ../rules/choices { Choice }
 import ../rules/example { example_form }
 import ../rules/form { as_their_own, ready_form }
+import ../rules/terms { answer }
 import ../rules/trial { finished, run }
 
 with test_tabs
@@ -49,6 +51,66 @@ test "an agreement with a nameless neighbor is still a draft" {
   form.change_neighbor(0, details => details.name = "")
   tab = open_with(form, "/agreement")
   expect tab.is_visible("each of you has a different name") and tab.count(css(".signatures")) == 0
+}
+
+// Checks that only these questions stop the signing, and that the paper and the screen say so.
+fn expect_waiting_for(tab: BrowserTab, prompts: List<Text>) {
+  expect tab.count(css(".signatures")) == 0 and tab.texts(css(".stamp")).size == 1
+  expect not tab.has_text(css(".controls"), "Ready to sign")
+  expect tab.texts(css(".unsettled li"))
+    == prompts.map(prompt => "{prompt} We haven't answered this.")
+  expect tab.texts(css(".controls a")) == prompts
+
+  expect tab.count(css("nav .badge")) == 0
+  tab.click("Situations")
+  expect tab.texts(css("h1, h2")) == ["Every situation is settled", "Settled 15 of 15"]
+  tab.back()
+}
+
+test "nobody signs without saying whether guests may drive" {
+  tab = open_with(ready_form(), "/questions?topic=guests")
+  tab.click("Clear the answer to: May guests drive?")
+  tab.click("Agreement")
+  expect_waiting_for(tab, ["May guests drive?"])
+
+  tab.click(role(:link, "May guests drive?"))
+  expect tab.texts(css(".asked-for legend")) == ["May guests drive?"]
+  tab.click(css("[data-choice=guests_by_consent]"))
+  tab.click("Agreement")
+  expect tab.texts(css(".controls p")) == ["Ready to sign."] and tab.count(css(".signatures")) == 1
+}
+
+// The page saved this while it could be signed with no word on owning the car or on guests driving.
+const silent_file = `{"car":"Blue Fit","neighbors":{"all":[{"seat":0,"details":{"name":"Ana","paid_in":6000.00,"monthly_miles":150}},{"seat":1,"details":{"name":"Ben","paid_in":4500.00,"monthly_miles":420}},{"seat":2,"details":{"name":"Cleo","paid_in":4500.00,"monthly_miles":260}},{"seat":3,"details":{"name":"Dev","paid_in":3000.00,"monthly_miles":90}}]},"terms":{"all":[{"answer":{"choice":"paperwork_turns"}},{"answer":{"choice":"fuel_driver"}},{"answer":{"choice":"refill_borrower"}},{"answer":{"choice":"tickets_driver"}},{"answer":{"choice":"upkeep_by_miles"}},{"answer":{"choice":"breakdown_driver"}},{"answer":{"choice":"shop_turns"}},{"answer":{"choice":"damage_driver"}},{"answer":{"choice":"unexplained_equally"}},{"answer":{"choice":"insurer_borrower"}},{"answer":{"choice":"guest_costs_guest"}},{"answer":{"choice":"guest_unpaid_host"}},{"answer":{"choice":"moving_pays"}},{"answer":{"choice":"buyers_equally"}},{"addition":{"item":"lost_key","party":"driver"}},{"addition":{"item":"retitle","party":"turns"}},{"answer":{"choice":"standing_equally"}},{"answer":{"choice":"price_refund"}},{"answer":{"choice":"sale_by_money"}}],"rulings":[]},"what_ifs":[],"is_example":false}`
+
+test "nobody signs without saying who owns the car, even in a file that was once ready to sign" {
+  set_time_limit(120s)
+  var form = ready_form()
+  for choice in [Choice.standing_equally, :price_refund, :sale_by_money] {
+    form.adopt(answer(choice))
+  }
+
+  for choice in [Choice.shares_by_money, :guests_welcome] { form.withdraw(answer(choice)) }
+
+  tab = open_tab("/")
+  tab.add_file("saved.json", "application/json", silent_file.bytes)
+  tab.click("Share")
+  tab.type(css("input[type=file]"), "saved.json")
+  expect saved_form(tab) == form
+  tab.click("Agreement")
+  expect_waiting_for(tab, ["How do you own the car?", "May guests drive?"])
+
+  tab.click(role(:link, "How do you own the car?"))
+  tab.click(css("[data-choice=shares_equal]"))
+  tab.click("Agreement")
+  expect_waiting_for(tab, ["May guests drive?"])
+}
+
+test "those two questions are listed and linked to while situations are open too" {
+  tab = open_tab("/agreement")
+  expect tab.texts(css(".controls a"))
+    == ["settled what's open", "How do you own the car?", "May guests drive?"]
+  expect tab.count(css(".unsettled li")) == 32
 }
 
 test "the copy and the download have every clause that's on the screen" {
