@@ -30,6 +30,11 @@ pub fn draw_up(form: Form, trial: Trial) -> Document {
   // There's nowhere to sign until the neighbors have closed every gap and made every choice.
   claim result.signers.is_empty() or trial.is_settled()
 
+  // Nor is there while the paper is silent on how they own the car, or on whether guests may drive.
+  spec has_essentials =
+    form.terms.answer_to(:shares) is not none and form.terms.answer_to(:guests) is not none
+  claim result.signers.is_empty() or has_essentials
+
   // Once they have, and each has a name of their own, there's a line for every one of them.
   claim if trial.is_settled() and form.neighbors.can_be_told_apart() {
     result.signers == form.neighbors.all.map(neighbor => neighbor.name())
