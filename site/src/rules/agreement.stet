@@ -3,7 +3,7 @@ import ./choices { questions_about }
 import ./finding { Finding }
 import ./form { Form }
 import ./money { dollars }
-import ./questions { Topic }
+import ./questions { Question, Topic }
 import ./terms { Ruling, Term, Terms }
 import ./trial { Outcome, Trial }
 import ./wording { cited, describe, sentence }
@@ -156,8 +156,21 @@ pub fn examples(form: Form, trial: Trial) -> List<Example> {
   })
 }
 
-pub fn can_be_signed(form: Form, trial: Trial) -> Bool {
-  claim result == (trial.is_settled() and form.neighbors.can_be_told_apart())
+// These need an answer even if no situation leans on them.
+const essential_questions: [Question] = [:shares, :guests]
 
-  trial.is_settled() and form.neighbors.can_be_told_apart()
+pub fn unanswered_essentials(form: Form) -> List<Question> {
+  essential_questions.filter(question => form.terms.answer_to(question) is none)
+}
+
+pub fn can_be_signed(form: Form, trial: Trial) -> Bool {
+  claim result
+    == (trial.is_settled()
+      and form.neighbors.can_be_told_apart()
+      and form.terms.answer_to(:shares) is not none
+      and form.terms.answer_to(:guests) is not none)
+
+  trial.is_settled()
+    and form.neighbors.can_be_told_apart()
+    and unanswered_essentials(form).is_empty()
 }

@@ -1,6 +1,8 @@
 // The agreement as a whole. The screen and the text file are both made from this, so they agree.
 import unicode
-import ./agreement { Clause, Example, can_be_signed, clauses, examples, heading }
+import ./agreement {
+  Clause, Example, can_be_signed, clauses, examples, heading, unanswered_essentials,
+}
 import ./form { Form }
 import ./money { dollars }
 import ./neighbors { Neighbor }
@@ -35,8 +37,8 @@ pub fn draw_up(form: Form, trial: Trial) -> Document {
     form.terms.answer_to(:shares) is not none and form.terms.answer_to(:guests) is not none
   claim result.signers.is_empty() or has_essentials
 
-  // Once they have, and each has a name of their own, there's a line for every one of them.
-  claim if trial.is_settled() and form.neighbors.can_be_told_apart() {
+  // Once all that's done, and each has a name of their own, there's a line for every one of them.
+  claim if trial.is_settled() and has_essentials and form.neighbors.can_be_told_apart() {
     result.signers == form.neighbors.all.map(neighbor => neighbor.name())
   } else {
     result.signers.is_empty() and result.stamp is not none
@@ -75,7 +77,7 @@ pub fn draw_up(form: Form, trial: Trial) -> Document {
     untried: all_clauses
       .filter(clause => clause.source is :term(:writing(_)))
       .map(clause => clause.number),
-    unsettled: unsettled(trial),
+    unsettled: unsettled(form, trial),
     examples: examples(form, trial),
     signers: if is_complete { names } else { [] },
   }
@@ -100,8 +102,9 @@ fn figures_of(neighbor: Neighbor) -> Text? {
   if facts.is_empty() { none } else { "{neighbor.name()} {listed(facts)}." }
 }
 
-fn unsettled(trial: Trial) -> List<Text> {
-  var points = List<Text>()
+fn unsettled(form: Form, trial: Trial) -> List<Text> {
+  var points =
+    unanswered_essentials(form).map(question => "{question.prompt} We haven't answered this.")
   for outcome in trial.outcomes() {
     for finding in outcome.findings {
       if finding.is_settled() { continue }

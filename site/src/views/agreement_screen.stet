@@ -3,10 +3,11 @@ import browser
 import icons { Icon }
 import widgets/toasts
 import ../draft
-import ../rules/agreement { Example }
+import ../rules/agreement { Example, unanswered_essentials }
 import ../rules/document { Document, Section, draw_up, title }
 import ../rules/wording { cited }
 import ./frame { Frame }
+import ./links { QuestionLink }
 
 pub view AgreementScreen() at "/agreement" in Frame {
   live document = draw_up(draft.form, draft.results)
@@ -44,12 +45,14 @@ action copy_text(text: Text) {
 }
 
 view Readiness(document: Document) {
+  live unanswered = unanswered_essentials(draft.form)
+
   <p role="status">
     if not draft.results.is_settled() {
       "You can sign once you've " <a href="/situations">"settled what's open"</a> "."
     } else if not draft.form.neighbors.can_be_told_apart() {
       "You can sign once " <a href="/neighbors">"each of you has a different name"</a> "."
-    } else {
+    } else if not document.is_draft() {
       <strong class="success">
         if draft.form.is_example {
           "If this were your own, it would be ready to sign."
@@ -60,6 +63,10 @@ view Readiness(document: Document) {
       if not document.untried.is_empty() {
         " Check {cited(document.untried)} against the rest yourselves, since the form can't read what you wrote."
       }
+    }
+    if not @unanswered.is_empty() {
+      " Before you sign, you need to answer:"
+      for question in @unanswered { " " <QuestionLink question={question} from={none}/> }
     }
   </p>
 }

@@ -118,7 +118,8 @@ test "a contradiction that a small bill would hide says so, until the bill shows
 }
 
 test "terms that agree by luck are counted, and stop the signing until one is chosen" {
-  var form = finished(even_form_with([:fuel_by_miles, :guest_costs_equally]))
+  var form =
+    finished(even_form_with([:shares_equal, :guests_welcome, :fuel_by_miles, :guest_costs_equally]))
   form.reopen(:guest_fuel)
   tab = open_with(form, "/agreement")
   expect tab.count(css(".signatures")) == 0 and tab.texts(css("nav .badge")) == ["1"]
