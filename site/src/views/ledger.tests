@@ -1,7 +1,7 @@
 import test_tabs { css, open_tab }
 import ../helpers { open_with }
 import ../rules/example { example_form }
-import ../rules/form { form_with }
+import ../rules/form { form_with, ready_form }
 import ../rules/stories { cast }
 import ../rules/terms { answer }
 
@@ -49,6 +49,21 @@ test "a bill that's shared out after a move says who has moved, until its story 
   form.adopt(answer(:handover_turns))
   expect open_with(form, "/situations?show=bills").texts(css("tbody tr:has(small) > *"))[..3]
     == ["Insurance premium The yearly bills arrive", "$495.71", "$371.79"]
+}
+
+test "long names show whole, on a desk and on a phone" {
+  names: List<Text> = ["Christopher Anderson", "Benedict Maximilian Featherstonehaugh Jr"]
+  var form = ready_form()
+  for seat, name in names { form.change_neighbor(seat, details => details.name = name) }
+  tab = open_with(form, "/situations?show=bills")
+  expect tab.texts(css("thead th"))[1..3] == names
+  expect not tab.overflows_horizontally(css("thead th"))
+
+  // On a phone each bill is a card, with a name beside each share.
+  tab.resize(390, 740)
+  for name in names {
+    expect not tab.overflows_horizontally(css("td[data-label='{name}']"))
+  }
 }
 
 test "a blank form has no settled bills" {
