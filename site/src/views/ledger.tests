@@ -2,6 +2,7 @@ import test_tabs { css, open_tab }
 import ../helpers { open_with }
 import ../rules/example { example_form }
 import ../rules/form { form_with, ready_form }
+import ../rules/neighbors { Details }
 import ../rules/stories { cast }
 import ../rules/terms { answer }
 
@@ -63,6 +64,33 @@ test "long names show whole, on a desk and on a phone" {
   tab.resize(390, 740)
   for name in names {
     expect not tab.overflows_horizontally(css("td[data-label='{name}']"))
+  }
+}
+
+test "no cell cuts off a name, however wide its letters and whatever the window" {
+  set_time_limit(120s)
+  var form = example_form()
+  for _ in 0..2 { form.add_neighbor() }
+  for seat, name in [
+    "W".repeat(40),
+    "M".repeat(40),
+    "車".repeat(40),
+    "🚗".repeat(40),
+    "Wm. ".repeat(10),
+    "Al",
+  ] {
+    form.change_neighbor(seat, details => details = Details {
+      name,
+      paid_in: 4500,
+      monthly_miles: 100,
+    })
+  }
+
+  tab = open_with(form, "/situations?show=bills")
+  expect tab.has_text(css("tbody"), "with {"M".repeat(40)} moved away")
+  for width in [1920, 1280, 1024, 800, 660, 600, 390, 321] {
+    tab.resize(width, 740)
+    expect (width, tab.overflows_horizontally(css("th, td, th *, td *"))) == (width, false)
   }
 }
 
