@@ -1,6 +1,6 @@
 import test_tabs { css, open_blank_tab, open_tab }
 import ../helpers { open_with }
-import ../rules/form { even_form_with }
+import ../rules/form { even_form_with, ready_form }
 
 with test_tabs
 
@@ -134,4 +134,17 @@ test "an amount isn't lost if the browser's Back button is pressed straight afte
   tab.back()
   tab.forward()
   expect tab.value("Money put in by Neighbor 1") == "4500.00"
+}
+
+test "on a phone, the notice of a refused entry leaves all four steps to be tapped" {
+  tab = open_with(ready_form(), "/neighbors")
+  tab.resize(390, 740)
+  tab.type("Money put in by Cleo", "45e0")
+  tab.press("enter")
+  for step in ["Questions", "Situations", "Agreement", "Neighbors"] {
+    expect tab.has_text(css(".toast"), "Money put in by Cleo")
+    expect not tab.bounding_box(css(".toast")).overlaps(tab.bounding_box(step))
+    tab.tap(step)
+    expect tab.address() == "/{step.lower_ascii()}"
+  }
 }
