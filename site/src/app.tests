@@ -5,7 +5,7 @@ import ./helpers { open_with }
 import ./rules/example { example_form }
 import ./rules/form { form_with }
 import ./rules/money { Usd, dollars, max_amount }
-import ./rules/stories { Story, items_in }
+import ./rules/stories { Story, cast, items_in }
 import ./rules/trial { finished }
 
 with test_tabs
@@ -139,6 +139,26 @@ test "the bar across the top fits a window of any width" {
     tab.resize(width, 700)
     expect (width, tab.overflows_horizontally(css("html"))) == (width, false)
     expect (width, tab.bounding_box(css(".brand")).y >= 0) == (width, true)
+  }
+}
+
+test "notices stay on the screen and off the bar of steps, in a window of any width" {
+  set_time_limit(120s)
+  var form = example_form()
+  form.keep(cast(:crash, 1, none))
+  tab = open_with(form, "/neighbors")
+  tab.click("Remove Ben")
+  tab.type("Miles a month for Ana", "far")
+  tab.press("enter")
+  for width in [321, 360, 390, 600, 767, 768, 769, 820, 1024, 1280] {
+    tab.resize(width, 700)
+    (bar, notices) = (tab.bounding_box(css(".shell nav")), tab.bounding_boxes(css(".toast")))
+    expect notices.size == 3
+    for notice in notices {
+      expect (width, notice.overlaps(bar)) == (width, false)
+      expect notice.x >= 0 and notice.x + notice.width <= F64(width)
+      expect notice.y >= 0 and notice.y + notice.height <= 700
+    }
   }
 }
 
