@@ -40,6 +40,11 @@ nav .badge { background: var(--warning-soft); color: var(--warning); font-weight
 /* The way onward is at the bottom right of each screen, so notices keep to the left. */
 .toasts { --toasts-inset: auto auto 1rem 1rem }
 
+/* On a phone the steps are along the bottom, so notices go above them. */
+@media (width <= 48rem) {
+  .toasts { --toasts-inset: auto auto calc(4.25rem + env(safe-area-inset-bottom)) 1rem }
+}
+
 /* A control that gets the focus is scrolled clear of the link that floats over the questions. */
 html:has(.way-back) { scroll-padding-bottom: 11rem }
 
