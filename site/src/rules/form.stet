@@ -71,14 +71,14 @@ pub fn Form.remove_neighbor(edit self, seat: Seat) {
     self == old self
   }
 
-  // A kept situation stays as it was told unless the neighbor is in it, and none is made up.
-  claim every was in old @what_ifs {
-    was.mover == seat
-      or (was.driver == seat and was.story.mentions_driver())
-      or @what_ifs.any(now => now.reads_as(was))
+  // The kept situations that the neighbor isn't in stay as they were told, once each and in their
+  // order, and there are no others.
+  spec others = (old @what_ifs).filter(
+    was => was.mover != seat and (was.driver != seat or not was.story.mentions_driver())
+  )
+  claim if old @neighbors.can_remove() {
+    @what_ifs.size == others.size and every i, now in @what_ifs { now.reads_as(others[i]) }
   }
-
-  claim every now in @what_ifs { (old @what_ifs).any(was => now.reads_as(was)) }
 
   if not @neighbors.can_remove() { return }
   @terms.withdraw_naming(seat)

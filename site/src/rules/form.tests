@@ -90,3 +90,17 @@ test "a kept situation goes with a neighbor just when their name is in its telli
     }
   }
 }
+
+test "removing a neighbor leaves the other kept versions once each, in their order" {
+  // Cleo is the sale's driver, whom its story doesn't mention.
+  kept = [
+    cast(:crash, 0, none),
+    cast(:lost_key, 2, none),
+    cast(:breakdown, 1, none),
+    cast(:sale, 2, none).with_figure(0, 5000),
+  ]
+  var form = ready_form()
+  for situation in kept { form.keep(situation) }
+  form.remove_neighbor(2)
+  expect form.what_ifs == [kept[0], kept[2], kept[3].with_driver(0)]
+}
