@@ -92,6 +92,15 @@ test "a refused bill changes nothing, even if its first keys made a good one" {
   expect tab.texts(css("#finding-tow .bill")) == ["$700.00"] and tab.count(css(".toast")) == 1
 }
 
+test "a bill that's left blank goes back to what it was" {
+  tab = open_with(example_form(), "/situations/breakdown")
+  for entry in ["700", ""] {
+    tab.type("Tow ($)", entry)
+    tab.press("enter")
+    expect tab.texts(css("#finding-tow .bill")) == ["$700.00"] and tab.value("Tow ($)") == "700.00"
+  }
+}
+
 test "a version is still there after its gap's link is followed, though the story itself is unchanged" {
   set_time_limit(120s)
   tab = open_with(form_with([:unexplained_equally]), "/situations/scratch")
