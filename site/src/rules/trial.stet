@@ -32,6 +32,15 @@ pub fn Outcome.is_settled(self) -> Bool {
   @findings.all(finding => finding.is_settled())
 }
 
+// A move is added only to show what nothing else would, so a settled story never has one.
+pub spec fn Outcome.adds_no_needless_move(self, form: Form) -> Bool {
+  if @situation.has_added_move() {
+    not @is_settled() and every situation in casts(@situation.story, form.neighbors) {
+      situation.has_added_move() or try_out(form, situation).is_settled()
+    }
+  }
+}
+
 // Some problems appear only when it's a certain neighbor who drives or moves, such as the one who
 // does the paperwork. So a story is tried with every cast, and the one that goes worst is kept.
 fn hardest(form: Form, story: Story) -> Outcome {
@@ -45,13 +54,7 @@ fn hardest(form: Form, story: Story) -> Outcome {
 
   claim result.situation.story == story and casts(story, form.neighbors).has(result.situation)
   claim result == try_out(form, result.situation)
-
-  // A move is added only to show what nothing else would, so a settled story never has one.
-  claim if result.situation.has_added_move() {
-    not result.is_settled() and every situation in casts(story, form.neighbors) {
-      situation.has_added_move() or try_out(form, situation).is_settled()
-    }
-  }
+  claim result.adds_no_needless_move(form)
 
   all_casts = casts(story, form.neighbors)
   as_it_stands = worst_of(form, all_casts.filter(situation => not situation.has_added_move()))
@@ -94,6 +97,7 @@ pub fn run(form: Form) -> Trial {
   claim result.stories.map(outcome => outcome.situation.story) == Story.all
   claim result.what_ifs.map(outcome => outcome.situation) == form.what_ifs
   claim every outcome in result.outcomes() { outcome == try_out(form, outcome.situation) }
+  claim every outcome in result.stories { outcome.adds_no_needless_move(form) }
 
   Trial {
     stories: Story.all.map(story => hardest(form, story)),
