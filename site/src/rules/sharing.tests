@@ -1,5 +1,6 @@
+import ./document { draw_up }
 import ./example { example_form }
-import ./form { form_with }
+import ./form { form_with, ready_form }
 import ./terms { answer }
 import ./trial { Step, after, finished, run }
 
@@ -63,4 +64,14 @@ test "an early file opens with all its terms and choices, and one more choice se
   form.rule(:guest_fuel, winner.term, fuel.losers_to(winner))
   expect run(form).of_story(:guest_weekend).findings[0].is_settled()
   expect form.terms.is_overruled(form.terms.all[1], :guest_fuel)
+}
+
+// The page wrote these before the neighbors could add situations of their own.
+const ready_file: Str = embed "../golden/ready-form.json"
+const ready_text: Str = embed "../golden/ready-form.txt"
+
+test "a file from before there were situations of our own opens with the same agreement" {
+  form = from_file(ready_file) else panic("it should open")
+  expect form == ready_form() and run(form).outcomes().size == 15
+  expect draw_up(form, run(form)).as_text() == ready_text
 }
