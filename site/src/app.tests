@@ -106,8 +106,8 @@ test "every money field takes an amount as the page writes it, or else gives its
   for story in Story.all {
     tab.visit("/situations/{story.name}")
     bills = items_in(story)
-      .filter(item => item.kind != :duty)
-      .map(item => "{if item == :buyout { "The car's worth" } else { item.label }} ($)")
+      .filter(item => item.kind() != :duty)
+      .map(item => "{if item == :buyout { "The car's worth" } else { item.label() }} ($)")
     try_money_fields(tab, bills, max_amount, edit rng)
   }
 }

@@ -47,7 +47,7 @@ pub spec fn cites_its_terms(words: Str, ruling: Ruling, ordered: [Source]) -> Bo
     any loser in 1..=ordered.size {
       ordered[winner - 1] == :term(ruling.winner)
         and ordered[loser - 1] == :term(ruling.loser)
-        and words == "For {ruling.item.phrase}, term {winner} applies and term {loser} doesn't."
+        and words == "For {ruling.item.phrase()}, term {winner} applies and term {loser} doesn't."
     }
   }
 }
@@ -91,7 +91,7 @@ fn ruling_sentence(ruling: Ruling, ordered: [Source]) -> Text {
   claim cites_its_terms(result, ruling, ordered)
 
   (winner, loser) = (number_of(ruling.winner, ordered), number_of(ruling.loser, ordered))
-  "For {ruling.item.phrase}, term {winner} applies and term {loser} doesn't."
+  "For {ruling.item.phrase()}, term {winner} applies and term {loser} doesn't."
 }
 
 fn number_of(term: Term, ordered: [Source]) -> Int {
@@ -113,14 +113,14 @@ pub data Step { heading: Text, outcome: Text, citation: Text }
 pub data Example { title: Text, story: Text, steps: List<Step> }
 
 pub fn heading(finding: Finding) -> Text {
-  label = finding.line.item.label
+  label = finding.line.item.label()
   if finding.bill is some(bill) { "{label}, {dollars(bill)}" } else { label }
 }
 
 pub spec fn Step.tells(self, finding: Finding, form: Form) -> Bool {
   finding.verdict is :settled(assignment)
     and @heading == heading(finding)
-    and @outcome == describe(assignment, finding.line.item.kind, form.neighbors)
+    and @outcome == describe(assignment, finding.line.item.kind(), form.neighbors)
 }
 
 // Whether the example has the situation's story, all of its costs and duties, and no others.
@@ -137,7 +137,7 @@ fn step_for(finding: Finding, form: Form, all_clauses: [Clause]) -> Step? {
   numbers = all_clauses.filter(clause => clause.bears_on(finding)).map(clause => clause.number)
   Step {
     heading: heading(finding),
-    outcome: describe(assignment, finding.line.item.kind, form.neighbors),
+    outcome: describe(assignment, finding.line.item.kind(), form.neighbors),
     citation: cited(numbers),
   }
 }

@@ -25,7 +25,7 @@ fn Sheet.says(self, subject: Subject) -> Meaning {
 }
 
 fn Sheet.outcome_under(self, term: Meaning) -> Text {
-  if @line.item.kind == :duty { return @job_under(term) }
+  if @line.item.kind() == :duty { return @job_under(term) }
   bill = @bill()
   if bill == 0 { return "There's nothing to pay." }
 
@@ -165,7 +165,7 @@ test "every term comes to what its words say, in every story, whatever the other
           else panic("this should settle {line.item.name}: {words}")
         by_hand = Sheet { clauses, people: people.all, situation, line }.outcome_under(meaning)
         where_in = "{situation.story.name}, {line.item.name}: {words}"
-        expect (where_in, describe(assignment, line.item.kind, people)) == (where_in, by_hand)
+        expect (where_in, describe(assignment, line.item.kind(), people)) == (where_in, by_hand)
       }
     }
   }
@@ -224,8 +224,8 @@ fn check_step(step: Step, paper: Paper, form: Form, situation: Situation, line: 
     expect step.outcome == sheet.outcome_under(paper.terms[number])
   }
 
-  bill: Text = if line.item.kind == :duty { "" } else { ", {written(sheet.bill())}" }
-  expect step.heading == "{line.item.label}{bill}"
+  bill: Text = if line.item.kind() == :duty { "" } else { ", {written(sheet.bill())}" }
+  expect step.heading == "{line.item.label()}{bill}"
 }
 
 // The neighbors keep some versions of their own, and pick any side of each contradiction.

@@ -1,11 +1,11 @@
-import ./items { driver_first_dollars }
+import ./items { driver_first_dollars, form_items }
 
 test "every question offers a real choice" {
   for question in Question.all { expect choices_for(question).size >= 2 }
 }
 
 test "every item leads to a question" {
-  for item in Item.all { expect not questions_about(item).is_empty() }
+  for item in form_items { expect not questions_about(item).is_empty() }
   expect questions_about(:guest_dent) == [:damage, :guests, :guest_costs]
 }
 

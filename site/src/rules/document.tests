@@ -2,7 +2,7 @@ import ./agreement
 import ./by_hand { numbers_in }
 import ./example { example_form }
 import ./form { as_their_own, blank_form_for, form_with, ready_form }
-import ./items { Item }
+import ./items { Item, form_items }
 import ./neighbors { Neighbors }
 import ./stories { Situation, cast }
 import ./terms { Addition, Term, Writing, answer }
@@ -134,7 +134,7 @@ test "any form that a file could hold can be tried and drawn up" (
   var form = blank_form_for(neighbors)
   for term in terms { form.adopt(term) }
   for situation in what_ifs { form.keep(situation) }
-  for item in Item.all {
+  for item in form_items {
     rivals = form.terms.all.filter(term => term.speaks_to(item))
     if rivals.size >= 2 { form.rule(item, rivals[1], rivals[..1]) }
   }

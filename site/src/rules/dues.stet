@@ -78,7 +78,7 @@ pub proof fn each_pays_what_is_due(case: Case, party: Party) {
     is_in_proportion(split, case.due(party, split.bill.units))
   }
 
-  if case.line.item.kind != :duty { shares_are_due(case, party) }
+  if case.line.item.kind() != :duty { shares_are_due(case, party) }
 }
 
 // A buyout is a refund of what the leaver put in, or else their share of the car to within a cent.
@@ -104,7 +104,7 @@ pub proof fn the_leaver_gets_the_agreed_price(case: Case, party: Party, position
 
 // A job goes to the one whom its term names. If they've moved, that's up to the answer about jobs.
 pub proof fn each_job_has_its_doer(case: Case, party: Party) {
-  require case.line.item.kind == :duty
+  require case.line.item.kind() == :duty
 
   claim if case.read(party) returns :assigns(assignment, _) {
     match party {
@@ -167,7 +167,7 @@ pub proof fn nothing_falls_to_a_default(case: Case, party: Party) {
   spec owners_pay_the_rest =
     party == :driver_first or (is_unpaid and terms.choice_for(:guest_unpaid) != :guest_unpaid_host)
   spec is_movers_job =
-    case.line.item.kind == :duty and party is :named(seat) and case.situation.mover == seat
+    case.line.item.kind() == :duty and party is :named(seat) and case.situation.mover == seat
   spec is_priced_by_share = case.line.item == :buyout and terms.choice_for(:price) != :price_refund
 
   claim if case.read(party) returns :assigns(_, _) {

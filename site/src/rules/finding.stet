@@ -111,7 +111,9 @@ pub fn examine(case: Case) -> Finding {
     result.bill == split.bill and split.shares.sum(share => share.units) == split.bill.units
   }
 
-  claim case.line.item == :buyout or case.line.item.kind == :duty or result.bill == case.line.figure
+  claim case.line.item == :buyout
+    or case.line.item.kind() == :duty
+    or result.bill == case.line.figure
 
   offers = offers_for(case)
   Finding {
@@ -124,7 +126,7 @@ pub fn examine(case: Case) -> Finding {
 }
 
 fn known_bill(case: Case) -> Amount? {
-  if case.line.item.kind == :duty { return none }
+  if case.line.item.kind() == :duty { return none }
   case.bill() catch _ { return none }
 }
 

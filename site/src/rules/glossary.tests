@@ -2,7 +2,7 @@
 // answer the sentence came from, so what a term says can be set beside what the situations do.
 // Every word has to be in the glossary, so a sentence that's reworded has to be read afresh.
 import ./choices { Choice }
-import ./items { Basis, Circle, Item, Party }
+import ./items { Basis, Circle, Item, Party, form_items }
 import ./neighbors { Neighbors, sample_neighbors }
 import ./terms { Addition, Answer, Term }
 import ./wording { sentence }
@@ -145,7 +145,7 @@ fn items_named_by(phrase: Str) -> List<Item>? {
 
     // A premium that has risen is still the premium.
     "the insurance premium and registration fee" => [:insurance, :premium_rise, :registration]
-    "every cost that we split" => Item.all
+    "every cost that we split" => form_items
 
     "renews the insurance and registration" => [:renewal]
     "renewing the insurance and registration" => [:renewal]
@@ -203,7 +203,7 @@ pub fn every_term() -> List<Term> {
     parties += Circle.all.map(circle => Party.split(basis, circle))
   }
 
-  for item in Item.all {
+  for item in form_items {
     for party in parties {
       if party.suits(item) { terms.push(:addition(Addition { item, party })) }
     }
@@ -216,7 +216,7 @@ test "a term covers just the costs that its words name, and gives them to whom i
   for term in every_term() {
     words = sentence(term, sample_neighbors())
     meaning = meaning_of(words, sample_neighbors())
-    for item in Item.all {
+    for item in form_items {
       expect (words, item, term.party_for(item)) == (words, item, meaning.party_for(item))
     }
   }

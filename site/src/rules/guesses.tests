@@ -4,7 +4,7 @@ import random
 import ./choices { choices_for }
 import ./finding { Finding, examine }
 import ./form { Form }
-import ./items { Item }
+import ./items { Item, form_items }
 import ./money { Amount, max_amount }
 import ./neighbors { Contribution, Miles }
 import ./questions { Question }
@@ -36,7 +36,7 @@ pub fn drawn_form(edit rng: random.Rng) -> Form {
     form.adopt(:answer(Answer { choice, keeper }))
   }
 
-  for item in Item.all {
+  for item in form_items {
     form.adopt(:addition(one_of(additions_for(item, form.neighbors), edit rng)))
   }
 

@@ -4,35 +4,81 @@ import json { Json }
 // Income is the one kind of money that's received and not paid.
 pub type Kind = cost | income | duty
 
-// `phrase` is how a sentence names the item.
-pub table Item | kind: Kind | label: Str                 | phrase: Str {
-  insurance    | :cost      | "Insurance premium"        | "the insurance premium"
-  registration | :cost      | "Registration fee"         | "the registration fee"
-  fuel         | :cost      | "Fuel"                     | "the fuel for an owner's trip"
-  ticket       | :cost      | "Ticket"                   | "an owner's ticket"
-  service      | :cost      | "Routine service"          | "routine service"
-  breakdown    | :cost      | "Breakdown repair"         | "the repair after a breakdown"
-  tow          | :cost      | "Tow"                      | "the tow after a breakdown"
-  misfuel      | :cost      | "Draining the tank"        | "a repair after an owner uses the wrong fuel"
-  deductible   | :cost      | "Deductible"               | "the deductible after an owner's crash"
-  premium_rise | :cost      | "Rise in the premium"      | "a rise in the premium after a crash"
-  scratch      | :cost      | "Unexplained scratch"      | "damage that nobody can explain"
-  lost_key     | :cost      | "Replacement key"          | "a lost key"
-  guest_fuel   | :cost      | "Guest's fuel"             | "a guest's fuel"
-  guest_ticket | :cost      | "Guest's ticket"           | "a guest's ticket"
-  guest_mess   | :cost      | "Cleaning"                 | "cleaning up after a guest"
-  guest_dent   | :cost      | "Guest's dent"             | "damage done by a guest"
-  old_wear     | :cost      | "Worn-out part"            | "a part that wears out just after an owner moves away"
-  buyout       | :cost      | "Buyout"                   | "buying out an owner who leaves"
-  sale         | :income    | "Sale price"               | "the money from selling the car"
-  renewal      | :duty      | "Renewing on time"         | "renewing the insurance and registration"
-  refill       | :duty      | "Refilling the tank"       | "refilling the tank"
-  shop_run     | :duty      | "Taking it to the shop"    | "taking the car to the shop"
-  insurer_call | :duty      | "Dealing with the insurer" | "dealing with the insurer"
-  retitle      | :duty      | "Changing the title"       | "changing the title when an owner leaves"
-}
+pub type Item =
+  | insurance
+  | registration
+  | fuel
+  | ticket
+  | service
+  | breakdown
+  | tow
+  | misfuel
+  | deductible
+  | premium_rise
+  | scratch
+  | lost_key
+  | guest_fuel
+  | guest_ticket
+  | guest_mess
+  | guest_dent
+  | old_wear
+  | buyout
+  | sale
+  | renewal
+  | refill
+  | shop_run
+  | insurer_call
+  | retitle
 
 pub Item is Json
+
+// The costs and duties that the form itself knows of.
+pub const form_items: [Item] = [
+  :insurance, :registration, :fuel, :ticket, :service, :breakdown, :tow, :misfuel,
+  :deductible, :premium_rise, :scratch, :lost_key, :guest_fuel, :guest_ticket, :guest_mess,
+  :guest_dent, :old_wear, :buyout, :sale, :renewal, :refill, :shop_run, :insurer_call, :retitle,
+]
+
+claim every item: Item { form_items.has(item) }
+
+pub fn Item.kind(self) -> Kind {
+  match self {
+    :sale => :income
+    :renewal | :refill | :shop_run | :insurer_call | :retitle => :duty
+    else => :cost
+  }
+}
+
+// How a heading names the item, and how a sentence does.
+table names_of(item: Item) -> (Str, Str) {
+  :insurance    => ("Insurance premium", "the insurance premium")
+  :registration => ("Registration fee", "the registration fee")
+  :fuel         => ("Fuel", "the fuel for an owner's trip")
+  :ticket       => ("Ticket", "an owner's ticket")
+  :service      => ("Routine service", "routine service")
+  :breakdown    => ("Breakdown repair", "the repair after a breakdown")
+  :tow          => ("Tow", "the tow after a breakdown")
+  :misfuel      => ("Draining the tank", "a repair after an owner uses the wrong fuel")
+  :deductible   => ("Deductible", "the deductible after an owner's crash")
+  :premium_rise => ("Rise in the premium", "a rise in the premium after a crash")
+  :scratch      => ("Unexplained scratch", "damage that nobody can explain")
+  :lost_key     => ("Replacement key", "a lost key")
+  :guest_fuel   => ("Guest's fuel", "a guest's fuel")
+  :guest_ticket => ("Guest's ticket", "a guest's ticket")
+  :guest_mess   => ("Cleaning", "cleaning up after a guest")
+  :guest_dent   => ("Guest's dent", "damage done by a guest")
+  :old_wear     => ("Worn-out part", "a part that wears out just after an owner moves away")
+  :buyout       => ("Buyout", "buying out an owner who leaves")
+  :sale         => ("Sale price", "the money from selling the car")
+  :renewal      => ("Renewing on time", "renewing the insurance and registration")
+  :refill       => ("Refilling the tank", "refilling the tank")
+  :shop_run     => ("Taking it to the shop", "taking the car to the shop")
+  :insurer_call => ("Dealing with the insurer", "dealing with the insurer")
+  :retitle      => ("Changing the title", "changing the title when an owner leaves")
+}
+
+pub fn Item.label(self) -> Str { names_of(self).0 }
+pub fn Item.phrase(self) -> Str { names_of(self).1 }
 
 // These are owed even if the car never moves.
 pub fn Item.is_standing_cost(self) -> Bool { self is :insurance | :premium_rise | :registration }
@@ -79,12 +125,13 @@ pub fn Party.suits(self, item: Item) -> Bool {
     :split(_, circle) => match item {
       :buyout => circle == :stayers
       :sale => circle == :everyone
-      else => item.kind == :cost
+      else => item.kind() == :cost
     }
-    :driver | :driver_first => item.kind == :cost and item.follows_an_outing() and item != :scratch
+    :driver | :driver_first =>
+      item.kind() == :cost and item.follows_an_outing() and item != :scratch
     :borrower => item.follows_an_outing()
     :named(_) => item is not :buyout | :sale
-    :turns => item.kind == :duty
+    :turns => item.kind() == :duty
   }
 }
 

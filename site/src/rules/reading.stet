@@ -43,7 +43,7 @@ pub fn Case.read(self, party: Party) -> Reading {
 
   unanswered = @relies_on(party).filter(question => @form.terms.choice_for(question) is none)
   if not unanswered.is_empty() { return :needs(:answers(unanswered)) }
-  if @line.item.kind == :duty { return :assigns(@doer(party), none) }
+  if @line.item.kind() == :duty { return :assigns(@doer(party), none) }
   @share_out(party) catch need { :needs(need) }
 }
 
@@ -66,7 +66,7 @@ pub fn Case.relies_on(self, party: Party) -> List<Question> {
     :shares => party is :split(:by_share, _) or @is_at_market_price()
     :guest_unpaid => @is_left_unpaid(party)
     :moving => @situation.mover is not none and @uses_usual_circle(party)
-    :handover => @line.item.kind == :duty and @names_mover(party)
+    :handover => @line.item.kind() == :duty and @names_mover(party)
     :price => @line.item == :buyout
     else => false
   })
@@ -285,7 +285,7 @@ pub proof fn agreement_is_no_luck(case: Case, other: Case, a: Party, b: Party) {
     by_a == by_b
   }
 
-  if case.line.item.kind != :duty { shares_are_no_luck(case, other, a, b) }
+  if case.line.item.kind() != :duty { shares_are_no_luck(case, other, a, b) }
 }
 
 proof fn shares_are_no_luck(case: Case, other: Case, a: Party, b: Party) {

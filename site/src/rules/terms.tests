@@ -1,3 +1,4 @@
+import ./items { form_items }
 import ./neighbors { sample_neighbors }
 
 pub fn answer(choice: Choice) -> Term { :answer(Answer { choice }) }
@@ -33,7 +34,7 @@ test "a second added term for a cost takes the place of the first, but written t
 }
 
 test "the splits that are offered for a gap follow the answer about moving, unless it's the car itself" {
-  for item in Item.all {
+  for item in form_items {
     parties = additions_for(item, sample_neighbors()).map(addition => addition.party)
     circles = parties.filter_map(party => if party is :split(_, circle) { circle } else { none })
     expect (item, circles)
@@ -42,7 +43,7 @@ test "the splits that are offered for a gap follow the answer about moving, unle
         match item {
           :buyout => List.filled(3, Circle.stayers)
           :sale => List.filled(3, Circle.everyone)
-          else => List.filled(if item.kind == :duty { 0 } else { 3 }, Circle.usual)
+          else => List.filled(if item.kind() == :duty { 0 } else { 3 }, Circle.usual)
         },
       )
   }

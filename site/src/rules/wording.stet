@@ -22,8 +22,9 @@ pub fn sentence(term: Term, neighbors: Neighbors) -> Text {
 }
 
 fn added_sentence(item: Item, party: Party, neighbors: Neighbors) -> Text {
-  answers_for = "{if item.kind == :duty { "is responsible for" } else { "pays for" }} {item.phrase}"
-  divided = if item.kind == :income { item.phrase } else { "the cost of {item.phrase}" }
+  answers_for =
+    "{if item.kind() == :duty { "is responsible for" } else { "pays for" }} {item.phrase()}"
+  divided = if item.kind() == :income { item.phrase() } else { "the cost of {item.phrase()}" }
   match party {
     :split(basis, :usual) => "We split {divided} {basis.phrase}."
     :split(basis, :stayers) => "The owners who haven't moved away split {divided} {basis.phrase}."
@@ -33,7 +34,7 @@ fn added_sentence(item: Item, party: Party, neighbors: Neighbors) -> Text {
     :driver_first => "Whoever was driving pays the first ${driver_first_dollars} of {divided}. We split the rest equally."
     :borrower => "The owner who had the car {answers_for}."
     :named(seat) => "{neighbors.name(seat)} {answers_for}."
-    :turns => "We take turns {item.phrase}."
+    :turns => "We take turns {item.phrase()}."
   }
 }
 

@@ -9,7 +9,7 @@ import ../rules/wording { sentence }
 pub view AddTermButton(item: Item) {
   var is_open = false
 
-  <button aria-label="Add a term for {item.phrase}" on.click={@is_open = true}>
+  <button aria-label="Add a term for {item.phrase()}" on.click={@is_open = true}>
     <Icon name={icons.plus}/>
     "Add a term for just this"
   </button>
@@ -28,7 +28,7 @@ view AddTermDialog(item: Item, on.close) {
 
   <dialog.Dialog class="sentences" aria-label="Add a term" on.close={on.close()}>
     <form on.submit={add()}>
-      <h2>"A term for {item.phrase}"</h2>
+      <h2>"A term for {item.phrase()}"</h2>
       <fieldset>
         <legend>"Pick the sentence to put in the agreement."</legend>
         for i, addition in additions_for(item, draft.form.neighbors) key i {

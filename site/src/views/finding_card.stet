@@ -18,7 +18,7 @@ pub view FindingCard(finding: Finding, from: Story?) {
 
   <article id="finding-{item.name}" class="card finding is-{status.name}" tabindex="-1">
     <header class="row">
-      <h2>{item.label}</h2>
+      <h2>{item.label()}</h2>
       if finding.bill is some(bill) { <span class="bill">{dollars(bill)}</span> }
       <span class="end"><Badge status={status}/></span>
     </header>
@@ -40,7 +40,7 @@ view Settled(finding: Finding, assignment: Assignment, from: Story?) {
 
 view Contradiction(finding: Finding, from: Story?) {
   <p>
-    "Your answers assign this differently, so you have to choose. The one that you pick becomes the rule for {finding.line.item.phrase}, and the rest still apply to everything else."
+    "Your answers assign this differently, so you have to choose. The one that you pick becomes the rule for {finding.line.item.phrase()}, and the rest still apply to everything else."
   </p>
   for change in finding.hidden_differences() {
     <p class="luck">
@@ -79,7 +79,7 @@ fn choose(finding: Finding, offer: Offer) {
 
 view Uncovered(finding: Finding, from: Story?) {
   <p>
-    match finding.line.item.kind {
+    match finding.line.item.kind() {
       :cost => "Nobody has agreed to pay this."
       :income => "You haven't agreed who gets this."
       :duty => "Nobody has agreed to do this."
@@ -141,10 +141,10 @@ view SetAside(finding: Finding, from: Story?) {
 
   <div class="set-aside">
     <p>
-      "For {item.phrase}, you chose to set this aside. "
+      "For {item.phrase()}, you chose to set this aside. "
       <button
         class="link"
-        aria-label="Reopen the choice about {item.phrase}"
+        aria-label="Reopen the choice about {item.phrase()}"
         on.click={draft.change(form => form.reopen(item))}
       >
         "Reopen the choice"

@@ -27,7 +27,7 @@ fn entries(trial: Trial, neighbors: Neighbors) -> List<Entry> {
       item = finding.line.item
       found.push(Entry {
         id: "{position}-{item.name}",
-        item: if item.kind == :income { "{item.label} (received)" } else { item.label },
+        item: if item.kind() == :income { "{item.label()} (received)" } else { item.label() },
         situation: caption(outcome.situation, neighbors),
         bill: split.bill,
         shares: split.shares,

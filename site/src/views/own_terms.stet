@@ -64,7 +64,7 @@ pub view OwnTerms(topic: Topic) {
 view OwnTerm(clause: Clause) {
   words: Text = match clause.source {
     :term(_) => clause.words
-    :ruling(ruling) => "For {ruling.item.phrase}, you chose “{sentence(ruling.winner, draft.form.neighbors)}” over “{sentence(ruling.loser, draft.form.neighbors)}”"
+    :ruling(ruling) => "For {ruling.item.phrase()}, you chose “{sentence(ruling.winner, draft.form.neighbors)}” over “{sentence(ruling.loser, draft.form.neighbors)}”"
   }
 
   <li>

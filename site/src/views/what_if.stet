@@ -25,7 +25,7 @@ pub view WhatIf(situation: Situation, on.change: Situation, children: view()) {
           <People/>
         </select>
       </label>
-      for position, line in situation.lines if line.item.kind != :duty key position {
+      for position, line in situation.lines if line.item.kind() != :duty key position {
         <Bill situation={situation} position={position} on.change={on.change(value)}/>
       }
     </div>
@@ -35,7 +35,7 @@ pub view WhatIf(situation: Situation, on.change: Situation, children: view()) {
 
 view Bill(situation: Situation, position: Int, on.change: Situation) {
   live line = situation.lines[position]
-  live label = "{if @line.item == :buyout { "The car's worth" } else { @line.item.label }} ($)"
+  live label = "{if @line.item == :buyout { "The car's worth" } else { @line.item.label() }} ($)"
 
   fn enter(entry: Str) {
     bill = bill_in(entry) else panic("the field passes on only what it accepts")
