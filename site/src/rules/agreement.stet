@@ -13,7 +13,8 @@ pub type Source = term(Term) | ruling(Ruling)
 
 pub data Clause { key number: Int, source: Source, words: Text }
 
-pub fn Source.topic(self) -> Topic {
+// A term for a line that the neighbors named has no topic.
+pub fn Source.topic(self) -> Topic? {
   item = match self {
     :term(:answer(answer)) => return answer.choice.question.topic
     :term(:writing(writing)) => return writing.topic
@@ -21,13 +22,16 @@ pub fn Source.topic(self) -> Topic {
     :ruling(ruling) => ruling.item
   }
 
+  if item is :custom(_) { return none }
+
   // The later of two questions is the more particular, as guests are to fuel.
-  questions_about(item).last()?.topic else panic("every item leads to a question")
+  (questions_about(item).last() else panic("each of the form's items leads to a question")).topic
 }
 
 // Within a topic, the answers come in the order that they're asked, and the rest as they were made.
+// Terms with no topic come last, so that they change no other term's number.
 fn Source.rank(self) -> (Int, Int, Int) {
-  topic = Int(@topic())
+  topic = if @topic() is some(known) { Int(known) } else { Topic.all.size }
   match self {
     :term(:answer(answer)) => (topic, 0, Int(answer.choice.question))
     :term(:addition(_)) => (topic, 1, 0)

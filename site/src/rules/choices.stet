@@ -94,6 +94,7 @@ pub fn Choice.names_someone(self) -> Bool {
 // Whether the choice's sentence says who answers for this item. Sentences overlap and leave holes,
 // as people's own would, and that's what the situations find.
 pub table covers(choice: Choice, item: Item) -> Bool {
+  _                                       | :custom(_)                              => false
   :standing_equally or :standing_by_share or :standing_by_miles | :insurance or :registration or :premium_rise => true
   :paperwork_turns or :paperwork_named    | :renewal                                => true
   :fuel_driver or :fuel_by_miles or :fuel_equally | :fuel or :guest_fuel            => true
@@ -150,11 +151,12 @@ claim every choice: Choice {
 }
 
 // The questions that someone would turn to about an item. No choice covers a lost key or the
-// title, so those have the nearest question instead.
+// title, so those have the nearest question instead. A line that the neighbors named has none.
 pub fn questions_about(item: Item) -> List<Question> {
   match item {
     :lost_key => [:damage]
     :retitle => [:paperwork]
+    :custom(_) => []
     else =>
       Question.all.filter(question => choices_for(question).any(choice => covers(choice, item)))
   }

@@ -12,7 +12,10 @@ import ./wording { cited, listed }
 
 pub const title = "Shared Car Agreement"
 
-pub data Section { key topic: Topic, clauses: List<Clause> }
+// The section with no topic has the terms for the lines that the neighbors named.
+pub data Section { topic: Topic?, clauses: List<Clause> }
+
+pub fn Section.title(self) -> Str { @topic?.title else "Our own costs and duties" }
 
 pub data Document {
   // This says why the document isn't for signing, if it isn't.
@@ -84,7 +87,8 @@ pub fn draw_up(form: Form, trial: Trial) -> Document {
 }
 
 fn by_topic(all_clauses: [Clause]) -> List<Section> {
-  Topic.all
+  topics = Topic.all.map(topic => some(topic)) + [none]
+  topics
     .map(topic => Section {
       topic,
       clauses: all_clauses.filter(clause => clause.source.topic() == topic),
@@ -136,7 +140,7 @@ pub fn Document.as_text(self) -> Text {
   if not @owners.is_empty() { blocks.push(@owners.join("\n")) }
   for section in @sections {
     blocks.push(
-      under(section.topic.title, section.clauses.map(clause => "{clause.number}. {clause.words}"))
+      under(section.title(), section.clauses.map(clause => "{clause.number}. {clause.words}"))
     )
   }
 

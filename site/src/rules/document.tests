@@ -2,7 +2,7 @@ import ./agreement
 import ./by_hand { numbers_in }
 import ./example { example_form }
 import ./form { as_their_own, blank_form_for, form_with, ready_form }
-import ./items { Item, form_items }
+import ./items { Item, form_items, payout, permit_renewal, tolls }
 import ./neighbors { Neighbors }
 import ./stories { Situation, cast }
 import ./terms { Addition, Term, Writing, answer }
@@ -140,4 +140,26 @@ test "any form that a file could hold can be tried and drawn up" (
   }
 
   expect draw_up(form, run(form)).as_text().starts_with(title)
+}
+
+test "terms for lines that we named go in a last section, so the others keep their numbers" {
+  var form = form_with([:fuel_driver])
+  form.adopt(:addition(Addition { item: tolls, party: :driver }))
+  form.adopt(:addition(Addition { item: permit_renewal, party: :named(1) }))
+  form.adopt(:addition(Addition { item: payout, party: :split(:equally, :everyone) }))
+  form.adopt(:writing(Writing { topic: :leaving, words: "We'll miss them." }))
+  expect draw_up(form, run(form)).as_text().contains("""
+    FUEL
+    1. Whoever drives, owner or guest, pays for the fuel that they use.
+
+    LEAVING
+    2. We'll miss them.
+
+    OUR OWN COSTS AND DUTIES
+    3. Whoever was driving pays for tolls.
+    4. Ben is responsible for renewing the permit.
+    5. All owners, even one who has moved away, split the insurer's payout equally.
+
+    NOT YET AGREED
+    """)
 }

@@ -2,7 +2,10 @@
 // answer the sentence came from, so what a term says can be set beside what the situations do.
 // Every word has to be in the glossary, so a sentence that's reworded has to be read afresh.
 import ./choices { Choice }
-import ./items { Basis, Circle, Item, Party, form_items }
+import ./items {
+  Basis, Circle, Item, Party, form_items, impound_fee, payout, permit, permit_renewal, sample_items,
+  tolls, washing,
+}
 import ./neighbors { Neighbors, sample_neighbors }
 import ./terms { Addition, Answer, Term }
 import ./wording { sentence }
@@ -145,7 +148,7 @@ fn items_named_by(phrase: Str) -> List<Item>? {
 
     // A premium that has risen is still the premium.
     "the insurance premium and registration fee" => [:insurance, :premium_rise, :registration]
-    "every cost that we split" => form_items
+    "every cost that we split" => form_items + sample_items
 
     "renews the insurance and registration" => [:renewal]
     "renewing the insurance and registration" => [:renewal]
@@ -154,6 +157,14 @@ fn items_named_by(phrase: Str) -> List<Item>? {
     "taking the car to the shop" => [:shop_run]
     "deals with the insurer" | "dealing with the insurer" => [:insurer_call]
     "changing the title when an owner leaves" => [:retitle]
+
+    // The neighbors named these, so no other words take them in.
+    "the parking permit" => [permit]
+    "tolls" => [tolls]
+    "a guest's impound fee" => [impound_fee]
+    "renewing the permit" => [permit_renewal]
+    "washing off the mud" => [washing]
+    "the insurer's payout" => [payout]
 
     else => none
   }
@@ -203,7 +214,7 @@ pub fn every_term() -> List<Term> {
     parties += Circle.all.map(circle => Party.split(basis, circle))
   }
 
-  for item in form_items {
+  for item in form_items + sample_items {
     for party in parties {
       if party.suits(item) { terms.push(:addition(Addition { item, party })) }
     }
@@ -216,7 +227,7 @@ test "a term covers just the costs that its words name, and gives them to whom i
   for term in every_term() {
     words = sentence(term, sample_neighbors())
     meaning = meaning_of(words, sample_neighbors())
-    for item in form_items {
+    for item in form_items + sample_items {
       expect (words, item, term.party_for(item)) == (words, item, meaning.party_for(item))
     }
   }

@@ -3,6 +3,7 @@ import json { Json }
 import unicode
 import ./items { Seat, seat_count }
 import ./money { Usd }
+import ./names { looks_blank, name_key }
 
 pub const min_neighbors = 2
 pub const max_name_length = 40
@@ -18,19 +19,7 @@ pub data Details { name: Text = "", paid_in: Contribution? = none, monthly_miles
 
 pub data Neighbor { key seat: Seat, details: Details = Details {} }
 
-// A name as it looks on paper, which doesn't show invisible marks or the size of a space.
-fn as_seen(name: Str) -> Text {
-  var seen = ""
-  for char in name.chars {
-    if not unicode.is_default_ignorable(char) {
-      seen.push_char(if char.is_space() { ' ' } else { char })
-    }
-  }
-
-  seen.words().list().join(" ")
-}
-
-pub fn Neighbor.has_name(self) -> Bool { not as_seen(@details.name).is_empty() }
+pub fn Neighbor.has_name(self) -> Bool { not looks_blank(@details.name) }
 
 pub fn Neighbor.name(self) -> Text {
   if @has_name() { unicode.trim(@details.name) } else { "Neighbor {@seat + 1}" }
@@ -85,10 +74,8 @@ pub fn Neighbors.change(edit self, seat: Seat, change: pure fn(edit Details)) {
 pub fn Neighbors.price(self) -> Usd { @all.sum(neighbor => Usd(neighbor.details.paid_in else 0)) }
 
 pub fn Neighbors.has_namesake(self, neighbor: Neighbor) -> Bool {
-  name_key = unicode.name_key(as_seen(neighbor.name()))
-  @all.any(
-    other => other.seat != neighbor.seat and unicode.name_key(as_seen(other.name())) == name_key
-  )
+  wanted = name_key(neighbor.name())
+  @all.any(other => other.seat != neighbor.seat and name_key(other.name()) == wanted)
 }
 
 // An agreement has to make clear who is who.

@@ -1,6 +1,6 @@
 // The awkward things that happen to a shared car.
 import json { Json }
-import ./items { Item, Seat }
+import ./items { Item, Seat, form_items }
 import ./money { Amount, Usd, dollars }
 import ./neighbors { Neighbors }
 import ./questions { Topic }
@@ -61,7 +61,7 @@ pub table items_in(story: Story) -> [Item] {
 }
 
 // No cost or duty goes untested.
-claim every item: Item {
+claim every item in form_items {
   any story: Story { items_in(story).has(item) }
 }
 
@@ -94,6 +94,7 @@ table usual_figure(item: Item, price: Usd) -> Usd {
   :buyout       | _ => worth(price, 70)
   :sale         | _ => worth(price, 40)
   :renewal or :refill or :shop_run or :insurer_call or :retitle | _ => 0
+  :custom(_)    | _ => panic("the neighbors give the bills for their own lines")
 }
 
 // Until the neighbors have said what they paid, the stories suppose an ordinary used car.

@@ -16,7 +16,7 @@ pub data Addition { item: Item, party: Party } where party.suits(item)
 pub fn additions_for(item: Item, neighbors: Neighbors) -> List<Addition> {
   circle: Circle = match item {
     :buyout => :stayers
-    :sale => :everyone
+    _ if item.kind() == :income => :everyone
     else => :usual
   }
 
@@ -43,6 +43,10 @@ pub Term is Json
 
 // Whether the term says who answers for this item.
 pub fn Term.speaks_to(self, item: Item) -> Bool {
+  // Only its own added term speaks to a line that the neighbors named, and that speaks to no other.
+  claim if item is :custom(_) { result == (self is :addition(added) and added.item == item) }
+  claim if self is :addition(added) { result == (added.item == item) }
+
   match self {
     :answer(answer) => covers(answer.choice, item)
     :addition(addition) => addition.item == item

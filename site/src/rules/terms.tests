@@ -1,4 +1,4 @@
-import ./items { form_items }
+import ./items { form_items, sample_items }
 import ./neighbors { sample_neighbors }
 
 pub fn answer(choice: Choice) -> Term { :answer(Answer { choice }) }
@@ -103,4 +103,14 @@ test "saved terms that break the rules aren't read" {
   expect json.try_decode<Terms>(saved) == ruled_for_the_host()
   expect json.try_decode<Terms>(saved.replace("guest_costs_host", "damage_equally")) is none
   expect json.try_decode<Terms>(saved.replace("damage_driver", "shop_named")) is none
+}
+
+fn offered_for(item: Item) -> List<Party> {
+  additions_for(item, sample_neighbors()).map(addition => addition.party)
+}
+
+test "each kind of line that we name is offered the same terms as one of the form's" {
+  models: List<Item> = [:service, :ticket, :guest_ticket, :renewal, :refill, :sale]
+  expect sample_items.map(item => offered_for(item)) == models.map(item => offered_for(item))
+  expect sample_items.map(item => offered_for(item).size) == [7, 10, 10, 5, 6, 3]
 }

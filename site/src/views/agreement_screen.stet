@@ -82,7 +82,7 @@ view Paper(document: Document) {
     if document.sections.is_empty() {
       <p class="muted">"There are no terms yet. Each answer that you pick adds one."</p>
     }
-    for section in document.sections { <Clauses section={section}/> }
+    for section in document.sections key section.title() { <Clauses section={section}/> }
     if not document.unsettled.is_empty() {
       <h2>"Not yet agreed"</h2>
       <ul class="unsettled">
@@ -99,7 +99,7 @@ view Paper(document: Document) {
 }
 
 view Clauses(section: Section) {
-  <h2>{section.topic.title}</h2>
+  <h2>{section.title()}</h2>
   <ol class="clauses">
     for clause in section.clauses {
       <li><b>"{clause.number}. "</b><span>{clause.words}</span></li>

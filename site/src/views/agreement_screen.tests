@@ -183,7 +183,7 @@ fn without_spaces(text: Str) -> Text { text.replace(" ", "").replace("\n", "") }
 fn all_words_of(document: Document) -> Text {
   var parts: List<Text> = [document.stamp else "", title, document.opening] + document.owners
   for section in document.sections {
-    parts.push(section.topic.title)
+    parts.push(section.title())
     parts += section.clauses.map(clause => "{clause.number}. {clause.words}")
   }
 

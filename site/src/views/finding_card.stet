@@ -158,10 +158,10 @@ view Quote(term: Term, from: Story?) {
   <div class="quote">
     if term.question() is some(question) {
       <QuestionLink question={question} from={from}/>
+    } else if Source.term(term).topic() is some(topic) {
+      <a href="/questions?topic={topic.name}#own-terms">"A term that you added"</a>
     } else {
-      <a href="/questions?topic={Source.term(term).topic().name}#own-terms">
-        "A term that you added"
-      </a>
+      <span>"A term that you added"</span>
     }
     <q>{sentence(term, draft.form.neighbors)}</q>
   </div>
