@@ -8,7 +8,7 @@ import ./views/finding_card
 import ./views/own_terms
 import ./views/question_card
 import ./views/board_screen
-import ./views/frame { Frame }
+import ./views/frame { Frame, Nowhere }
 import ./views/neighbors_screen
 import ./views/questions_screen
 import ./views/shared_screen
@@ -26,9 +26,5 @@ claim never uses Form.adopt except [
 claim never uses Form.rule except [finding_card.choose]
 
 view Missing() at else in Frame {
-  <title>"Nothing here"</title>
-  <main class="flow narrow">
-    <h1>"There's nothing at this address"</h1>
-    <p><a href="/">"Go back to the start"</a></p>
-  </main>
+  <Nowhere/>
 }

@@ -5,7 +5,7 @@ import ./helpers { open_with }
 import ./rules/example { example_form }
 import ./rules/form { form_with }
 import ./rules/money { Usd, dollars, max_amount }
-import ./rules/stories { Story, cast, items_in }
+import ./rules/stories { Story, cast, items_in, form_stories }
 import ./rules/trial { finished }
 
 with test_tabs
@@ -103,7 +103,7 @@ test "every money field takes an amount as the page writes it, or else gives its
   tab = open_with(example_form(), "/neighbors")
   owners = example_form().neighbors.all.map(neighbor => "Money put in by {neighbor.name()}")
   try_money_fields(tab, owners, 1_000_000, edit rng)
-  for story in Story.all {
+  for story in form_stories {
     tab.visit("/situations/{story.name}")
     bills = items_in(story)
       .filter(item => item.kind() != :duty)

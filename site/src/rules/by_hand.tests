@@ -12,7 +12,7 @@ import ./items { Basis, Circle, Item }
 import ./neighbors { Neighbor }
 import ./questions { Question }
 import ./reading { Case }
-import ./stories { Line, Situation, Story, cast }
+import ./stories { Line, Situation, Story, cast, form_stories }
 import ./trial { run }
 import ./wording { describe, listed, sentence }
 
@@ -143,8 +143,8 @@ pub fn every_background() -> List<List<Choice>> {
 }
 
 pub fn with_and_without_a_mover() -> List<Situation> {
-  Story.all.map(story => cast(story, 2, 1))
-    + Story.all.filter(story => not story.needs_mover()).map(story => cast(story, 3, none))
+  form_stories.map(story => cast(story, 2, 1))
+    + form_stories.filter(story => not story.needs_mover()).map(story => cast(story, 3, none))
 }
 
 test "every term comes to what its words say, in every story, whatever the other answers" {
@@ -235,7 +235,7 @@ fn drawn_agreement(edit rng: random.Rng) -> Form {
     form.change_neighbor(seat, details => details.name = name)
   }
 
-  for story in Story.all { form.keep(drawn_situation(story, form, edit rng)) }
+  for story in form_stories { form.keep(drawn_situation(story, form, edit rng)) }
   for outcome in run(form).outcomes() {
     for line in outcome.situation.lines {
       finding = copy examine(Case { form, situation: outcome.situation, line })

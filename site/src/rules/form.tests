@@ -1,7 +1,7 @@
 import ./choices { Choice }
 import ./money { Usd }
 import ./neighbors { Miles, sample_neighbors }
-import ./stories { Story, cast, casts }
+import ./stories { Story, cast, casts, form_stories }
 import ./terms { Addition, Answer, answer, terms_with }
 
 pub fn form_with(choices: [Choice]) -> Form {
@@ -79,7 +79,7 @@ test "a situation that's kept twice is there once" {
 }
 
 test "a kept situation goes with a neighbor just when their name is in its telling" {
-  for situation in casts(each(Story.all), sample_neighbors()) {
+  for situation in casts(each(form_stories), sample_neighbors()) {
     told = situation.tell(sample_neighbors())
     for leaver in sample_neighbors().all {
       var form = form_with([])

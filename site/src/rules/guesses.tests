@@ -9,7 +9,7 @@ import ./money { Amount, max_amount }
 import ./neighbors { Contribution, Miles }
 import ./questions { Question }
 import ./reading { Assignment, Case }
-import ./stories { Line, Situation, Story, casts }
+import ./stories { Line, Situation, Story, casts, form_stories }
 import ./terms { Answer, Term, additions_for }
 
 const contributions: [Contribution] = [4500, 4500, 4500, 4500.01, 3000, 0]
@@ -96,7 +96,7 @@ test "it's a contradiction just when some miles or some bill would part two term
   var rng = random.new(seed)
   form = drawn_form(edit rng)
   forms = with_other_miles(form) + [form]
-  for story in Story.all {
+  for story in form_stories {
     situation = drawn_situation(story, form, edit rng)
     for line in situation.lines {
       case = Case { form, situation, line }
@@ -114,7 +114,7 @@ test "sides that look alike get a reason if they can part, and every reason is t
   var rng = random.new(seed)
   form = drawn_form(edit rng)
   forms = with_other_miles(form) + [form]
-  for story in Story.all {
+  for story in form_stories {
     situation = drawn_situation(story, form, edit rng)
     for line in situation.lines {
       case = Case { form, situation, line }
@@ -140,7 +140,7 @@ test "sides that look alike get a reason if they can part, and every reason is t
 test "a contradiction is closed by choosing any of its sides" (seed: u32) {
   var rng = random.new(seed)
   form = drawn_form(edit rng)
-  for story in Story.all {
+  for story in form_stories {
     situation = drawn_situation(story, form, edit rng)
     for line in situation.lines {
       finding = examine(Case { form, situation, line })
@@ -160,7 +160,7 @@ test "a contradiction is closed by choosing any of its sides" (seed: u32) {
 test "a driver whom the story doesn't mention makes no difference to it" (seed: u32) {
   var rng = random.new(seed)
   form = drawn_form(edit rng)
-  for story in Story.all.filter(it => not it.mentions_driver()) {
+  for story in form_stories.filter(it => not it.mentions_driver()) {
     situation = drawn_situation(story, form, edit rng)
     stayer = one_of(form.neighbors.all.filter(it => it.seat != situation.mover), edit rng)
     recast = situation.with_driver(stayer.seat)

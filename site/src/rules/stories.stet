@@ -5,23 +5,55 @@ import ./money { Amount, Usd, dollars }
 import ./neighbors { Neighbors }
 import ./questions { Topic }
 
-pub table Story       | topic: Topic | title: Str {
-  yearly_bills        | :ownership   | "The yearly bills arrive"
-  road_trip           | :fuel        | "Back from the coast on fumes"
-  service             | :repairs     | "The brakes start to squeal"
-  breakdown           | :repairs     | "Stranded 90 miles from home"
-  wrong_fuel          | :repairs     | "Diesel in the gas tank"
-  crash               | :damage      | "A crash at the stop sign"
-  scratch             | :damage      | "A scratch that nobody made"
-  lost_key            | :damage      | "The key is in the lake"
-  guest_weekend       | :guests      | "A cousin borrows it for the weekend"
-  guest_wont_pay      | :guests      | "The guest stops answering"
-  dent_after_move     | :guests      | "A guest dents the door after an owner moves"
-  renewal_after_move  | :leaving     | "Renewal time, with one owner gone"
-  worn_out_after_move | :leaving     | "The transmission dies a week after a move"
-  buyout              | :leaving     | "An owner wants out"
-  sale                | :leaving     | "Selling the car"
+pub type Story =
+  | yearly_bills
+  | road_trip
+  | service
+  | breakdown
+  | wrong_fuel
+  | crash
+  | scratch
+  | lost_key
+  | guest_weekend
+  | guest_wont_pay
+  | dent_after_move
+  | renewal_after_move
+  | worn_out_after_move
+  | buyout
+  | sale
+
+// The stories that the form itself tells.
+pub const form_stories: [Story] = [
+  :yearly_bills, :road_trip, :service, :breakdown, :wrong_fuel, :crash, :scratch, :lost_key,
+  :guest_weekend, :guest_wont_pay, :dent_after_move, :renewal_after_move, :worn_out_after_move,
+  :buyout, :sale,
+]
+
+claim every story: Story { form_stories.has(story) }
+
+table heading_of(story: Story) -> (Topic?, Str) {
+  :yearly_bills        => (:ownership, "The yearly bills arrive")
+  :road_trip           => (:fuel, "Back from the coast on fumes")
+  :service             => (:repairs, "The brakes start to squeal")
+  :breakdown           => (:repairs, "Stranded 90 miles from home")
+  :wrong_fuel          => (:repairs, "Diesel in the gas tank")
+  :crash               => (:damage, "A crash at the stop sign")
+  :scratch             => (:damage, "A scratch that nobody made")
+  :lost_key            => (:damage, "The key is in the lake")
+  :guest_weekend       => (:guests, "A cousin borrows it for the weekend")
+  :guest_wont_pay      => (:guests, "The guest stops answering")
+  :dent_after_move     => (:guests, "A guest dents the door after an owner moves")
+  :renewal_after_move  => (:leaving, "Renewal time, with one owner gone")
+  :worn_out_after_move => (:leaving, "The transmission dies a week after a move")
+  :buyout              => (:leaving, "An owner wants out")
+  :sale                => (:leaving, "Selling the car")
 }
+
+pub fn Story.topic(self) -> Topic? { heading_of(self).0 }
+pub fn Story.title(self) -> Str { heading_of(self).1 }
+
+// What an address calls the story.
+pub fn Story.slug(self) -> Text { @name }
 
 // DRIVER is the owner who had the car, and MOVER is the one who has moved away.
 table plot(story: Story) -> Str {
@@ -162,7 +194,7 @@ pub spec fn Situation.could_befall(self, neighbors: Neighbors) -> Bool {
 pub fn Situation.has_added_move(self) -> Bool { @mover is not none and not @story.needs_mover() }
 
 pub fn Situation.title(self) -> Text {
-  if @is_own { "{@story.title} (our version)" } else { @story.title }
+  if @is_own { "{@story.title()} (our version)" } else { @story.title() }
 }
 
 // Nobody both drives and moves away, so a neighbor who's given one part trades the other.
@@ -202,7 +234,7 @@ pub fn casts(story: Story, neighbors: Neighbors) -> List<Situation> {
     if situation.story == story and situation.could_befall(neighbors) { result.has(situation) }
   }
 
-  first = Int(story) % neighbors.all.size
+  first = (form_stories.find(story) else 0) % neighbors.all.size
   seats = (neighbors.all[first..] + neighbors.all[..first]).map(neighbor => neighbor.seat)
   prove every seat: Seat { seats.has(seat) == neighbors.has(seat) }
   found = in_every_part(story, usual_lines(story, neighbors), seats)

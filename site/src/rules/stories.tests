@@ -5,7 +5,7 @@ pub fn cast(story: Story, driver: Seat, mover: Seat?) -> Situation {
 }
 
 test "a story is cast with every neighbor in every part" {
-  for story in Story.all {
+  for story in form_stories {
     parts = casts(story, sample_neighbors()).map(it => (it.driver, it.mover))
     expect Set.of(parts).size == if story.needs_mover() { 12 } else { 16 }
   }

@@ -2,7 +2,7 @@
 import ./finding { Finding, examine }
 import ./form { Form }
 import ./reading { Case }
-import ./stories { Situation, Story, casts }
+import ./stories { Situation, Story, casts, form_stories }
 
 pub type Outcome { pub readonly situation: Situation, pub readonly findings: List<Finding> }
 
@@ -94,20 +94,22 @@ pub fn run(form: Form) -> Trial {
   }
 
   // What's shown is a true run of each story and each kept situation, so no problem is made up.
-  claim result.stories.map(outcome => outcome.situation.story) == Story.all
+  claim result.stories.map(outcome => outcome.situation.story) == form_stories
   claim result.what_ifs.map(outcome => outcome.situation) == form.what_ifs
   claim every outcome in result.outcomes() { outcome == try_out(form, outcome.situation) }
   claim every outcome in result.stories { outcome.adds_no_needless_move(form) }
 
   Trial {
-    stories: Story.all.map(story => hardest(form, story)),
+    stories: form_stories.map(story => hardest(form, story)),
     what_ifs: form.what_ifs.map(situation => try_out(form, situation)),
   }
 }
 
 pub fn Trial.outcomes(self) -> List<Outcome> { @stories + @what_ifs }
 
-pub fn Trial.of_story(self, story: Story) -> read Outcome { @stories[Int(story)] }
+pub fn Trial.of_story(self, story: Story) -> read Outcome {
+  @stories[form_stories.find(story) else panic("it's one of the form's stories")]
+}
 
 pub fn Trial.is_settled(self) -> Bool {
   claim result == every outcome in @stories + @what_ifs {

@@ -83,3 +83,11 @@ view StepLink(to: Href, section: Str, icon: Drawing, children: view()) {
     children()
   </a>
 }
+
+pub view Nowhere() {
+  <title>"Nothing here"</title>
+  <main class="flow narrow">
+    <h1>"There's nothing at this address"</h1>
+    <p><a href="/">"Go back to the start"</a></p>
+  </main>
+}

@@ -1,12 +1,12 @@
 // The addresses that tie situations to questions.
 import ../rules/questions { Question }
-import ../rules/stories { Story }
+import ../rules/stories { Story, form_stories }
 import ../rules/trial { Outcome, Trial }
 
 // `from` is the story to offer a way back to.
 pub view QuestionLink(question: Question, from: Story?) {
   address: Href = if from is some(story) {
-    "/questions?topic={question.topic.name}&ask={question.name}&from={story.name}"
+    "/questions?topic={question.topic.name}&ask={question.name}&from={story.slug()}"
   } else {
     "/questions?topic={question.topic.name}&ask={question.name}"
   }
@@ -14,14 +14,14 @@ pub view QuestionLink(question: Question, from: Story?) {
   <a class="question-link" href={address}>{question.prompt}</a>
 }
 
-pub fn story_address(story: Story) -> Href { "/situations/{story.name}" }
+pub fn story_address(story: Story) -> Href { "/situations/{story.slug()}" }
 
 pub fn kept_address(index: Int) -> Href { "/situations/kept/{index + 1}" }
 
 // A situation that's been tried, and where to see it.
 pub data Stop { key position: Int, address: Href, outcome: Outcome }
 
-pub fn Stop.is_kept(self) -> Bool { @position >= Story.all.size }
+pub fn Stop.is_kept(self) -> Bool { @position >= form_stories.size }
 
 pub fn stops(trial: Trial) -> List<Stop> {
   var found = List<Stop>()
@@ -34,4 +34,10 @@ pub fn stops(trial: Trial) -> List<Stop> {
   }
 
   found
+}
+
+// The story that an address names, as it was tried.
+pub fn stop_named(slug: Str, trial: Trial) -> Stop? {
+  stops(trial)
+    .first_where(stop => not stop.is_kept() and stop.outcome.situation.story.slug() == slug)
 }

@@ -3,19 +3,18 @@ import icons { Icon }
 import widgets/tabs
 import ../draft
 import ../rules/questions { Question, Topic }
-import ../rules/stories { Story }
 import ./frame { Frame }
-import ./links { stops, story_address }
+import ./links { Stop, stop_named, stops }
 import ./situation_card { SituationCard }
 import ./status { OutcomeBadges }
 import ./own_terms { OwnTerms }
 import ./question_card { QuestionCard }
 
-// `ask` is the question that a link has led to, and `from` is the story that the link was in.
+// `ask` is the question that a link has led to, and `from` names the story that the link was in.
 pub view QuestionsScreen(
   edit topic: Topic = :ownership,
   edit ask: Question? = none,
-  from: Story? = none,
+  from: Text = "",
 ) at "/questions" in Frame {
   task show_the_question {
     restart on @ask
@@ -74,7 +73,7 @@ pub view QuestionsScreen(
         <HowItPlays topic={@topic}/>
       </div>
     </tabs.Panel>
-    if from is some(story) { <WayBack story={story}/> }
+    if stop_named(from, draft.results) is some(stop) { <WayBack stop={stop}/> }
   </main>
 }
 
@@ -82,7 +81,7 @@ view HowItPlays(topic: Topic) {
   <aside aria-labelledby="how-it-plays">
     <h2 id="how-it-plays">"How your answers play out"</h2>
     <ul>
-      for stop in stops(draft.results) if stop.outcome.situation.story.topic == topic {
+      for stop in stops(draft.results) if stop.outcome.situation.story.topic() == topic {
         <SituationCard stop={stop} tells_story={false}/>
       }
     </ul>
@@ -98,9 +97,11 @@ view TopicLabel(topic: Topic) {
 }
 
 // This stays in sight, so that the neighbors can watch the situation change as they answer.
-view WayBack(story: Story) {
+view WayBack(stop: Stop) {
   <div class="way-back row">
-    <a href={story_address(story)}><Icon name={icons.arrow_left}/>"Back to “{story.title}”"</a>
-    <span class="row" role="status"><OutcomeBadges outcome={draft.results.of_story(story)}/></span>
+    <a href={stop.address}>
+      <Icon name={icons.arrow_left}/>"Back to “{stop.outcome.situation.title()}”"
+    </a>
+    <span class="row" role="status"><OutcomeBadges outcome={stop.outcome}/></span>
   </div>
 }

@@ -4,21 +4,25 @@ import json
 import router
 import ../draft
 import ../rules/form { Form }
-import ../rules/stories { Situation, Story }
+import ../rules/stories { Situation, Story, form_stories }
 import ../rules/trial { try_out }
 import ./finding_card { FindingCard }
-import ./frame { Frame }
-import ./links { Stop, kept_address, stops }
+import ./frame { Frame, Nowhere }
+import ./links { Stop, kept_address, stop_named, stops }
 import ./status { icon_for }
 import ./street { Street }
 import ./what_if { WhatIf }
 
-pub view StoryScreen(story: Story) at "/situations/{story}" in Frame {
-  <Playthrough stop={stops(draft.results)[Int(story)]}/>
+pub view StoryScreen(slug: Text) at "/situations/{slug}" in Frame {
+  if stop_named(slug, draft.results) is some(stop) {
+    <Playthrough stop={stop}/>
+  } else {
+    <Nowhere/>
+  }
 }
 
 pub view KeptScreen(number: Size) at "/situations/kept/{number}" in Frame {
-  if number >= 1 and stops(draft.results).get(Story.all.size + number - 1) is some(stop) {
+  if number >= 1 and stops(draft.results).get(form_stories.size + number - 1) is some(stop) {
     <Playthrough stop={stop}/>
   } else {
     <main class="flow narrow">

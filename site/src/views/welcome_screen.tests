@@ -1,12 +1,12 @@
 import test_tabs { css, open_tab }
-import ../rules/stories { Story }
+import ../rules/stories { Story, form_stories }
 
 with test_tabs
 
 test "the first screen shows a real contradiction, and selects nothing for the visitor" {
   tab = open_tab("/")
   expect tab.texts(css(".offer .sum")) == ["In all $875.50", "In all $875.50"]
-  expect tab.has_text(css(".pitch"), "fifteen") and Story.all.size == 15
+  expect tab.has_text(css(".pitch"), "fifteen") and form_stories.size == 15
   tab.click("Start your agreement")
   tab.click("Agreement")
   expect tab.count(css(".clauses")) == 0
