@@ -37,13 +37,20 @@ pub spec fn Case.all_on(self, seat: Seat) -> [Int] {
   @form.neighbors.all.map(person => if person.seat == seat { 1 } else { 0 }) + [0]
 }
 
+pub spec fn Case.is_a_guests_bill(self) -> Bool {
+  @line.item is :guest_fuel | :guest_ticket | :guest_mess | :guest_dent
+    or (@line.item is :custom(custom) and custom.kind == :guest_cost)
+}
+
+pub spec fn Case.guest_refuses(self) -> Bool {
+  @situation.story == :guest_wont_pay
+    or (@situation.story is :custom(custom) and custom.guest_pays == false)
+}
+
 // The driver is a guest if a guest ran up the bill, and the owners stand behind one who won't pay.
 pub spec fn Case.driver_stakes(self) -> [Int] {
-  if @line.item is not :guest_fuel | :guest_ticket | :guest_mess | :guest_dent {
-    return @all_on(@situation.driver)
-  }
-
-  if @situation.story != :guest_wont_pay { return @form.neighbors.all.map(_ => 0) + [1] }
+  if not @is_a_guests_bill() { return @all_on(@situation.driver) }
+  if not @guest_refuses() { return @form.neighbors.all.map(_ => 0) + [1] }
   if @form.terms.choice_for(:guest_unpaid) == :guest_unpaid_host {
     return @all_on(@situation.driver)
   }
@@ -163,7 +170,8 @@ pub proof fn nothing_is_guessed(case: Case, party: Party) {
 // of the car ever decided by default.
 pub proof fn nothing_falls_to_a_default(case: Case, party: Party) {
   spec terms = case.form.terms
-  spec is_unpaid = case.situation.story == :guest_wont_pay and party is :driver | :driver_first
+  spec is_unpaid =
+    case.is_a_guests_bill() and case.guest_refuses() and party is :driver | :driver_first
   spec owners_pay_the_rest =
     party == :driver_first or (is_unpaid and terms.choice_for(:guest_unpaid) != :guest_unpaid_host)
   spec is_movers_job =

@@ -19,6 +19,8 @@ pub type Form {
   claim every it in @what_ifs {
     @neighbors.has(it.driver) and is_within(it.mover, @neighbors)
   }
+  // Only the form's stories have versions.
+  claim every it in @what_ifs { it.story is not :custom(_) }
   // No method, even one that's added later, brings in a term or a choice as a side effect.
   claim every method except [adopt] { @terms.all.all(term => (old @terms.all).has(term)) }
   claim every method except [rule] {
@@ -147,9 +149,10 @@ pub fn Form.has_cast_of(self, situation: Situation) -> Bool {
 
 pub fn Form.keep(edit self, situation: Situation) {
   claim @terms == old @terms
-  claim @what_ifs.has(situation) == @has_cast_of(situation)
+  claim @what_ifs.has(situation) == (@has_cast_of(situation) and situation.story is not :custom(_))
   claim every other in old @what_ifs { @what_ifs.has(other) }
 
+  if situation.story is :custom(_) { return }
   if @has_cast_of(situation) and not @what_ifs.has(situation) { @what_ifs.push(situation) }
 }
 

@@ -109,7 +109,7 @@ pub fn Item.is_caused_by_guest(self) -> Bool {
 }
 
 // Whether the item comes from one outing, so that one owner had the car at the time.
-fn Item.follows_an_outing(self) -> Bool {
+pub fn Item.follows_an_outing(self) -> Bool {
   if self is :custom(custom) { return custom.kind is :trip_cost | :guest_cost | :trip_job }
   self is not :insurance | :registration | :service | :old_wear | :buyout | :sale | :renewal
     | :retitle

@@ -50,7 +50,7 @@ pub fn Case.read(self, party: Party) -> Reading {
 // Whether some shares, or weights, leave out those who mustn't be charged.
 spec fn Case.spares_the_absent(self, party: Party, parts: [Int]) -> Bool {
   people = @form.neighbors.all
-  guest_may_pay = @line.item.is_caused_by_guest() and @situation.story != :guest_wont_pay
+  guest_may_pay = @line.item.is_caused_by_guest() and not @guest_refuses()
   mover_is_out = party is :split(_, :usual) and @form.terms.choice_for(:moving) == :moving_stops
 
   parts.size == people.size + 1
@@ -77,7 +77,9 @@ fn Case.is_at_market_price(self) -> Bool {
 }
 
 fn Case.is_left_unpaid(self, party: Party) -> Bool {
-  @situation.story == :guest_wont_pay and party is :driver | :driver_first
+  @situation.story.guest_refuses()
+    and @line.item.is_caused_by_guest()
+    and party is :driver | :driver_first
 }
 
 fn Case.uses_usual_circle(self, party: Party) -> Bool {
@@ -263,7 +265,7 @@ pub spec fn differ_only_in_guesses(case: Case, other: Case) -> Bool {
 
   case.form.terms == other.form.terms
     and case.line.item == other.line.item
-    and case.situation.story == other.situation.story
+    and case.guest_refuses() == other.guest_refuses()
     and case.situation.driver == other.situation.driver
     and case.situation.mover == other.situation.mover
     and people.size == others.size

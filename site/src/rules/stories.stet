@@ -1,9 +1,11 @@
 // The awkward things that happen to a shared car.
 import json { Json }
+import ./custom { CustomStory }
 import ./items { Item, Seat, form_items }
 import ./money { Amount, Usd, dollars }
 import ./neighbors { Neighbors }
 import ./questions { Topic }
+import ./wording { followed_by }
 
 pub type Story =
   | yearly_bills
@@ -21,6 +23,7 @@ pub type Story =
   | worn_out_after_move
   | buyout
   | sale
+  | custom(CustomStory)
 
 // The stories that the form itself tells.
 pub const form_stories: [Story] = [
@@ -29,7 +32,7 @@ pub const form_stories: [Story] = [
   :buyout, :sale,
 ]
 
-claim every story: Story { form_stories.has(story) }
+claim every story: Story { form_stories.has(story) == (story is not :custom(_)) }
 
 table heading_of(story: Story) -> (Topic?, Str) {
   :yearly_bills        => (:ownership, "The yearly bills arrive")
@@ -47,13 +50,16 @@ table heading_of(story: Story) -> (Topic?, Str) {
   :worn_out_after_move => (:leaving, "The transmission dies a week after a move")
   :buyout              => (:leaving, "An owner wants out")
   :sale                => (:leaving, "Selling the car")
+  :custom(custom)      => (none, custom.title)
 }
 
 pub fn Story.topic(self) -> Topic? { heading_of(self).0 }
 pub fn Story.title(self) -> Str { heading_of(self).1 }
 
 // What an address calls the story.
-pub fn Story.slug(self) -> Text { @name }
+pub fn Story.slug(self) -> Text {
+  if self is :custom(custom) { "ours-{custom.number}" } else { @name }
+}
 
 // DRIVER is the owner who had the car, and MOVER is the one who has moved away.
 table plot(story: Story) -> Str {
@@ -72,9 +78,10 @@ table plot(story: Story) -> Str {
   :worn_out_after_move => "A week after MOVER moves away, the transmission gives out. It had been slipping all year."
   :buyout              => "MOVER has moved away for good, and wants to be bought out. Someone has to get a name off the title, too."
   :sale                => "Five years on, everyone agrees to sell the car."
+  :custom(_)           => panic("the neighbors tell their own stories")
 }
 
-pub table items_in(story: Story) -> [Item] {
+pub table items_in(story: Story) -> List<Item> {
   :yearly_bills        => [:insurance, :registration, :renewal]
   :road_trip           => [:fuel, :ticket, :refill]
   :service             => [:service, :shop_run]
@@ -90,18 +97,25 @@ pub table items_in(story: Story) -> [Item] {
   :worn_out_after_move => [:old_wear]
   :buyout              => [:buyout, :retitle]
   :sale                => [:sale]
+  :custom(custom)      => custom.lines.map(line => line.item)
 }
 
 // No cost or duty goes untested.
 claim every item in form_items {
-  any story: Story { items_in(story).has(item) }
+  any story in form_stories { items_in(story).has(item) }
 }
 
 pub fn Story.needs_mover(self) -> Bool {
   self is :dent_after_move | :renewal_after_move | :worn_out_after_move | :buyout
 }
 
-pub fn Story.mentions_driver(self) -> Bool { plot(self).contains("DRIVER") }
+pub fn Story.mentions_driver(self) -> Bool {
+  if self is :custom(custom) { custom.has_a_trip() } else { plot(self).contains("DRIVER") }
+}
+
+pub fn Story.guest_refuses(self) -> Bool {
+  if self is :custom(custom) { custom.guest_pays == false } else { self == :guest_wont_pay }
+}
 
 // The bill that the stories use for an item. They're awkward on purpose, so that few divide evenly.
 // For a buyout it's the worth of the whole car, and for a duty it's 0.
@@ -141,6 +155,7 @@ pub data Line { item: Item, figure: Amount }
 fn usual_lines(story: Story, neighbors: Neighbors) -> List<Line> {
   claim result.map(line => line.item) == items_in(story)
 
+  if story is :custom(custom) { return custom.lines }
   items_in(story).map(item => Line { item, figure: usual_figure(item, neighbors.price()) })
 }
 
@@ -216,18 +231,22 @@ pub fn Situation.with_figure(self, position: Int, figure: Amount) -> Situation {
 
 pub fn Situation.tell(self, neighbors: Neighbors) -> Text {
   mover = if @mover is some(seat) { neighbors.name(seat) } else { "" }
-
-  // Both names go in at once, so that one is never searched for the other's placeholder.
-  pieces = plot(@story).split_text("DRIVER").list().map(piece => piece.replace("MOVER", mover))
-  var told = pieces.join(neighbors.name(@driver))
+  var told = @story.tell(neighbors.name(@driver), mover)
   if @story == :buyout { told += " The car is now worth {dollars(@lines[0].figure)}." }
   if not @has_added_move() { return told }
-  "{told} {mover} moved away last month, and hasn't been bought out."
+  followed_by(told, "{mover} moved away last month, and hasn't been bought out.")
+}
+
+fn Story.tell(self, driver: Str, mover: Str) -> Text {
+  if self is :custom(custom) { return custom.tell(driver) }
+
+  // Both names go in at once, so that one is never searched for the other's placeholder.
+  plot(self).split_text("DRIVER").list().map(piece => piece.replace("MOVER", mover)).join(driver)
 }
 
 // The story with each neighbor driving, with each of the others moved away, and with nobody moved
-// if it can be told that way. Stories start from different neighbors, so that one person doesn't
-// have all the bad luck.
+// if it can be told that way. The form's stories start from different neighbors, so that one person
+// doesn't have all the bad luck, and the neighbors' own start from the first.
 pub fn casts(story: Story, neighbors: Neighbors) -> List<Situation> {
   claim result.all(situation => situation.story == story and situation.could_befall(neighbors))
   claim every situation: Situation {

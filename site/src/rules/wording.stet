@@ -102,3 +102,12 @@ pub fn listed(words: [Text]) -> Text {
 pub fn cited(numbers: [Int]) -> Text {
   "{if numbers.size == 1 { "term" } else { "terms" }} {listed(numbers.map(number => "{number}"))}"
 }
+
+// Puts a sentence after words that may be the neighbors' own, and so be empty or have no full stop.
+pub fn followed_by(words: Str, next: Str) -> Text {
+  if words.is_empty() { return next }
+  is_ended = [".", "!", "?", "…", "。"].any(
+    mark => ["", "\"", "”", "'", "’", ")"].any(closer => words.ends_with("{mark}{closer}"))
+  )
+  "{words}{if is_ended { "" } else { "." }} {next}"
+}
