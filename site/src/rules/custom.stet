@@ -1,6 +1,6 @@
 // The situations that the neighbors make up for themselves.
-import ./items { Item }
-import ./names { looks_blank }
+import ./items { Item, form_items }
+import ./names { looks_blank, name_key }
 import ./stories { Line }
 import ./wording { followed_by }
 
@@ -47,4 +47,35 @@ pub fn CustomStory.tell(self, driver: Str) -> Text {
   }
 
   followed_by(@words, if @guest_pays == false { "{trip} The guest won't pay." } else { trip })
+}
+
+// The lines that the neighbors have named, once each.
+pub fn custom_items(stories: [CustomStory]) -> List<Item> {
+  claim every item: Item {
+    result.has(item) == (item is :custom(_) and stories.any(story => story.has(item)))
+  }
+
+  var found = List<Item>()
+  for story in stories {
+    for line in story.lines {
+      if line.item is :custom(_) and not found.has(line.item) { found.push(line.item) }
+    }
+  }
+
+  found
+}
+
+// Each of the form's costs and duties has one name in headings, and another in sentences.
+const form_keys: List<Text> =
+  form_items.flat_map(item => [name_key(item.label()), name_key(item.phrase())])
+
+pub fn is_the_forms(name: Str) -> Bool { form_keys.has(name_key(name)) }
+
+// Whether each line that the neighbors named can be told from the others, and from the form's.
+pub fn has_clear_names(stories: [CustomStory]) -> Bool {
+  keyed = custom_items(stories).map(item => (item, name_key(item.label())))
+  keyed.all(
+    ((item, key)) => not form_keys.has(key)
+      and keyed.all(((other, other_key)) => other_key != key or other == item)
+  )
 }

@@ -1,7 +1,7 @@
 import ./agreement
 import ./by_hand { numbers_in }
 import ./example { example_form }
-import ./form { as_their_own, blank_form_for, form_with, ready_form }
+import ./form { as_their_own, blank_form_for, form_with, ready_form, with_sample_items }
 import ./items { Item, form_items, payout, permit_renewal, tolls }
 import ./neighbors { Neighbors }
 import ./stories { Situation, cast }
@@ -143,7 +143,7 @@ test "any form that a file could hold can be tried and drawn up" (
 }
 
 test "terms for lines that we named go in a last section, so the others keep their numbers" {
-  var form = form_with([:fuel_driver])
+  var form = with_sample_items(form_with([:fuel_driver]))
   form.adopt(:addition(Addition { item: tolls, party: :driver }))
   form.adopt(:addition(Addition { item: permit_renewal, party: :named(1) }))
   form.adopt(:addition(Addition { item: payout, party: :split(:equally, :everyone) }))

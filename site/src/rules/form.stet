@@ -1,18 +1,21 @@
 // Everything that the neighbors have entered. This is what's saved and shared.
 import json { Json }
+import ./custom { CustomStory, StoryNumber, has_clear_names, max_custom_stories }
 import ./items { Item, Seat }
 import ./neighbors { Details, Neighbors }
 import ./stories { Situation }
 import ./terms { Term, Terms, ruled }
 
-// `what_ifs` are the situations that the neighbors have made for themselves. `is_example` marks a
-// form that began as the example, whose answers were somebody else's.
+// `what_ifs` are the neighbors' versions of the form's stories, and `custom_stories` are the ones
+// that they made up, in the order made. `is_example` marks a form that began as the example, whose
+// answers were somebody else's.
 pub type Form {
   pub car: Text,
   pub readonly neighbors: Neighbors,
   pub readonly terms: Terms,
   pub readonly what_ifs: List<Situation>,
   pub readonly is_example: Bool = false,
+  pub readonly custom_stories: List<CustomStory> = [],
 }
   // Nothing is left to someone who isn't on the form.
   claim every term in @terms.all { is_within(term.named_seat(), @neighbors) }
@@ -21,6 +24,18 @@ pub type Form {
   }
   // Only the form's stories have versions.
   claim every it in @what_ifs { it.story is not :custom(_) }
+  // No two of the neighbors' stories have one number, which also keeps them within their limit.
+  // allow(slow-guard): There are only 20 numbers, so a longer list is soon refused.
+  claim every later in 0..@custom_stories.size {
+    every earlier in 0..later {
+      @custom_stories[earlier].number != @custom_stories[later].number
+    }
+  }
+  // A term for a line that they named is about one thing, which is in one of their stories.
+  claim @custom_stories.is_empty() or has_clear_names(@custom_stories)
+  claim every term in @terms.all { not term.is_stranded(@custom_stories) }
+  // Nothing else that's done, such as removing a neighbor, touches their stories.
+  claim every method except [put_story, remove_story] { @custom_stories == old @custom_stories }
   // No method, even one that's added later, brings in a term or a choice as a side effect.
   claim every method except [adopt] { @terms.all.all(term => (old @terms.all).has(term)) }
   claim every method except [rule] {
@@ -89,7 +104,8 @@ pub fn Form.remove_neighbor(edit self, seat: Seat) {
 }
 
 pub fn Form.adopt(edit self, term: Term) {
-  claim @terms.all.has(term) == is_within(term.named_seat(), @neighbors)
+  claim @terms.all.has(term)
+    == (is_within(term.named_seat(), @neighbors) and not term.is_stranded(@custom_stories))
   claim every other in @terms.all { other == term or (old @terms.all).has(other) }
   claim every other in old @terms.all { other.competes_with(term) or @terms.all.has(other) }
   claim @terms.has_what_remains_of(old @terms.rulings)
@@ -104,6 +120,7 @@ pub fn Form.adopt(edit self, term: Term) {
     }
   }
 
+  if term.is_stranded(@custom_stories) { return }
   if is_within(term.named_seat(), @neighbors) { @terms.adopt(term) }
 }
 
@@ -141,6 +158,7 @@ pub spec fn Form.differs_only_in_terms(self, other: Form) -> Bool {
     and @neighbors == other.neighbors
     and @what_ifs == other.what_ifs
     and @is_example == other.is_example
+    and @custom_stories == other.custom_stories
 }
 
 pub fn Form.has_cast_of(self, situation: Situation) -> Bool {
@@ -161,4 +179,64 @@ pub fn Form.forget(edit self, situation: Situation) {
   claim @what_ifs == (old @what_ifs).filter(other => other != situation)
 
   @what_ifs.retain(other => other != situation)
+}
+
+pub fn Form.story_numbered(self, number: Int) -> CustomStory? {
+  @custom_stories.first_where(story => story.number == number)
+}
+
+// The number for a new story, or none if there's no room for one.
+pub fn Form.free_number(self) -> StoryNumber? {
+  claim if result is some(number) { @custom_stories.all(story => story.number != number) }
+
+  for number in 1..=max_custom_stories {
+    if @custom_stories.all(story => story.number != number) { return number }
+  }
+
+  none
+}
+
+// A changed story keeps its place, and a new one goes last.
+fn with_story(stories: [CustomStory], story: CustomStory) -> List<CustomStory> {
+  if stories.all(other => other.number != story.number) { return stories + [story] }
+  stories.map(other => if other.number == story.number { story } else { other })
+}
+
+// Adds a story, or changes the one with its number. It does nothing if one of its names is taken,
+// as it may have been in another tab since the neighbors were asked.
+pub fn Form.put_story(edit self, story: CustomStory) {
+  claim if has_clear_names(with_story(old @custom_stories, story)) {
+    @custom_stories.has(story) and @lost_only_what_is_stranded(old self)
+  } else {
+    self == old self
+  }
+
+  // The other stories stay as they were.
+  claim every other in old @custom_stories {
+    other.number == story.number or @custom_stories.has(other)
+  }
+
+  claim every other in @custom_stories { other == story or (old @custom_stories).has(other) }
+
+  stories = with_story(@custom_stories, story)
+  if not has_clear_names(stories) { return }
+  @terms.withdraw_stranded(stories)
+  @custom_stories = stories
+}
+
+pub fn Form.remove_story(edit self, number: StoryNumber) {
+  claim @custom_stories == (old @custom_stories).filter(story => story.number != number)
+  claim @lost_only_what_is_stranded(old self)
+
+  @custom_stories.retain(story => story.number != number)
+  @terms.withdraw_stranded(@custom_stories)
+}
+
+// Whether all is as it was but the stories, and the terms for lines that are in none of them now.
+pub spec fn Form.lost_only_what_is_stranded(self, before: Form) -> Bool {
+  @terms.all == before.terms.all.filter(term => not term.is_stranded(@custom_stories))
+    and @terms.has_what_remains_of(before.terms.rulings)
+    and @car == before.car
+    and @neighbors == before.neighbors
+    and @what_ifs == before.what_ifs
 }

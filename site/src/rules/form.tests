@@ -1,4 +1,6 @@
 import ./choices { Choice }
+import ./custom { story_with }
+import ./items { CustomItem, CustomKind, Party, permit, sample_items, tolls }
 import ./money { Usd }
 import ./neighbors { Miles, sample_neighbors }
 import ./stories { Story, cast, casts, form_stories }
@@ -47,6 +49,15 @@ pub fn with_miles(take start: Form, each_drives: [Miles]) -> Form {
 pub fn as_their_own(form: Form) -> Form { Form { ..form, is_example: false } }
 
 pub fn naming(choice: Choice, keeper: Seat) -> Term { :answer(Answer { choice, keeper }) }
+
+pub fn adding(item: Item, party: Party) -> Term { :addition(Addition { item, party }) }
+
+// The form with a story that has a line of each kind, so that terms can be added for those.
+pub fn with_sample_items(take start: Form) -> Form {
+  var form = start
+  form.put_story(story_with(sample_items))
+  form
+}
 
 test "a neighbor's jobs and situations go with them, and a newcomer doesn't inherit those" {
   var form = form_with([:fuel_driver])
@@ -103,4 +114,43 @@ test "removing a neighbor leaves the other kept versions once each, in their ord
   for situation in kept { form.keep(situation) }
   form.remove_neighbor(2)
   expect form.what_ifs == [kept[0], kept[2], kept[3].with_driver(0)]
+}
+
+test "a line that we named keeps its term until no story has it" {
+  var form = ready_form()
+  form.adopt(adding(tolls, :driver))
+  expect form == ready_form()
+
+  for number in 1..=2 { form.put_story(story_with([tolls, :tow], number: number)) }
+  form.adopt(adding(tolls, :driver))
+  form.remove_story(1)
+  expect form.terms.all == ready_form().terms.all + [adding(tolls, :driver)]
+  if each(true, false) {
+    form.remove_story(2)
+  } else {
+    form.put_story(story_with([permit], number: 2))
+  }
+
+  expect form.terms == ready_form().terms
+}
+
+test "there's room for 20 stories, which stay in the order made whatever their numbers" {
+  var form = form_with([])
+  while form.free_number() is some(number) { form.put_story(story_with([:tow], number: number)) }
+  expect form.custom_stories.size == 20
+
+  form.remove_story(2)
+  expect form.free_number() == 2
+  form.put_story(story_with([:tow], number: 2))
+  form.put_story(story_with([:fuel], number: 3))
+  expect form.custom_stories.map(story => Int(story.number))
+    == [1] + List.filled_by(18, i => i + 3) + [2]
+  expect form.custom_stories[1].has(:fuel)
+}
+
+test "a story isn't added if a line that it names could be taken for another" {
+  var form = with_sample_items(form_with([]))
+  (name, kind) = each(("tolls", CustomKind.job), ("TOLLS", :trip_cost), ("a lost  key", :car_cost))
+  form.put_story(story_with([:custom(CustomItem { name, kind })], number: 2))
+  expect form == with_sample_items(form_with([]))
 }

@@ -1,6 +1,8 @@
+import ./custom { story_with }
 import ./document { draw_up }
 import ./example { example_form }
-import ./form { form_with, ready_form }
+import ./form { adding, form_with, ready_form, with_sample_items }
+import ./items { tolls }
 import ./terms { answer }
 import ./trial { Step, after, finished, run }
 
@@ -56,7 +58,7 @@ const early_file = `{"car":"Blue Fit","neighbors":{"all":[{"seat":0,"details":{"
 
 test "an early file opens with all its terms and choices, and one more choice settles it" {
   var form = from_file(early_file) else panic("it should open")
-  expect to_file(form) == early_file
+  expect to_file(form) == early_file.replace(`false}`, `false,"custom_stories":[]}`)
   fuel = copy run(form).of_story(:guest_weekend).findings[0]
   expect fuel.verdict == :contradiction and fuel.standing().size == 2
 
@@ -74,4 +76,20 @@ test "a file from before there were situations of our own opens with the same ag
   form = from_file(ready_file) else panic("it should open")
   expect form == ready_form() and run(form).outcomes().size == 15
   expect draw_up(form, run(form)).as_text() == ready_text
+}
+
+test "our stories come back from a file, unless it breaks a rule about them" {
+  var form = with_sample_items(form_with([]))
+  form.put_story(story_with([:tow], number: 2))
+  form.adopt(adding(tolls, :driver))
+  file = to_file(form)
+  expect from_file(file) == form
+
+  (was, now) = each(
+    (`"number":2`, `"number":1`),
+    (`"the parking permit"`, `"Tolls"`),
+    (`"the parking permit"`, `"routine service"`),
+    (`"trip_cost"}},"party"`, `"guest_cost"}},"party"`),
+  )
+  expect file.contains(was) and from_file(file.replace(was, now)) is none
 }

@@ -1,6 +1,7 @@
 // The terms that neighbors can agree to. Each comes from one thing that they selected or wrote.
 import json { Json }
 import ./choices { Choice, covers }
+import ./custom { CustomStory }
 import ./items { Basis, Circle, Item, Party, Seat }
 import ./neighbors { Neighbors }
 import ./questions { Question, Topic }
@@ -82,6 +83,13 @@ pub fn Term.named_seat(self) -> Seat? {
     :addition(Addition { party: :named(seat), .. }) => seat
     else => none
   }
+}
+
+// Whether it's for a line that the neighbors named, which none of their stories has.
+pub fn Term.is_stranded(self, stories: [CustomStory]) -> Bool {
+  self is :addition(addition)
+    and addition.item is :custom(_)
+    and not stories.any(story => story.has(addition.item))
 }
 
 // A second answer to a question takes the place of the first, as a second addition for an item
@@ -183,6 +191,13 @@ pub fn Terms.withdraw_naming(edit self, seat: Seat) {
   claim @has_what_remains_of(old @rulings)
 
   @keep_only(term => term.named_seat() != seat)
+}
+
+pub fn Terms.withdraw_stranded(edit self, stories: [CustomStory]) {
+  claim @all == (old @all).filter(term => not term.is_stranded(stories))
+  claim @has_what_remains_of(old @rulings)
+
+  @keep_only(term => not term.is_stranded(stories))
 }
 
 // Whether these are different terms of the agreement, which all cover the item. One may have been

@@ -52,5 +52,5 @@ pub table icon_for(story: Story) -> Drawing {
   :worn_out_after_move => icons.cog
   :buyout              => icons.hand_coins
   :sale                => icons.tag
-  :custom(_) => icons.notebook_pen
+  :custom(_)           => icons.notebook_pen
 }
