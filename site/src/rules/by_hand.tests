@@ -3,12 +3,13 @@
 import random
 import ./agreement { Step }
 import ./choices { Choice, choices_for }
+import ./custom { story_with }
 import ./document { Document, draw_up }
 import ./finding { examine }
-import ./form { Form, form_with }
+import ./form { Form, form_with, with_sample_items }
 import ./glossary { Meaning, Subject, every_term, meaning_of }
 import ./guesses { drawn_form, drawn_situation, one_of }
-import ./items { Basis, Circle, Item }
+import ./items { Basis, Circle, Item, impound_fee, payout, sample_items }
 import ./neighbors { Neighbor }
 import ./questions { Question }
 import ./reading { Case }
@@ -35,7 +36,9 @@ fn Sheet.outcome_under(self, term: Meaning) -> Text {
     if cents == 0 { continue }
     who: Text = @people.get(i)?.details.name
       else if said.is_empty() { "The guest" } else { "the guest" }
-    said.push("{who} {if @line.item == :sale { "gets" } else { "pays" }} {written(cents)}")
+    said.push(
+      "{who} {if [:sale, payout].has(@line.item) { "gets" } else { "pays" }} {written(cents)}"
+    )
   }
 
   "{listed(said)}."
@@ -77,15 +80,23 @@ fn Sheet.bill(self) -> Int {
   rounded(@line.figure.units, weights)[leaver]
 }
 
+const guests_costs: [Item] = [:guest_fuel, :guest_ticket, :guest_mess, :guest_dent, impound_fee]
+
 // A weight for each neighbor, and then one for a guest.
 fn Sheet.payers_under(self, term: Meaning) -> List<Int> {
-  guest_drove = @situation.story is :guest_weekend | :guest_wont_pay | :dent_after_move
+  // One of the neighbors' own stories can have both an owner's trip and a guest's.
+  (guest_drove, guest_refuses) = match @situation.story {
+    :custom(ours) => (guests_costs.has(@line.item), ours.guest_pays == false)
+    story =>
+      (story is :guest_weekend | :guest_wont_pay | :dent_after_move, story == :guest_wont_pay)
+  }
+
   match term.who {
     some(:owners) => @owners(term.basis, term.circle)
     some(:named(seat)) => @only(seat)
     some(:had_the_car) => @only(@situation.driver)
     some(:driver) if not guest_drove => @only(@situation.driver)
-    _ if @situation.story == :guest_wont_pay => @payers_under(@says(:guest_debt))
+    _ if guest_refuses => @payers_under(@says(:guest_debt))
     else => List.filled(@people.size, 0) + [1]
   }
 }
@@ -143,12 +154,18 @@ pub fn every_background() -> List<List<Choice>> {
 }
 
 pub fn with_and_without_a_mover() -> List<Situation> {
-  form_stories.map(story => cast(story, 2, 1))
-    + form_stories.filter(story => not story.needs_mover()).map(story => cast(story, 3, none))
+  stories = form_stories + [
+    :custom(story_with(sample_items, bill: 725.55)),
+    :custom(
+      story_with(sample_items[1..3] + [:guest_fuel, :fuel], bill: 725.55, guest_refuses: true)
+    ),
+  ]
+  stories.map(story => cast(story, 2, 1))
+    + stories.filter(story => not story.needs_mover()).map(story => cast(story, 3, none))
 }
 
 test "every term comes to what its words say, in every story, whatever the other answers" {
-  background = form_with(each(every_background()))
+  background = with_sample_items(form_with(each(every_background())))
   people = background.neighbors
   clauses = background.terms.all.map(term => meaning_of(sentence(term, people), people))
   situations = with_and_without_a_mover()

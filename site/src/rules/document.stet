@@ -8,7 +8,7 @@ import ./money { dollars }
 import ./neighbors { Neighbor }
 import ./questions { Topic }
 import ./trial { Trial }
-import ./wording { cited, listed }
+import ./wording { cited, followed_by, listed }
 
 pub const title = "Shared Car Agreement"
 
@@ -113,7 +113,7 @@ fn unsettled(form: Form, trial: Trial) -> List<Text> {
     for finding in outcome.findings {
       if finding.is_settled() { continue }
       problem = if finding.verdict == :gap { "no term settles this" } else { "our terms disagree" }
-      points.push("{outcome.situation.title()}. {heading(finding)}: {problem}.")
+      points.push(followed_by(outcome.situation.title(), "{heading(finding)}: {problem}."))
     }
   }
 
@@ -154,7 +154,8 @@ pub fn Document.as_text(self) -> Text {
   if not @examples.is_empty() { blocks.push(under("Worked examples", [@about_examples()])) }
   for example in @examples {
     steps = example.steps.map(step => "- {step.heading}: {step.outcome} ({step.citation})")
-    blocks.push("{example.title}\n{example.story}\n{steps.join("\n")}")
+    story: List<Text> = if example.story.is_empty() { [] } else { [example.story] }
+    blocks.push(([example.title] + story + steps).join("\n"))
   }
 
   blocks.join("\n\n") + "\n"

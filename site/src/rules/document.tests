@@ -1,5 +1,6 @@
 import ./agreement
 import ./by_hand { numbers_in }
+import ./custom { CustomStory, story_with }
 import ./example { example_form }
 import ./form { as_their_own, blank_form_for, form_with, ready_form, with_sample_items }
 import ./items { Item, form_items, payout, permit_renewal, tolls }
@@ -130,8 +131,10 @@ test "any form that a file could hold can be tried and drawn up" (
   neighbors: Neighbors,
   terms: List<Term>,
   what_ifs: List<Situation>,
+  stories: List<CustomStory>,
 ) {
   var form = blank_form_for(neighbors)
+  for story in stories { form.put_story(story) }
   for term in terms { form.adopt(term) }
   for situation in what_ifs { form.keep(situation) }
   for item in form_items {
@@ -161,5 +164,28 @@ test "terms for lines that we named go in a last section, so the others keep the
     5. All owners, even one who has moved away, split the insurer's payout equally.
 
     NOT YET AGREED
+    """)
+}
+
+test "our situations are listed while they're open, and then are the last examples, in the order made" {
+  var form = ready_form()
+  form.put_story(CustomStory { ..story_with([tolls], number: 2), title: "Which bridge?" })
+  form.put_story(story_with([:insurance], bill: 18))
+  form.keep(cast(:lost_key, 1, none).with_figure(0, 5))
+  draft = draw_up(form, run(form))
+  expect draft.unsettled == ["Which bridge? tolls, $100.00: no term settles this."]
+  expect draft.signers.is_empty()
+
+  form.adopt(:addition(Addition { item: tolls, party: :driver }))
+  expect draw_up(form, run(form)).as_text().ends_with("""
+    - Replacement key, $5.00: Ben pays $5.00. (term 14)
+
+    Which bridge?
+    Ana had the car.
+    - tolls, $100.00: Ana pays $100.00. (term 22)
+
+    Our story 1
+    - Insurance premium, $18.00: Ana pays $6.00, Ben pays $4.50, Cleo pays $4.50 and Dev pays $3.00. (terms 1 and 2)
+
     """)
 }

@@ -1,6 +1,6 @@
 import ./by_hand { background_questions, every_background, with_and_without_a_mover }
 import ./choices { choices_for }
-import ./form { Form, even_form_with, form_with }
+import ./form { Form, even_form_with, form_with, with_sample_items }
 import ./glossary { every_term }
 import ./money { Usd }
 import ./stories { Situation, cast }
@@ -176,7 +176,7 @@ fn check_links(form: Form, term: Term, situation: Situation, line: Line) {
 }
 
 test "a question is linked, and leaves a gap if it's unanswered, just when its answer matters" {
-  background = form_with(each(every_background()))
+  background = with_sample_items(form_with(each(every_background())))
   situations = with_and_without_a_mover()
   for term in every_term() {
     var form = copy background

@@ -2,9 +2,10 @@
 // miles and other bills, and looking only at the shares that come out.
 import random
 import ./choices { choices_for }
+import ./custom { can_be_picked, custom_items, story_with }
 import ./finding { Finding, examine }
 import ./form { Form }
-import ./items { Item, form_items }
+import ./items { Item, form_items, sample_items }
 import ./money { Amount, max_amount }
 import ./neighbors { Contribution, Miles }
 import ./questions { Question }
@@ -16,7 +17,8 @@ const contributions: [Contribution] = [4500, 4500, 4500, 4500.01, 3000, 0]
 const guesses: [Miles] = [200, 200, 200, 201, 300, 0]
 const bills: [Amount] = [0, 0.01, 385, 500, 500.01, 2875.33]
 
-// Every question is answered, and every item has an added term too.
+// The neighbors have three stories of their own. Every question is answered, and every item has an
+// added term too.
 pub fn drawn_form(edit rng: random.Rng) -> Form {
   var form = Form.blank()
   for _ in 0..2 { form.add_neighbor() }
@@ -36,11 +38,26 @@ pub fn drawn_form(edit rng: random.Rng) -> Form {
     form.adopt(:answer(Answer { choice, keeper }))
   }
 
-  for item in form_items {
+  for number in 1..=3 {
+    var items = form_items.filter(item => can_be_picked(item))
+    rng.shuffle(edit items)
+    items = items[..6] + sample_items
+    rng.shuffle(edit items)
+    (count, bill) = (1 + rng.below(6), one_of(bills, edit rng))
+    form.put_story(
+      story_with(items[..count], bill: bill, number: number, guest_refuses: rng.below(2) == 0)
+    )
+  }
+
+  for item in form_items + custom_items(form.custom_stories) {
     form.adopt(:addition(one_of(additions_for(item, form.neighbors), edit rng)))
   }
 
   form
+}
+
+fn all_stories(form: Form) -> List<Story> {
+  form_stories + form.custom_stories.map(custom => Story.custom(custom))
 }
 
 // As "What if…" can, this may have someone move away in any story, and changes the bills.
@@ -96,7 +113,7 @@ test "it's a contradiction just when some miles or some bill would part two term
   var rng = random.new(seed)
   form = drawn_form(edit rng)
   forms = with_other_miles(form) + [form]
-  for story in form_stories {
+  for story in all_stories(form) {
     situation = drawn_situation(story, form, edit rng)
     for line in situation.lines {
       case = Case { form, situation, line }
@@ -114,7 +131,7 @@ test "sides that look alike get a reason if they can part, and every reason is t
   var rng = random.new(seed)
   form = drawn_form(edit rng)
   forms = with_other_miles(form) + [form]
-  for story in form_stories {
+  for story in all_stories(form) {
     situation = drawn_situation(story, form, edit rng)
     for line in situation.lines {
       case = Case { form, situation, line }
@@ -140,7 +157,7 @@ test "sides that look alike get a reason if they can part, and every reason is t
 test "a contradiction is closed by choosing any of its sides" (seed: u32) {
   var rng = random.new(seed)
   form = drawn_form(edit rng)
-  for story in form_stories {
+  for story in all_stories(form) {
     situation = drawn_situation(story, form, edit rng)
     for line in situation.lines {
       finding = examine(Case { form, situation, line })
@@ -160,7 +177,7 @@ test "a contradiction is closed by choosing any of its sides" (seed: u32) {
 test "a driver whom the story doesn't mention makes no difference to it" (seed: u32) {
   var rng = random.new(seed)
   form = drawn_form(edit rng)
-  for story in form_stories.filter(it => not it.mentions_driver()) {
+  for story in all_stories(form).filter(it => not it.mentions_driver()) {
     situation = drawn_situation(story, form, edit rng)
     stayer = one_of(form.neighbors.all.filter(it => it.seat != situation.mover), edit rng)
     recast = situation.with_driver(stayer.seat)

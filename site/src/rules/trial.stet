@@ -3,6 +3,7 @@ import ./finding { Finding, examine }
 import ./form { Form }
 import ./reading { Case }
 import ./stories { Situation, Story, casts, form_stories }
+import ./terms { Term }
 
 pub type Outcome { pub readonly situation: Situation, pub readonly findings: List<Finding> }
 
@@ -30,6 +31,10 @@ pub fn Outcome.is_settled(self) -> Bool {
   claim result == not @findings.any(finding => finding.verdict is :gap | :contradiction)
 
   @findings.all(finding => finding.is_settled())
+}
+
+pub spec fn Outcome.hears(self, term: Term) -> Bool {
+  @findings.any(finding => finding.offers.any(offer => offer.term == term))
 }
 
 // A move is added only to show what nothing else would, so a settled story never has one.
@@ -77,15 +82,33 @@ fn worst_of(form: Form, situations: [Situation]) -> Outcome {
     else panic("every story has a cast")
 }
 
-// `stories` has an outcome for each story in order, and `what_ifs` for each that the form keeps.
-pub type Trial { pub readonly stories: List<Outcome>, pub readonly what_ifs: List<Outcome> }
+// `stories` has an outcome for each of the form's stories in order, `what_ifs` for each version
+// that it keeps, and `customs` for each story that the neighbors made up.
+pub type Trial {
+  pub readonly stories: List<Outcome>,
+  pub readonly what_ifs: List<Outcome>,
+  pub readonly customs: List<Outcome>,
+}
 
 pub fn run(form: Form) -> Trial {
   // Nothing counts as settled while a story is open, whoever has the car and whoever has moved
   // away, or while a kept situation is.
   claim if result.is_settled() {
     every situation: Situation {
-      if situation.could_befall(form.neighbors) { try_out(form, situation).is_settled() }
+      if situation.story is not :custom(_) and situation.could_befall(form.neighbors) {
+        try_out(form, situation).is_settled()
+      }
+    }
+  }
+
+  // That goes for the neighbors' own stories too.
+  claim if result.is_settled() {
+    every situation: Situation {
+      if situation.story is :custom(custom)
+          and form.custom_stories.has(custom)
+          and situation.could_befall(form.neighbors) {
+        try_out(form, situation).is_settled()
+      }
     }
   }
 
@@ -96,27 +119,40 @@ pub fn run(form: Form) -> Trial {
   // What's shown is a true run of each story and each kept situation, so no problem is made up.
   claim result.stories.map(outcome => outcome.situation.story) == form_stories
   claim result.what_ifs.map(outcome => outcome.situation) == form.what_ifs
+  claim result.customs.map(outcome => outcome.situation.story)
+    == form.custom_stories.map(custom => Story.custom(custom))
   claim every outcome in result.outcomes() { outcome == try_out(form, outcome.situation) }
   claim every outcome in result.stories { outcome.adds_no_needless_move(form) }
+  claim every outcome in result.customs { outcome.adds_no_needless_move(form) }
+
+  // Every term for a line that the neighbors named is tried.
+  claim every term in form.terms.all {
+    if term is :addition(addition) and addition.item is :custom(_) {
+      result.customs.any(outcome => outcome.hears(term))
+    }
+  }
 
   Trial {
     stories: form_stories.map(story => hardest(form, story)),
     what_ifs: form.what_ifs.map(situation => try_out(form, situation)),
+    customs: form.custom_stories.map(custom => hardest(form, :custom(custom))),
   }
 }
 
-pub fn Trial.outcomes(self) -> List<Outcome> { @stories + @what_ifs }
+pub fn Trial.outcomes(self) -> List<Outcome> { @stories + @what_ifs + @customs }
 
 pub fn Trial.of_story(self, story: Story) -> read Outcome {
   @stories[form_stories.find(story) else panic("it's one of the form's stories")]
 }
 
 pub fn Trial.is_settled(self) -> Bool {
-  claim result == every outcome in @stories + @what_ifs {
+  claim result == every outcome in @stories + @what_ifs + @customs {
     not outcome.findings.any(finding => finding.verdict is :gap | :contradiction)
   }
 
-  @stories.all(outcome => outcome.is_settled()) and @what_ifs.all(outcome => outcome.is_settled())
+  @stories.all(outcome => outcome.is_settled())
+    and @what_ifs.all(outcome => outcome.is_settled())
+    and @customs.all(outcome => outcome.is_settled())
 }
 
 pub fn Trial.gaps(self) -> Int { @outcomes().sum(outcome => outcome.gaps()) }

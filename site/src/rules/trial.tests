@@ -1,11 +1,12 @@
 import random
 import ./choices { Choice, choices_for }
+import ./custom { CustomStory, StoryNumber, story_with }
 import ./example { example_form }
-import ./form { form_with, naming }
+import ./form { adding, form_with, naming, ready_form }
 import ./guesses { drawn_form }
-import ./items { Item, Party, Seat }
+import ./items { Item, Party, Seat, permit, permit_renewal }
 import ./money { Amount }
-import ./neighbors { Contribution, Miles }
+import ./neighbors { Contribution, Details, Miles }
 import ./stories { Line, cast }
 import ./terms { Addition, Answer, Term, additions_for }
 
@@ -64,7 +65,8 @@ test "a story is shown at its worst, with a move just if it has one or only a mo
     if rng.below(3) == 0 { form.withdraw(term) }
   }
 
-  for outcome in run(form).stories {
+  trial = run(form)
+  for outcome in trial.stories + trial.customs {
     shown = outcome.situation
     has_own_move = shown.story.needs_mover()
     as_it_stands = if has_own_move { 0 } else { most_open(form, shown, none) }
@@ -75,6 +77,10 @@ test "a story is shown at its worst, with a move just if it has one or only a mo
       } else {
         (shown.story, has_own_move or after_a_move > 0, after_a_move)
       }
+
+    if shown.story is :custom(_) and outcome.is_settled() {
+      expect shown.driver == form.neighbors.all[0].seat
+    }
   }
 }
 
@@ -88,6 +94,24 @@ test "a kept situation is tried just as it was kept, with no other mover" {
   for mover in [none, some(1), some(3)] { form.keep(cast(:scratch, 0, mover)) }
   expect run(form).of_story(:scratch).situation.mover == 3
   expect run(form).what_ifs.map(outcome => outcome.is_settled()) == [true, true, false]
+}
+
+test "a story of ours is open with the move that goes worst, and settled with the first neighbor" {
+  var form = ready_form()
+  form.put_story(story_with([permit, permit_renewal, :fuel]))
+  expect open_points(run(form)) == ["custom custom gap", "custom custom gap"]
+
+  keeper: Seat = each(1, 2, 3)
+  form.remove_neighbor(0)
+  form.add_neighbor()
+  form.change_neighbor(0, details => details = Details { paid_in: 1, monthly_miles: 1 })
+  form.adopt(adding(permit, :split(:by_share, :usual)))
+  form.adopt(adding(permit_renewal, :named(keeper)))
+  expect not run(form).is_settled() and run(form).customs[0].situation.mover == keeper
+
+  form.adopt(answering(:handover_turns, 0))
+  shown = copy run(form).customs[0].situation
+  expect run(form).is_settled() and (shown.driver, shown.mover) == (1, none)
 }
 
 // Closes each open point as the page would invite someone to.
@@ -131,6 +155,9 @@ pub type Step =
   | put_in(Seat, Contribution?)
   | drive(Seat, Miles?)
   | keep(Story, Seat, Seat, Amount)
+  | put_story(CustomStory)
+  | settle_story(CustomStory, Party)
+  | remove_story(StoryNumber)
 
 pub fn after(steps: [Step]) -> Form {
   var form = example_form()
@@ -148,6 +175,14 @@ pub fn after(steps: [Step]) -> Form {
         usual = cast(story, driver, mover)
         form.keep(Situation { ..usual, lines: usual.lines.map(line => Line { ..line, figure }) })
       }
+      :put_story(story) => form.put_story(story)
+      :settle_story(story, party) => {
+        form.put_story(story)
+        for line in story.lines {
+          if party.suits(line.item) { form.adopt(adding(line.item, party)) }
+        }
+      }
+      :remove_story(number) => form.remove_story(number)
     }
   }
 
@@ -165,12 +200,15 @@ test "whatever is entered, every offer divides the whole bill, and nobody counts
         expect split.shares.size == form.neighbors.all.size + 1
         expect finding.bill == split.shares.sum()
         if not finding.line.item.is_caused_by_guest()
-            or outcome.situation.story == :guest_wont_pay {
+            or outcome.situation.story == :guest_wont_pay
+            or (outcome.situation.story is :custom(ours) and ours.guest_pays == false) {
           expect split.shares.last() == 0
         }
       }
 
+      // No question is about a line that the neighbors named.
       expect not finding.questions.is_empty()
+        or finding.line.item is :custom(_)
         or finding.offers.any(offer => offer.term is :addition(_))
     }
   }
