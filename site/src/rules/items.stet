@@ -1,4 +1,5 @@
 // The costs and duties that come with a car, and who could be made to answer for them.
+import codec
 import json { Json }
 import ./names { looks_blank }
 
@@ -99,6 +100,11 @@ table names_of(item: Item) -> (Str, Str) {
 
 pub fn Item.label(self) -> Str { names_of(self).0 }
 pub fn Item.phrase(self) -> Str { names_of(self).1 }
+
+// What tells the item from all others in an element's id, or in a list to pick from.
+pub fn Item.slug(self) -> Text {
+  if self is :custom(custom) { "{custom.kind.name}-{codec.hex(custom.name)}" } else { @name }
+}
 
 // These are owed even if the car never moves.
 pub fn Item.is_standing_cost(self) -> Bool { self is :insurance | :premium_rise | :registration }

@@ -56,9 +56,11 @@ table heading_of(story: Story) -> (Topic?, Str) {
 pub fn Story.topic(self) -> Topic? { heading_of(self).0 }
 pub fn Story.title(self) -> Str { heading_of(self).1 }
 
+pub const custom_prefix = "ours-"
+
 // What an address calls the story.
 pub fn Story.slug(self) -> Text {
-  if self is :custom(custom) { "ours-{custom.number}" } else { @name }
+  if self is :custom(custom) { "{custom_prefix}{custom.number}" } else { @name }
 }
 
 // DRIVER is the owner who had the car, and MOVER is the one who has moved away.

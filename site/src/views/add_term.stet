@@ -1,9 +1,9 @@
-// Fills a gap with a term for that one cost or duty.
+// Fills a gap with a term for that one cost or duty, and changes one that's there.
 import icons { Icon }
 import widgets/dialog
 import ../draft
 import ../rules/items { Item }
-import ../rules/terms { Addition, additions_for }
+import ../rules/terms { Addition, Term, additions_for }
 import ../rules/wording { sentence }
 
 pub view AddTermButton(item: Item) {
@@ -16,19 +16,52 @@ pub view AddTermButton(item: Item) {
   if @is_open { <AddTermDialog item={item} on.close={@is_open = false}/> }
 }
 
-view AddTermDialog(item: Item, on.close) {
-  var picked: Addition? = none
+// A term for a line that the neighbors named is under none of the questions' topics, so it's
+// changed or taken out where it's tried.
+pub view TermControls(addition: Addition) {
+  var is_open = false
+
+  fn take_out() {
+    term = Term.addition(addition)
+    draft.change(form => form.withdraw(term))
+    Window.focus("finding-{addition.item.slug()}")
+  }
+
+  <div class="row">
+    <button aria-label="Change the term for {addition.item.phrase()}" on.click={@is_open = true}>
+      "Change the term"
+    </button>
+    <button
+      class="ghost danger"
+      aria-label="Take out the term for {addition.item.phrase()}"
+      on.click={take_out()}
+    >
+      "Take it out"
+    </button>
+  </div>
+  if @is_open {
+    <AddTermDialog item={addition.item} given={addition} on.close={@is_open = false}/>
+  }
+}
+
+view AddTermDialog(item: Item, given: Addition? = none, on.close) {
+  var picked: Addition? = given
+
+  live purpose = if given is none { "Add a term" } else { "Change a term" }
 
   fn add() {
     addition = copy (@picked else return)
     draft.change(form => form.adopt(:addition(addition)))
     on.close()
-    Window.focus("finding-{item.name}")
+    Window.focus("finding-{item.slug()}")
   }
 
-  <dialog.Dialog class="sentences" aria-label="Add a term" on.close={on.close()}>
+  <dialog.Dialog class="sentences" aria-label={@purpose} on.close={on.close()}>
     <form on.submit={add()}>
       <h2>"A term for {item.phrase()}"</h2>
+      if item is :custom(_) {
+        <p class="muted">"It serves every situation that has this line."</p>
+      }
       <fieldset>
         <legend>"Pick the sentence to put in the agreement."</legend>
         for i, addition in additions_for(item, draft.form.neighbors) key i {
@@ -45,7 +78,9 @@ view AddTermDialog(item: Item, on.close) {
       </fieldset>
       <footer>
         <button type="button" on.click={on.close()}>"Cancel"</button>
-        <button class="primary" disabled={@picked is none}>"Add this term"</button>
+        <button class="primary" disabled={@picked == given}>
+          if given is none { "Add this term" } else { "Use this term" }
+        </button>
       </footer>
     </form>
   </dialog.Dialog>

@@ -7,7 +7,7 @@ import ../rules/reading { Assignment, Need }
 import ../rules/stories { Story }
 import ../rules/terms { Term }
 import ../rules/wording { sentence }
-import ./add_term { AddTermButton }
+import ./add_term { AddTermButton, TermControls }
 import ./links { QuestionLink }
 import ./shares { Assigned }
 import ./status { Badge, status_of }
@@ -16,7 +16,7 @@ pub view FindingCard(finding: Finding, from: Story?) {
   item = finding.line.item
   status = status_of(finding.verdict)
 
-  <article id="finding-{item.name}" class="card finding is-{status.name}" tabindex="-1">
+  <article id="finding-{item.slug()}" class="card finding is-{status.name}" tabindex="-1">
     <header class="row">
       <h2>{item.label()}</h2>
       if finding.bill is some(bill) { <span class="bill">{dollars(bill)}</span> }
@@ -27,6 +27,9 @@ pub view FindingCard(finding: Finding, from: Story?) {
       :contradiction => <Contradiction finding={finding} from={from}/>
       :gap if finding.standing().is_empty() => <Uncovered finding={finding} from={from}/>
       :gap => <Incomplete finding={finding} from={from}/>
+    }
+    if item is :custom(_) and finding.offers.first()?.term is :addition(addition) {
+      <TermControls addition={addition}/>
     }
     <SetAside finding={finding} from={from}/>
   </article>
@@ -74,7 +77,7 @@ view Contradiction(finding: Finding, from: Story?) {
 fn choose(finding: Finding, offer: Offer) {
   (item, winner, losers) = (finding.line.item, copy offer.term, finding.losers_to(offer))
   draft.change(form => form.rule(item, winner, losers))
-  Window.focus("finding-{item.name}")
+  Window.focus("finding-{item.slug()}")
 }
 
 view Uncovered(finding: Finding, from: Story?) {
@@ -84,6 +87,7 @@ view Uncovered(finding: Finding, from: Story?) {
       :income => "You haven't agreed who gets this."
       :duty => "Nobody has agreed to do this."
     }
+    if finding.line.item is :custom(_) { " No answer covers a line that you named." }
   </p>
   for question in finding.questions {
     <div class="quote">

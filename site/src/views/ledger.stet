@@ -26,7 +26,7 @@ fn entries(trial: Trial, neighbors: Neighbors) -> List<Entry> {
       :settled(:shares(split)) = finding.verdict else continue
       item = finding.line.item
       found.push(Entry {
-        id: "{position}-{item.name}",
+        id: "{position}-{item.slug()}",
         item: if item.kind() == :income { "{item.label()} (received)" } else { item.label() },
         situation: caption(outcome.situation, neighbors),
         bill: split.bill,

@@ -1,4 +1,5 @@
 // The addresses that tie situations to questions.
+import ../rules/custom { CustomStory }
 import ../rules/questions { Question }
 import ../rules/stories { Story, form_stories }
 import ../rules/trial { Outcome, Trial }
@@ -21,7 +22,11 @@ pub fn kept_address(index: Int) -> Href { "/situations/kept/{index + 1}" }
 // A situation that's been tried, and where to see it.
 pub data Stop { key position: Int, address: Href, outcome: Outcome }
 
-pub fn Stop.is_kept(self) -> Bool { @position >= form_stories.size }
+pub fn Stop.is_kept(self) -> Bool { @position >= form_stories.size and @custom() is none }
+
+pub fn Stop.custom(self) -> CustomStory? {
+  if @outcome.situation.story is :custom(custom) { custom } else { none }
+}
 
 pub fn stops(trial: Trial) -> List<Stop> {
   var found = List<Stop>()
@@ -31,6 +36,11 @@ pub fn stops(trial: Trial) -> List<Stop> {
 
   for index, outcome in trial.what_ifs {
     found.push(Stop { position: found.size, address: kept_address(index), outcome })
+  }
+
+  for outcome in trial.customs {
+    address = story_address(outcome.situation.story)
+    found.push(Stop { position: found.size, address, outcome })
   }
 
   found

@@ -3,6 +3,7 @@ import icons { Icon }
 import widgets/tabs
 import ../draft
 import ../rules/questions { Question, Topic }
+import ../rules/trial { Outcome }
 import ./frame { Frame }
 import ./links { Stop, stop_named, stops }
 import ./situation_card { SituationCard }
@@ -77,11 +78,18 @@ pub view QuestionsScreen(
   </main>
 }
 
+// A story that the neighbors made up has no topic, so it goes beside the questions that it links
+// to.
+fn is_about(outcome: Outcome, topic: Topic) -> Bool {
+  if outcome.situation.story.topic() is some(own_topic) { return own_topic == topic }
+  outcome.findings.any(finding => finding.questions.any(question => question.topic == topic))
+}
+
 view HowItPlays(topic: Topic) {
   <aside aria-labelledby="how-it-plays">
     <h2 id="how-it-plays">"How your answers play out"</h2>
     <ul>
-      for stop in stops(draft.results) if stop.outcome.situation.story.topic() == topic {
+      for stop in stops(draft.results) if is_about(stop.outcome, topic) {
         <SituationCard stop={stop} tells_story={false}/>
       }
     </ul>

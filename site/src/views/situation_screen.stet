@@ -4,7 +4,7 @@ import json
 import router
 import ../draft
 import ../rules/form { Form }
-import ../rules/stories { Situation, Story, form_stories }
+import ../rules/stories { Situation, Story, custom_prefix }
 import ../rules/trial { try_out }
 import ./finding_card { FindingCard }
 import ./frame { Frame, Nowhere }
@@ -16,20 +16,26 @@ import ./what_if { WhatIf }
 pub view StoryScreen(slug: Text) at "/situations/{slug}" in Frame {
   if stop_named(slug, draft.results) is some(stop) {
     <Playthrough stop={stop}/>
+  } else if slug.starts_with(custom_prefix) {
+    <Gone/>
   } else {
     <Nowhere/>
   }
 }
 
 pub view KeptScreen(number: Size) at "/situations/kept/{number}" in Frame {
-  if number >= 1 and stops(draft.results).get(form_stories.size + number - 1) is some(stop) {
+  if number >= 1 and stops(draft.results).filter(it => it.is_kept()).get(number - 1) is some(stop) {
     <Playthrough stop={stop}/>
   } else {
-    <main class="flow narrow">
-      <h1>"That situation isn't here any more"</h1>
-      <p><a href="/situations">"See all the situations"</a></p>
-    </main>
+    <Gone/>
   }
+}
+
+pub view Gone() {
+  <main class="flow narrow">
+    <h1>"That situation isn't here any more"</h1>
+    <p><a href="/situations">"See all the situations"</a></p>
+  </main>
 }
 
 view Playthrough(stop: Stop) {
@@ -39,6 +45,7 @@ view Playthrough(stop: Stop) {
   live is_changed = @changed is not none
   live outcome = if @changed is some(version) { try_out(draft.form, version) } else { stop.outcome }
   live situation = @outcome.situation
+  live can_keep = stop.custom() is none
 
   fn try_version(version: Situation) {
     is_as_it_was = version == Situation { ..stop.outcome.situation, is_own: true }
@@ -66,7 +73,9 @@ view Playthrough(stop: Stop) {
     </div>
     <WhatIf situation={@situation} on.change={try_version(value)}>
       <div class="row">
-        <button disabled={not @is_changed} on.click={keep()}>"Keep this version"</button>
+        if @can_keep {
+          <button disabled={not @is_changed} on.click={keep()}>"Keep this version"</button>
+        }
         <button class="ghost" disabled={not @is_changed} on.click={router.replace(stop.address)}>
           "Put it back"
         </button>
@@ -81,7 +90,11 @@ view Playthrough(stop: Stop) {
         }
       </div>
       <small class="muted">
-        "A version that you keep is tried with the rest, and becomes a worked example."
+        if @can_keep {
+          "A version that you keep is tried with the rest, and becomes a worked example."
+        } else {
+          "This is only to try things out. It doesn't change your situation or its worked example."
+        }
       </small>
     </WhatIf>
   </main>
@@ -99,6 +112,8 @@ fn forget(take situation: Situation) {
 }
 
 view Scene(situation: Situation, title: Str) {
+  told = situation.tell(draft.form.neighbors)
+
   <div class="scene">
     <Street
       neighbors={draft.form.neighbors}
@@ -108,7 +123,7 @@ view Scene(situation: Situation, title: Str) {
       <Icon name={icon_for(situation.story)}/>
     </Street>
     <h1>{title}</h1>
-    <p class="story">{situation.tell(draft.form.neighbors)}</p>
+    if not told.is_empty() { <p class="story">{told}</p> }
   </div>
 }
 
