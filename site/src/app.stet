@@ -13,6 +13,7 @@ import ./views/neighbors_screen
 import ./views/questions_screen
 import ./views/shared_screen
 import ./views/situation_screen
+import ./views/sketch_screen
 import ./views/welcome_screen
 
 // A term or a choice gets into a form only from the control that offers it, or with the example.

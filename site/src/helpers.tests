@@ -1,5 +1,5 @@
 import json
-import test_tabs { BrowserTab, open_tab }
+import test_tabs { BrowserTab, css, open_tab }
 import ./rules/form { Form }
 
 // Opens the page with a form already saved in the browser.
@@ -12,4 +12,24 @@ pub fn open_with(form: Form, address: Str) -> BrowserTab {
 
 pub fn saved_form(tab: BrowserTab) -> Form {
   json.try_decode<Form>(tab.stored(:unsent, "shared-car") else "") else panic("a form is saved")
+}
+
+// These fill in a situation of the neighbors' own. A job's bill is "".
+pub fn begin_story(tab: BrowserTab, title: Str) {
+  tab.click(css("nav a[href='/situations']"))
+  tab.click("Add a situation of your own")
+  tab.type("Title", title)
+}
+
+pub fn pick_line(tab: BrowserTab, number: Int, label: Str, bill: Str = "") {
+  if not tab.is_visible("Line {number}") { tab.click("Add a line") }
+  tab.type("Line {number}", label)
+  if not bill.is_empty() { tab.type("Bill for line {number}", bill) }
+}
+
+pub fn name_line(tab: BrowserTab, number: Int, name: Str, kind: Str, bill: Str = "") {
+  pick_line(tab, number, "Something new")
+  tab.type("Name of line {number}", name)
+  tab.type("Kind of line {number}", kind)
+  if not bill.is_empty() { tab.type("Bill for line {number}", bill) }
 }

@@ -4,6 +4,7 @@ import widgets/tabs
 import ../draft
 import ../rules/trial { Trial }
 import ../rules/wording { listed }
+import ./custom_controls { AddStoryButton }
 import ./frame { Frame }
 import ./ledger { Ledger }
 import ./links { Stop, stops }
@@ -44,6 +45,7 @@ pub view BoardScreen(edit show: Listing = :cards) at "/situations" in Frame {
     <div class="progress" aria-hidden="true">
       for stop in @settled + @open { <span class="is-{worst_status(stop.outcome).name}"></span> }
     </div>
+    <AddStoryButton/>
     <tabs.Tabs
       id="listing"
       aria-label="Listing"

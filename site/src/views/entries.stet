@@ -61,7 +61,7 @@ pub fn bill_in(entry: Str) -> Amount? { Amount.of(try dollars_in(entry)) }
 fn dollars_in(entry: Str) -> Usd? { read_dollars(entry, has_decimal_comma: has_decimal_comma()) }
 
 // Where the decimal mark is a comma, a phone's keypad may have no other.
-fn has_decimal_comma() -> Bool {
+pub fn has_decimal_comma() -> Bool {
   // Some browsers report a language that they then refuse, such as "en-US@posix".
   language = navigator.language
   numbers = NumberFormat(language) catch _ { return false }

@@ -6,6 +6,7 @@ import ../draft
 import ../rules/form { Form }
 import ../rules/stories { Situation, Story, custom_prefix }
 import ../rules/trial { try_out }
+import ./custom_controls { StoryButtons }
 import ./finding_card { FindingCard }
 import ./frame { Frame, Nowhere }
 import ./links { Stop, kept_address, stop_named, stops }
@@ -124,6 +125,7 @@ view Scene(situation: Situation, title: Str) {
     </Street>
     <h1>{title}</h1>
     if not told.is_empty() { <p class="story">{told}</p> }
+    if situation.story is :custom(custom) { <StoryButtons number={custom.number}/> }
   </div>
 }
 
