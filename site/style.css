@@ -39,6 +39,7 @@ nav .badge { background: var(--warning-soft); color: var(--warning); font-weight
 
 /* The way onward is at the bottom right of each screen, so notices keep to the left. */
 .toasts { --toasts-inset: auto auto 1rem 1rem }
+.toast { overflow-wrap: anywhere }
 
 /* On a phone the steps are along the bottom, so notices go above them. */
 @media (width <= 48rem) {

@@ -2,8 +2,10 @@
 import random
 import test_tabs { BrowserTab, css, open_tab }
 import ./helpers { open_with }
+import ./rules/custom { CustomStory, story_with }
 import ./rules/example { example_form }
-import ./rules/form { form_with }
+import ./rules/form { form_with, fullest_form }
+import ./rules/terms { answer }
 import ./rules/money { Usd, dollars, max_amount }
 import ./rules/stories { Story, cast, items_in, form_stories }
 import ./rules/trial { finished }
@@ -12,7 +14,8 @@ with test_tabs
 
 const screens = [
   "/", "/neighbors", "/questions", "/questions?topic=leaving&from=dent_after_move", "/situations",
-  "/situations?show=bills", "/situations/dent_after_move", "/situations/buyout", "/agreement",
+  "/situations?show=bills", "/situations/dent_after_move", "/situations/buyout", "/situations/new",
+  "/agreement",
 ]
 
 test "the example's neighbors settle each point in turn, until the agreement is complete" {
@@ -125,6 +128,36 @@ test "every screen fits a phone, with six neighbors and a long name" {
   }
 }
 
+fn expect_on_screen(tab: BrowserTab, selector: Str, width: F64) {
+  box = tab.bounding_box(css(selector))
+  expect box.x >= 0 and box.x + box.width <= width and not tab.overflows_horizontally(css(selector))
+}
+
+test "every screen fits a phone and a desk, with the most and the longest situations of our own" {
+  set_time_limit(240s)
+  var form = fullest_form("W")
+  form.adopt(answer(:fuel_by_miles))
+  form.put_story(CustomStory { ..story_with([:guest_fuel], number: 20), title: "W".repeat(80) })
+  form.withdraw(form.terms.all[21])
+  tab = open_with(form, "/")
+  width = each(360, 1280)
+  tab.resize(width, 740)
+  for address in [
+    "/situations", "/situations?show=bills", "/situations/ours-1", "/situations/change/1",
+    "/questions?topic=fuel&from=ours-1", "/agreement",
+  ] {
+    tab.visit(address)
+    expect (address, tab.overflows_horizontally(css("html, .card, aside"))) == (address, false)
+  }
+
+  tab.visit("/situations/ours-1")
+  tab.click(css(".is-gap button"))
+  expect_on_screen(tab, "dialog", F64(width))
+  tab.click("Cancel")
+  tab.click("Remove this situation")
+  expect_on_screen(tab, ".toast", F64(width))
+}
+
 test "Share is on the screen of an upright tablet" {
   tab = open_with(example_form(), "/situations")
   tab.resize(820, 1180)
@@ -183,6 +216,6 @@ test "an address that leads nowhere says so" {
 
 test "nothing that's done at random breaks the page" {
   set_time_limit(120s)
-  address = each("/neighbors", "/questions", "/situations/dent_after_move")
+  address = each("/neighbors", "/questions", "/situations/dent_after_move", "/situations/new")
   open_with(example_form(), address).run_random_steps(40)
 }

@@ -4,7 +4,7 @@ import ./items { CustomItem, CustomKind, Party, permit, sample_items, tolls }
 import ./money { Usd }
 import ./neighbors { Miles, sample_neighbors }
 import ./stories { Story, cast, casts, form_stories }
-import ./terms { Addition, Answer, answer, terms_with }
+import ./terms { Addition, Answer, additions_for, answer, terms_with }
 
 pub fn form_with(choices: [Choice]) -> Form {
   Form { car: "Blue Fit", neighbors: sample_neighbors(), terms: terms_with(choices), what_ifs: [] }
@@ -56,6 +56,30 @@ pub fn adding(item: Item, party: Party) -> Term { :addition(Addition { item, par
 pub fn with_sample_items(take start: Form) -> Form {
   var form = start
   form.put_story(story_with(sample_items))
+  form
+}
+
+// Six neighbors, and as many situations of their own as there can be. Each line has a name and a
+// term to itself, and every name, title and story is one word of this letter, as long as it can be.
+pub fn fullest_form(letter: Str) -> Form {
+  var form = ready_form()
+  for seat in 4..6 {
+    form.add_neighbor()
+    form.change_neighbor(seat, details => details = Details { name: "{letter.repeat(39)}{seat}", paid_in: 1, monthly_miles: 1 })
+  }
+
+  for number in 1..=20 {
+    items = CustomKind.all.map(
+      kind => Item.custom(CustomItem { name: "{letter.repeat(57)}{number.zero_pad(2)}{Int(kind)}", kind })
+    )
+    form.put_story(CustomStory {
+      ..story_with(items, bill: 10_000_000, number: number),
+      title: letter.repeat(80),
+      words: letter.repeat(500),
+    })
+    for item in items { form.adopt(:addition(additions_for(item, form.neighbors)[0])) }
+  }
+
   form
 }
 

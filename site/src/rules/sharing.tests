@@ -1,7 +1,7 @@
 import ./custom { story_with }
 import ./document { draw_up }
 import ./example { example_form }
-import ./form { adding, form_with, ready_form, with_sample_items }
+import ./form { adding, form_with, fullest_form, ready_form, with_sample_items }
 import ./items { tolls }
 import ./terms { answer }
 import ./trial { Step, after, finished, run }
@@ -92,4 +92,9 @@ test "our stories come back from a file, unless it breaks a rule about them" {
     (`"trip_cost"}},"party"`, `"guest_cost"}},"party"`),
   )
   expect file.contains(was) and from_file(file.replace(was, now)) is none
+}
+
+test "the fullest form can be shared, even in the letters that take the most room" {
+  form = fullest_form(each("🚗", "\u{1}"))
+  expect form.terms.all.size == 141 and from_code(to_code(form)) == form
 }

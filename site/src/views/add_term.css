@@ -1,2 +1,2 @@
 .sentences { width: min(42rem, 100% - 2rem); max-width: none }
-label { overflow-wrap: anywhere }
+h2, label { overflow-wrap: anywhere }

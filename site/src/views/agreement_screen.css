@@ -53,7 +53,7 @@ ul, ol { margin: 0 }
 
 .appendix { margin-top: 2.5rem }
 .example { display: grid; gap: 0.2rem; margin-top: 0.7rem; font-size: 1rem }
-.example p { font-style: italic }
+.example p { font-style: italic; white-space: pre-line }
 .example small { color: var(--muted-foreground); white-space: nowrap }
 
 @media print {

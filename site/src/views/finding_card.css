@@ -3,7 +3,7 @@
 .is-contradiction { border-color: var(--destructive) }
 
 header { --gap: 0.3rem 0.75rem; align-items: baseline }
-header h2 { flex: none; margin: 0 }
+header h2 { flex: none; max-width: 100%; margin: 0; overflow-wrap: anywhere }
 .bill { color: var(--muted-foreground); font-size: 1.2rem; font-variant-numeric: tabular-nums }
 
 .quote {

@@ -52,4 +52,5 @@ label.option:hover { border-color: var(--input) }
   border-radius: var(--radius);
   background: var(--destructive-soft);
   font-size: 0.9rem;
+  overflow-wrap: anywhere;
 }

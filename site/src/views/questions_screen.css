@@ -25,7 +25,7 @@ aside ul { display: grid; gap: 0.6rem; margin: 0.6rem 0 0; padding: 0; list-styl
   box-shadow: 0 6px 24px #0003;
 }
 
-.way-back a { display: flex; align-items: center; gap: 0.4rem; font-weight: 600 }
+.way-back a { display: flex; align-items: center; gap: 0.4rem; font-weight: 600; overflow-wrap: anywhere }
 
 @media (max-width: 58rem) {
   .topic { grid-template-columns: minmax(0, 1fr) }

@@ -15,7 +15,7 @@
 .is-contradiction { --tone: var(--destructive); --tint: var(--destructive-soft); border-color: var(--tone) }
 
 h3 { display: flex; align-items: center; gap: 0.65rem; font: 700 1.08rem / 1.2 var(--font-heading) }
-h3 a { color: inherit; text-decoration: none }
+h3 a { color: inherit; text-decoration: none; overflow-wrap: anywhere }
 
 /* The title's link covers the whole card. */
 h3 a::after { content: ""; position: absolute; inset: 0; z-index: 1 }
@@ -45,5 +45,6 @@ p { font-size: 0.9rem; overflow-wrap: anywhere }
   border-top: 1px solid var(--border);
 }
 
+.lines li > :first-child { overflow-wrap: anywhere }
 .small-bar { flex: 0 0 5rem }
 .doer { max-width: 45%; overflow: hidden; font-weight: 600; text-overflow: ellipsis; white-space: nowrap }

@@ -14,8 +14,8 @@
 .onward { grid-column: 1 / -1 }
 .scene, .findings { display: grid; grid-template-columns: minmax(0, 1fr); gap: 1rem }
 .findings { grid-row: span 2 }
-h1 { font-size: 1.9rem }
-.story { font: 1.2rem / 1.45 var(--font-heading); overflow-wrap: anywhere }
+h1 { font-size: 1.9rem; overflow-wrap: anywhere }
+.story { font: 1.2rem / 1.45 var(--font-heading); white-space: pre-line; overflow-wrap: anywhere }
 
 @media (max-width: 58rem) {
   .playthrough { grid-template-columns: minmax(0, 1fr); padding-inline: 1rem }
