@@ -56,6 +56,10 @@ pub spec fn cites_its_terms(words: Str, ruling: Ruling, ordered: [Source]) -> Bo
   }
 }
 
+pub spec fn Source.is_for_a_custom_item(self) -> Bool {
+  self is :term(:addition(addition)) and addition.item is :custom(_)
+}
+
 pub fn clauses(form: Form) -> List<Clause> {
   // The agreement has no term that the neighbors didn't select or write.
   claim every clause in result {
@@ -77,6 +81,14 @@ pub fn clauses(form: Form) -> List<Clause> {
   claim every clause in result {
     if clause.source is :ruling(ruling) {
       cites_its_terms(clause.words, ruling, result.map(other => other.source))
+    }
+  }
+
+  // The terms for lines that the neighbors named come after all the others.
+  claim every later in 0..result.size {
+    every earlier in 0..later {
+      result[later].source.is_for_a_custom_item()
+        or not result[earlier].source.is_for_a_custom_item()
     }
   }
 

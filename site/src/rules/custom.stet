@@ -73,6 +73,12 @@ pub fn is_the_forms(name: Str) -> Bool { form_keys.has(name_key(name)) }
 
 // Whether each line that the neighbors named can be told from the others, and from the form's.
 pub fn has_clear_names(stories: [CustomStory]) -> Bool {
+  claim result == every item in custom_items(stories) {
+    not is_the_forms(item.label()) and every other in custom_items(stories) {
+      other == item or name_key(other.label()) != name_key(item.label())
+    }
+  }
+
   keyed = custom_items(stories).map(item => (item, name_key(item.label())))
   keyed.all(
     ((item, key)) => not form_keys.has(key)

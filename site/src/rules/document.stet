@@ -87,7 +87,11 @@ pub fn draw_up(form: Form, trial: Trial) -> Document {
 }
 
 fn by_topic(all_clauses: [Clause]) -> List<Section> {
+  claim every clause in all_clauses { result.any(section => section.clauses.has(clause)) }
+  claim every section in result { section.clauses.all(clause => all_clauses.has(clause)) }
+
   topics = Topic.all.map(topic => some(topic)) + [none]
+  prove every topic: Topic? { topics.has(topic) }
   topics
     .map(topic => Section {
       topic,

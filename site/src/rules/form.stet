@@ -229,6 +229,7 @@ pub fn Form.remove_story(edit self, number: StoryNumber) {
   claim @lost_only_what_is_stranded(old self)
 
   @custom_stories.retain(story => story.number != number)
+  if not has_clear_names(@custom_stories) { panic("removing a story brings in no name") }
   @terms.withdraw_stranded(@custom_stories)
 }
 

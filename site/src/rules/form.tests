@@ -65,19 +65,28 @@ pub fn fullest_form(letter: Str) -> Form {
   var form = ready_form()
   for seat in 4..6 {
     form.add_neighbor()
-    form.change_neighbor(seat, details => details = Details { name: "{letter.repeat(39)}{seat}", paid_in: 1, monthly_miles: 1 })
+    form.change_neighbor(seat, details => details = Details {
+      name: "{letter.repeat(39)}{seat}",
+      paid_in: 1,
+      monthly_miles: 1,
+    })
   }
 
   for number in 1..=20 {
-    items = CustomKind.all.map(
-      kind => Item.custom(CustomItem { name: "{letter.repeat(57)}{number.zero_pad(2)}{Int(kind)}", kind })
-    )
+    items = CustomKind.all.map(kind => Item.custom(CustomItem {
+      name: "{letter.repeat(57)}{number.zero_pad(2)}{Int(kind)}",
+      kind,
+    }))
+
     form.put_story(CustomStory {
       ..story_with(items, bill: 10_000_000, number: number),
       title: letter.repeat(80),
       words: letter.repeat(500),
     })
-    for item in items { form.adopt(:addition(additions_for(item, form.neighbors)[0])) }
+
+    for item in items {
+      form.adopt(:addition(additions_for(item, form.neighbors)[0]))
+    }
   }
 
   form

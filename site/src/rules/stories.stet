@@ -156,6 +156,7 @@ pub data Line { item: Item, figure: Amount }
 
 fn usual_lines(story: Story, neighbors: Neighbors) -> List<Line> {
   claim result.map(line => line.item) == items_in(story)
+  claim if story is :custom(custom) { result == custom.lines }
 
   if story is :custom(custom) { return custom.lines }
   items_in(story).map(item => Line { item, figure: usual_figure(item, neighbors.price()) })

@@ -87,6 +87,11 @@ pub fn Term.named_seat(self) -> Seat? {
 
 // Whether it's for a line that the neighbors named, which none of their stories has.
 pub fn Term.is_stranded(self, stories: [CustomStory]) -> Bool {
+  claim result
+    == (self is :addition(added) and added.item is :custom(_) and every story in stories {
+      every line in story.lines { line.item != added.item }
+    })
+
   self is :addition(addition)
     and addition.item is :custom(_)
     and not stories.any(story => story.has(addition.item))

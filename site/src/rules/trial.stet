@@ -2,7 +2,7 @@
 import ./finding { Finding, examine }
 import ./form { Form }
 import ./reading { Case }
-import ./stories { Situation, Story, casts, form_stories }
+import ./stories { Situation, Story, casts, form_stories, items_in }
 import ./terms { Term }
 
 pub type Outcome { pub readonly situation: Situation, pub readonly findings: List<Finding> }
@@ -10,6 +10,7 @@ pub type Outcome { pub readonly situation: Situation, pub readonly findings: Lis
 pub fn try_out(form: Form, situation: Situation) -> Outcome {
   claim result.situation == situation
   claim result.findings == situation.lines.map(line => examine(Case { form, situation, line }))
+  claim result.hears_every_term(form)
 
   Outcome {
     situation,
@@ -37,6 +38,12 @@ pub spec fn Outcome.hears(self, term: Term) -> Bool {
   @findings.any(finding => finding.offers.any(offer => offer.term == term))
 }
 
+pub spec fn Outcome.hears_every_term(self, form: Form) -> Bool {
+  every term in form.terms.all {
+    if @situation.lines.any(line => term.speaks_to(line.item)) { @hears(term) }
+  }
+}
+
 // A move is added only to show what nothing else would, so a settled story never has one.
 pub spec fn Outcome.adds_no_needless_move(self, form: Form) -> Bool {
   if @situation.has_added_move() {
@@ -60,12 +67,35 @@ fn hardest(form: Form, story: Story) -> Outcome {
   claim result.situation.story == story and casts(story, form.neighbors).has(result.situation)
   claim result == try_out(form, result.situation)
   claim result.adds_no_needless_move(form)
+  claim result.hears_every_term(form)
 
   all_casts = casts(story, form.neighbors)
   as_it_stands = worst_of(form, all_casts.filter(situation => not situation.has_added_move()))
   if not as_it_stands.is_settled() or story.needs_mover() { return as_it_stands }
   after_a_move = worst_of(form, all_casts.filter(situation => situation.has_added_move()))
   if after_a_move.is_settled() { as_it_stands } else { after_a_move }
+}
+
+fn hardest_of_each(form: Form, stories: [Story]) -> List<Outcome> {
+  claim if result.all(outcome => outcome.is_settled()) {
+    every situation: Situation {
+      if stories.has(situation.story) and situation.could_befall(form.neighbors) {
+        try_out(form, situation).is_settled()
+      }
+    }
+  }
+
+  claim result.map(outcome => outcome.situation.story) == stories
+  claim every term in form.terms.all {
+    if stories.any(story => items_in(story).any(item => term.speaks_to(item))) {
+      result.any(outcome => outcome.hears(term))
+    }
+  }
+
+  claim every outcome in result { outcome == try_out(form, outcome.situation) }
+  claim every outcome in result { outcome.adds_no_needless_move(form) }
+
+  stories.map(story => hardest(form, story))
 }
 
 // A tie goes to the one that raises the most questions, so that a cast stays once its gap is
@@ -76,6 +106,7 @@ fn worst_of(form: Form, situations: [Situation]) -> Outcome {
   }
 
   claim situations.has(result.situation) and result == try_out(form, result.situation)
+  claim result.hears_every_term(form)
 
   outcomes = situations.map(situation => try_out(form, situation))
   outcomes.min_by(outcome => (-outcome.open_points(), -outcome.questions_raised()))
@@ -125,7 +156,7 @@ pub fn run(form: Form) -> Trial {
   claim every outcome in result.stories { outcome.adds_no_needless_move(form) }
   claim every outcome in result.customs { outcome.adds_no_needless_move(form) }
 
-  // Every term for a line that the neighbors named is tried.
+  // Every term for a line that the neighbors named is tried in one of their stories.
   claim every term in form.terms.all {
     if term is :addition(addition) and addition.item is :custom(_) {
       result.customs.any(outcome => outcome.hears(term))
@@ -133,9 +164,9 @@ pub fn run(form: Form) -> Trial {
   }
 
   Trial {
-    stories: form_stories.map(story => hardest(form, story)),
+    stories: hardest_of_each(form, form_stories),
     what_ifs: form.what_ifs.map(situation => try_out(form, situation)),
-    customs: form.custom_stories.map(custom => hardest(form, :custom(custom))),
+    customs: hardest_of_each(form, form.custom_stories.map(custom => Story.custom(custom))),
   }
 }
 
