@@ -4,7 +4,7 @@ import test_tabs { BrowserTab, css, open_tab }
 import ./helpers { open_with }
 import ./rules/custom { CustomStory, story_with }
 import ./rules/example { example_form }
-import ./rules/form { form_with, fullest_form }
+import ./rules/form { form_with, fullest_form, with_sample_items }
 import ./rules/terms { answer }
 import ./rules/money { Usd, dollars, max_amount }
 import ./rules/stories { Story, cast, items_in, form_stories }
@@ -218,4 +218,10 @@ test "nothing that's done at random breaks the page" {
   set_time_limit(120s)
   address = each("/neighbors", "/questions", "/situations/dent_after_move", "/situations/new")
   open_with(example_form(), address).run_random_steps(40)
+}
+
+test "nor does anything that's done to a situation of our own" {
+  set_time_limit(120s)
+  address = each("/situations/ours-1", "/situations/change/1")
+  open_with(with_sample_items(example_form()), address).run_random_steps(40)
 }

@@ -214,9 +214,13 @@ test "whatever is entered, every offer divides the whole bill, and nobody counts
   }
 }
 
-test "whatever the answers, the open points can all be closed" (choices: List<(Choice, Seat)>) {
+test "whatever the answers, the open points can all be closed" (
+  choices: List<(Choice, Seat)>,
+  stories: List<CustomStory>,
+) {
   set_time_limit(120s)
   var form = form_with([])
+  for story in stories { form.put_story(story) }
   for (choice, keeper) in choices { form.adopt(answering(choice, keeper)) }
   expect run(finished(form)).is_settled()
 }

@@ -1,7 +1,7 @@
 import test_tabs { BrowserTab, css, open_tab }
 import ../helpers { begin_story, name_line, open_with, pick_line, saved_form }
 import ../rules/custom { story_with }
-import ../rules/form { Form, adding, ready_form }
+import ../rules/form { Form, adding, ready_form, with_sample_items }
 import ../rules/items { permit, tolls, washing }
 
 with test_tabs
@@ -146,4 +146,22 @@ test "changing a situation takes away the lines that only it had, says so, and i
   expect saved_form(tab).custom_stories.map(story => Int(story.number)) == [1, 2]
   tab.click("Undo")
   expect saved_form(tab) == form
+}
+
+test "on a phone, a refusal is brought into sight, however far up its field is" {
+  set_time_limit(120s)
+  tab = open_with(with_sample_items(ready_form()), "/situations/change/1")
+  tab.resize(360, 640)
+  for label in ["Title", "Bill for line 1", "Bill for line 3", "Bill for line 6"] {
+    before = tab.value(label)
+    tab.type(label, "")
+    tab.click("Save and try it")
+    (top, bottom) = (tab.bounding_box(css(".shell > header")), tab.bounding_box(css(".shell nav")))
+    for box in [tab.bounding_box(label), tab.bounding_box(css("form [role=alert]"))] {
+      expect (label, top.y + top.height <= box.y and box.y + box.height <= bottom.y)
+        == (label, true)
+    }
+
+    tab.type(label, before)
+  }
 }
