@@ -109,8 +109,13 @@ fn worst_of(form: Form, situations: [Situation]) -> Outcome {
   claim result.hears_every_term(form)
 
   outcomes = situations.map(situation => try_out(form, situation))
-  outcomes.min_by(outcome => (-outcome.open_points(), -outcome.questions_raised()))
+  worst = outcomes.min_by(outcome => (-outcome.open_points(), -outcome.questions_raised()))
     else panic("every story has a cast")
+
+  // If the worst has nothing open, neither has any other.
+  prove every outcome in outcomes { outcome.open_points() <= worst.open_points() }
+  prove if worst.is_settled() { outcomes.all(outcome => outcome.is_settled()) }
+  worst
 }
 
 // `stories` has an outcome for each of the form's stories in order, `what_ifs` for each version
