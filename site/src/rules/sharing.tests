@@ -78,6 +78,16 @@ test "a file from before there were situations of our own opens with the same ag
   expect draw_up(form, run(form)).as_text() == ready_text
 }
 
+// The page wrote these before a line could be corrected. There's a line of each kind, and a gap.
+const named_file: Str = embed "../golden/named-lines.json"
+const named_text: Str = embed "../golden/named-lines.txt"
+
+test "a file from before a line could be corrected opens with the same agreement" {
+  form = from_file(named_file) else panic("it should open")
+  expect to_file(form) == named_file
+  expect draw_up(form, run(form)).as_text() == named_text
+}
+
 test "our stories come back from a file, unless it breaks a rule about them" {
   var form = with_sample_items(form_with([]))
   form.put_story(story_with([:tow], number: 2))
