@@ -50,7 +50,7 @@ OUR OWN COSTS AND DUTIES
 28. All owners, even one who has moved away, split the insurer's payout by ownership share.
 
 NOT YET AGREED
-the tolls go up. eBay fees, $23.50: no term settles this.
+the tolls go up. EBay fees, $23.50: no term settles this.
 
 WORKED EXAMPLES
 These add no terms. They show how the terms above work out, with made-up bills and the miles that we expect to drive. In these examples, a cent that won't divide goes to whoever's share lost the most by rounding, or on a tie to whoever is named first.
@@ -132,9 +132,9 @@ Five years on, everyone agrees to sell the car.
 
 Our story 1
 Ana had the car, and lent it to a guest.
-- the parking permit, $100.00: Ana pays $33.33, Ben pays $25.00, Cleo pays $25.00 and Dev pays $16.67. (terms 1 and 23)
-- tolls, $100.00: Ana pays $33.33, Ben pays $25.00, Cleo pays $25.00 and Dev pays $16.67. (terms 1 and 24)
-- a guest's impound fee, $100.00: Ana pays $33.33, Ben pays $25.00, Cleo pays $25.00 and Dev pays $16.67. (terms 1 and 25)
-- renewing the permit: Ana does it. (term 26)
-- washing off the mud: Whoever's turn it is does it. (term 27)
-- the insurer's payout, $100.00: Ana gets $33.33, Ben gets $25.00, Cleo gets $25.00 and Dev gets $16.67. (terms 1 and 28)
+- The parking permit, $100.00: Ana pays $33.33, Ben pays $25.00, Cleo pays $25.00 and Dev pays $16.67. (terms 1 and 23)
+- Tolls, $100.00: Ana pays $33.33, Ben pays $25.00, Cleo pays $25.00 and Dev pays $16.67. (terms 1 and 24)
+- A guest's impound fee, $100.00: Ana pays $33.33, Ben pays $25.00, Cleo pays $25.00 and Dev pays $16.67. (terms 1 and 25)
+- Renewing the permit: Ana does it. (term 26)
+- Washing off the mud: Whoever's turn it is does it. (term 27)
+- The insurer's payout, $100.00: Ana gets $33.33, Ben gets $25.00, Cleo gets $25.00 and Dev gets $16.67. (terms 1 and 28)

@@ -129,7 +129,7 @@ pub data Step { heading: Text, outcome: Text, citation: Text }
 pub data Example { title: Text, story: Text, steps: List<Step> }
 
 pub fn heading(finding: Finding) -> Text {
-  label = finding.line.item.label()
+  label = finding.line.item.heading()
   if finding.bill is some(bill) { "{label}, {dollars(bill)}" } else { label }
 }
 

@@ -173,7 +173,7 @@ test "our situations are listed while they're open, and then are the last exampl
   form.put_story(story_with([:insurance], bill: 18))
   form.keep(cast(:lost_key, 1, none).with_figure(0, 5))
   draft = draw_up(form, run(form))
-  expect draft.unsettled == ["Which bridge? tolls, $100.00: no term settles this."]
+  expect draft.unsettled == ["Which bridge? Tolls, $100.00: no term settles this."]
   expect draft.signers.is_empty()
 
   form.adopt(:addition(Addition { item: tolls, party: :driver }))
@@ -182,7 +182,7 @@ test "our situations are listed while they're open, and then are the last exampl
 
     Which bridge?
     Ana had the car.
-    - tolls, $100.00: Ana pays $100.00. (term 22)
+    - Tolls, $100.00: Ana pays $100.00. (term 22)
 
     Our story 1
     - Insurance premium, $18.00: Ana pays $6.00, Ben pays $4.50, Cleo pays $4.50 and Dev pays $3.00. (terms 1 and 2)

@@ -187,3 +187,10 @@ test "a story isn't added if a line that it names could be taken for another" {
   form.put_story(story_with([:custom(CustomItem { name, kind })], number: 2))
   expect form == with_sample_items(form_with([]))
 }
+
+test "two names that only their capitals make alike can both be used" {
+  items = ["ıs", "is"].map(name => Item.custom(CustomItem { name, kind: :job }))
+  var form = form_with([])
+  form.put_story(story_with(items))
+  expect items[0].heading() == items[1].heading() and form.custom_stories == [story_with(items)]
+}

@@ -1,7 +1,7 @@
 // The costs and duties that come with a car, and who could be made to answer for them.
 import codec
 import json { Json }
-import ./names { looks_blank }
+import ./names { capitalized, looks_blank }
 
 // Income is the one kind of money that's received and not paid.
 pub type Kind = cost | income | duty
@@ -100,6 +100,10 @@ table names_of(item: Item) -> (Str, Str) {
 
 pub fn Item.label(self) -> Str { names_of(self).0 }
 pub fn Item.phrase(self) -> Str { names_of(self).1 }
+
+// The label as it begins a heading, a row or a sentence. Names aren't compared this way, since a
+// capital can make two alike, as it does ı and i.
+pub fn Item.heading(self) -> Text { capitalized(@label()) }
 
 // What tells the item from all others in an element's id, or in a list to pick from.
 pub fn Item.slug(self) -> Text {

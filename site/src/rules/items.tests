@@ -19,3 +19,25 @@ test "a line isn't read if its name is blank or too long" {
     expect (name, json.try_decode<Item>(saved) is not none) == (name, is_read)
   }
 }
+
+test "a heading has a capital for its first letter, and a sentence has the name as it was typed" {
+  for (name, heading) in [
+    ("the Zone B permit", "The Zone B permit"),
+    ("EZ-Pass", "EZ-Pass"),
+    ("eBay fees", "EBay fees"),
+    ("état des lieux", "État des lieux"),
+    ("“free” parking", "“Free” parking"),
+    ("\u{200E}🚗 wash", "\u{200E}🚗 Wash"),
+    ("2nd key", "2nd key"),
+    ("½ of the wax", "½ of the wax"),
+    ("高速 tolls", "高速 tolls"),
+    ("🚗", "🚗"),
+  ] {
+    item = Item.custom(CustomItem { name, kind: :car_cost })
+    expect item.heading() == heading and item.phrase() == name
+  }
+}
+
+test "the form's own headings are as it wrote them" {
+  for item in form_items { expect item.heading() == item.label() }
+}

@@ -79,6 +79,7 @@ test "a file from before there were situations of our own opens with the same ag
 }
 
 // The page wrote these before a line could be corrected. There's a line of each kind, and a gap.
+// Since then, the text has only gained a capital where a name begins a row or a sentence.
 const named_file: Str = embed "../golden/named-lines.json"
 const named_text: Str = embed "../golden/named-lines.txt"
 

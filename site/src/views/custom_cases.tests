@@ -62,7 +62,7 @@ fn settle_the_permit(tab: BrowserTab) {
     of_sentences: 5,
   )
   expect tab.texts(css("nav .badge")) == ["1"]
-  expect tab.texts(css(".is-gap h2")) == ["renewing the permit"]
+  expect tab.texts(css(".is-gap h2")) == ["Renewing the permit"]
   expect tab.texts(css(".story")) == ["Ben moved away last month, and hasn't been bought out."]
   tab.click("What happens to their jobs?")
   tab.click(css("[data-choice=handover_turns]"))
@@ -70,8 +70,8 @@ fn settle_the_permit(tab: BrowserTab) {
 
 const permit_example = """
   The permit runs out
-  - the parking permit, $180.01: Ana pays $60.01, Ben pays $45.00, Cleo pays $45.00 and Dev pays $30.00. (terms 1 and 23)
-  - renewing the permit: Ben does it. (term 24)
+  - The parking permit, $180.01: Ana pays $60.01, Ben pays $45.00, Cleo pays $45.00 and Dev pays $30.00. (terms 1 and 23)
+  - Renewing the permit: Ben does it. (term 24)
 
   """
 
@@ -80,8 +80,8 @@ test "a permit is two gaps, then one after a move, and then two last terms and a
   tab = with_the_permit_added()
   expect_standing(tab, situations: 16, terms: 21, is_ready: false)
   expect tab.texts(css(".unsettled li")) == [
-    "The permit runs out. the parking permit, $180.01: no term settles this.",
-    "The permit runs out. renewing the permit: no term settles this.",
+    "The permit runs out. The parking permit, $180.01: no term settles this.",
+    "The permit runs out. Renewing the permit: no term settles this.",
   ]
   tab.click("settled what's open")
   expect tab.texts(css("h1")) == ["2 gaps to settle"]
@@ -99,7 +99,7 @@ test "a permit is two gaps, then one after a move, and then two last terms and a
   tab.visit("/situations?show=bills")
   cells = tab.texts(css("tbody tr:has(small) > *"))
   expect cells[cells.size - 7..] == [
-    "the parking permit The permit runs out",
+    "The parking permit The permit runs out",
     "$60.01",
     "$45.00",
     "$45.00",
@@ -133,7 +133,7 @@ test "tolls keep their term until the last bridge goes, and one Undo brings both
   expect tab.texts(css(".story")) == ["Ana had the car."] and shares_on(tab) == ["Ana $23.50"]
 
   begin_story(tab, "A summer of bridges")
-  pick_line(tab, 1, "tolls", "$310")
+  pick_line(tab, 1, "Tolls", "$310")
   tab.click("Save and try it")
   expect shares_on(tab) == ["Ana $310.00"]
   expect_standing(tab, situations: 17, terms: 22, is_ready: true)
@@ -148,10 +148,10 @@ test "tolls keep their term until the last bridge goes, and one Undo brings both
   tab.click("Remove this situation")
   expect tab.has_text(
     css(".toast"),
-    "“tolls” is in no situation now, so it's off the list, and its term has been taken out too.",
+    "“Tolls” is in no situation now, so it's off the list, and its term has been taken out too.",
   )
   tab.click("Add a situation of your own")
-  expect tab.texts(css("option")).has("Tow") and not tab.texts(css("option")).has("tolls")
+  expect tab.texts(css("option")).has("Tow") and not tab.texts(css("option")).has("Tolls")
   expect agreement_text(tab) == ready_text
   tab.click("Undo")
   expect saved_form(tab) == with_one_bridge
@@ -193,7 +193,7 @@ test "a write-off goes by the form's terms but for the payout, which a mover sha
   pick_line(tab, 2, "Dealing with the insurer")
   name_line(tab, 3, "the insurer's payout", "Money that we receive", "$11,350.01")
   tab.click("Save and try it")
-  expect tab.texts(css(".is-gap h2")) == ["the insurer's payout"]
+  expect tab.texts(css(".is-gap h2")) == ["The insurer's payout"]
   add_term(
     tab,
     "the insurer's payout",
@@ -206,7 +206,7 @@ test "a write-off goes by the form's terms but for the payout, which a mover sha
     Ana had the car.
     - Deductible, $2,500.00: Ana pays $2,500.00. (term 11)
     - Dealing with the insurer: Ana does it. (term 13)
-    - the insurer's payout, $11,350.01: Ana gets $3,783.34, Ben gets $2,837.50, Cleo gets $2,837.50 and Dev gets $1,891.67. (terms 1 and 22)
+    - The insurer's payout, $11,350.01: Ana gets $3,783.34, Ben gets $2,837.50, Cleo gets $2,837.50 and Dev gets $1,891.67. (terms 1 and 22)
 
     """)
 
@@ -243,7 +243,7 @@ test "a choice that's made in our situation settles the form's story too, and ou
 fn expect_the_permit_without_ben(tab: BrowserTab) {
   open_story(tab, "The permit runs out")
   expect shares_on(tab) == ["Ana $80.01", "Cleo $60.00", "Dev $40.00"]
-  expect tab.texts(css(".is-gap h2")) == ["renewing the permit"]
+  expect tab.texts(css(".is-gap h2")) == ["Renewing the permit"]
 }
 
 fn open_file(tab: BrowserTab, text: Str) {

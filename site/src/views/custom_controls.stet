@@ -45,7 +45,8 @@ pub fn change_stories(make_change: pure fn(edit Form)) {
   gone = custom_items(before.custom_stories).filter(item => not left.has(item))
   if gone.is_empty() { return }
 
-  names = listed(gone.map(item => "“{item.label()}”"))
+  // The first name begins the sentence.
+  names = listed(["“{gone[0].heading()}”"] + gone[1..].map(item => "“{item.phrase()}”"))
   terms = gone.count(item => before.terms.all.any(term => term.speaks_to(item)))
   (are, they_are) = if gone.size == 1 { ("is", "it's") } else { ("are", "they're") }
   ending: Text = match terms {

@@ -29,7 +29,8 @@ test "one term serves every situation with its line, and is changed or taken out
   expect shares_on(tab) == ["Ana $23.50"]
 
   tab.click("Next open situation")
-  expect shares_on(tab) == ["Ana $310.00"] and tab.texts(css(".is-gap h2")) == [permit.label()]
+  expect shares_on(tab) == ["Ana $310.00"]
+    and tab.texts(css(".is-gap h2")) == ["The parking permit"]
   tab.click("Change the term for tolls")
   expect tab.is_checked("Whoever was driving pays for tolls.") and tab.is_disabled("Use this term")
   tab.click("Cleo pays for tolls.")
@@ -63,9 +64,9 @@ test "each of its bills has a row in the table, and names a mover while it's tol
   form.adopt(adding(permit_renewal, :named(1)))
   rows = open_with(form, "/situations?show=bills").texts(css("tbody tr:has(small) > :first-child"))
   expect rows[rows.size - 3..] == [
-    "tolls Our story 1, with Ben moved away",
-    "the parking permit Our story 2",
-    "tolls Our story 2",
+    "Tolls Our story 1, with Ben moved away",
+    "The parking permit Our story 2",
+    "Tolls Our story 2",
   ]
 }
 
@@ -75,7 +76,7 @@ test "a bill and a driver can be tried in it, but there's no version to keep or 
   form.keep(cast(:crash, 0, none).with_figure(0, 5))
   tab = open_with(form, "/situations/ours-1")
   tab.type("Who had the car", "Dev")
-  tab.type("tolls ($)", "7")
+  tab.type("Tolls ($)", "7")
   tab.reload()
   expect shares_on(tab) == ["Dev $7.00"] and tab.texts(css(".story")) == ["Dev had the car."]
   expect tab.texts(css(".what-if button")) == ["Put it back"] and saved_form(tab) == form

@@ -27,7 +27,7 @@ fn entries(trial: Trial, neighbors: Neighbors) -> List<Entry> {
       item = finding.line.item
       found.push(Entry {
         id: "{position}-{item.slug()}",
-        item: if item.kind() == :income { "{item.label()} (received)" } else { item.label() },
+        item: if item.kind() == :income { "{item.heading()} (received)" } else { item.heading() },
         situation: caption(outcome.situation, neighbors),
         bill: split.bill,
         shares: split.shares,

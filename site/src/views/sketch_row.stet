@@ -121,6 +121,6 @@ view Options(title: Str, items: [Item]) {
   if items.is_empty() { return }
 
   <optgroup label={title}>
-    for item in items key item.slug() { <option value={item.slug()}>{item.label()}</option> }
+    for item in items key item.slug() { <option value={item.slug()}>{item.heading()}</option> }
   </optgroup>
 }

@@ -63,7 +63,7 @@ test "what's refused gets its reason, changes nothing and loses nothing that was
 test "no line can be picked twice, and there's no seventh" {
   set_time_limit(120s)
   tab = open_with(with_the_bridge(), "/situations/new")
-  labels: List<Text> = ["tolls", "Fuel", "Tow", "Ticket", "Sale price", "Refilling the tank"]
+  labels: List<Text> = ["Tolls", "Fuel", "Tow", "Ticket", "Sale price", "Refilling the tank"]
   for i, label in labels { pick_line(tab, i + 1, label) }
   expect tab.texts(css("option")).count(option => labels.has(option)) == 6
   expect not tab.is_visible("Add a line") and tab.is_visible("A situation can have up to 6 lines.")
@@ -71,7 +71,7 @@ test "no line can be picked twice, and there's no seventh" {
   tab.type("Bill for line 2", "12")
   tab.click("Remove line 1")
   expect tab.is_visible("Add a line") and tab.value("Bill for line 1") == "12"
-  expect tab.texts(css("option")).count(option => option == "tolls") == 5
+  expect tab.texts(css("option")).count(option => option == "Tolls") == 5
 }
 
 test "there's no 21st situation, though a tab was already open for one" {
@@ -139,7 +139,7 @@ test "changing a situation takes away the lines that only it had, says so, and i
 
   expect tab.has_text(
     css(".toast"),
-    "“tolls” and “washing off the mud” are in no situation now, so they're off the list, and their terms have been taken out too.",
+    "“Tolls” and “washing off the mud” are in no situation now, so they're off the list, and their terms have been taken out too.",
   )
   expect tab.texts(css(".finding h2, .bill")) == ["Tow", "$100.00"]
   expect saved_form(tab).terms.all == ready_form().terms.all + [adding(permit, :named(0))]
