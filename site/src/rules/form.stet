@@ -1,5 +1,6 @@
 // Everything that the neighbors have entered. This is what's saved and shared.
 import json { Json }
+import ./correction { Correction }
 import ./custom { CustomStory, StoryNumber, has_clear_names, max_custom_stories }
 import ./items { Item, Seat }
 import ./neighbors { Details, Neighbors }
@@ -35,9 +36,11 @@ pub type Form {
   claim @custom_stories.is_empty() or has_clear_names(@custom_stories)
   claim every term in @terms.all { not term.is_stranded(@custom_stories) }
   // Nothing else that's done, such as removing a neighbor, touches their stories.
-  claim every method except [put_story, remove_story] { @custom_stories == old @custom_stories }
+  claim every method except [put_story, remove_story, correct] {
+    @custom_stories == old @custom_stories
+  }
   // No method, even one that's added later, brings in a term or a choice as a side effect.
-  claim every method except [adopt] { @terms.all.all(term => (old @terms.all).has(term)) }
+  claim every method except [adopt, correct] { @terms.all.all(term => (old @terms.all).has(term)) }
   claim every method except [rule] {
     @terms.rulings.all(ruling => (old @terms.rulings).has(ruling))
   }
@@ -240,4 +243,21 @@ pub spec fn Form.lost_only_what_is_stranded(self, before: Form) -> Bool {
     and @car == before.car
     and @neighbors == before.neighbors
     and @what_ifs == before.what_ifs
+}
+
+// Whether the line is in a story, and would still be told from every other and fit its term.
+pub fn Form.can_correct(self, correction: Correction) -> Bool {
+  (was, now) = (Item.custom(correction.was), Item.custom(correction.now))
+
+  @custom_stories.any(story => story.has(was))
+    and (now == was or not @custom_stories.any(story => story.has(now)))
+    and @terms.all.all(term => correction.fits(term))
+    and has_clear_names(@custom_stories.map(story => correction.of_story(story)))
+}
+
+// Corrects a line in every story that has it and in its term, or else does nothing.
+pub fn Form.correct(edit self, correction: Correction) {
+  if not @can_correct(correction) { return }
+  @terms.correct(correction)
+  @custom_stories = @custom_stories.map(story => correction.of_story(story))
 }

@@ -1,6 +1,7 @@
 // The terms that neighbors can agree to. Each comes from one thing that they selected or wrote.
 import json { Json }
 import ./choices { Choice, covers }
+import ./correction { Correction }
 import ./custom { CustomStory }
 import ./items { Basis, Circle, Item, Party, Seat }
 import ./neighbors { Neighbors }
@@ -203,6 +204,17 @@ pub fn Terms.withdraw_stranded(edit self, stories: [CustomStory]) {
   claim @has_what_remains_of(old @rulings)
 
   @keep_only(term => not term.is_stranded(stories))
+}
+
+// Each term keeps its place. No ruling has to change, since a line that the neighbors named has
+// only the one term.
+pub fn Terms.correct(edit self, correction: Correction) {
+  proved require correction.now == correction.was
+    or not @all.any(term => term.speaks_to(:custom(correction.now)))
+  claim @all == (old @all).map(term => correction.of_term(term))
+  claim @rulings == old @rulings
+
+  @all = @all.map(term => correction.of_term(term))
 }
 
 // Whether these are different terms of the agreement, which all cover the item. One may have been

@@ -1,10 +1,11 @@
 import random
 import ./choices { Choice, choices_for }
-import ./custom { CustomStory, StoryNumber, story_with }
+import ./correction { Correction, kinds_like }
+import ./custom { CustomStory, StoryNumber, custom_items, story_with }
 import ./example { example_form }
 import ./form { adding, form_with, naming, ready_form }
 import ./guesses { drawn_form }
-import ./items { Item, Party, Seat, permit, permit_renewal }
+import ./items { CustomItem, Item, Party, Seat, permit, permit_renewal }
 import ./money { Amount }
 import ./neighbors { Contribution, Details, Miles }
 import ./stories { Line, cast }
@@ -158,6 +159,7 @@ pub type Step =
   | put_story(CustomStory)
   | settle_story(CustomStory, Party)
   | remove_story(StoryNumber)
+  | correct(position: u8, CustomItem)
 
 pub fn after(steps: [Step]) -> Form {
   var form = example_form()
@@ -183,6 +185,13 @@ pub fn after(steps: [Step]) -> Form {
         }
       }
       :remove_story(number) => form.remove_story(number)
+      :correct(position, typed) => {
+        named = custom_items(form.custom_stories)
+        if not named.is_empty() and named[Int(position) % named.size] is :custom(was) {
+          kind = if kinds_like(was.kind).has(typed.kind) { typed.kind } else { was.kind }
+          form.correct(Correction { was, now: CustomItem { ..typed, kind } })
+        }
+      }
     }
   }
 
