@@ -1,6 +1,7 @@
-// A story of the neighbors' own as it's being typed, and what stops it from going on the form.
+// A story or a correction as it's being typed, and what stops it from going on the form.
 import json { Json }
 import unicode
+import ./correction { Correction, kinds_like }
 import ./custom {
   CustomStory, StoryNumber, can_be_picked, custom_items, is_the_forms, max_custom_stories,
   max_lines, max_story_length, max_title_length,
@@ -11,6 +12,7 @@ import ./money { Amount, amount_advice }
 import ./names { looks_blank, name_key }
 import ./stories { Line }
 import ./typed { read_dollars }
+import ./wording { sentence }
 
 pub type Pick = nothing | listed(Item) | new
 
@@ -70,8 +72,18 @@ pub fn Sketch.choices_for(self, position: Int, form: Form) -> List<Item> {
 
 fn Sketch.has_picked(self, item: Item) -> Bool { @rows.any(row => row.pick == :listed(item)) }
 
-// The fields of a row hold its position.
-pub type Field = title | words | lines | pick(Int) | name(Int) | kind(Int) | bill(Int) | guest
+// The fields of a row hold its position. The last two are a correction's.
+pub type Field =
+  | title
+  | words
+  | lines
+  | pick(Int)
+  | name(Int)
+  | kind(Int)
+  | bill(Int)
+  | guest
+  | new_name
+  | new_kind
 
 pub data Refusal { field: Field, advice: Text }
 
@@ -93,7 +105,11 @@ pub fn Sketch.finish(self, form: Form, has_decimal_comma: Bool = false) -> Custo
   var lines = List<Line>()
   for position, row in @rows {
     item = row.item(position) else continue
-    check_is_free(item, row, position, form, lines.map(line => line.item))
+
+    // A line that was picked from the list is checked too, since the form may have changed since.
+    field: Field = if row.pick == :new { :name(position) } else { :pick(position) }
+    others = custom_items(form.custom_stories).filter(other => row.pick != :listed(other))
+    check_is_free(item, field, others + lines.map(line => line.item))
     lines.push(Line { item, figure: row.figure(position, has_decimal_comma) })
   }
 
@@ -121,17 +137,19 @@ fn within(most: Int, typed: Str, field: Field) -> Text {
   fail Refusal { field, advice: "Enter up to {most} characters. This has {length.with_commas()}." }
 }
 
+fn name_in(typed: Str, field: Field) -> Text {
+  name = within(max_item_name_length, typed, field)
+  if looks_blank(name) { fail Refusal { field, advice: "Give this line a name." } }
+  name
+}
+
 fn Row.item(self, position: Int) -> Item? {
   match @pick {
     :nothing => none
     :listed(item) if can_be_picked(item) => item
     :listed(_) => fail Refusal { field: :pick(position), advice: "Pick another line." }
     :new => {
-      name = within(max_item_name_length, @name, :name(position))
-      if looks_blank(name) {
-        fail Refusal { field: :name(position), advice: "Give this line a name." }
-      }
-
+      name = name_in(@name, :name(position))
       kind = @kind else fail Refusal { field: :kind(position), advice: "Pick this line's kind." }
       Item.custom(CustomItem { name, kind })
     }
@@ -145,16 +163,30 @@ fn Row.figure(self, position: Int, has_decimal_comma: Bool) -> Amount {
   fail Refusal { field: :bill(position), advice: "This line needs a bill. {amount_advice}" }
 }
 
-// A line that was picked from the list is checked too, since the form may have changed meanwhile.
-fn check_is_free(item: Item, row: Row, position: Int, form: Form, earlier: [Item]) {
-  field: Field = if row.pick == :new { :name(position) } else { :pick(position) }
+fn check_is_free(item: Item, field: Field, others: [Item]) {
   if item is :custom(custom) and is_the_forms(custom.name) {
     fail Refusal { field, advice: "The form already uses “{custom.name}” for a cost or duty." }
   }
 
-  others = custom_items(form.custom_stories).filter(other => row.pick != :listed(other)) + earlier
   wanted = name_key(item.label())
   if others.first_where(other => name_key(other.label()) == wanted) is some(namesake) {
     fail Refusal { field, advice: "You already use “{namesake.label()}” for a cost or duty." }
   }
+}
+
+// Makes the correction, or fails with the first thing that's wrong.
+pub fn correction_for(was: CustomItem, name: Str, kind: CustomKind, form: Form) -> Correction {
+  require kinds_like(was.kind).has(kind)
+
+  correction = Correction { was, now: CustomItem { name: name_in(name, :new_name), kind } }
+  others = custom_items(form.custom_stories).filter(other => other != :custom(was))
+  check_is_free(:custom(correction.now), :new_name, others)
+  if form.terms.all.first_where(term => not correction.fits(term)) is some(term) {
+    fail Refusal {
+      field: :new_kind,
+      advice: "Your term “{sentence(term, form.neighbors)}” only makes sense after a trip. Change that term or take it out, and then correct the kind.",
+    }
+  }
+
+  correction
 }

@@ -1,6 +1,7 @@
+import ./correction { correcting }
 import ./custom { story_with }
-import ./form { form_with, with_sample_items }
-import ./items { sample_items, tolls }
+import ./form { adding, form_with, with_sample_items }
+import ./items { Party, sample_items, tolls, washing }
 
 fn new_row(name: Str, kind: CustomKind? = :car_cost, bill: Str = "5") -> Row {
   Row { pick: :new, name, kind, bill }
@@ -115,5 +116,58 @@ test "whatever is typed is either refused, or goes on the form" (sketches: List<
     story = sketch.finish(form) catch _ { continue }
     form.put_story(story)
     expect form.custom_stories.has(story)
+  }
+}
+
+fn as_named(item: Item) -> CustomItem {
+  if item is :custom(custom) { custom } else { panic("it's a line that we named") }
+}
+
+fn refusal_to_correct(item: Item, name: Str, kind: CustomKind, form: Form) -> Refusal? {
+  _ = correction_for(as_named(item), name, kind, form) catch refusal { return refusal }
+  none
+}
+
+test "a line can be given its own name in other capitals, or any that a new line could have" {
+  form = with_sample_items(form_with([]))
+  for name in ["tolls", "TOLLS", "toll", "🚗".repeat(60)] {
+    expected = correcting(tolls, name, kind: :car_cost)
+    expect correction_for(expected.was, " {name}\u{A0}", :car_cost, form) == expected
+  }
+
+  cases: List<(Text, Text)> = [
+    ("", "Give this line a name."),
+    (" \u{200E}", "Give this line a name."),
+    ("🚗".repeat(61), "Enter up to 60 characters. This has 61."),
+    ("tow", "The form already uses “tow” for a cost or duty."),
+    ("A lost key", "The form already uses “A lost key” for a cost or duty."),
+    ("the parking permit", "You already use “the parking permit” for a cost or duty."),
+    ("RENEWING  the permit", "You already use “renewing the permit” for a cost or duty."),
+  ]
+  for (name, advice) in cases {
+    expect refusal_to_correct(tolls, name, :car_cost, form) == Refusal { field: :new_name, advice }
+  }
+}
+
+test "a kind that the line's term doesn't fit is refused, in the words of that term" {
+  var form = with_sample_items(form_with([]))
+  form.adopt(adding(washing, :borrower))
+  expect refusal_to_correct(tolls, "tolls", :car_cost, form) is none
+  expect refusal_to_correct(washing, "washing it", :job, form) == Refusal {
+    field: :new_kind,
+    advice: "Your term “The owner who had the car is responsible for washing off the mud.” only makes sense after a trip. Change that term or take it out, and then correct the kind.",
+  }
+}
+
+test "a correction is either refused with a reason, or made" (typed: Text, party: Party) {
+  item = each(sample_items)
+  var form = with_sample_items(form_with([]))
+  if party.suits(item) { form.adopt(adding(item, party)) }
+  was = as_named(item)
+  for name in [typed, "Tolls", "Fuel", "wax"] {
+    for kind in kinds_like(was.kind) {
+      correction = correction_for(was, name, kind, form) catch _ { continue }
+      expect form.can_correct(correction)
+    }
   }
 }
