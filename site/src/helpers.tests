@@ -33,3 +33,11 @@ pub fn name_line(tab: BrowserTab, number: Int, name: Str, kind: Str, bill: Str =
   tab.type("Kind of line {number}", kind)
   if not bill.is_empty() { tab.type("Bill for line {number}", bill) }
 }
+
+// The kind is left as it is if that's "".
+pub fn correct_line(tab: BrowserTab, was: Str, name: Str, kind: Str = "") {
+  tab.click("Correct this line: {was}")
+  tab.type("Name", name)
+  if not kind.is_empty() { tab.type("Kind", kind) }
+  tab.click("Save the correction")
+}

@@ -8,6 +8,7 @@ import ../rules/stories { Story }
 import ../rules/terms { Term }
 import ../rules/wording { sentence }
 import ./add_term { AddTermButton, TermControls }
+import ./correct_line { CorrectLineButton }
 import ./links { QuestionLink }
 import ./shares { Assigned }
 import ./status { Badge, status_of }
@@ -31,6 +32,7 @@ pub view FindingCard(finding: Finding, from: Story?) {
     if item is :custom(_) and finding.offers.first()?.term is :addition(addition) {
       <TermControls addition={addition}/>
     }
+    if item is :custom(custom) { <CorrectLineButton line={custom}/> }
     <SetAside finding={finding} from={from}/>
   </article>
 }
