@@ -14,6 +14,11 @@ pub fn saved_form(tab: BrowserTab) -> Form {
   json.try_decode<Form>(tab.stored(:unsent, "shared-car") else "") else panic("a form is saved")
 }
 
+pub fn open_story(tab: BrowserTab, title: Str) {
+  tab.click(css("nav a[href='/situations']"))
+  tab.click(title)
+}
+
 // These fill in a situation of the neighbors' own. A job's bill is "".
 pub fn begin_story(tab: BrowserTab, title: Str) {
   tab.click(css("nav a[href='/situations']"))

@@ -15,6 +15,8 @@ pub table kinds_like(kind: CustomKind) -> List<CustomKind> {
 
 pub data Correction { was: CustomItem, now: CustomItem } where kinds_like(was.kind).has(now.kind)
 
+pub fn Correction.reversed(self) -> Correction { Correction { was: @now, now: @was } }
+
 pub fn Correction.of_item(self, item: Item) -> Item {
   if item == :custom(@was) { :custom(@now) } else { item }
 }

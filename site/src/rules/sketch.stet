@@ -72,6 +72,14 @@ pub fn Sketch.choices_for(self, position: Int, form: Form) -> List<Item> {
 
 fn Sketch.has_picked(self, item: Item) -> Bool { @rows.any(row => row.pick == :listed(item)) }
 
+pub fn Sketch.follow(edit self, correction: Correction) {
+  @rows = @rows.map(row => if row.pick is :listed(item) {
+    Row { ..row, pick: :listed(correction.of_item(item)) }
+  } else {
+    row
+  })
+}
+
 // The fields of a row hold its position. The last two are a correction's.
 pub type Field =
   | title

@@ -38,7 +38,7 @@ view CorrectLineDialog(line: CustomItem, on.close) {
       return
     }
 
-    draft.change(form => form.correct(correction))
+    draft.correct(correction)
     on.close()
     Window.focus("finding-{Item.custom(correction.now).slug()}")
   }

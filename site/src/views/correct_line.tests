@@ -1,5 +1,5 @@
 import test_tabs { BrowserTab, css, open_tab }
-import ../helpers { correct_line, open_with, saved_form }
+import ../helpers { begin_story, correct_line, open_story, open_with, pick_line, saved_form }
 import ../rules/custom { story_with }
 import ../rules/form { Form, adding, fullest_form, ready_form, with_sample_items }
 import ../rules/items { permit, sample_items, tolls }
@@ -77,6 +77,49 @@ test "a correction goes by what another tab has done since it was begun" {
 
   correct_line(other, "tolls", "bridge tolls")
   expect tab.count(css("dialog")) == 0 and tab.texts(css(".finding h2")) == ["Bridge tolls"]
+}
+
+fn our_options(tab: BrowserTab) -> List<Text> {
+  tab.texts(css("optgroup[label='Yours so far'] option"))
+}
+
+test "a half-made situation follows the correction of a line that it picked, and Undo and Redo" {
+  set_time_limit(120s)
+  tab = open_with(with_two_bridges(), "/situations")
+  begin_story(tab, "A third bridge")
+  pick_line(tab, 1, "Tolls", "7")
+  open_story(tab, "Our story 1")
+  correct_line(tab, "tolls", "the bridge pas")
+  correct_line(tab, "the bridge pas", "the bridge pass")
+  tab.click("All situations")
+  tab.click("Add a situation of your own")
+  for (step, heading) in [
+    ("Undo", "The bridge pas"), ("Undo", "Tolls"), ("Redo", "The bridge pas"),
+  ] {
+    tab.click(step)
+    expect our_options(tab) == [heading, "The parking permit"]
+  }
+
+  tab.click("Redo")
+  tab.reload()
+  expect our_options(tab) == ["The bridge pass", "The parking permit"]
+  tab.click("Save and try it")
+  expect tab.texts(css("h1, .bill, q"))
+    == ["A third bridge", "$7.00", "Whoever was driving pays for the bridge pass."]
+}
+
+test "unsaved changes to a situation with the line go with the correction, and return with Undo" {
+  set_time_limit(120s)
+  tab = open_with(with_two_bridges(), "/situations/change/1")
+  tab.type("Title", "Under the bridge")
+  open_story(tab, "Our story 1")
+  tab.type("Tolls ($)", "7")
+  correct_line(tab, "tolls", "the bridge pass")
+  expect tab.texts(css(".finding h2, .bill")) == ["The bridge pass", "$23.50"]
+  tab.click("Change this situation")
+  expect tab.value("Title") == "Our story 1" and tab.value("Line 1") == bridge_pass.slug()
+  tab.click("Undo")
+  expect tab.value("Title") == "Under the bridge" and tab.value("Line 1") == tolls.slug()
 }
 
 test "the longest name and the longest refusal fit a phone and a desk" {

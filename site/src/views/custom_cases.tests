@@ -1,6 +1,6 @@
 // Whole jobs done with situations of the neighbors' own, with figures that were worked out by hand.
 import test_tabs { BrowserTab, css, open_tab }
-import ../helpers { begin_story, name_line, open_with, pick_line, saved_form }
+import ../helpers { begin_story, name_line, open_story, open_with, pick_line, saved_form }
 import ../rules/form { ready_form }
 
 with test_tabs
@@ -20,11 +20,6 @@ fn add_term(tab: BrowserTab, name: Str, sentence: Str, of_sentences: Int) {
 fn answer(tab: BrowserTab, topic: Str, choice: Str) {
   tab.visit("/questions?topic={topic}")
   tab.click(css("[data-choice={choice}]"))
-}
-
-fn open_story(tab: BrowserTab, title: Str) {
-  tab.click(css("nav a[href='/situations']"))
-  tab.click(title)
 }
 
 // These go by the bar of steps, since a visit would reload the page and forget what to undo.

@@ -1,31 +1,16 @@
 // Where the neighbors make up a situation, or change one that they made.
 import icons { Icon }
 import router
-import storage
 import ../draft
 import ../rules/custom { CustomStory, max_custom_stories, max_lines }
 import ../rules/sketch { Refusal, Row, Sketch, sketch_of }
+import ../sketches
 import ./custom_controls { change_stories }
 import ./entries { has_decimal_comma }
 import ./frame { Frame }
 import ./links { story_address }
 import ./situation_screen { Gone }
 import ./sketch_row { Advice, RowFields, id_of }
-
-// What's been typed and not yet saved, for a new story and for each that's being changed. It's no
-// part of the form, so it isn't shared.
-live unfinished = storage.slot("unfinished-stories", List<Sketch>(), area: :unsent)
-
-fn discard(original: CustomStory?) {
-  @unfinished.change(all => all.retain(other => other.original?.number != original?.number))
-}
-
-fn hold(take sketch: Sketch) {
-  @unfinished.change(all => {
-    all.retain(other => other.original?.number != sketch.original?.number)
-    all.push(copy sketch)
-  })
-}
 
 pub view NewStoryScreen() at "/situations/new" in Frame {
   if draft.form.free_number() is none {
@@ -52,13 +37,13 @@ view Editor(original: CustomStory?) {
   var refusal: Refusal? = none
 
   // Changes that were typed for another story with this number aren't carried over to this one.
-  live sketch = @unfinished.value.first_where(it => it.original == original)
+  live sketch = sketches.unfinished.first_where(it => it.original == original)
     else if original is some(story) { sketch_of(story) } else { Sketch {} }
   live heading = if original is none { "A situation of your own" } else { "Change your situation" }
 
   fn enter(take changed: Sketch) {
     @refusal = none
-    hold(changed)
+    sketches.hold(changed)
   }
 
   fn change_rows(make_change: pure fn(edit List<Row>)) {
@@ -79,13 +64,13 @@ view Editor(original: CustomStory?) {
       return
     }
 
-    discard(copy original)
+    sketches.discard(copy original)
     change_stories(form => form.put_story(story))
     router.return_to(story_address(:custom(story)))
   }
 
   fn cancel() {
-    discard(copy original)
+    sketches.discard(copy original)
     router.return_to(
       if original is some(story) { story_address(:custom(story)) } else { "/situations" }
     )
