@@ -8,9 +8,9 @@ with test_tabs
 const ready_file: Str = embed "../golden/ready-form.json"
 const ready_text: Str = embed "../golden/ready-form.txt"
 
-fn shares_on(tab: BrowserTab) -> List<Text> { tab.texts(css(".shares li:not(.sum)")) }
+pub fn shares_on(tab: BrowserTab) -> List<Text> { tab.texts(css(".shares li:not(.sum)")) }
 
-fn add_term(tab: BrowserTab, name: Str, sentence: Str, of_sentences: Int) {
+pub fn add_term(tab: BrowserTab, name: Str, sentence: Str, of_sentences: Int) {
   tab.click("Add a term for {name}")
   expect tab.count(css("dialog input")) == of_sentences
   tab.click(sentence)
@@ -23,7 +23,7 @@ fn answer(tab: BrowserTab, topic: Str, choice: Str) {
 }
 
 // These go by the bar of steps, since a visit would reload the page and forget what to undo.
-fn expect_standing(tab: BrowserTab, situations: Int, terms: Int, is_ready: Bool) {
+pub fn expect_standing(tab: BrowserTab, situations: Int, terms: Int, is_ready: Bool) {
   tab.click(css("nav a[href='/situations']"))
   expect tab.count(css(".situation")) == situations
   tab.click("Agreement")
@@ -32,7 +32,7 @@ fn expect_standing(tab: BrowserTab, situations: Int, terms: Int, is_ready: Bool)
   expect tab.count(css(".signatures")) == if is_ready { 1 } else { 0 }
 }
 
-fn agreement_text(tab: BrowserTab) -> Text {
+pub fn agreement_text(tab: BrowserTab) -> Text {
   tab.click("Agreement")
   tab.click("Download")
   tab.downloads().last()?.text() else panic("it was downloaded")
@@ -241,7 +241,7 @@ fn expect_the_permit_without_ben(tab: BrowserTab) {
   expect tab.texts(css(".is-gap h2")) == ["Renewing the permit"]
 }
 
-fn open_file(tab: BrowserTab, text: Str) {
+pub fn open_file(tab: BrowserTab, text: Str) {
   tab.add_file("saved.json", "application/json", text.bytes)
   tab.click("Share")
   tab.type(css("input[type=file]"), "saved.json")
