@@ -1,9 +1,11 @@
 // An agreement form for neighbors who share a car. The rules are in rules/, what's been entered is
 // in draft.stet, and each screen has a file in views/.
+import ./draft
 import ./rules/example { example_form }
 import ./rules/form { Form }
 import ./views/add_term
 import ./views/agreement_screen
+import ./views/correct_line
 import ./views/finding_card
 import ./views/own_terms
 import ./views/question_card
@@ -25,6 +27,9 @@ claim never uses Form.adopt except [
 ]
 
 claim never uses Form.rule except [finding_card.choose]
+
+// A correction rewords a term, so it too comes only from its own control. Undo tries one on a copy.
+claim never uses Form.correct except [correct_line.CorrectLineDialog, draft.leads_to]
 
 view Missing() at else in Frame {
   <Nowhere/>

@@ -1,5 +1,6 @@
 // The agreement: numbered clauses, and worked examples that cite them.
 import ./choices { questions_about }
+import ./correction { Correction }
 import ./finding { Finding }
 import ./form { Form }
 import ./money { dollars }
@@ -7,6 +8,8 @@ import ./questions { Question, Topic }
 import ./terms { Ruling, Term, Terms }
 import ./trial { Outcome, Trial }
 import ./wording { cited, describe, sentence }
+
+part lemmas/numbers
 
 // What the neighbors did to put a clause in the agreement.
 pub type Source = term(Term) | ruling(Ruling)
@@ -101,6 +104,24 @@ pub fn clauses(form: Form) -> List<Clause> {
       :ruling(ruling) => ruling_sentence(ruling, ordered)
     },
   })
+}
+
+// After a correction, each number has the term or the choice that it had before.
+pub proof fn a_correction_changes_no_number(before: Form, after: Form, correction: Correction) {
+  require after.is_corrected_from(before, correction)
+
+  claim if clauses(before) returns was and clauses(after) returns now {
+    now.size == was.size and every i, clause in was {
+      now[i].number == clause.number and match clause.source {
+        :term(term) => now[i].source is :term(corrected) and correction.turns_term(term, corrected)
+        :ruling(_) => now[i].source == clause.source
+      }
+    }
+  }
+
+  spec ranks = unsorted(before.terms).map(source => source.rank())
+  sources_go_by_origins(before.terms, ranks)
+  sources_go_by_origins(after.terms, ranks)
 }
 
 fn ruling_sentence(ruling: Ruling, ordered: [Source]) -> Text {

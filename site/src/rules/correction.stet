@@ -37,3 +37,26 @@ pub fn Correction.of_term(self, term: Term) -> Term {
   :addition(added) = term else return term
   :addition(Addition { ..added, item: @of_item(added.item) })
 }
+
+// These say what a correction may change, apart from the code that makes it.
+pub spec fn Correction.turns_line(self, before: Line, after: Line) -> Bool {
+  after.figure == before.figure
+    and if before.item == :custom(@was) { after.item == :custom(@now) } else { after == before }
+}
+
+pub spec fn Correction.turns_story(self, before: CustomStory, after: CustomStory) -> Bool {
+  after.number == before.number
+    and after.title == before.title
+    and after.words == before.words
+    and after.guest_pays == before.guest_pays
+    and after.lines.size == before.lines.size
+    and every i, line in before.lines { @turns_line(line, after.lines[i]) }
+}
+
+pub spec fn Correction.turns_term(self, before: Term, after: Term) -> Bool {
+  if before is :addition(was) and was.item == :custom(@was) {
+    after is :addition(now) and now.item == :custom(@now) and now.party == was.party
+  } else {
+    after == before
+  }
+}

@@ -1,14 +1,17 @@
 // Sets all the terms that speak to a cost or a duty side by side, and says whether they settle it.
 import ./choices { questions_about }
-import ./items { Party }
+import ./correction { Correction }
+import ./items { Item, Party }
 import ./money { Amount }
 import ./questions { Question }
 import ./reading {
   Assignment, Case, Reading, agreement_is_no_luck, differ_only_in_guesses,
-  rulings_change_no_reading,
+  corrections_change_no_reading, is_corrected_case, rulings_change_no_reading,
 }
 import ./stories { Line }
 import ./terms { Ruling, Term }
+
+part lemmas/verdicts
 
 // What one term says about a line.
 pub data Offer { term: Term, reading: Reading, is_overruled: Bool }
@@ -265,5 +268,17 @@ pub proof fn the_chosen_term_applies(case: Case, ruling: Ruling) {
 
   if examine(case) returns finding {
     prove finding.offers.map(offer => offer.term).has(ruling.winner)
+  }
+}
+
+// A correction changes no verdict and no share, of that line or any other, whoever is in the story.
+pub proof fn a_correction_changes_no_share(before: Case, after: Case, correction: Correction) {
+  require is_corrected_case(before, after, correction)
+
+  claim if examine(before) returns was and examine(after) returns now { now.verdict == was.verdict }
+
+  if offers_for(before) returns was and offers_for(after) returns now {
+    corrections_change_no_offer(before, after, correction)
+    like_offers_are_judged_alike(was, now)
   }
 }

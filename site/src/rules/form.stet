@@ -39,7 +39,8 @@ pub type Form {
   claim every method except [put_story, remove_story, correct] {
     @custom_stories == old @custom_stories
   }
-  // No method, even one that's added later, brings in a term or a choice as a side effect.
+  // No method, even one that's added later, brings in a term or a choice as a side effect. A
+  // correction only rewords one, as its own claims say.
   claim every method except [adopt, correct] { @terms.all.all(term => (old @terms.all).has(term)) }
   claim every method except [rule] {
     @terms.rulings.all(ruling => (old @terms.rulings).has(ruling))
@@ -257,7 +258,38 @@ pub fn Form.can_correct(self, correction: Correction) -> Bool {
 
 // Corrects a line in every story that has it and in its term, or else does nothing.
 pub fn Form.correct(edit self, correction: Correction) {
+  claim if old @can_correct(correction) {
+    @is_corrected_from(old self, correction)
+  } else {
+    self == old self
+  }
+
+  // No story is left with the old line, and none of the others is merged with it.
+  spec was = Item.custom(correction.was)
+  spec now = Item.custom(correction.now)
+  claim if old @can_correct(correction) and was != now {
+    every i, story in @custom_stories {
+      not story.has(was) and story.has(now) == (old @custom_stories)[i].has(was)
+    }
+  }
+
   if not @can_correct(correction) { return }
   @terms.correct(correction)
   @custom_stories = @custom_stories.map(story => correction.of_story(story))
+}
+
+// Whether all is as it was, and in its place, but that the line and its term have the new name and
+// kind.
+pub spec fn Form.is_corrected_from(self, before: Form, correction: Correction) -> Bool {
+  before.can_correct(correction)
+    and @car == before.car
+    and @neighbors == before.neighbors
+    and @what_ifs == before.what_ifs
+    and @terms.rulings == before.terms.rulings
+    and @terms.all.size == before.terms.all.size
+    and @custom_stories.size == before.custom_stories.size
+    and (every i, term in before.terms.all { correction.turns_term(term, @terms.all[i]) })
+    and every i, story in before.custom_stories {
+      correction.turns_story(story, @custom_stories[i])
+    }
 }

@@ -1,4 +1,5 @@
 // What one term comes to in one situation: who pays how much, or who does the job.
+import ./correction { Correction }
 import ./form { Form }
 import ./items { Basis, Circle, Item, Party, Seat, driver_first_dollars }
 import ./money { Amount, Split, divide }
@@ -8,6 +9,7 @@ import ./stories { Line, Situation }
 
 part dues
 part lemmas/dues
+part lemmas/readings
 
 // A split has a share for each neighbor, in their order on the form, and then one for a guest.
 pub type Assignment = shares(Split) | job(Seat) | turns
@@ -369,4 +371,44 @@ pub proof fn rulings_change_no_reading(case: Case, other: Case, party: Party) {
   require case.situation == other.situation and case.line == other.line
 
   claim if case.read(party) returns here and other.read(party) returns there { here == there }
+}
+
+// Whether it's the same line of the same story, with the same cast, before and after a correction.
+pub spec fn is_corrected_case(before: Case, after: Case, correction: Correction) -> Bool {
+  after.form.is_corrected_from(before.form, correction)
+    and correction.turns_line(before.line, after.line)
+    and (before.line.item is not :custom(_)
+      or before.form.custom_stories.any(story => story.has(before.line.item)))
+    and after.situation.driver == before.situation.driver
+    and after.situation.mover == before.situation.mover
+    and match before.situation.story {
+      :custom(was) => after.situation.story is :custom(now) and correction.turns_story(was, now)
+      else => after.situation.story == before.situation.story
+    }
+}
+
+pub proof fn corrections_change_no_reading(
+  before: Case,
+  after: Case,
+  correction: Correction,
+  party: Party,
+) {
+  require is_corrected_case(before, after, correction)
+
+  claim if before.read(party) returns was and after.read(party) returns now { now == was }
+
+  prove every question: Question {
+    after.form.terms.choice_for(question) == before.form.terms.choice_for(question)
+  } by {
+    corrections_change_no_answer(before.form, after.form, correction, question)
+  }
+
+  prove after.line.item.kind() == before.line.item.kind()
+  prove after.line.item.is_caused_by_guest() == before.line.item.is_caused_by_guest()
+  prove after.line.item.is_standing_cost() == before.line.item.is_standing_cost()
+  prove (after.line.item == :buyout) == (before.line.item == :buyout)
+  prove after.situation.story.guest_refuses() == before.situation.story.guest_refuses()
+  prove after.relies_on(party) == before.relies_on(party)
+
+  alike_cases_read_alike(before, after, party)
 }

@@ -97,7 +97,9 @@ pub view RowFields(
           for kind in CustomKind.all { <option value={kind.name}>{kind.label}</option> }
         </select>
         <Advice field={:kind(position)} refusal={refusal}/>
-        <small>"You can correct the name later. The kind can change only between the first two costs, or between the two jobs."</small>
+        <small>
+          "You can correct the name later. The kind can change only between the first two costs, or between the two jobs."
+        </small>
       </label>
     }
     if row.needs_a_bill() {
