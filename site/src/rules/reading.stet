@@ -404,11 +404,6 @@ pub proof fn corrections_change_no_reading(
   }
 
   prove after.line.item.kind() == before.line.item.kind()
-  prove after.line.item.is_caused_by_guest() == before.line.item.is_caused_by_guest()
-  prove after.line.item.is_standing_cost() == before.line.item.is_standing_cost()
-  prove (after.line.item == :buyout) == (before.line.item == :buyout)
-  prove after.situation.story.guest_refuses() == before.situation.story.guest_refuses()
-  prove after.relies_on(party) == before.relies_on(party)
 
   alike_cases_read_alike(before, after, party)
 }
