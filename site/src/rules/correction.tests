@@ -1,8 +1,12 @@
+import random
 import ./agreement { clauses }
-import ./custom { story_with }
+import ./custom { custom_items, story_with }
+import ./document { draw_up }
 import ./form { Form, adding, ready_form }
+import ./guesses { drawn_form }
 import ./items { Party, permit, sample_items, tolls, washing }
 import ./terms { Writing, additions_for }
+import ./trial { run }
 
 pub fn correcting(item: Item, name: Str, kind: CustomKind? = none) -> Correction {
   :custom(was) = item else panic("it's a line that we named")
@@ -72,4 +76,18 @@ test "only an owner's costs and the jobs can change their kind" {
     was => kinds_like(was).filter(now => now != was).map(now => "{was.name} {now.name}")
   )
   expect changes == ["car_cost trip_cost", "trip_cost car_cost", "job trip_job", "trip_job job"]
+}
+
+test "a new name is all that changes on the paper, whatever is agreed" (seed: u32, position: u8) {
+  set_time_limit(120s)
+  var rng = random.new(seed)
+  var form = drawn_form(edit rng)
+  named = custom_items(form.custom_stories)
+  if named.is_empty() { return }
+  line = named[Int(position) % named.size]
+  before = draw_up(form, run(form)).as_text()
+  form.correct(correcting(line, "zebra wax"))
+  expect before.contains(line.phrase())
+  expect draw_up(form, run(form)).as_text()
+    == before.replace(line.phrase(), "zebra wax").replace(line.heading(), "Zebra wax")
 }
