@@ -151,7 +151,7 @@ test "every screen fits a phone and a desk, with the most and the longest situat
   }
 
   tab.visit("/situations/ours-1")
-  tab.click(css(".is-gap button"))
+  tab.click(css(".is-gap button", text: "Add a term for just this"))
   expect_on_screen(tab, "dialog", F64(width))
   tab.click("Cancel")
   tab.click("Remove this situation")
