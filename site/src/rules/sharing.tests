@@ -89,6 +89,17 @@ test "a file from before a line could be corrected opens with the same agreement
   expect draw_up(form, run(form)).as_text() == named_text
 }
 
+// The page wrote these, ready to sign, while it took "the deductible" for a new name. The second
+// has "the permit" beside "permit", added terms for the premium and for a breakdown, and a tow
+// after the wrong fuel.
+pub const deductible_file: Str = embed "../golden/our-deductible.json"
+pub const overlaps_file: Str = embed "../golden/overlaps.json"
+
+test "a file whose names or terms overlap opens with everything in it" {
+  file = each(deductible_file, overlaps_file)
+  expect to_file(from_file(file) else panic("it should open")) == file
+}
+
 test "our stories come back from a file, unless it breaks a rule about them" {
   var form = with_sample_items(form_with([]))
   form.put_story(story_with([:tow], number: 2))
