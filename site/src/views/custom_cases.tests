@@ -17,7 +17,7 @@ pub fn add_term(tab: BrowserTab, name: Str, sentence: Str, of_sentences: Int) {
   tab.click("Add this term")
 }
 
-fn answer(tab: BrowserTab, topic: Str, choice: Str) {
+pub fn answer(tab: BrowserTab, topic: Str, choice: Str) {
   tab.visit("/questions?topic={topic}")
   tab.click(css("[data-choice={choice}]"))
 }

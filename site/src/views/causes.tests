@@ -1,0 +1,63 @@
+// Situations in which one line says what caused another, with figures that were worked out by hand.
+import test_tabs { BrowserTab, css }
+import ../helpers { begin_story, open_story, open_with, pick_line }
+import ../rules/choices { Choice }
+import ../rules/form { ready_form }
+import ./custom_cases { agreement_text, answer, expect_standing, shares_on }
+
+with test_tabs
+
+fn add_a_guests_crash(tab: BrowserTab) {
+  begin_story(tab, "A guest crashes")
+  pick_line(tab, 1, "Guest's dent", "900")
+  pick_line(tab, 2, "Rise in the premium", "300")
+  pick_line(tab, 3, "Tow", "200")
+  tab.click("The guest pays")
+  tab.click("Save and try it")
+}
+
+test "a guest who crashes pays the rise and the tow, or else whoever stands behind them does" {
+  set_time_limit(180s)
+  tab = open_with(ready_form(), "/situations")
+  answer(tab, "damage", "damage_driver_all")
+  open_story(tab, "A crash at the stop sign")
+  tab.click("Use this one: {Choice.damage_driver_all.sentence}")
+  add_a_guests_crash(tab)
+  expect shares_on(tab) == ["The guest $900.00", "The guest $300.00", "The guest $200.00"]
+  expect_standing(tab, situations: 16, terms: 22, is_ready: true)
+
+  open_story(tab, "A guest crashes")
+  tab.click("Change this situation")
+  tab.click("The guest won't pay")
+  tab.click("Save and try it")
+  paper = agreement_text(tab)
+  expect paper.contains("18. {Choice.guest_unpaid_host.sentence}") and paper.ends_with("""
+    - Guest's dent, $900.00: Ana pays $900.00. (terms 11, 17 and 18)
+    - Rise in the premium, $300.00: Ana pays $300.00. (terms 11, 15 and 18)
+    - Tow, $200.00: Ana pays $200.00. (terms 9 and 18)
+
+    """)
+
+  answer(tab, "guests", "guest_unpaid_equally")
+  open_story(tab, "A guest crashes")
+  expect shares_on(tab) == ["$225.00", "$75.00", "$50.00"].flat_map(
+    share => ["Ana", "Ben", "Cleo", "Dev"].map(name => "{name} {share}")
+  )
+  open_story(tab, "A crash at the stop sign")
+  expect shares_on(tab) == ["Ben $1,000.00", "Ben $316.75"]
+}
+
+test "a guest's dent changes who was driving and not which terms apply, and their fuel does neither" {
+  set_time_limit(180s)
+  tab = open_with(ready_form(), "/situations")
+  add_a_guests_crash(tab)
+  rise: List<Text> = ["Ana $100.00", "Ben $75.00", "Cleo $75.00", "Dev $50.00"]
+  expect shares_on(tab) == ["The guest $900.00"] + rise + ["The guest $200.00"]
+  expect agreement_text(tab).contains("Cleo pays $75.00 and Dev pays $50.00. (terms 1 and 2)")
+
+  open_story(tab, "A guest crashes")
+  tab.click("Change this situation")
+  pick_line(tab, 1, "Guest's fuel", "40")
+  tab.click("Save and try it")
+  expect shares_on(tab) == ["The guest $40.00"] + rise + ["Ana $200.00"]
+}
