@@ -3,13 +3,13 @@
 import random
 import ./agreement { Step }
 import ./choices { Choice, choices_for }
-import ./custom { story_with }
+import ./custom { can_be_picked, story_with }
 import ./document { Document, draw_up }
 import ./finding { examine }
 import ./form { Form, form_with, with_sample_items }
 import ./glossary { Meaning, Subject, every_term, meaning_of }
 import ./guesses { drawn_form, drawn_situation, one_of }
-import ./items { Basis, Circle, Item, impound_fee, payout, sample_items }
+import ./items { Basis, Circle, Item, form_items, impound_fee, payout, sample_items }
 import ./neighbors { Neighbor }
 import ./questions { Question }
 import ./reading { Case }
@@ -82,13 +82,21 @@ fn Sheet.bill(self) -> Int {
 
 const guests_costs: [Item] = [:guest_fuel, :guest_ticket, :guest_mess, :guest_dent, impound_fee]
 
+// One of the neighbors' own stories can have both an owner's trip and a guest's.
+pub fn was_a_guest_driving(item: Item, situation: Situation) -> Bool {
+  match situation.story {
+    :custom(ours) => guests_costs.has(item)
+      or (ours.has(:guest_dent) and item is :premium_rise | :tow | :breakdown)
+    story => story is :guest_weekend | :guest_wont_pay | :dent_after_move
+  }
+}
+
 // A weight for each neighbor, and then one for a guest.
 fn Sheet.payers_under(self, term: Meaning) -> List<Int> {
-  // One of the neighbors' own stories can have both an owner's trip and a guest's.
-  (guest_drove, guest_refuses) = match @situation.story {
-    :custom(ours) => (guests_costs.has(@line.item), ours.guest_pays == false)
-    story =>
-      (story is :guest_weekend | :guest_wont_pay | :dent_after_move, story == :guest_wont_pay)
+  guest_drove = was_a_guest_driving(@line.item, @situation)
+  guest_refuses = match @situation.story {
+    :custom(ours) => ours.guest_pays == false
+    story => story == :guest_wont_pay
   }
 
   match term.who {
@@ -159,16 +167,16 @@ pub fn with_and_without_a_mover() -> List<Situation> {
     :custom(
       story_with(sample_items[1..3] + [:guest_fuel, :fuel], bill: 725.55, guest_refuses: true)
     ),
+    :custom(story_with([:tow, :guest_dent, :premium_rise], bill: 725.55, guest_refuses: true)),
   ]
   stories.map(story => cast(story, 2, 1))
     + stories.filter(story => not story.needs_mover()).map(story => cast(story, 3, none))
 }
 
-test "every term comes to what its words say, in every story, whatever the other answers" {
-  background = with_sample_items(form_with(each(every_background())))
+fn check_every_term(answers: [Choice], situations: [Situation]) {
+  background = with_sample_items(form_with(answers))
   people = background.neighbors
   clauses = background.terms.all.map(term => meaning_of(sentence(term, people), people))
-  situations = with_and_without_a_mover()
   for term in every_term() {
     words = sentence(term, people)
     meaning = meaning_of(words, people)
@@ -186,6 +194,20 @@ test "every term comes to what its words say, in every story, whatever the other
       }
     }
   }
+}
+
+test "every term comes to what its words say, in every story, whatever the other answers" {
+  check_every_term(each(every_background()), with_and_without_a_mover())
+}
+
+test "and it does so beside any other line that a story of ours can have" {
+  set_time_limit(120s)
+  items = form_items.filter(item => can_be_picked(item)) + sample_items
+  (first, guest_refuses) = (each(items), each(false, true))
+  stories = items
+    .filter(other => other != first)
+    .map(other => story_with([first, other], bill: 725.55, guest_refuses: guest_refuses))
+  check_every_term(every_background()[0], stories.map(story => cast(:custom(story), 2, 1)))
 }
 
 // A clause such as "For a guest's fuel, term 5 applies and term 3 doesn't."

@@ -37,9 +37,15 @@ pub spec fn Case.all_on(self, seat: Seat) -> [Int] {
   @form.neighbors.all.map(person => if person.seat == seat { 1 } else { 0 }) + [0]
 }
 
+pub spec fn Case.has_line(self, item: Item) -> Bool {
+  any line in @situation.lines { line.item == item }
+}
+
+// A guest runs up their own costs, and whatever comes of their crash.
 pub spec fn Case.is_a_guests_bill(self) -> Bool {
   @line.item is :guest_fuel | :guest_ticket | :guest_mess | :guest_dent
     or (@line.item is :custom(custom) and custom.kind == :guest_cost)
+    or (@line.item is :premium_rise | :tow | :breakdown and @has_line(:guest_dent))
 }
 
 pub spec fn Case.guest_refuses(self) -> Bool {
@@ -122,6 +128,16 @@ pub proof fn each_job_has_its_doer(case: Case, party: Party) {
       else => assignment == :turns
     }
   }
+}
+
+// Where whoever was driving pays, no owner is charged a cent for a guest who drove and will pay.
+pub proof fn no_owner_pays_for_a_guest_who_will(case: Case, position: Int) {
+  require case.is_a_guests_bill() and not case.guest_refuses()
+  require 0 <= position < case.form.neighbors.all.size
+
+  claim if case.read(:driver) returns :assigns(:shares(split), _) { split.shares[position] == 0 }
+
+  each_pays_what_is_due(case, :driver)
 }
 
 // An owner who was told that they'd stop paying is charged only by a term that names them, or that

@@ -17,7 +17,10 @@ const contributions: [Contribution] = [4500, 4500, 4500, 4500.01, 3000, 0]
 const guesses: [Miles] = [200, 200, 200, 201, 300, 0]
 const bills: [Amount] = [0, 0.01, 385, 500, 500.01, 2875.33]
 
-// The neighbors have three stories of their own. Every question is answered, and every item has an
+// These say what caused one another, when they're in one story.
+const mishaps: [Item] = [:guest_dent, :deductible, :misfuel, :premium_rise, :tow, :breakdown]
+
+// The neighbors have four stories of their own. Every question is answered, and every item has an
 // added term too.
 pub fn drawn_form(edit rng: random.Rng) -> Form {
   var form = Form.blank()
@@ -38,10 +41,10 @@ pub fn drawn_form(edit rng: random.Rng) -> Form {
     form.adopt(:answer(Answer { choice, keeper }))
   }
 
-  for number in 1..=3 {
+  for number in 1..=4 {
     var items = form_items.filter(item => can_be_picked(item))
     rng.shuffle(edit items)
-    items = items[..6] + sample_items
+    items = if number == 4 { mishaps } else { items[..6] + sample_items }
     rng.shuffle(edit items)
     (count, bill) = (1 + rng.below(6), one_of(bills, edit rng))
     form.put_story(
