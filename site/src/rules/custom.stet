@@ -1,4 +1,5 @@
 // The situations that the neighbors make up for themselves.
+import ./causes { guest_was_driving }
 import ./items { Item, form_items }
 import ./names { looks_blank, name_key }
 import ./stories { Line }
@@ -38,7 +39,7 @@ pub fn CustomStory.has_a_trip(self) -> Bool { @lines.any(line => line.item.follo
 // The neighbors' own words, and then whatever else the terms may turn on but a move.
 pub fn CustomStory.tell(self, driver: Str) -> Text {
   owner_drove =
-    @lines.any(line => line.item.follows_an_outing() and not line.item.is_caused_by_guest())
+    @lines.any(line => line.item.follows_an_outing() and not guest_was_driving(line.item, @lines))
   trip: Text = match (owner_drove, @guest_pays) {
     (false, none) => return @words
     (true, none) => "{driver} had the car."

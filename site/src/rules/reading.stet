@@ -1,4 +1,5 @@
 // What one term comes to in one situation: who pays how much, or who does the job.
+import ./causes { guest_was_driving }
 import ./correction { Correction }
 import ./form { Form }
 import ./items { Basis, Circle, Item, Party, Seat, driver_first_dollars }
@@ -52,7 +53,7 @@ pub fn Case.read(self, party: Party) -> Reading {
 // Whether some shares, or weights, leave out those who mustn't be charged.
 spec fn Case.spares_the_absent(self, party: Party, parts: [Int]) -> Bool {
   people = @form.neighbors.all
-  guest_may_pay = @line.item.is_caused_by_guest() and not @guest_refuses()
+  guest_may_pay = @is_a_guests_bill() and not @guest_refuses()
   mover_is_out = party is :split(_, :usual) and @form.terms.choice_for(:moving) == :moving_stops
 
   parts.size == people.size + 1
@@ -78,10 +79,10 @@ fn Case.is_at_market_price(self) -> Bool {
   @line.item == :buyout and @form.terms.choice_for(:price) == :price_market
 }
 
+fn Case.is_driver_a_guest(self) -> Bool { guest_was_driving(@line.item, @situation.lines) }
+
 fn Case.is_left_unpaid(self, party: Party) -> Bool {
-  @situation.story.guest_refuses()
-    and @line.item.is_caused_by_guest()
-    and party is :driver | :driver_first
+  @situation.story.guest_refuses() and @is_driver_a_guest() and party is :driver | :driver_first
 }
 
 fn Case.uses_usual_circle(self, party: Party) -> Bool {
@@ -176,7 +177,7 @@ fn Case.alone(self, seat: Seat) -> Ratio {
 
 // The driver, or whoever stands behind a guest who won't pay.
 fn Case.for_driver(self) -> Ratio {
-  if not @line.item.is_caused_by_guest() { return @alone(@situation.driver) }
+  if not @is_driver_a_guest() { return @alone(@situation.driver) }
   if not @is_left_unpaid(:driver) {
     return :fixed(List.filled(@form.neighbors.all.size, 0) + [1])
   }
@@ -267,6 +268,7 @@ pub spec fn differ_only_in_guesses(case: Case, other: Case) -> Bool {
 
   case.form.terms == other.form.terms
     and case.line.item == other.line.item
+    and case.is_a_guests_bill() == other.is_a_guests_bill()
     and case.guest_refuses() == other.guest_refuses()
     and case.situation.driver == other.situation.driver
     and case.situation.mover == other.situation.mover

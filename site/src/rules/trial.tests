@@ -1,4 +1,5 @@
 import random
+import ./by_hand { was_a_guest_driving }
 import ./choices { Choice, choices_for }
 import ./correction { Correction, kinds_like }
 import ./custom { CustomStory, StoryNumber, custom_items, story_with }
@@ -208,7 +209,7 @@ test "whatever is entered, every offer divides the whole bill, and nobody counts
         :assigns(:shares(split), _) = offer.reading else continue
         expect split.shares.size == form.neighbors.all.size + 1
         expect finding.bill == split.shares.sum()
-        if not finding.line.item.is_caused_by_guest()
+        if not was_a_guest_driving(finding.line.item, outcome.situation)
             or outcome.situation.story == :guest_wont_pay
             or (outcome.situation.story is :custom(ours) and ours.guest_pays == false) {
           expect split.shares.last() == 0

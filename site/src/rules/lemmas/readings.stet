@@ -25,7 +25,7 @@ spec fn are_alike(case: Case, other: Case) -> Bool {
     and case.situation.story.guest_refuses() == other.situation.story.guest_refuses()
     and case.line.figure == other.line.figure
     and item.kind() == other_item.kind()
-    and item.is_caused_by_guest() == other_item.is_caused_by_guest()
+    and case.is_driver_a_guest() == other.is_driver_a_guest()
     and item.is_standing_cost() == other_item.is_standing_cost()
     and (item == :buyout) == (other_item == :buyout)
 }

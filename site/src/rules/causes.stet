@@ -1,0 +1,13 @@
+// What one line of a situation says about another. The page can't read a story's words, so it goes
+// by the lines alone.
+import ./items { Item }
+import ./stories { Line }
+
+// Whether the item isn't a guest's cost in itself, but comes of a guest's crash here.
+pub fn follows_a_guests_dent(item: Item, lines: [Line]) -> Bool {
+  item is :premium_rise | :tow | :breakdown and lines.any(line => line.item == :guest_dent)
+}
+
+pub fn guest_was_driving(item: Item, lines: [Line]) -> Bool {
+  item.is_caused_by_guest() or follows_a_guests_dent(item, lines)
+}
