@@ -1,9 +1,9 @@
 // Situations in which one line says what caused another, with figures that were worked out by hand.
 import test_tabs { BrowserTab, css }
-import ../helpers { begin_story, open_story, open_with, pick_line }
+import ../helpers { begin_story, name_line, open_story, open_with, pick_line }
 import ../rules/choices { Choice }
 import ../rules/form { ready_form }
-import ./custom_cases { agreement_text, answer, expect_standing, shares_on }
+import ./custom_cases { add_term, agreement_text, answer, expect_standing, shares_on }
 
 with test_tabs
 
@@ -60,4 +60,37 @@ test "a guest's dent changes who was driving and not which terms apply, and thei
   pick_line(tab, 1, "Guest's fuel", "40")
   tab.click("Save and try it")
   expect shares_on(tab) == ["The guest $40.00"] + rise + ["Ana $200.00"]
+}
+
+test "a tow after a mistake isn't split under the term that leaves it out" {
+  set_time_limit(180s)
+  tab = open_with(ready_form(), "/situations")
+  begin_story(tab, "Diesel, and a tow")
+  pick_line(tab, 1, "Draining the tank", "640")
+  pick_line(tab, 2, "Tow", "385")
+  tab.click("Save and try it")
+  expect shares_on(tab) == ["Ana $640.00", "Ana $385.00"]
+
+  answer(tab, "repairs", "breakdown_by_miles")
+  open_story(tab, "Diesel, and a tow")
+  expect shares_on(tab) == ["Ana $640.00"] and tab.texts(css(".is-gap h2")) == ["Tow"]
+  expect_standing(tab, situations: 16, terms: 21, is_ready: false)
+
+  open_story(tab, "Diesel, and a tow")
+  tab.click("Change this situation")
+  pick_line(tab, 1, "Deductible", "1,000")
+  tab.click("Save and try it")
+  expect shares_on(tab) == ["Ana $1,000.00"] and tab.texts(css(".is-gap h2")) == ["Tow"]
+  open_story(tab, "Stranded 90 miles from home")
+  expect tab.texts(css("#finding-tow li:not(.sum)"))
+    == ["Ana $62.77", "Ben $175.76", "Cleo $108.81", "Dev $37.66"]
+
+  open_story(tab, "Diesel, and a tow")
+  tab.click("Change this situation")
+  name_line(tab, 2, "the tow after a mistake", "A cost from an owner's trip", "385")
+  tab.click("Save and try it")
+  sentence = "Whoever was driving pays for the tow after a mistake."
+  add_term(tab, "the tow after a mistake", sentence, of_sentences: 10)
+  expect shares_on(tab) == ["Ana $1,000.00", "Ana $385.00"]
+  expect_standing(tab, situations: 16, terms: 22, is_ready: true)
 }
