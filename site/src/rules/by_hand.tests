@@ -91,6 +91,12 @@ pub fn was_a_guest_driving(item: Item, situation: Situation) -> Bool {
   }
 }
 
+// Whether the term makes an exception that this situation falls under.
+fn is_excepted(term: Meaning, situation: Situation) -> Bool {
+  term.excepts_mistakes
+    and situation.lines.any(line => line.item is :misfuel | :deductible | :guest_dent)
+}
+
 // A weight for each neighbor, and then one for a guest.
 fn Sheet.payers_under(self, term: Meaning) -> List<Int> {
   guest_drove = was_a_guest_driving(@line.item, @situation)
@@ -186,8 +192,13 @@ fn check_every_term(answers: [Choice], situations: [Situation]) {
     for situation in situations {
       for line in situation.lines {
         if not meaning.items.has(line.item) { continue }
-        :settled(assignment) = examine(Case { form, situation, line }).verdict
-          else panic("this should settle {line.item.name}: {words}")
+        verdict = examine(Case { form, situation, line }).verdict
+        if is_excepted(meaning, situation) {
+          expect (words, line.item, verdict) == (words, line.item, :gap)
+          continue
+        }
+
+        :settled(assignment) = verdict else panic("this should settle {line.item.name}: {words}")
         by_hand = Sheet { clauses, people: people.all, situation, line }.outcome_under(meaning)
         where_in = "{situation.story.name}, {line.item.name}: {words}"
         expect (where_in, describe(assignment, line.item.kind(), people)) == (where_in, by_hand)
@@ -245,7 +256,7 @@ fn check_step(step: Step, paper: Paper, form: Form, situation: Situation, line: 
     .filter(number => paper.terms[number].subject == :items)
     .filter(number => paper.terms[number].items.has(line.item))
 
-  var standing = copy about_it
+  var standing = about_it.filter(number => not is_excepted(paper.terms[number], situation))
   for number, decision in paper.decisions {
     expect cited.has(number) == (decision.item == line.item)
     if decision.item != line.item { continue }

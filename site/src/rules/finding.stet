@@ -18,6 +18,14 @@ pub data Offer { term: Term, reading: Reading, is_overruled: Bool }
 
 pub type Verdict = settled(Assignment) | contradiction | gap
 
+// Whether the term says "unless a driver's mistake caused it", and the situation shows that one did.
+pub spec fn is_excepted(case: Case, term: Term) -> Bool {
+  term is :answer(answer)
+    and answer.choice == :breakdown_by_miles
+    and case.line.item is :tow | :breakdown
+    and (case.has_line(:misfuel) or case.has_line(:deductible) or case.has_line(:guest_dent))
+}
+
 pub fn offers_for(case: Case) -> List<Offer> {
   // Every term that speaks to the line is heard, and no other.
   claim every term in case.form.terms.all {
@@ -108,6 +116,16 @@ pub type Finding {
 pub fn examine(case: Case) -> Finding {
   claim result.line == case.line
   claim result.offers == offers_for(case) and result.verdict == judge(result.offers)
+
+  // Nobody is charged under a term that leaves the line out.
+  claim every offer in result.offers { not is_excepted(case, offer.term) }
+  claim if result.verdict is :settled(_) {
+    any term in case.form.terms.all {
+      term.speaks_to(case.line.item)
+        and not is_excepted(case, term)
+        and not case.form.terms.is_overruled(term, case.line.item)
+    }
+  }
 
   // The shares are of the whole bill that the situation has, and not of some other amount.
   claim if result.verdict is :settled(:shares(split)) {

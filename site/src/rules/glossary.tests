@@ -19,6 +19,7 @@ pub data Meaning {
   subject: Subject = :items,
   items: List<Item> = [],
   includes_guests: Bool = false,
+  excepts_mistakes: Bool = false,
   who: Who? = none,
   basis: Basis? = none,
   circle: Circle = :usual,
@@ -72,6 +73,7 @@ fn Meaning.hear(edit self, phrase: Str, neighbors: Neighbors) -> Bool {
   match phrase {
     "owner or guest" | "whoever uses it" | "even if a guest was driving" => @includes_guests = true
     "whether an owner or a guest caused it" => @includes_guests = true
+    "unless a driver's mistake caused it" => @excepts_mistakes = true
 
     "we split" | "split" | "split the price" | "divides the money" => @who = :owners
     "whoever drives" | "whoever is driving" | "whoever was driving" => @who = :driver
@@ -175,7 +177,7 @@ fn adds_nothing(phrase: Str) -> Bool {
   match phrase {
     "and" | "it" | "or pays" | "pays" | "pays for" | "is responsible for" | "the cost of" => true
     "on time" | "that they get" | "that they cause" | "when it was damaged" => true
-    "we split the rest" | "unless a driver's mistake caused it" => true
+    "we split the rest" => true
     "when an owner moves away" | "from the day they move" | "until they are bought out" => true
     "but is left out of the other costs that we split" | "only owners may drive" => true
     "any owner may lend the car to a licensed insured guest" => true
