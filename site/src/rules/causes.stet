@@ -11,3 +11,9 @@ pub fn follows_a_guests_dent(item: Item, lines: [Line]) -> Bool {
 pub fn guest_was_driving(item: Item, lines: [Line]) -> Bool {
   item.is_caused_by_guest() or follows_a_guests_dent(item, lines)
 }
+
+// The line which shows that a driver's mistake caused this tow or repair, if one does.
+pub fn mistake_behind(item: Item, lines: [Line]) -> Item? {
+  if item is not :tow | :breakdown { return none }
+  lines.first_where(line => line.item is :misfuel | :deductible | :guest_dent)?.item
+}

@@ -18,7 +18,8 @@ pub data Offer { term: Term, reading: Reading, is_overruled: Bool }
 
 pub type Verdict = settled(Assignment) | contradiction | gap
 
-// Whether the term says "unless a driver's mistake caused it", and the situation shows that one did.
+// Whether the term says "unless a driver's mistake caused it", and the situation shows that one
+// did.
 pub spec fn is_excepted(case: Case, term: Term) -> Bool {
   term is :answer(answer)
     and answer.choice == :breakdown_by_miles
@@ -27,13 +28,16 @@ pub spec fn is_excepted(case: Case, term: Term) -> Bool {
 }
 
 pub fn offers_for(case: Case) -> List<Offer> {
-  // Every term that speaks to the line is heard, and no other.
+  // Every term that speaks to the line is heard, unless it leaves the line out here, and no other.
   claim every term in case.form.terms.all {
-    if term.party_for(case.line.item) is some(party) { result.has(offer_of(case, term, party)) }
+    if term.party_for(case.line.item) is some(party) and not is_excepted(case, term) {
+      result.has(offer_of(case, term, party))
+    }
   }
 
-  claim result.map(offer => offer.term)
-    == case.form.terms.all.filter(term => term.speaks_to(case.line.item))
+  claim result.map(offer => offer.term) == case.form.terms.all.filter(
+    term => term.speaks_to(case.line.item) and not is_excepted(case, term)
+  )
 
   // What a term offers is what its own party comes to.
   claim every offer in result {
@@ -49,7 +53,10 @@ pub fn offers_for(case: Case) -> List<Offer> {
     }
   }
 
-  case.form.terms.all.filter_map(term => offer_of(case, term, try term.party_for(case.line.item)))
+  case.form.terms.all.filter_map(term => {
+    if term.leaves_out(case.line.item, case.situation.lines) { return none }
+    offer_of(case, term, try term.party_for(case.line.item))
+  })
 }
 
 fn offer_of(case: Case, term: Term, party: Party) -> Offer {
@@ -224,6 +231,7 @@ pub proof fn no_guess_hides_a_difference(case: Case, other: Case, a: Term, b: Te
   require differ_only_in_guesses(case, other) and examine(case).is_settled()
   require case.form.terms.all.has(a) and not case.form.terms.is_overruled(a, case.line.item)
   require case.form.terms.all.has(b) and not case.form.terms.is_overruled(b, case.line.item)
+  require not is_excepted(case, a) and not is_excepted(case, b)
 
   claim if a.party_for(case.line.item) is some(a_party)
       and b.party_for(case.line.item) is some(b_party)

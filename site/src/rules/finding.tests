@@ -1,6 +1,7 @@
 import ./by_hand { background_questions, every_background, with_and_without_a_mover }
 import ./choices { choices_for }
-import ./form { Form, even_form_with, form_with, with_sample_items }
+import ./custom { story_with }
+import ./form { Form, adding, even_form_with, form_with, with_sample_items }
 import ./glossary { every_term }
 import ./money { Usd }
 import ./stories { Situation, cast }
@@ -190,4 +191,18 @@ test "a question is linked, and leaves a gap if it's unanswered, just when its a
       }
     }
   }
+}
+
+test "an added term settles a tow after a mistake, unless it was set aside for every tow" {
+  var form = form_with([:breakdown_by_miles])
+  (by_miles, added) = (answer(:breakdown_by_miles), adding(:tow, :named(1)))
+  form.adopt(added)
+  diesel = cast(:custom(story_with([:tow, :misfuel])), 0, none)
+  expect settled_shares(first_finding(form, diesel)) == [0, 100, 0, 0, 0]
+  form.rule(:tow, added, [by_miles])
+  expect settled_shares(first_finding(form, diesel)) == [0, 100, 0, 0, 0]
+
+  form.rule(:tow, by_miles, [added])
+  finding = first_finding(form, diesel)
+  expect finding.verdict == :gap and finding.questions == [:breakdown]
 }

@@ -1,11 +1,13 @@
 // The terms that neighbors can agree to. Each comes from one thing that they selected or wrote.
 import json { Json }
+import ./causes { mistake_behind }
 import ./choices { Choice, covers }
 import ./correction { Correction }
 import ./custom { CustomStory }
 import ./items { Basis, Circle, Item, Party, Seat }
 import ./neighbors { Neighbors }
 import ./questions { Question, Topic }
+import ./stories { Line }
 
 // `keeper` is the neighbor whom the choice names, if it names one.
 pub data Answer { choice: Choice, keeper: Seat? = none }
@@ -54,6 +56,16 @@ pub fn Term.speaks_to(self, item: Item) -> Bool {
     :addition(addition) => addition.item == item
     :writing(_) => false
   }
+}
+
+// Whether its sentence ends "unless a driver's mistake caused it".
+pub fn Term.excepts_mistakes(self) -> Bool {
+  self is :answer(answer) and answer.choice == :breakdown_by_miles
+}
+
+// Whether the term's own exception keeps it from this item, in a situation with these lines.
+pub fn Term.leaves_out(self, item: Item, lines: [Line]) -> Bool {
+  @excepts_mistakes() and mistake_behind(item, lines) is not none
 }
 
 // Who the term gives this item to, or none if it says nothing about it.

@@ -40,7 +40,11 @@ pub spec fn Outcome.hears(self, term: Term) -> Bool {
 
 pub spec fn Outcome.hears_every_term(self, form: Form) -> Bool {
   every term in form.terms.all {
-    if @situation.lines.any(line => term.speaks_to(line.item)) { @hears(term) }
+    if @situation.lines.any(
+      line => term.speaks_to(line.item) and not term.leaves_out(line.item, @situation.lines)
+    ) {
+      @hears(term)
+    }
   }
 }
 
@@ -87,7 +91,8 @@ fn hardest_of_each(form: Form, stories: [Story]) -> List<Outcome> {
 
   claim result.map(outcome => outcome.situation.story) == stories
   claim every term in form.terms.all {
-    if stories.any(story => items_in(story).any(item => term.speaks_to(item))) {
+    if not term.excepts_mistakes()
+        and stories.any(story => items_in(story).any(item => term.speaks_to(item))) {
       result.any(outcome => outcome.hears(term))
     }
   }

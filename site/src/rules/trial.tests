@@ -134,6 +134,9 @@ fn close(edit form: Form, finding: Finding) {
   (item, standing) = (finding.line.item, finding.standing())
   if finding.verdict == :contradiction {
     form.rule(item, standing[0].term, finding.losers_to(standing[0]))
+  } else if standing.is_empty() and not finding.offers.is_empty() {
+    // The term that was chosen leaves this out, so it's that answer which has to change.
+    form.adopt(answering(:breakdown_driver, 0))
   } else if standing.is_empty() {
     form.adopt(:addition(additions_for(item, form.neighbors)[0]))
   }
@@ -232,5 +235,11 @@ test "whatever the answers, the open points can all be closed" (
   var form = form_with([])
   for story in stories { form.put_story(story) }
   for (choice, keeper) in choices { form.adopt(answering(choice, keeper)) }
+  expect run(finished(form)).is_settled()
+}
+
+test "so can a tow after a mistake, once its added term has lost to the answer that leaves it out" {
+  var form = form_with([:breakdown_by_miles])
+  form.put_story(story_with([:misfuel, :tow, :breakdown]))
   expect run(finished(form)).is_settled()
 }
