@@ -1,9 +1,9 @@
 // The situations that the neighbors make up for themselves.
-import ./causes { guest_was_driving }
+import ./causes { follows_a_guests_dent, guest_was_driving, mistake_behind }
 import ./items { Item, form_items }
 import ./names { looks_blank, name_key }
 import ./stories { Line }
-import ./wording { followed_by }
+import ./wording { followed_by, listed }
 
 pub const max_custom_stories = 20
 pub const max_title_length = 80
@@ -47,8 +47,24 @@ pub fn CustomStory.tell(self, driver: Str) -> Text {
     (true, some(_)) => "{driver} had the car, and lent it to a guest."
   }
 
-  followed_by(@words, if @guest_pays == false { "{trip} The guest won't pay." } else { trip })
+  refusal: List<Text> = if @guest_pays == false { ["The guest won't pay."] } else { [] }
+  followed_by(@words, ([trip] + @causes() + refusal).join(" "))
 }
+
+// What the page has made of the lines, since an example's shares may rest on that.
+fn CustomStory.causes(self) -> List<Text> {
+  items = @lines.map(line => line.item)
+  by_guest = items.filter(item => follows_a_guests_dent(item, @lines)).map(item => in_brief(item))
+  by_mistake =
+    items.filter(item => mistake_behind(item, @lines) is not none).map(item => in_brief(item))
+
+  var told = List<Text>()
+  if not by_guest.is_empty() { told.push("The guest was driving for {listed(by_guest)}.") }
+  if not by_mistake.is_empty() { told.push("A driver's mistake caused {listed(by_mistake)}.") }
+  told
+}
+
+fn in_brief(item: Item) -> Text { "the {item.label().lower_ascii()}" }
 
 // The lines that the neighbors have named, once each.
 pub fn custom_items(stories: [CustomStory]) -> List<Item> {

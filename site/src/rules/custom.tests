@@ -41,6 +41,22 @@ test "it says who lent the car, and mentions a refusal and a move" {
     == "Ana moved away last month, and hasn't been bought out."
 }
 
+test "it says what one line shows about another, and only then" {
+  expect told(story_with([:premium_rise, :guest_dent]))
+    == "Ben lent the car to a guest. The guest was driving for the rise in the premium."
+  expect told(
+    story_with([:guest_dent, :tow, :premium_rise, :breakdown, :fuel], guest_refuses: true)
+  )
+    == "Ben had the car, and lent it to a guest. The guest was driving for the tow, the rise in the premium and the breakdown repair. A driver's mistake caused the tow and the breakdown repair. The guest won't pay."
+  for mistake in [Item.misfuel, :deductible] {
+    expect told(story_with([mistake, :premium_rise, :tow]))
+      == "Ben had the car. A driver's mistake caused the tow."
+  }
+
+  expect told(story_with([:guest_fuel, :ticket, :scratch, :premium_rise, :tow, :breakdown]))
+    == "Ben had the car, and lent it to a guest."
+}
+
 test "our words come first, just as they were typed, and get a full stop only if they need one" {
   for (words, expected) in [
     ("The DRIVER meets a MOVER.", "The DRIVER meets a MOVER. Ben had the car."),

@@ -44,6 +44,13 @@ pub view TermControls(addition: Addition) {
   }
 }
 
+// Where a term for the item counts that the neighbors might not expect.
+table reach_of(item: Item) -> Str? {
+  :custom(_)         => "It serves every situation that has this line."
+  :tow or :breakdown => "It counts in every situation, whatever caused the breakdown."
+  else               => none
+}
+
 view AddTermDialog(item: Item, given: Addition? = none, on.close) {
   var picked: Addition? = given
 
@@ -59,9 +66,7 @@ view AddTermDialog(item: Item, given: Addition? = none, on.close) {
   <dialog.Dialog class="sentences" aria-label={@purpose} on.close={on.close()}>
     <form on.submit={add()}>
       <h2>"A term for {item.phrase()}"</h2>
-      if item is :custom(_) {
-        <p class="muted">"It serves every situation that has this line."</p>
-      }
+      if reach_of(item) is some(reach) { <p class="muted">{reach}</p> }
       <fieldset>
         <legend>"Pick the sentence to put in the agreement."</legend>
         for i, addition in additions_for(item, draft.form.neighbors) key i {

@@ -2,6 +2,7 @@
 import test_tabs { BrowserTab, css }
 import ../helpers { begin_story, name_line, open_story, open_with, pick_line }
 import ../rules/choices { Choice }
+import ../rules/custom { story_with }
 import ../rules/form { ready_form }
 import ./custom_cases { add_term, agreement_text, answer, expect_standing, shares_on }
 
@@ -24,6 +25,12 @@ test "a guest who crashes pays the rise and the tow, or else whoever stands behi
   tab.click("Use this one: {Choice.damage_driver_all.sentence}")
   add_a_guests_crash(tab)
   expect shares_on(tab) == ["The guest $900.00", "The guest $300.00", "The guest $200.00"]
+  driven = "This situation has “Guest's dent”, so the guest counts as the driver for this."
+  expect tab.texts(css("#finding-premium_rise .cause")) == [driven]
+  expect tab.texts(css("#finding-tow .cause")) == [
+    driven,
+    "This situation has “Guest's dent”, so this counts as caused by a driver's mistake.",
+  ]
   expect_standing(tab, situations: 16, terms: 22, is_ready: true)
 
   open_story(tab, "A guest crashes")
@@ -32,6 +39,7 @@ test "a guest who crashes pays the rise and the tow, or else whoever stands behi
   tab.click("Save and try it")
   paper = agreement_text(tab)
   expect paper.contains("18. {Choice.guest_unpaid_host.sentence}") and paper.ends_with("""
+    Ana lent the car to a guest. The guest was driving for the rise in the premium and the tow. A driver's mistake caused the tow. The guest won't pay.
     - Guest's dent, $900.00: Ana pays $900.00. (terms 11, 17 and 18)
     - Rise in the premium, $300.00: Ana pays $300.00. (terms 11, 15 and 18)
     - Tow, $200.00: Ana pays $200.00. (terms 9 and 18)
@@ -60,6 +68,7 @@ test "a guest's dent changes who was driving and not which terms apply, and thei
   pick_line(tab, 1, "Guest's fuel", "40")
   tab.click("Save and try it")
   expect shares_on(tab) == ["The guest $40.00"] + rise + ["Ana $200.00"]
+  expect tab.count(css(".cause")) == 0
 }
 
 test "a tow after a mistake isn't split under the term that leaves it out" {
@@ -74,6 +83,12 @@ test "a tow after a mistake isn't split under the term that leaves it out" {
   answer(tab, "repairs", "breakdown_by_miles")
   open_story(tab, "Diesel, and a tow")
   expect shares_on(tab) == ["Ana $640.00"] and tab.texts(css(".is-gap h2")) == ["Tow"]
+  expect tab.texts(css(".is-gap p")) == [
+    "This situation has “Draining the tank”, so this counts as caused by a driver's mistake.",
+    "Nobody has agreed to pay this.",
+    "That answer leaves out a driver's mistake. You can change the answer, or change this situation and name a line of your own in place of this one.",
+  ]
+  expect tab.texts(css(".is-gap a")) == ["Who pays when the car breaks down?"]
   expect_standing(tab, situations: 16, terms: 21, is_ready: false)
 
   open_story(tab, "Diesel, and a tow")
@@ -93,4 +108,24 @@ test "a tow after a mistake isn't split under the term that leaves it out" {
   add_term(tab, "the tow after a mistake", sentence, of_sentences: 10)
   expect shares_on(tab) == ["Ana $1,000.00", "Ana $385.00"]
   expect_standing(tab, situations: 16, terms: 22, is_ready: true)
+}
+
+test "a term that's added for that tow covers every tow, and isn't offered again once it has lost" {
+  set_time_limit(180s)
+  var form = ready_form()
+  form.put_story(story_with([:misfuel, :tow]))
+  tab = open_with(form, "/situations")
+  answer(tab, "repairs", "breakdown_by_miles")
+  open_story(tab, "Our story 1")
+  tab.click("Add a term for the tow after a breakdown")
+  expect tab.is_visible("It counts in every situation, whatever caused the breakdown.")
+  tab.click("Ben pays for the tow after a breakdown.")
+  tab.click("Add this term")
+  expect shares_on(tab) == ["Ana $100.00", "Ben $100.00"]
+
+  open_story(tab, "Stranded 90 miles from home")
+  tab.click("Use this one: {Choice.breakdown_by_miles.sentence}")
+  open_story(tab, "Our story 1")
+  expect tab.has_text(css(".is-gap"), "That answer leaves out a driver's mistake.")
+  expect tab.texts(css(".is-gap button")) == ["Reopen the choice"]
 }

@@ -18,6 +18,7 @@ header h2 { flex: none; max-width: 100%; margin: 0; overflow-wrap: anywhere }
 
 q { color: var(--foreground); font: 1.02rem / 1.4 var(--font-heading) }
 
+.cause { color: var(--muted-foreground); font-size: 0.9rem }
 .luck { font-weight: 600 }
 
 .offers { display: grid; grid-template-columns: repeat(auto-fit, minmax(min(15rem, 100%), 1fr)); gap: 0.75rem }

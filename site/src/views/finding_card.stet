@@ -1,10 +1,12 @@
 // One cost or duty in a situation: how it's settled, or what would settle it.
 import ../draft
 import ../rules/agreement { Source }
+import ../rules/causes { follows_a_guests_dent, mistake_behind }
 import ../rules/finding { Finding, Offer }
+import ../rules/items { Item }
 import ../rules/money { dollars }
 import ../rules/reading { Assignment, Need }
-import ../rules/stories { Story }
+import ../rules/stories { Line, Story }
 import ../rules/terms { Term }
 import ../rules/wording { sentence }
 import ./add_term { AddTermButton, TermControls }
@@ -13,7 +15,8 @@ import ./links { QuestionLink }
 import ./shares { Assigned }
 import ./status { Badge, status_of }
 
-pub view FindingCard(finding: Finding, from: Story?) {
+// `lines` are all of those in the situation.
+pub view FindingCard(finding: Finding, lines: [Line], from: Story?) {
   item = finding.line.item
   status = status_of(finding.verdict)
 
@@ -23,10 +26,15 @@ pub view FindingCard(finding: Finding, from: Story?) {
       if finding.bill is some(bill) { <span class="bill">{dollars(bill)}</span> }
       <span class="end"><Badge status={status}/></span>
     </header>
+    <Causes item={item} lines={lines}/>
     match finding.verdict {
       :settled(assignment) => <Settled finding={finding} assignment={assignment} from={from}/>
       :contradiction => <Contradiction finding={finding} from={from}/>
-      :gap if finding.standing().is_empty() => <Uncovered finding={finding} from={from}/>
+      :gap if finding.standing().is_empty() => <Uncovered
+        finding={finding}
+        lines={lines}
+        from={from}
+      />
       :gap => <Incomplete finding={finding} from={from}/>
     }
     if item is :custom(_) and finding.offers.first()?.term is :addition(addition) {
@@ -35,6 +43,19 @@ pub view FindingCard(finding: Finding, from: Story?) {
     if item is :custom(custom) { <CorrectLineButton line={custom}/> }
     <SetAside finding={finding} from={from}/>
   </article>
+}
+
+view Causes(item: Item, lines: [Line]) {
+  if follows_a_guests_dent(item, lines) {
+    <p class="cause">
+      "This situation has “{Item.guest_dent.label()}”, so the guest counts as the driver for this."
+    </p>
+  }
+  if mistake_behind(item, lines) is some(mistake) {
+    <p class="cause">
+      "This situation has “{mistake.label()}”, so this counts as caused by a driver's mistake."
+    </p>
+  }
 }
 
 view Settled(finding: Finding, assignment: Assignment, from: Story?) {
@@ -82,14 +103,16 @@ fn choose(finding: Finding, offer: Offer) {
   Window.focus("finding-{item.slug()}")
 }
 
-view Uncovered(finding: Finding, from: Story?) {
+view Uncovered(finding: Finding, lines: [Line], from: Story?) {
+  item = finding.line.item
+
   <p>
-    match finding.line.item.kind() {
+    match item.kind() {
       :cost => "Nobody has agreed to pay this."
       :income => "You haven't agreed who gets this."
       :duty => "Nobody has agreed to do this."
     }
-    if finding.line.item is :custom(_) { " No answer covers a line that you named." }
+    if item is :custom(_) { " No answer covers a line that you named." }
   </p>
   for question in finding.questions {
     <div class="quote">
@@ -102,7 +125,14 @@ view Uncovered(finding: Finding, from: Story?) {
       }
     </div>
   }
-  <div><AddTermButton item={finding.line.item}/></div>
+  if draft.form.terms.all.any(term => term.leaves_out(item, lines)) {
+    <p class="needed">
+      "That answer leaves out a driver's mistake. You can change the answer, or change this situation and name a line of your own in place of this one."
+    </p>
+  }
+
+  // If there's an added term already, it's been set aside, and adding it again would do nothing.
+  if finding.offers.is_empty() { <div><AddTermButton item={item}/></div> }
 }
 
 view Incomplete(finding: Finding, from: Story?) {

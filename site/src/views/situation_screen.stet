@@ -68,6 +68,7 @@ view Playthrough(stop: Stop) {
       for finding in @outcome.findings key finding.line.item {
         <FindingCard
           finding={finding}
+          lines={@situation.lines}
           from={if @situation.is_own { none } else { @situation.story }}
         />
       }
