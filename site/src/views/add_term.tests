@@ -1,0 +1,65 @@
+// Added terms that cover more than the line that they were added for.
+import test_tabs { BrowserTab, css, open_tab }
+import ../helpers { open_story, open_with }
+import ../rules/choices { Choice }
+import ../rules/form { ready_form }
+import ./custom_cases { add_term, answer, expect_standing, open_file, shares_on }
+
+with test_tabs
+
+fn split_equally(tab: BrowserTab, name: Str, of_sentences: Int) {
+  add_term(tab, name, "We split the cost of {name} equally.", of_sentences: of_sentences)
+}
+
+fn expect_the_diesel_split(tab: BrowserTab) {
+  expect_standing(tab, situations: 15, terms: 23, is_ready: true)
+  open_story(tab, "Diesel in the gas tank")
+  expect shares_on(tab) == ["Ana $160.03", "Ben $160.03", "Cleo $160.02", "Dev $160.02"]
+}
+
+test "an added term for the repair after a breakdown counts for the wrong fuel" {
+  set_time_limit(180s)
+  tab = open_with(ready_form(), "/questions?topic=repairs")
+  tab.click("Clear the answer to: Who pays when the car breaks down?")
+  open_story(tab, "Stranded 90 miles from home")
+  split_equally(tab, "the repair after a breakdown", of_sentences: 10)
+  split_equally(tab, "the tow after a breakdown", of_sentences: 10)
+  expect_standing(tab, situations: 15, terms: 22, is_ready: false)
+
+  open_story(tab, "Diesel in the gas tank")
+  added = "We split the cost of the repair after a breakdown equally."
+  expect tab.texts(css(".is-contradiction .offer q")) == [Choice.damage_driver.sentence, added]
+  tab.click("Use this one: {added}")
+  expect_the_diesel_split(tab)
+  tab.reload()
+  expect_the_diesel_split(tab)
+
+  tab.click("Share")
+  tab.click("Copy a link")
+  tab.click("Save a file")
+  (_, some(code)) = (tab.copied() else "").cut_text("/shared#") else panic("a link was copied")
+  by_link = open_tab("/shared#{code}", browser: "phone")
+  by_link.click("Open it")
+  expect_the_diesel_split(by_link)
+
+  by_file = open_tab("/", browser: "laptop")
+  open_file(by_file, tab.downloads()[0].text())
+  expect_the_diesel_split(by_file)
+}
+
+test "an added term for the insurance premium counts for a rise in it" {
+  set_time_limit(180s)
+  tab = open_with(ready_form(), "/questions?topic=ownership")
+  tab.click("Clear the answer to: Who pays for insurance and registration?")
+  open_story(tab, "The yearly bills arrive")
+  split_equally(tab, "the insurance premium", of_sentences: 7)
+  split_equally(tab, "the registration fee", of_sentences: 7)
+  expect_standing(tab, situations: 15, terms: 22, is_ready: true)
+  open_story(tab, "A crash at the stop sign")
+  expect tab.texts(css("#finding-premium_rise li:not(.sum)"))
+    == ["Ana $79.19", "Ben $79.19", "Cleo $79.19", "Dev $79.18"]
+
+  answer(tab, "damage", "damage_driver_all")
+  open_story(tab, "A crash at the stop sign")
+  expect tab.texts(css(".is-contradiction h2")) == ["Rise in the premium"]
+}
