@@ -44,6 +44,11 @@ pub fn meaning_of(text: Str, neighbors: Neighbors) -> Meaning {
     from = to
   }
 
+  // Whatever names a cost takes in its parts. A premium that has risen is still the premium, and
+  // the wrong fuel is a breakdown that a driver's mistake caused.
+  if meaning.items.has(:insurance) { meaning.items.push(:premium_rise) }
+  if meaning.items.has(:breakdown) and not meaning.excepts_mistakes { meaning.items.push(:misfuel) }
+
   if meaning.includes_guests {
     meaning.items += meaning.items.filter_map(it => for_a_guest(it))
   }
@@ -119,7 +124,7 @@ fn items_named_by(phrase: Str) -> List<Item>? {
   match phrase {
     "the insurance premium" => [:insurance]
     "the registration fee" => [:registration]
-    "including any rise in it" | "any rise in the premium" => [:premium_rise]
+    "any rise in the premium" => [:premium_rise]
     "a rise in the premium after a crash" => [:premium_rise]
     "the fuel that they use" | "all fuel" | "the fuel for an owner's trip" => [:fuel]
     "any ticket" | "an owner's ticket" => [:ticket]
@@ -131,8 +136,7 @@ fn items_named_by(phrase: Str) -> List<Item>? {
     "damage that nobody can explain" => [:scratch]
     "a lost key" => [:lost_key]
 
-    // The wrong fuel is both a breakdown that a driver's mistake caused, and uninsured damage.
-    "even if a driver's mistake caused it" | "whatever the cause" => [:misfuel]
+    // Besides being a breakdown, the wrong fuel is uninsured damage.
     "to repair damage" | "a repair after an owner uses the wrong fuel" => [:misfuel]
     "the repair or deductible for damage" => [:misfuel, :deductible]
     "the deductible if it's insured" | "the deductible after an owner's crash" => [:deductible]
@@ -148,8 +152,7 @@ fn items_named_by(phrase: Str) -> List<Item>? {
     "buy out an owner who leaves" | "buying out an owner who leaves" => [:buyout]
     "if we sell the car" | "the money from selling the car" => [:sale]
 
-    // A premium that has risen is still the premium.
-    "the insurance premium and registration fee" => [:insurance, :premium_rise, :registration]
+    "the insurance premium and registration fee" => [:insurance, :registration]
     "every cost that we split" => form_items + sample_items
 
     "renews the insurance and registration" => [:renewal]
@@ -177,7 +180,8 @@ fn adds_nothing(phrase: Str) -> Bool {
   match phrase {
     "and" | "it" | "or pays" | "pays" | "pays for" | "is responsible for" | "the cost of" => true
     "on time" | "that they get" | "that they cause" | "when it was damaged" => true
-    "we split the rest" => true
+    "we split the rest" | "including any rise in it" => true
+    "even if a driver's mistake caused it" | "whatever the cause" => true
     "when an owner moves away" | "from the day they move" | "until they are bought out" => true
     "but is left out of the other costs that we split" | "only owners may drive" => true
     "any owner may lend the car to a licensed insured guest" => true

@@ -85,6 +85,18 @@ pub fn Term.party_for(self, item: Item) -> Party? {
   }
 }
 
+// Whoever a term gives a cost to gets its parts too, be it an answer or an added term. A rise is
+// part of the premium, and the wrong fuel is a breakdown that a driver's mistake caused.
+pub proof fn a_term_covers_the_parts(term: Term) {
+  claim if term.speaks_to(:insurance) {
+    term.party_for(:premium_rise) == term.party_for(:insurance)
+  }
+
+  claim if term.speaks_to(:breakdown) and not term.excepts_mistakes() {
+    term.party_for(:misfuel) == term.party_for(:breakdown)
+  }
+}
+
 pub fn Term.question(self) -> Question? {
   if self is :answer(answer) { answer.choice.question } else { none }
 }
