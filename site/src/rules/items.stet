@@ -110,6 +110,15 @@ pub fn Item.slug(self) -> Text {
   if self is :custom(custom) { "{custom.kind.name}-{codec.hex(custom.name)}" } else { @name }
 }
 
+// The larger cost that this one is a part of, so that a term for that is a term for this.
+pub fn Item.whole(self) -> Item? {
+  match self {
+    :premium_rise => Item.insurance
+    :misfuel => Item.breakdown
+    else => none
+  }
+}
+
 // These are owed even if the car never moves.
 pub fn Item.is_standing_cost(self) -> Bool { self is :insurance | :premium_rise | :registration }
 

@@ -100,6 +100,16 @@ test "a file whose names or terms overlap opens with everything in it" {
   expect to_file(from_file(file) else panic("it should open")) == file
 }
 
+test "it's a draft again where an added term now counts, or an answer no longer does" {
+  form = from_file(overlaps_file) else panic("it should open")
+  expect draw_up(form, run(form)).unsettled == [
+    "Diesel in the gas tank. Draining the tank, $640.10: our terms disagree.",
+    "A crash at the stop sign. Rise in the premium, $316.75: our terms disagree.",
+    "Our story 1. Draining the tank, $100.00: our terms disagree.",
+    "Our story 1. Tow, $100.00: no term settles this.",
+  ]
+}
+
 test "our stories come back from a file, unless it breaks a rule about them" {
   var form = with_sample_items(form_with([]))
   form.put_story(story_with([:tow], number: 2))

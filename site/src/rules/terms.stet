@@ -16,6 +16,8 @@ pub data Answer { choice: Choice, keeper: Seat? = none }
 // A term for a single cost or duty, which fills a gap between the answers.
 pub data Addition { item: Item, party: Party } where party.suits(item)
 
+fn Addition.covers(self, item: Item) -> Bool { item == @item or item.whole() == @item }
+
 // The terms to offer for a gap.
 pub fn additions_for(item: Item, neighbors: Neighbors) -> List<Addition> {
   circle: Circle = match item {
@@ -49,11 +51,18 @@ pub Term is Json
 pub fn Term.speaks_to(self, item: Item) -> Bool {
   // Only its own added term speaks to a line that the neighbors named, and that speaks to no other.
   claim if item is :custom(_) { result == (self is :addition(added) and added.item == item) }
-  claim if self is :addition(added) { result == (added.item == item) }
+  claim if self is :addition(added) and added.item is :custom(_) { result == (added.item == item) }
+
+  // Any other added term speaks to its own item and the parts of that, and to nothing else.
+  claim if self is :addition(added) {
+    result
+      == (added.item == item
+        or (added.item, item) is (:insurance, :premium_rise) | (:breakdown, :misfuel))
+  }
 
   match self {
     :answer(answer) => covers(answer.choice, item)
-    :addition(addition) => addition.item == item
+    :addition(addition) => addition.covers(item)
     :writing(_) => false
   }
 }
@@ -80,7 +89,7 @@ pub fn Term.party_for(self, item: Item) -> Party? {
     } else {
       answer.choice.party()
     }
-    :addition(addition) if addition.item == item => addition.party
+    :addition(addition) if addition.covers(item) => addition.party
     else => none
   }
 }

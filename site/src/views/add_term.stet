@@ -46,9 +46,11 @@ pub view TermControls(addition: Addition) {
 
 // Where a term for the item counts that the neighbors might not expect.
 table reach_of(item: Item) -> Str? {
-  :custom(_)         => "It serves every situation that has this line."
-  :tow or :breakdown => "It counts in every situation, whatever caused the breakdown."
-  else               => none
+  :custom(_) => "It serves every situation that has this line."
+  :insurance => "It counts for any rise in the premium too."
+  :breakdown => "It counts in every situation, whatever caused the breakdown, even the wrong fuel."
+  :tow       => "It counts in every situation, whatever caused the breakdown."
+  else       => none
 }
 
 view AddTermDialog(item: Item, given: Addition? = none, on.close) {

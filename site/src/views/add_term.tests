@@ -52,6 +52,9 @@ test "an added term for the insurance premium counts for a rise in it" {
   tab = open_with(ready_form(), "/questions?topic=ownership")
   tab.click("Clear the answer to: Who pays for insurance and registration?")
   open_story(tab, "The yearly bills arrive")
+  tab.click("Add a term for the insurance premium")
+  expect tab.is_visible("It counts for any rise in the premium too.")
+  tab.click("Cancel")
   split_equally(tab, "the insurance premium", of_sentences: 7)
   split_equally(tab, "the registration fee", of_sentences: 7)
   expect_standing(tab, situations: 15, terms: 22, is_ready: true)
