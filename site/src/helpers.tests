@@ -3,8 +3,8 @@ import test_tabs { BrowserTab, css, open_tab }
 import ./rules/form { Form }
 
 // Opens the page with a form already saved in the browser.
-pub fn open_with(form: Form, address: Str) -> BrowserTab {
-  tab = open_tab(address)
+pub fn open_with(form: Form, address: Str, browser: Str = "tab") -> BrowserTab {
+  tab = open_tab(address, browser: browser)
   tab.store(:unsent, "shared-car", json.encode(form))
   tab.reload()
   tab
