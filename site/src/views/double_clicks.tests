@@ -100,7 +100,7 @@ test "a double click on any button does just what one click does" {
     "/situations/change/1",
   )
   labels = buttons_on(open_with(with_several_of_everything(), address))
-  expect labels.size >= 3
+  expect labels.any(label => label != "Share")
   expect labels.filter(
     label => left_by(address, label, (tab, button) => tab.double_click(button), "twice")
       != left_by(address, label, (tab, button) => tab.click(button), "once")

@@ -75,7 +75,8 @@ view Contradiction(finding: Finding, from: Story?) {
     </p>
   }
   <div class="offers">
-    for i, offer in finding.standing() key i {
+    // A choice may bring up another cast's, which mustn't get the rest of a double click.
+    for i, offer in finding.standing() key (i, finding.standing().size) {
       <div class="offer">
         <Quote term={offer.term} from={from}/>
         match offer.reading {

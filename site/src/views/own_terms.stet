@@ -34,7 +34,9 @@ pub view OwnTerms(topic: Topic) {
     <h2>"Anything else?"</h2>
     if not @own.is_empty() {
       <ul class="list" tabindex="-1">
-        for clause in @own { <OwnTerm clause={clause}/> }
+        // By its number alone, the next term would inherit the button, and the rest of a double
+        // click.
+        for clause in @own key (clause.number, clause.source) { <OwnTerm clause={clause}/> }
       </ul>
     }
     <form on.submit={add()}>

@@ -108,7 +108,10 @@ view Editor(original: CustomStory?) {
       <div id={id_of(:lines)} class="rows" role="group" aria-label="Costs and duties" tabindex="-1">
         <h2>"Costs and duties"</h2>
         <Advice field={:lines} refusal={@refusal}/>
-        for position, row in @sketch.rows key position {
+
+        // The rows are drawn afresh when one goes, or the next would inherit its button, and the
+        // rest of a double click.
+        for position, row in @sketch.rows key (position, @sketch.rows.size) {
           <RowFields
             row={row}
             position={position}
