@@ -46,3 +46,16 @@ pub fn correct_line(tab: BrowserTab, was: Str, name: Str, kind: Str = "") {
   if not kind.is_empty() { tab.type("Kind", kind) }
   tab.click("Save the correction")
 }
+
+pub fn begin_three_lines(tab: BrowserTab) {
+  begin_story(tab, "Parking")
+  for i, (name, bill) in [("the permit", "180"), ("the visitor pass", "25"), ("the garage", "90")] {
+    name_line(tab, i + 1, name, "A cost of having the car", bill)
+  }
+}
+
+pub fn lines_on(tab: BrowserTab) -> List<Text> {
+  List
+    .filled_by(tab.count(css(".card.line")), i => i + 1)
+    .map(number => "{tab.value("Name of line {number}")} {tab.value("Bill for line {number}")}")
+}

@@ -1,6 +1,6 @@
 // What a double click leaves on the form, and in a situation that's being made.
 import test_tabs { BrowserTab, css, role, wait }
-import ../helpers { begin_story, name_line, open_with }
+import ../helpers { begin_three_lines, lines_on, open_with }
 import ../rules/custom { story_with }
 import ../rules/form { Form, adding, ready_form }
 import ../rules/items { permit, tolls }
@@ -8,19 +8,6 @@ import ../rules/stories { cast }
 import ../rules/terms { Writing, answer }
 
 with test_tabs
-
-pub fn begin_three_lines(tab: BrowserTab) {
-  begin_story(tab, "Parking")
-  for i, (name, bill) in [("the permit", "180"), ("the visitor pass", "25"), ("the garage", "90")] {
-    name_line(tab, i + 1, name, "A cost of having the car", bill)
-  }
-}
-
-pub fn lines_on(tab: BrowserTab) -> List<Text> {
-  List
-    .filled_by(tab.count(css(".card.line")), i => i + 1)
-    .map(number => "{tab.value("Name of line {number}")} {tab.value("Bill for line {number}")}")
-}
 
 test "a double click removes one line" {
   set_time_limit(120s)
