@@ -39,7 +39,7 @@ pub view Frame(children: view()) {
           aria-label="Undo"
           data-tip="Undo"
           disabled={not draft.can_undo}
-          on.click={draft.step_back()}
+          on.click={retrace(:undo)}
         >
           <Icon name={icons.undo_2}/>
         </button>
@@ -48,7 +48,7 @@ pub view Frame(children: view()) {
           aria-label="Redo"
           data-tip="Redo"
           disabled={not draft.can_redo}
-          on.click={draft.step_forward()}
+          on.click={retrace(:redo)}
         >
           <Icon name={icons.redo_2}/>
         </button>
@@ -75,6 +75,36 @@ pub view Frame(children: view()) {
     <toasts.ToastList/>
     <tooltips.Tooltips/>
   </div>
+}
+
+table Retracing | label: Str | opposite: Str {
+  undo          | "Undo"     | "Redo"
+  redo          | "Redo"     | "Undo"
+}
+
+// The screens for making and changing a situation hide the rest of the form, so a step there needs
+// a notice. Only the latest shows, since a pile of them would cover the fields.
+action retrace(way: Retracing) {
+  restart if running
+
+  before = copy draft.form
+  if way == :undo { draft.step_back() } else { draft.step_forward() }
+  is_this_one_changed = match router.segments() {
+    ["situations", "new"] => false
+    ["situations", "change", typed] => {
+      number = typed.to_int() else return
+      draft.form.story_numbered(number) != before.story_numbered(number)
+    }
+    else => return
+  }
+
+  notice = if is_this_one_changed {
+    "{way.label} changed the form, including this situation. {way.opposite} brings back what was here."
+  } else {
+    "{way.label} changed the form, and not what you're typing here."
+  }
+
+  _ = await toasts.show_with_button(notice, "OK")
 }
 
 view StepLink(to: Href, section: Str, icon: Drawing, children: view()) {
