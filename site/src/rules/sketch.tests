@@ -1,7 +1,8 @@
 import ./correction { correcting }
 import ./custom { story_with }
 import ./form { adding, form_with, with_sample_items }
-import ./items { Party, sample_items, tolls, washing }
+import ./items { Party, permit, sample_items, tolls, washing }
+import ./sharing { from_file, overlaps_file }
 
 fn new_row(name: Str, kind: CustomKind? = :car_cost, bill: Str = "5") -> Row {
   Row { pick: :new, name, kind, bill }
@@ -170,4 +171,60 @@ test "a correction is either refused with a reason, or made" (typed: Text, party
       expect form.can_correct(correction)
     }
   }
+}
+
+// Ways to write a name that a reader would take for the same one.
+fn spellings_of(name: Str) -> List<Text> {
+  words = name.lower_ascii().split(' ').list().map(word => Text(word))
+  bare = (if words[0] is "the" | "a" | "an" { words[1..] } else { words[..] }).join(" ")
+  ["", "the ", "a ", "an ", "The\u{A0}", "AN  \u{200E}", "the a "].flat_map(
+    article => ["'", "’", "‘", "ʼ", "′", "`", "´", "＇"].map(
+      mark => "{article}{bare.replace("'", mark)}"
+    )
+  )
+}
+
+test "no spelling of a name that's in use can be a new line's, or a correction of another" {
+  set_time_limit(120s)
+  form = with_sample_items(form_with([]))
+  item = each(form_items + sample_items)
+  other = if item == permit { tolls } else { permit }
+  for name in Set.of(spellings_of(item.label()) + spellings_of(item.phrase())) {
+    expect (name, refusal_of(with_rows([new_row(name)]))?.field) == (name, :name(0))
+    expect (name, refusal_to_correct(other, name, :car_cost, form)?.field) == (name, :new_name)
+
+    // A line of ours can be corrected to any spelling of its own name.
+    if item is :custom(custom) {
+      expect refusal_to_correct(item, name, custom.kind, form) is none
+    }
+  }
+}
+
+test "nor can two new lines in one story be spellings of one name" {
+  for name in spellings_of("Ben's wax") {
+    expect (name, refusal_of(with_rows([new_row("the Ben’s wax"), new_row(name)]))?.field)
+      == (name, :name(1))
+  }
+}
+
+test "only a whole word at the start is an article" {
+  for name in ["theft", "the towing", "atow", "then tow", "tow a", "the", "a", "guests fuel"] {
+    expect (name, refusal_of(with_rows([new_row("an"), new_row(name)]))) == (name, none)
+  }
+}
+
+test "names that we already have can be picked together and corrected, however alike they are" {
+  form = from_file(overlaps_file) else panic("it should open")
+  story = form.custom_stories[1]
+  expect sketch_of(story).finish(form) == story
+  expect with_rows(sketch_of(story).rows.reversed()).finish(form).lines == story.lines.reversed()
+  for item in custom_items(form.custom_stories) {
+    for name in [Text(item.label()), item.heading(), "wax"] {
+      expect form.can_correct(correction_for(as_named(item), name, :trip_cost, form))
+    }
+  }
+
+  // They can't be given another name that's in use, or be brought back once they've gone.
+  expect refusal_to_correct(story.lines[0].item, "a permit", :car_cost, form)?.field == :new_name
+  expect refusal_of(with_rows([listed_row(story.lines[2].item)]))?.field == :pick(0)
 }
