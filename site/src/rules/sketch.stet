@@ -9,7 +9,7 @@ import ./custom {
 import ./form { Form }
 import ./items { CustomItem, CustomKind, Item, Kind, form_items, max_item_name_length }
 import ./money { Amount, amount_advice }
-import ./names { looks_blank, name_key }
+import ./names { line_key, looks_blank, name_key }
 import ./stories { Line }
 import ./typed { read_dollars }
 import ./wording { sentence }
@@ -114,10 +114,16 @@ pub fn Sketch.finish(self, form: Form, has_decimal_comma: Bool = false) -> Custo
   for position, row in @rows {
     item = row.item(position) else continue
 
-    // A line that was picked from the list is checked too, since the form may have changed since.
+    // A line that's on the list can be used whatever its name. One that has left the list since it
+    // was picked is new again.
     field: Field = if row.pick == :new { :name(position) } else { :pick(position) }
-    others = custom_items(form.custom_stories).filter(other => row.pick != :listed(other))
-    check_is_free(item, field, others + lines.map(line => line.item))
+    (named, earlier) = (custom_items(form.custom_stories), lines.map(line => line.item))
+    if row.pick == :new or (item is :custom(_) and not named.has(item)) {
+      check_is_free(item, field, named + earlier)
+    } else if earlier.has(item) {
+      fail already_used(item, field)
+    }
+
     lines.push(Line { item, figure: row.figure(position, has_decimal_comma) })
   }
 
@@ -172,14 +178,18 @@ fn Row.figure(self, position: Int, has_decimal_comma: Bool) -> Amount {
 }
 
 fn check_is_free(item: Item, field: Field, others: [Item]) {
-  if item is :custom(custom) and is_the_forms(custom.name) {
-    fail Refusal { field, advice: "The form already uses “{custom.name}” for a cost or duty." }
+  if is_the_forms(item.label()) {
+    fail Refusal { field, advice: "The form already uses “{item.label()}” for a cost or duty." }
   }
 
-  wanted = name_key(item.label())
-  if others.first_where(other => name_key(other.label()) == wanted) is some(namesake) {
-    fail Refusal { field, advice: "You already use “{namesake.label()}” for a cost or duty." }
+  wanted = line_key(item.label())
+  if others.first_where(other => line_key(other.label()) == wanted) is some(namesake) {
+    fail already_used(namesake, field)
   }
+}
+
+fn already_used(item: Item, field: Field) -> Refusal {
+  Refusal { field, advice: "You already use “{item.label()}” for a cost or duty." }
 }
 
 // Makes the correction, or fails with the first thing that's wrong.
@@ -187,8 +197,13 @@ pub fn correction_for(was: CustomItem, name: Str, kind: CustomKind, form: Form) 
   require kinds_like(was.kind).has(kind)
 
   correction = Correction { was, now: CustomItem { name: name_in(name, :new_name), kind } }
-  others = custom_items(form.custom_stories).filter(other => other != :custom(was))
-  check_is_free(:custom(correction.now), :new_name, others)
+
+  // A line can always keep the name that it has, in any capitals.
+  if name_key(correction.now.name) != name_key(was.name) {
+    others = custom_items(form.custom_stories).filter(other => other != :custom(was))
+    check_is_free(:custom(correction.now), :new_name, others)
+  }
+
   if form.terms.all.first_where(term => not correction.fits(term)) is some(term) {
     fail Refusal {
       field: :new_kind,
