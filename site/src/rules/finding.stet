@@ -6,10 +6,11 @@ import ./money { Amount }
 import ./questions { Question }
 import ./reading {
   Assignment, Case, Reading, agreement_is_no_luck, differ_only_in_guesses,
-  corrections_change_no_reading, is_corrected_case, rulings_change_no_reading,
+  corrections_change_no_reading, corrections_keep_the_forms_line, is_corrected_case,
+  rulings_change_no_reading,
 }
 import ./stories { Line }
-import ./terms { Ruling, Term }
+import ./terms { Ruling, Term, Terms }
 
 part lemmas/verdicts
 
@@ -293,7 +294,21 @@ pub proof fn the_chosen_term_applies(case: Case, ruling: Ruling) {
   }
 
   if examine(case) returns finding {
-    prove finding.offers.map(offer => offer.term).has(ruling.winner)
+    if is_excepted(case, ruling.winner) {
+      // The only other term that could settle it is the one that lost, so it's a gap.
+      prove ruling.loser != ruling.winner
+      prove every term in case.form.terms.all {
+        not term.speaks_to(ruling.item) or term == ruling.winner or term == ruling.loser
+      } by {
+        rivals_are_one(case.form.terms, term, ruling.winner)
+        rivals_are_one(case.form.terms, term, ruling.loser)
+        rivals_are_one(case.form.terms, ruling.winner, ruling.loser)
+      }
+
+      prove not finding.is_settled()
+    } else {
+      prove finding.offers.map(offer => offer.term).has(ruling.winner)
+    }
   }
 }
 

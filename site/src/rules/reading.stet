@@ -6,7 +6,7 @@ import ./items { Basis, Circle, Item, Party, Seat, driver_first_dollars }
 import ./money { Amount, Split, divide }
 import ./neighbors { Neighbor }
 import ./questions { Question }
-import ./stories { Line, Situation }
+import ./stories { Line, Situation, items_in }
 
 part dues
 part lemmas/dues
@@ -79,7 +79,11 @@ fn Case.is_at_market_price(self) -> Bool {
   @line.item == :buyout and @form.terms.choice_for(:price) == :price_market
 }
 
-fn Case.is_driver_a_guest(self) -> Bool { guest_was_driving(@line.item, @situation.lines) }
+fn Case.is_driver_a_guest(self) -> Bool {
+  claim result == @is_a_guests_bill()
+
+  guest_was_driving(@line.item, @situation.lines)
+}
 
 fn Case.is_left_unpaid(self, party: Party) -> Bool {
   @situation.story.guest_refuses() and @is_driver_a_guest() and party is :driver | :driver_first
@@ -406,6 +410,8 @@ pub proof fn corrections_change_no_reading(
   }
 
   prove after.line.item.kind() == before.line.item.kind()
+
+  corrections_keep_the_forms_line(before, after, correction, :guest_dent)
 
   alike_cases_read_alike(before, after, party)
 }

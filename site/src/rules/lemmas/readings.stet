@@ -12,6 +12,23 @@ proof fn corrections_change_no_answer(
   claim after.terms.choice_for(question) == before.terms.choice_for(question)
 }
 
+pub proof fn corrections_keep_the_forms_line(
+  before: Case,
+  after: Case,
+  correction: Correction,
+  item: Item,
+) {
+  require is_corrected_case(before, after, correction) and item is not :custom(_)
+
+  claim after.has_line(item) == before.has_line(item)
+
+  (was, now) = (before.situation.lines, after.situation.lines)
+  prove was.map(line => line.item) == items_in(before.situation.story)
+  prove now.map(line => line.item) == items_in(after.situation.story)
+  prove now.size == was.size
+  prove every i in 0..was.size { (now[i].item == item) == (was[i].item == item) }
+}
+
 // Whether the cases have in common all that a reading goes by.
 spec fn are_alike(case: Case, other: Case) -> Bool {
   (item, other_item) = (case.line.item, other.line.item)
@@ -35,6 +52,8 @@ proof fn alike_cases_read_alike(case: Case, other: Case, party: Party) {
 
   claim if case.read(party) returns here and other.read(party) returns there { here == there }
 
+  prove case.is_left_unpaid(party) == other.is_left_unpaid(party)
+  prove case.uses_usual_circle(party) == other.uses_usual_circle(party)
   prove case.relies_on(party) == other.relies_on(party)
 
   filter_same(
