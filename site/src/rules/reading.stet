@@ -6,7 +6,7 @@ import ./items { Basis, Circle, Item, Party, Seat, driver_first_dollars }
 import ./money { Amount, Split, divide }
 import ./neighbors { Neighbor }
 import ./questions { Question }
-import ./stories { Line, Situation, items_in }
+import ./stories { Line, Situation }
 
 part dues
 part lemmas/dues
