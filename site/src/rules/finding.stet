@@ -55,8 +55,9 @@ pub fn offers_for(case: Case) -> List<Offer> {
   }
 
   case.form.terms.all.filter_map(term => {
+    party = try term.party_for(case.line.item)
     if term.leaves_out(case.line.item, case.situation.lines) { return none }
-    offer_of(case, term, try term.party_for(case.line.item))
+    offer_of(case, term, party)
   })
 }
 
