@@ -9,7 +9,7 @@ import ./finding { examine }
 import ./form { Form, form_with, with_sample_items }
 import ./glossary { Meaning, Subject, every_term, meaning_of }
 import ./guesses { drawn_form, drawn_situation, one_of }
-import ./items { Basis, Circle, Item, form_items, impound_fee, payout, sample_items }
+import ./items { Basis, Circle, Item, form_items, payout, sample_items }
 import ./neighbors { Neighbor }
 import ./questions { Question }
 import ./reading { Case }
@@ -80,12 +80,13 @@ fn Sheet.bill(self) -> Int {
   rounded(@line.figure.units, weights)[leaver]
 }
 
-const guests_costs: [Item] = [:guest_fuel, :guest_ticket, :guest_mess, :guest_dent, impound_fee]
+const guests_costs: [Item] = [:guest_fuel, :guest_ticket, :guest_mess, :guest_dent]
 
 // One of the neighbors' own stories can have both an owner's trip and a guest's.
 pub fn was_a_guest_driving(item: Item, situation: Situation) -> Bool {
   match situation.story {
     :custom(ours) => guests_costs.has(item)
+      or (item is :custom(named) and named.kind == :guest_cost)
       or (ours.has(:guest_dent) and item is :premium_rise | :tow | :breakdown)
     story => story is :guest_weekend | :guest_wont_pay | :dent_after_move
   }
