@@ -59,6 +59,14 @@ pub fn with_sample_items(take start: Form) -> Form {
   form
 }
 
+// The ready form with tolls in two situations, and no term for them yet.
+pub fn with_two_bridges(line: Item = tolls) -> Form {
+  var form = ready_form()
+  form.put_story(story_with([line], bill: 23.50))
+  form.put_story(story_with([permit, line], bill: 310, number: 2))
+  form
+}
+
 // Six neighbors, and as many situations of their own as there can be. Each line has a name and a
 // term to itself, and every name, title and story is one word of this letter, as long as it can be.
 pub fn fullest_form(letter: Str) -> Form {

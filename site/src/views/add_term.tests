@@ -1,9 +1,10 @@
 // Added terms that cover more than the line that they were added for.
 import test_tabs { BrowserTab, css, open_tab }
-import ../helpers { open_story, open_with }
+import ../helpers {
+  add_term, expect_standing, open_story, open_with, pick_answer, reopened_every_way, shares_on,
+}
 import ../rules/choices { Choice }
 import ../rules/form { ready_form }
-import ./custom_cases { add_term, answer, expect_standing, open_file, shares_on }
 
 with test_tabs
 
@@ -31,20 +32,7 @@ test "an added term for the repair after a breakdown counts for the wrong fuel" 
   expect tab.texts(css(".is-contradiction .offer q")) == [Choice.damage_driver.sentence, added]
   tab.click("Use this one: {added}")
   expect_the_diesel_split(tab)
-  tab.reload()
-  expect_the_diesel_split(tab)
-
-  tab.click("Share")
-  tab.click("Copy a link")
-  tab.click("Save a file")
-  (_, some(code)) = (tab.copied() else "").cut_text("/shared#") else panic("a link was copied")
-  by_link = open_tab("/shared#{code}", browser: "phone")
-  by_link.click("Open it")
-  expect_the_diesel_split(by_link)
-
-  by_file = open_tab("/", browser: "laptop")
-  open_file(by_file, tab.downloads()[0].text())
-  expect_the_diesel_split(by_file)
+  for opened in reopened_every_way(tab) { expect_the_diesel_split(opened) }
 }
 
 test "an added term for the insurance premium counts for a rise in it" {
@@ -62,7 +50,7 @@ test "an added term for the insurance premium counts for a rise in it" {
   expect tab.texts(css("#finding-premium_rise li:not(.sum)"))
     == ["Ana $79.19", "Ben $79.19", "Cleo $79.19", "Dev $79.18"]
 
-  answer(tab, "damage", "damage_driver_all")
+  pick_answer(tab, :damage_driver_all)
   open_story(tab, "A crash at the stop sign")
   expect tab.texts(css(".is-contradiction h2")) == ["Rise in the premium"]
 }

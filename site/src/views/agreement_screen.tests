@@ -1,5 +1,5 @@
 import test_tabs { BrowserTab, css, open_tab, role }
-import ../helpers { open_with, saved_form }
+import ../helpers { open_file, open_with, saved_form }
 import ../rules/choices { Choice }
 import ../rules/example { example_form }
 import ../rules/form { as_their_own, ready_form }
@@ -93,9 +93,7 @@ test "nobody signs without saying who owns the car, even in a file that was once
   for choice in [Choice.shares_by_money, :guests_welcome] { form.withdraw(answer(choice)) }
 
   tab = open_tab("/")
-  tab.add_file("saved.json", "application/json", silent_file.bytes)
-  tab.click("Share")
-  tab.type(css("input[type=file]"), "saved.json")
+  open_file(tab, silent_file)
   expect saved_form(tab) == form
   tab.click("Agreement")
   expect_waiting_for(tab, ["How do you own the car?", "May guests drive?"])

@@ -1,10 +1,12 @@
 // Situations in which one line says what caused another, with figures that were worked out by hand.
 import test_tabs { BrowserTab, css }
-import ../helpers { begin_story, name_line, open_story, open_with, pick_line }
+import ../helpers {
+  add_term, agreement_text, begin_story, expect_standing, name_line, open_story, open_with,
+  pick_answer, pick_line, shares_on,
+}
 import ../rules/choices { Choice }
 import ../rules/custom { story_with }
 import ../rules/form { ready_form }
-import ./custom_cases { add_term, agreement_text, answer, expect_standing, shares_on }
 
 with test_tabs
 
@@ -20,7 +22,7 @@ fn add_a_guests_crash(tab: BrowserTab) {
 test "a guest who crashes pays the rise and the tow, or else whoever stands behind them does" {
   set_time_limit(180s)
   tab = open_with(ready_form(), "/situations")
-  answer(tab, "damage", "damage_driver_all")
+  pick_answer(tab, :damage_driver_all)
   open_story(tab, "A crash at the stop sign")
   tab.click("Use this one: {Choice.damage_driver_all.sentence}")
   add_a_guests_crash(tab)
@@ -46,7 +48,7 @@ test "a guest who crashes pays the rise and the tow, or else whoever stands behi
 
     """)
 
-  answer(tab, "guests", "guest_unpaid_equally")
+  pick_answer(tab, :guest_unpaid_equally)
   open_story(tab, "A guest crashes")
   expect shares_on(tab) == ["$225.00", "$75.00", "$50.00"].flat_map(
     share => ["Ana", "Ben", "Cleo", "Dev"].map(name => "{name} {share}")
@@ -80,7 +82,7 @@ test "a tow after a mistake isn't split under the term that leaves it out" {
   tab.click("Save and try it")
   expect shares_on(tab) == ["Ana $640.00", "Ana $385.00"]
 
-  answer(tab, "repairs", "breakdown_by_miles")
+  pick_answer(tab, :breakdown_by_miles)
   open_story(tab, "Diesel, and a tow")
   expect shares_on(tab) == ["Ana $640.00"] and tab.texts(css(".is-gap h2")) == ["Tow"]
   expect tab.texts(css(".is-gap p")) == [
@@ -115,7 +117,7 @@ test "a term that's added for that tow covers every tow, and isn't offered again
   var form = ready_form()
   form.put_story(story_with([:misfuel, :tow]))
   tab = open_with(form, "/situations")
-  answer(tab, "repairs", "breakdown_by_miles")
+  pick_answer(tab, :breakdown_by_miles)
   open_story(tab, "Our story 1")
   tab.click("Add a term for the tow after a breakdown")
   expect tab.is_visible("It counts in every situation, whatever caused the breakdown.")

@@ -1,15 +1,12 @@
 import test_tabs { BrowserTab, css, open_tab }
 import ../helpers { begin_story, correct_line, open_story, open_with, pick_line, saved_form }
-import ../rules/custom { story_with }
-import ../rules/form { Form, adding, fullest_form, ready_form, with_sample_items }
+import ../rules/form { Form, adding, fullest_form, ready_form, with_sample_items, with_two_bridges }
 import ../rules/items { permit, sample_items, tolls }
 
 with test_tabs
 
-fn with_two_bridges(line: Item = tolls) -> Form {
-  var form = ready_form()
-  form.put_story(story_with([line], bill: 23.50))
-  form.put_story(story_with([permit, line], bill: 310, number: 2))
+fn with_the_driver_paying(line: Item = tolls) -> Form {
+  var form = with_two_bridges(line)
   form.adopt(adding(line, :driver))
   form
 }
@@ -18,18 +15,19 @@ const bridge_pass = Item.custom(CustomItem { name: "the bridge pass", kind: :tri
 
 test "a line is corrected from any situation that has it, as one step to undo" {
   set_time_limit(120s)
-  tab = open_with(with_two_bridges(), each("/situations/ours-1", "/situations/ours-2"))
+  tab = open_with(with_the_driver_paying(), each("/situations/ours-1", "/situations/ours-2"))
   tab.click("Correct this line: tolls")
   expect tab.value("Name") == "tolls" and tab.value("Kind") == "trip_cost"
   tab.type("Name", " the bridge pass ")
   tab.press("enter")
-  expect saved_form(tab) == with_two_bridges(bridge_pass) and tab.count(css("dialog, .toast")) == 0
+  expect saved_form(tab) == with_the_driver_paying(bridge_pass)
+    and tab.count(css("dialog, .toast")) == 0
   expect tab.is_focused(css("#finding-{bridge_pass.slug()}"))
 
   tab.click("Undo")
-  expect saved_form(tab) == with_two_bridges() and tab.is_disabled("Undo")
+  expect saved_form(tab) == with_the_driver_paying() and tab.is_disabled("Undo")
   tab.click("Redo")
-  expect saved_form(tab) == with_two_bridges(bridge_pass)
+  expect saved_form(tab) == with_the_driver_paying(bridge_pass)
 }
 
 test "each line is offered just the kinds that it can have" {
@@ -49,14 +47,14 @@ test "each line is offered just the kinds that it can have" {
 
 test "a kind that the term doesn't fit is refused with the name, until the term is changed" {
   set_time_limit(120s)
-  tab = open_with(with_two_bridges(), "/situations/ours-1")
+  tab = open_with(with_the_driver_paying(), "/situations/ours-1")
   correct_line(tab, "tolls", "the bridge pass", kind: "A cost of having the car")
   expect tab.texts(css("dialog [role=alert]")) == [
     "Your term “Whoever was driving pays for tolls.” only makes sense after a trip. Change that term or take it out, and then correct the kind.",
   ]
   expect tab.is_focused("Kind") and tab.value("Name") == "the bridge pass"
   tab.press("escape")
-  expect saved_form(tab) == with_two_bridges() and tab.is_disabled("Undo")
+  expect saved_form(tab) == with_the_driver_paying() and tab.is_disabled("Undo")
 
   tab.click("Change the term for tolls")
   tab.click("Cleo pays for tolls.")
@@ -67,7 +65,7 @@ test "a kind that the term doesn't fit is refused with the name, until the term 
 
 test "a correction goes by what another tab has done since it was begun" {
   set_time_limit(120s)
-  tab = open_with(with_two_bridges(), "/situations/ours-1")
+  tab = open_with(with_the_driver_paying(), "/situations/ours-1")
   other = open_tab("/situations/ours-2")
   tab.click("Correct this line: tolls")
   tab.type("Name", "the pass")
@@ -85,7 +83,7 @@ fn our_options(tab: BrowserTab) -> List<Text> {
 
 test "a half-made situation follows the correction of a line that it picked, and Undo and Redo" {
   set_time_limit(120s)
-  tab = open_with(with_two_bridges(), "/situations")
+  tab = open_with(with_the_driver_paying(), "/situations")
   begin_story(tab, "A third bridge")
   pick_line(tab, 1, "Tolls", "7")
   open_story(tab, "Our story 1")
@@ -110,7 +108,7 @@ test "a half-made situation follows the correction of a line that it picked, and
 
 test "unsaved changes to a situation with the line go with the correction, and return with Undo" {
   set_time_limit(120s)
-  tab = open_with(with_two_bridges(), "/situations/change/1")
+  tab = open_with(with_the_driver_paying(), "/situations/change/1")
   tab.type("Title", "Under the bridge")
   open_story(tab, "Our story 1")
   tab.type("Tolls ($)", "7")

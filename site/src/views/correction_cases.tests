@@ -1,10 +1,10 @@
 // Whole jobs done by correcting a line, with figures that were worked out by hand.
 import test_tabs { BrowserTab, css, open_tab }
 import ../helpers {
-  begin_story, correct_line, name_line, open_story, open_with, pick_line, saved_form,
+  add_term, agreement_text, begin_story, correct_line, expect_standing, name_line, open_story,
+  open_with, pick_line, reopened_every_way, saved_form, shares_on,
 }
 import ../rules/form { ready_form }
-import ./custom_cases { add_term, agreement_text, expect_standing, open_file, shares_on }
 
 with test_tabs
 
@@ -74,16 +74,7 @@ test "just its capitals can be corrected, and are the same after a reload, from 
   correct_line(tab, "the parkng permit", "the parking permit")
   correct_line(tab, "the parking permit", "the Zone B permit")
   correct_line(tab, "the Zone B permit", "the zone B permit")
-  tab.click("Share")
-  tab.click("Copy a link")
-  tab.click("Save a file")
-  (_, some(code)) = (tab.copied() else "").cut_text("/shared#") else panic("a link was copied")
-  by_link = open_tab("/shared#{code}", browser: "phone")
-  by_link.click("Open it")
-  by_file = open_tab("/", browser: "laptop")
-  open_file(by_file, tab.downloads()[0].text())
-  tab.reload()
-  for opened in [tab, by_link, by_file] {
+  for opened in reopened_every_way(tab) {
     expect_the_permit_as(opened, "the zone B permit", "The zone B permit")
   }
 }

@@ -1,42 +1,15 @@
 // Whole jobs done with situations of the neighbors' own, with figures that were worked out by hand.
 import test_tabs { BrowserTab, css, open_tab }
-import ../helpers { begin_story, name_line, open_story, open_with, pick_line, saved_form }
+import ../helpers {
+  add_term, agreement_text, begin_story, expect_standing, name_line, open_file, open_story,
+  open_with, pick_answer, pick_line, reopened_every_way, saved_form, shares_on,
+}
 import ../rules/form { ready_form }
 
 with test_tabs
 
 const ready_file: Str = embed "../golden/ready-form.json"
 const ready_text: Str = embed "../golden/ready-form.txt"
-
-pub fn shares_on(tab: BrowserTab) -> List<Text> { tab.texts(css(".shares li:not(.sum)")) }
-
-pub fn add_term(tab: BrowserTab, name: Str, sentence: Str, of_sentences: Int) {
-  tab.click("Add a term for {name}")
-  expect tab.count(css("dialog input")) == of_sentences
-  tab.click(sentence)
-  tab.click("Add this term")
-}
-
-pub fn answer(tab: BrowserTab, topic: Str, choice: Str) {
-  tab.visit("/questions?topic={topic}")
-  tab.click(css("[data-choice={choice}]"))
-}
-
-// These go by the bar of steps, since a visit would reload the page and forget what to undo.
-pub fn expect_standing(tab: BrowserTab, situations: Int, terms: Int, is_ready: Bool) {
-  tab.click(css("nav a[href='/situations']"))
-  expect tab.count(css(".situation")) == situations
-  tab.click("Agreement")
-  expect tab.count(css(".clauses li")) == terms
-  expect tab.is_visible("Ready to sign.") == is_ready
-  expect tab.count(css(".signatures")) == if is_ready { 1 } else { 0 }
-}
-
-pub fn agreement_text(tab: BrowserTab) -> Text {
-  tab.click("Agreement")
-  tab.click("Download")
-  tab.downloads().last()?.text() else panic("it was downloaded")
-}
 
 fn with_the_permit_added() -> BrowserTab {
   tab = open_with(ready_form(), "/situations")
@@ -205,7 +178,7 @@ test "a write-off goes by the form's terms but for the payout, which a mover sha
 
     """)
 
-  answer(tab, "leaving", "moving_stops")
+  pick_answer(tab, :moving_stops)
   open_story(tab, "The car is written off")
   tab.type("Who has moved away", "Cleo")
   expect tab.texts(css(".moved .nameplate")) == ["Cleo"]
@@ -216,7 +189,7 @@ test "a write-off goes by the form's terms but for the payout, which a mover sha
 test "a choice that's made in our situation settles the form's story too, and outlasts ours" {
   set_time_limit(180s)
   tab = open_with(ready_form(), "/situations")
-  answer(tab, "fuel", "fuel_by_miles")
+  pick_answer(tab, :fuel_by_miles)
   begin_story(tab, "A guest's long trip")
   pick_line(tab, 1, "Guest's fuel", "$90")
   tab.click("The guest pays")
@@ -241,12 +214,6 @@ fn expect_the_permit_without_ben(tab: BrowserTab) {
   expect tab.texts(css(".is-gap h2")) == ["Renewing the permit"]
 }
 
-pub fn open_file(tab: BrowserTab, text: Str) {
-  tab.add_file("saved.json", "application/json", text.bytes)
-  tab.click("Share")
-  tab.type(css("input[type=file]"), "saved.json")
-}
-
 test "the permit outlasts Ben, and is the same after a reload, from a link and from a file" {
   set_time_limit(180s)
   tab = with_the_permit_added()
@@ -254,20 +221,7 @@ test "the permit outlasts Ben, and is the same after a reload, from a link and f
   tab.click("Neighbors")
   tab.click("Remove Ben")
   expect_the_permit_without_ben(tab)
-  tab.reload()
-  expect_the_permit_without_ben(tab)
-
-  tab.click("Share")
-  tab.click("Copy a link")
-  tab.click("Save a file")
-  (_, some(code)) = (tab.copied() else "").cut_text("/shared#") else panic("a link was copied")
-  by_link = open_tab("/shared#{code}", browser: "phone")
-  by_link.click("Open it")
-  expect_the_permit_without_ben(by_link)
-
-  by_file = open_tab("/", browser: "laptop")
-  open_file(by_file, tab.downloads()[0].text())
-  expect_the_permit_without_ben(by_file)
+  for opened in reopened_every_way(tab) { expect_the_permit_without_ben(opened) }
 }
 
 test "a file from before there were any opens with 15 situations and the same agreement" {

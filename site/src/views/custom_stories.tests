@@ -1,21 +1,12 @@
 // How the screens show and settle a situation that the neighbors have made up.
 import test_tabs { BrowserTab, css }
-import ../helpers { open_with, saved_form }
+import ../helpers { open_with, saved_form, shares_on }
 import ../rules/custom { story_with }
-import ../rules/form { Form, adding, ready_form }
+import ../rules/form { Form, adding, ready_form, with_two_bridges }
 import ../rules/items { permit, permit_renewal, tolls }
 import ../rules/stories { cast }
 
 with test_tabs
-
-fn with_two_bridges() -> Form {
-  var form = ready_form()
-  form.put_story(story_with([tolls], bill: 23.50))
-  form.put_story(story_with([permit, tolls], bill: 310, number: 2))
-  form
-}
-
-fn shares_on(tab: BrowserTab) -> List<Text> { tab.texts(css(".shares li:not(.sum)")) }
 
 test "one term serves every situation with its line, and is changed or taken out from any" {
   set_time_limit(120s)

@@ -1,17 +1,15 @@
 // Which names a line can be given, and what becomes of those that the neighbors already have.
 import test_tabs { BrowserTab, css, open_tab }
 import ../helpers {
-  begin_story, correct_line, name_line, open_story, open_with, pick_line, saved_form,
+  begin_story, correct_line, expect_standing, name_line, open_file, open_story, open_with,
+  pick_line, refusals_on, saved_form, shares_on,
 }
 import ../rules/form { ready_form }
 import ../rules/sharing { deductible_file }
-import ./custom_cases { expect_standing, open_file, shares_on }
 
 with test_tabs
 
 const car_cost = "A cost of having the car"
-
-fn refusals_on(tab: BrowserTab) -> List<Text> { tab.texts(css("form [role=alert]")) }
 
 test "an article or a curly apostrophe doesn't make a name new" {
   set_time_limit(180s)

@@ -1,21 +1,18 @@
 import test_tabs { css, open_tab, role }
-import ../helpers { open_with }
+import ../helpers { copy_link, open_with }
 import ../rules/example { example_form }
 
 with test_tabs
 
 test "a link carries the agreement to another browser, which takes it only when asked" {
   sender = open_with(example_form(), "/agreement")
-  sender.click("Share")
-  sender.click("Copy a link")
-  (_, some(code)) = (sender.copied() else "").cut_text("/shared#") else panic("a link was copied")
-
-  neighbor = open_tab("/shared#{code}", browser: "phone")
+  link = copy_link(sender)
+  neighbor = open_tab(link, browser: "phone")
   expect neighbor.is_visible("It's for Ana, Ben, Cleo and Dev, and has 19 terms so far.")
   expect neighbor.is_disabled("Undo")
   neighbor.click("Open it")
   expect neighbor.texts(css(".clauses li")) == sender.texts(css(".clauses li"))
-  neighbor.visit("/shared#{code.first_bytes(200)}")
+  neighbor.visit(link.first_bytes(208))
   expect neighbor.is_visible("This link can't be read")
 }
 

@@ -1,5 +1,5 @@
 import test_tabs { BrowserTab, css, open_tab }
-import ../helpers { begin_story, name_line, open_with, pick_line, saved_form }
+import ../helpers { begin_story, name_line, open_with, pick_line, refusals_on, saved_form }
 import ../rules/custom { story_with }
 import ../rules/form { Form, adding, ready_form, with_sample_items }
 import ../rules/items { permit, tolls, washing }
@@ -23,7 +23,7 @@ fn typed_on(tab: BrowserTab) -> List<Text> {
 fn expect_refusal(tab: BrowserTab, advice: Text) {
   typed = typed_on(tab)
   tab.click("Save and try it")
-  expect tab.texts(css("form [role=alert]")) == [advice]
+  expect refusals_on(tab) == [advice]
   expect saved_form(tab) == with_the_bridge() and typed_on(tab) == typed and typed.size >= 3
 }
 
