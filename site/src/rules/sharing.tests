@@ -1,3 +1,6 @@
+import ../golden/old_files {
+  deductible_file, early_file, named_file, named_text, overlaps_file, ready_file, ready_text,
+}
 import ./custom { story_with }
 import ./document { draw_up }
 import ./example { example_form }
@@ -53,9 +56,6 @@ test "a file isn't read if one of its choices has a term that doesn't cover that
   expect file.contains(was) and from_file(file.replace(was, now)) is none
 }
 
-// The first version of the page wrote this. Its choice leaves two terms that agree only by luck.
-const early_file = `{"car":"Blue Fit","neighbors":{"all":[{"seat":0,"details":{"name":"Ana","paid_in":6000.00,"monthly_miles":200}},{"seat":1,"details":{"name":"Ben","paid_in":4500.00,"monthly_miles":200}},{"seat":2,"details":{"name":"Cleo","paid_in":4500.00,"monthly_miles":200}},{"seat":3,"details":{"name":"Dev","paid_in":3000.00,"monthly_miles":200}}]},"terms":{"all":[{"answer":{"choice":"fuel_by_miles"}},{"answer":{"choice":"guests_banned"}},{"answer":{"choice":"guest_costs_equally"}}],"rulings":[{"item":"guest_fuel","winner":{"answer":{"choice":"fuel_by_miles"}},"loser":{"answer":{"choice":"guests_banned"}}}]},"what_ifs":[],"is_example":false}`
-
 test "an early file opens with all its terms and choices, and one more choice settles it" {
   var form = from_file(early_file) else panic("it should open")
   expect to_file(form) == early_file.replace(`false}`, `false,"custom_stories":[]}`)
@@ -68,32 +68,17 @@ test "an early file opens with all its terms and choices, and one more choice se
   expect form.terms.is_overruled(form.terms.all[1], :guest_fuel)
 }
 
-// The page wrote these before the neighbors could add situations of their own.
-const ready_file: Str = embed "../golden/ready-form.json"
-const ready_text: Str = embed "../golden/ready-form.txt"
-
 test "a file from before there were situations of our own opens with the same agreement" {
   form = from_file(ready_file) else panic("it should open")
   expect form == ready_form() and run(form).outcomes().size == 15
   expect draw_up(form, run(form)).as_text() == ready_text
 }
 
-// The page wrote these before a line could be corrected. There's a line of each kind, and a gap.
-// Since then, the text has only gained a capital where a name begins a row or a sentence.
-const named_file: Str = embed "../golden/named-lines.json"
-const named_text: Str = embed "../golden/named-lines.txt"
-
 test "a file from before a line could be corrected opens with the same agreement" {
   form = from_file(named_file) else panic("it should open")
   expect to_file(form) == named_file
   expect draw_up(form, run(form)).as_text() == named_text
 }
-
-// The page wrote these, ready to sign, while it took "the deductible" for a new name. The second
-// has "the permit" beside "permit", added terms for the premium and for a breakdown, and a tow
-// after the wrong fuel.
-pub const deductible_file: Str = embed "../golden/our-deductible.json"
-pub const overlaps_file: Str = embed "../golden/overlaps.json"
 
 test "a file whose names or terms overlap opens with everything in it" {
   file = each(deductible_file, overlaps_file)

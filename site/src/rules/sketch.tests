@@ -1,8 +1,9 @@
+import ../golden/old_files { overlaps_file }
 import ./correction { correcting }
 import ./custom { story_with }
 import ./form { adding, form_with, with_sample_items }
 import ./items { Party, permit, sample_items, tolls, washing }
-import ./sharing { from_file, overlaps_file }
+import ./sharing { from_file }
 
 fn new_row(name: Str, kind: CustomKind? = :car_cost, bill: Str = "5") -> Row {
   Row { pick: :new, name, kind, bill }

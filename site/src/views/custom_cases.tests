@@ -1,5 +1,6 @@
 // Whole jobs done with situations of the neighbors' own, with figures that were worked out by hand.
 import test_tabs { BrowserTab, css, open_tab }
+import ../golden/old_files { ready_file, ready_text }
 import ../helpers {
   add_term, agreement_text, begin_story, expect_standing, name_line, open_file, open_story,
   open_with, pick_answer, pick_line, reopened_every_way, saved_form, shares_on,
@@ -7,9 +8,6 @@ import ../helpers {
 import ../rules/form { ready_form }
 
 with test_tabs
-
-const ready_file: Str = embed "../golden/ready-form.json"
-const ready_text: Str = embed "../golden/ready-form.txt"
 
 fn with_the_permit_added() -> BrowserTab {
   tab = open_with(ready_form(), "/situations")

@@ -1,11 +1,11 @@
 // Which names a line can be given, and what becomes of those that the neighbors already have.
 import test_tabs { BrowserTab, css, open_tab }
+import ../golden/old_files { deductible_file }
 import ../helpers {
   begin_story, correct_line, expect_standing, name_line, open_file, open_story, open_with,
   pick_line, refusals_on, saved_form, shares_on,
 }
 import ../rules/form { ready_form }
-import ../rules/sharing { deductible_file }
 
 with test_tabs
 
