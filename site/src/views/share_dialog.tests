@@ -1,5 +1,6 @@
 import test_tabs { css, open_tab, role }
-import ../helpers { copy_link, open_with }
+import ../golden/old_files { ready_file, ready_text }
+import ../helpers { agreement_text, copy_link, expect_standing, open_file, open_with }
 import ../rules/example { example_form }
 
 with test_tabs
@@ -40,4 +41,11 @@ test "the neighbors are told if what was saved can't be read" {
   tab.store(:unsent, "shared-car", "\{broken")
   tab.reload()
   expect tab.count(css(".unreadable")) == 1
+}
+
+test "a file from before there were situations of our own opens with 15, and the same agreement" {
+  tab = open_tab("/")
+  open_file(tab, ready_file)
+  expect_standing(tab, situations: 15, terms: 21, is_ready: true)
+  expect agreement_text(tab) == ready_text
 }

@@ -1,5 +1,10 @@
+// Making and changing a situation of our own, and which names a new line can have.
 import test_tabs { BrowserTab, css, open_tab }
-import ../helpers { begin_story, name_line, open_with, pick_line, refusals_on, saved_form }
+import ../golden/old_files { deductible_file }
+import ../helpers {
+  begin_story, expect_standing, name_line, open_file, open_story, open_with, pick_line, refusals_on,
+  saved_form, shares_on,
+}
 import ../rules/custom { story_with }
 import ../rules/form { Form, adding, ready_form, with_sample_items }
 import ../rules/items { permit, tolls, washing }
@@ -164,4 +169,40 @@ test "on a phone, a refusal is brought into sight, however far up its field is" 
 
     tab.type(label, before)
   }
+}
+
+test "an article or a curly apostrophe doesn't make a name new" {
+  set_time_limit(180s)
+  tab = open_with(ready_form(), "/situations")
+  begin_story(tab, "A long day")
+  for name in ["the deductible", "A tow", "the lost key", "a guest’s fuel"] {
+    name_line(tab, 1, name, "A cost of having the car", "5")
+    tab.click("Save and try it")
+    expect refusals_on(tab) == ["The form already uses “{name}” for a cost or duty."]
+  }
+
+  for i, name in ["the towing", "theft", "the parking permit"] {
+    name_line(tab, i + 1, name, "A cost of having the car", "5")
+  }
+
+  tab.click("Save and try it")
+  expect tab.texts(css(".finding h2")) == ["The towing", "Theft", "The parking permit"]
+  begin_story(tab, "Another day")
+  name_line(tab, 1, "parking permit", "A cost of having the car", "5")
+  tab.click("Save and try it")
+  expect refusals_on(tab) == ["You already use “the parking permit” for a cost or duty."]
+}
+
+test "a line that we named “the deductible” before that was refused still works" {
+  set_time_limit(180s)
+  tab = open_tab("/")
+  open_file(tab, deductible_file)
+  expect_standing(tab, situations: 16, terms: 22, is_ready: true)
+  open_story(tab, "A cracked windshield")
+  expect shares_on(tab) == ["Ana $166.67", "Ben $125.00", "Cleo $125.00", "Dev $83.33"]
+
+  tab.click("Change this situation")
+  tab.type("Bill for line 1", "600")
+  tab.click("Save and try it")
+  expect shares_on(tab) == ["Ana $200.00", "Ben $150.00", "Cleo $150.00", "Dev $100.00"]
 }
