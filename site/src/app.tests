@@ -18,6 +18,27 @@ const screens = [
   "/agreement",
 ]
 
+test "the README's example runs as it's shown" {
+  set_time_limit(120s)
+  tab = open_tab("/")
+  tab.click("Try the example")
+  expect tab.texts(css("h1, h2"))
+    == ["4 contradictions and 5 gaps to settle", "Still open 9 of 15", "Settled 6 of 15"]
+
+  tab.click("A guest dents the door after an owner moves")
+  expect tab.has_text(css(".story"), "Ben moved away last month")
+  expect tab.has_text(css(".story"), "Cleo's guest")
+  expect tab.texts(css("#finding-guest_dent .bill")) == ["$875.50"]
+  expect tab.texts(css(".offer:first-child li:not(.sum)"))
+    == ["Ana $93.88", "Ben $93.88", "Cleo $93.87", "Dev $93.87", "The guest $500.00"]
+  expect tab.texts(css(".offer:last-child li:not(.sum)")) == ["Cleo $875.50"]
+
+  tab.click(css(".offer:last-child button"))
+  tab.click("All situations")
+  expect tab.texts(css("h1, h2"))
+    == ["2 contradictions and 5 gaps to settle", "Still open 7 of 15", "Settled 8 of 15"]
+}
+
 test "the example's neighbors settle each point in turn, until the agreement is complete" {
   set_time_limit(120s)
   tab = open_tab("/")

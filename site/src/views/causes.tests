@@ -131,3 +131,42 @@ test "a term that's added for that tow covers every tow, and isn't offered again
   expect tab.has_text(css(".is-gap"), "That answer leaves out a driver's mistake.")
   expect tab.texts(css(".is-gap button")) == ["Reopen the choice"]
 }
+
+fn add_two_crashes(tab: BrowserTab, about_the_guest: Str) {
+  begin_story(tab, "Two crashes")
+  pick_line(tab, 1, "Guest's dent", "900")
+  pick_line(tab, 2, "Breakdown repair", "700.01")
+  pick_line(tab, 3, "Deductible", "1,000")
+  tab.click(about_the_guest)
+  tab.click("Save and try it")
+}
+
+test "a repair beside two crashes is the guest's, and a gap under the answer that leaves it out" {
+  set_time_limit(180s)
+  tab = open_with(ready_form(), "/situations")
+  add_two_crashes(tab, "The guest pays")
+  expect tab.texts(css(".story")) == [
+    "Ana had the car, and lent it to a guest. The guest was driving for the breakdown repair. A driver's mistake caused the breakdown repair.",
+  ]
+  expect shares_on(tab) == ["The guest $900.00", "The guest $700.01", "Ana $1,000.00"]
+  expect_standing(tab, situations: 16, terms: 21, is_ready: true)
+
+  pick_answer(tab, :breakdown_by_miles)
+  open_story(tab, "Two crashes")
+  expect tab.texts(css(".is-gap h2")) == ["Breakdown repair"]
+  expect shares_on(tab) == ["The guest $900.00", "Ana $1,000.00"]
+}
+
+test "if that guest won't pay, the owners who stay split the dent and the repair" {
+  set_time_limit(180s)
+  tab = open_with(ready_form(), "/situations")
+  add_two_crashes(tab, "The guest won't pay")
+  pick_answer(tab, :guest_unpaid_equally)
+  pick_answer(tab, :moving_standing)
+  open_story(tab, "Two crashes")
+  tab.type("Who had the car", "Cleo")
+  tab.type("Who has moved away", "Ben")
+  dent: List<Text> = ["Ana $300.00", "Cleo $300.00", "Dev $300.00"]
+  repair: List<Text> = ["Ana $233.34", "Cleo $233.34", "Dev $233.33"]
+  expect shares_on(tab) == dent + repair + ["Cleo $1,000.00"]
+}

@@ -322,6 +322,24 @@ test "a line can lose its article, but an article doesn't free a name that's in 
   expect saved_form(tab).custom_stories[1].lines[0].item.phrase() == "parking permit"
 }
 
+test "an apostrophe's shape doesn't free a name, for a new line or for a correction" {
+  set_time_limit(120s)
+  tab = open_with(ready_form(), "/situations")
+  begin_story(tab, "Two passes")
+  name_line(tab, 1, "Ana's pass", "A cost of having the car", "10")
+  name_line(tab, 2, "an Ana’s pass", "A cost of having the car", "20")
+  tab.click("Save and try it")
+  expect refusals_on(tab) == ["You already use “Ana's pass” for a cost or duty."]
+  tab.type("Name of line 2", "Ana’s other pass")
+  tab.click("Save and try it")
+
+  correct_line(tab, "Ana's pass", "Ana's other pass")
+  expect refusals_on(tab) == ["You already use “Ana’s other pass” for a cost or duty."]
+  tab.type("Name", "the Ana’s pass")
+  tab.click("Save the correction")
+  expect tab.texts(css(".finding h2")) == ["The Ana’s pass", "Ana’s other pass"]
+}
+
 test "a line that we named “the deductible” before that was refused can be corrected" {
   set_time_limit(180s)
   tab = open_tab("/")

@@ -1,7 +1,8 @@
-// What the screens show when only a move leaves a story open.
+// What the screens show once an owner has moved away, and when only that leaves a story open.
 import test_tabs { BrowserTab, css }
-import ../helpers { open_with }
-import ../rules/form { Form, ready_form, with_miles }
+import ../helpers { expect_standing, open_story, open_with, pick_answer, shares_on }
+import ../rules/choices { Choice }
+import ../rules/form { Form, naming, ready_form, with_miles }
 import ../rules/terms { Addition, answer }
 
 with test_tabs
@@ -87,4 +88,39 @@ test "two terms that part only after a move have to be chosen between" {
   expect tab.count(css(".moved")) == 0
   tab.click("Read the agreement")
   expect tab.is_visible("Ready to sign.")
+}
+
+test "the rest buy a mover out by share, at the market value or for what the mover put in" {
+  set_time_limit(120s)
+  tab = open_with(ready_form(), "/situations")
+  pick_answer(tab, :buyers_by_share)
+  open_story(tab, "An owner wants out")
+  tab.type("Who has moved away", "Ben")
+  expect tab.has_text(css(".story"), "The car is now worth $12,600.00.")
+  expect tab.texts(css(".bill")) == ["$3,150.00"]
+  expect shares_on(tab) == ["Ana $1,400.00", "Cleo $1,050.00", "Dev $700.00"]
+
+  pick_answer(tab, :price_refund)
+  open_story(tab, "An owner wants out")
+  tab.type("Who has moved away", "Ben")
+  expect tab.texts(css(".bill")) == ["$4,500.00"]
+  expect shares_on(tab) == ["Ana $2,000.00", "Cleo $1,500.00", "Dev $1,000.00"]
+}
+
+test "a mover keeps their job or hands it over, and their share of the bill is the same" {
+  set_time_limit(120s)
+  var form = ready_form()
+  form.adopt(naming(:shop_named, 3))
+  tab = open_with(form, "/situations")
+  for (handover, doer) in [
+    (Choice.handover_keeps, "Dev does it."),
+    (Choice.handover_turns, "Whoever's turn it is does it."),
+  ] {
+    pick_answer(tab, handover)
+    expect_standing(tab, situations: 15, terms: 22, is_ready: true)
+    open_story(tab, "The brakes start to squeal")
+    tab.type("Who has moved away", "Dev")
+    expect tab.texts(css(".bill")) == ["$689.99"] and tab.texts(css(".doer")) == [doer]
+    expect shares_on(tab) == ["Ana $112.50", "Ben $314.99", "Cleo $195.00", "Dev $67.50"]
+  }
 }

@@ -1,7 +1,8 @@
 import test_tabs { css, open_tab, role }
-import ../helpers { open_with }
+import ../helpers { open_story, open_with, pick_answer, saved_form, shares_on }
 import ../rules/choices { Choice }
 import ../rules/example { example_form }
+import ../rules/form { ready_form }
 
 with test_tabs
 
@@ -103,4 +104,29 @@ test "a half-written term outlasts a reload, and isn't in the agreement until it
   tab.click("Add to the agreement")
   tab.reload()
   expect tab.value("A term in your own words") == "" and tab.texts(css(".words")) == ["No dogs"]
+}
+
+test "choosing one term over two is listed as two choices, and taking out one takes both" {
+  set_time_limit(120s)
+  tab = open_with(ready_form(), "/situations")
+  pick_answer(tab, :damage_equally)
+  pick_answer(tab, :guests_banned)
+  before = saved_form(tab)
+  open_story(tab, "The guest stops answering")
+  quarters: List<Text> = ["Ana $218.88", "Ben $218.88", "Cleo $218.87", "Dev $218.87"]
+  expect tab.count(css(".offer")) == 3
+  expect shares_on(tab) == ["Ben $875.50"] + quarters + ["Ben $875.50"]
+  tab.click("Use this one: {Choice.damage_equally.sentence}")
+  expect shares_on(tab) == quarters
+
+  tab.click("Agreement")
+  expect tab.texts(css(".clauses span")).filter(words => words.starts_with("For ")).sorted() == [
+    "For damage done by a guest, term 11 applies and term 15 doesn't.",
+    "For damage done by a guest, term 11 applies and term 16 doesn't.",
+  ]
+
+  tab.visit("/questions?topic=guests")
+  expect tab.count(css(".words")) == 2
+  tab.click(css("#own-terms li:first-child button"))
+  expect tab.count(css(".words, .toast")) == 0 and saved_form(tab) == before
 }
