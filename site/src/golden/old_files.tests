@@ -20,3 +20,6 @@ pub const named_text: Str = embed "named-lines.txt"
 // wrong fuel.
 pub const deductible_file: Str = embed "our-deductible.json"
 pub const overlaps_file: Str = embed "overlaps.json"
+
+// This has a version of the crash, in which Dev had the car.
+pub const kept_file: Str = embed "kept-version.json"

@@ -149,14 +149,14 @@ pub data Step { heading: Text, outcome: Text, citation: Text }
 
 pub data Example { title: Text, story: Text, steps: List<Step> }
 
-pub fn heading(finding: Finding) -> Text {
-  label = finding.line.item.heading()
+pub fn label_with_bill(finding: Finding) -> Text {
+  label = finding.line.item.capitalized_label()
   if finding.bill is some(bill) { "{label}, {dollars(bill)}" } else { label }
 }
 
 pub spec fn Step.tells(self, finding: Finding, form: Form) -> Bool {
   finding.verdict is :settled(assignment)
-    and @heading == heading(finding)
+    and @heading == label_with_bill(finding)
     and @outcome == describe(assignment, finding.line.item.kind(), form.neighbors)
 }
 
@@ -173,7 +173,7 @@ fn step_for(finding: Finding, form: Form, all_clauses: [Clause]) -> Step? {
   :settled(assignment) = finding.verdict else return none
   numbers = all_clauses.filter(clause => clause.bears_on(finding)).map(clause => clause.number)
   Step {
-    heading: heading(finding),
+    heading: label_with_bill(finding),
     outcome: describe(assignment, finding.line.item.kind(), form.neighbors),
     citation: cited(numbers),
   }

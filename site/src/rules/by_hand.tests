@@ -276,7 +276,7 @@ fn check_step(step: Step, paper: Paper, form: Form, situation: Situation, line: 
   }
 
   bill: Text = if line.item.kind() == :duty { "" } else { ", {written(sheet.bill())}" }
-  expect step.heading == "{line.item.heading()}{bill}"
+  expect step.heading == "{line.item.capitalized_label()}{bill}"
 }
 
 // The neighbors keep some versions of their own, and pick any side of each contradiction.

@@ -9,7 +9,7 @@ pub fn follows_a_guests_dent(item: Item, lines: [Line]) -> Bool {
 }
 
 pub fn guest_was_driving(item: Item, lines: [Line]) -> Bool {
-  item.is_caused_by_guest() or follows_a_guests_dent(item, lines)
+  item.is_a_guests_own_cost() or follows_a_guests_dent(item, lines)
 }
 
 // The line which shows that a driver's mistake caused this tow or repair, if one does.

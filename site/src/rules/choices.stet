@@ -109,7 +109,7 @@ pub table covers(choice: Choice, item: Item) -> Bool {
   :damage_driver_all                      | :deductible or :misfuel or :guest_dent or :premium_rise => true
   :unexplained_equally or :unexplained_by_miles or :unexplained_borrower | :scratch => true
   :insurer_borrower or :insurer_named     | :insurer_call                           => true
-  :guests_banned or :guest_costs_host or :guest_costs_guest or :guest_costs_equally | _ => item.is_caused_by_guest()
+  :guests_banned or :guest_costs_host or :guest_costs_guest or :guest_costs_equally | _ => item.is_a_guests_own_cost()
   :old_wear_everyone or :old_wear_stayers | :old_wear                               => true
   :buyers_equally or :buyers_by_share     | :buyout                                 => true
   :sale_by_share or :sale_by_money        | :sale                                   => true

@@ -89,5 +89,5 @@ test "a new name is all that changes on the paper, whatever is agreed" (seed: u3
   form.correct(correcting(line, "zebra wax"))
   expect before.contains(line.phrase())
   expect draw_up(form, run(form)).as_text()
-    == before.replace(line.phrase(), "zebra wax").replace(line.heading(), "Zebra wax")
+    == before.replace(line.phrase(), "zebra wax").replace(line.capitalized_label(), "Zebra wax")
 }

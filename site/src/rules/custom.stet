@@ -27,7 +27,7 @@ pub data CustomStory {
     and 1 <= lines.size <= max_lines
     and lines.all(line => can_be_picked(line.item))
     and lines.all(line => lines.count(other => other.item == line.item) == 1)
-    and (guest_pays is not none) == lines.any(line => line.item.is_caused_by_guest())
+    and (guest_pays is not none) == lines.any(line => line.item.is_a_guests_own_cost())
 
 // The others happen only to an owner who has moved away.
 pub fn can_be_picked(item: Item) -> Bool { item is not :buyout | :old_wear | :retitle }

@@ -18,7 +18,11 @@ pub fn story_with(
     title: "Our story {number}",
     words: "",
     lines: items.map(item => Line { item, figure: if item.kind() == :duty { 0 } else { bill } }),
-    guest_pays: if items.any(item => item.is_caused_by_guest()) { not guest_refuses } else { none },
+    guest_pays: if items.any(item => item.is_a_guests_own_cost()) {
+      not guest_refuses
+    } else {
+      none
+    },
   }
 }
 

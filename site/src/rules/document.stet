@@ -1,7 +1,7 @@
 // The agreement as a whole. The screen and the text file are both made from this, so they agree.
 import unicode
 import ./agreement {
-  Clause, Example, can_be_signed, clauses, examples, heading, unanswered_essentials,
+  Clause, Example, can_be_signed, clauses, examples, label_with_bill, unanswered_essentials,
 }
 import ./form { Form }
 import ./money { dollars }
@@ -117,7 +117,7 @@ fn unsettled(form: Form, trial: Trial) -> List<Text> {
     for finding in outcome.findings {
       if finding.is_settled() { continue }
       problem = if finding.verdict == :gap { "no term settles this" } else { "our terms disagree" }
-      points.push(followed_by(outcome.situation.title(), "{heading(finding)}: {problem}."))
+      points.push(followed_by(outcome.situation.title(), "{label_with_bill(finding)}: {problem}."))
     }
   }
 

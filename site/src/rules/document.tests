@@ -113,7 +113,7 @@ test "what's open in a kept version is counted and listed beside its story, and 
   // These two agree until someone has moved away, whom only one of them leaves out.
   var form = ready_form()
   form.adopt(:addition(Addition { item: :scratch, party: :split(:equally, :stayers) }))
-  form.keep(Situation { ..cast(:scratch, 0, 3), is_own: true })
+  form.keep(Situation { ..cast(:scratch, 0, 3), is_what_if: true })
   trial = run(form)
   expect (trial.gaps(), trial.contradictions()) == (0, 2)
   expect draw_up(form, trial).signers.is_empty()

@@ -200,5 +200,6 @@ test "two names that only their capitals make alike can both be used" {
   items = ["ıs", "is"].map(name => Item.custom(CustomItem { name, kind: :job }))
   var form = form_with([])
   form.put_story(story_with(items))
-  expect items[0].heading() == items[1].heading() and form.custom_stories == [story_with(items)]
+  expect items[0].capitalized_label() == items[1].capitalized_label()
+    and form.custom_stories == [story_with(items)]
 }

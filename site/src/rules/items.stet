@@ -69,7 +69,7 @@ pub fn Item.kind(self) -> Kind {
   }
 }
 
-// How a heading names the item, and how a sentence does.
+// The label names the item where it stands alone, and the phrase names it inside a sentence.
 table names_of(item: Item) -> (Str, Str) {
   :insurance      => ("Insurance premium", "the insurance premium")
   :registration   => ("Registration fee", "the registration fee")
@@ -103,7 +103,7 @@ pub fn Item.phrase(self) -> Str { names_of(self).1 }
 
 // The label as it begins a heading, a row or a sentence. Names aren't compared this way, since a
 // capital can make two alike, as it does ı and i.
-pub fn Item.heading(self) -> Text { capitalized(@label()) }
+pub fn Item.capitalized_label(self) -> Text { capitalized(@label()) }
 
 // What tells the item from all others in an element's id, or in a list to pick from.
 pub fn Item.slug(self) -> Text {
@@ -122,7 +122,9 @@ pub fn Item.whole(self) -> Item? {
 // These are owed even if the car never moves.
 pub fn Item.is_standing_cost(self) -> Bool { self is :insurance | :premium_rise | :registration }
 
-pub fn Item.is_caused_by_guest(self) -> Bool {
+// Whether it's a guest's in any situation. A guest can also be the driver for other costs, such as
+// the tow after their crash, and causes.stet says when.
+pub fn Item.is_a_guests_own_cost(self) -> Bool {
   if self is :custom(custom) { return custom.kind == :guest_cost }
   self is :guest_fuel | :guest_ticket | :guest_mess | :guest_dent
 }

@@ -34,10 +34,10 @@ test "a heading has a capital for its first letter, and a sentence has the name 
     ("🚗", "🚗"),
   ] {
     item = Item.custom(CustomItem { name, kind: :car_cost })
-    expect item.heading() == heading and item.phrase() == name
+    expect item.capitalized_label() == heading and item.phrase() == name
   }
 }
 
 test "the form's own headings are as it wrote them" {
-  for item in form_items { expect item.heading() == item.label() }
+  for item in form_items { expect item.capitalized_label() == item.label() }
 }

@@ -1,5 +1,6 @@
 import ../golden/old_files {
-  deductible_file, early_file, named_file, named_text, overlaps_file, ready_file, ready_text,
+  deductible_file, early_file, kept_file, named_file, named_text, overlaps_file, ready_file,
+  ready_text,
 }
 import ./custom { story_with }
 import ./document { draw_up }
@@ -93,6 +94,12 @@ test "it's a draft again where an added term now counts, or an answer no longer 
     "Our story 1. Draining the tank, $100.00: our terms disagree.",
     "Our story 1. Tow, $100.00: no term settles this.",
   ]
+}
+
+test "a kept version is read and written under the names that files have always had" {
+  form = from_file(kept_file) else panic("it should open")
+  expect form.what_ifs.map(it => it.title()) == ["A crash at the stop sign (our version)"]
+  expect to_file(form) == kept_file
 }
 
 test "our stories come back from a file, unless it breaks a rule about them" {

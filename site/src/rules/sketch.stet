@@ -56,14 +56,14 @@ pub fn Row.needs_a_bill(self) -> Bool {
 pub fn Sketch.has_a_guest(self) -> Bool {
   @rows.any(row => match row.pick {
     :nothing => false
-    :listed(item) => item.is_caused_by_guest()
+    :listed(item) => item.is_a_guests_own_cost()
     :new => row.kind == :guest_cost
   })
 }
 
 // The lines that a row could be, which are those that no other row is. Its own stays on the list,
 // even if the last story that had it has gone since it was picked.
-pub fn Sketch.choices_for(self, position: Int, form: Form) -> List<Item> {
+pub fn Sketch.pickable_items(self, position: Int, form: Form) -> List<Item> {
   var items = custom_items(form.custom_stories) + form_items.filter(item => can_be_picked(item))
   items.retain(item => @rows[position].pick == :listed(item) or not @has_picked(item))
   if @rows[position].pick is :listed(item) and not items.has(item) { items.insert(0, item) }

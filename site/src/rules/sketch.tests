@@ -69,7 +69,7 @@ test "nor can one of ours, whether it's on the form or in the same story" {
 test "a line that has left the list can still be used, unless another has taken its name" {
   gone = Item.custom(CustomItem { name: "wax", kind: :job })
   expect refusal_of(with_rows([listed_row(gone)])) is none
-  expect with_rows([listed_row(gone)]).choices_for(0, form_with([]))[0] == gone
+  expect with_rows([listed_row(gone)]).pickable_items(0, form_with([]))[0] == gone
   replaced = Item.custom(CustomItem { name: "tolls", kind: :job })
   expect refusal_of(with_rows([listed_row(replaced)]))?.field == :pick(0)
 }
@@ -107,9 +107,10 @@ test "with 20 stories, one can be changed but there's no room for another" {
 test "the list has our lines, and the form's but for three, less those in the other rows" {
   sketch = with_rows([listed_row(tolls), listed_row(:tow), Row {}])
   form = with_sample_items(form_with([]))
-  left_out = (sample_items + form_items).filter(item => not sketch.choices_for(1, form).has(item))
+  left_out =
+    (sample_items + form_items).filter(item => not sketch.pickable_items(1, form).has(item))
   expect left_out == [tolls, :old_wear, :buyout, :retitle]
-  expect sketch.choices_for(2, form).size == 25
+  expect sketch.pickable_items(2, form).size == 25
 }
 
 test "whatever is typed is either refused, or goes on the form" (sketches: List<Sketch>) {
@@ -220,7 +221,7 @@ test "names that we already have can be picked together and corrected, however a
   expect sketch_of(story).finish(form) == story
   expect with_rows(sketch_of(story).rows.reversed()).finish(form).lines == story.lines.reversed()
   for item in custom_items(form.custom_stories) {
-    for name in [Text(item.label()), item.heading(), "wax"] {
+    for name in [Text(item.label()), item.capitalized_label(), "wax"] {
       expect form.can_correct(correction_for(as_named(item), name, :trip_cost, form))
     }
   }

@@ -34,7 +34,7 @@ pub const form_stories: [Story] = [
 
 claim every story: Story { form_stories.has(story) == (story is not :custom(_)) }
 
-table heading_of(story: Story) -> (Topic?, Str) {
+table topic_and_title(story: Story) -> (Topic?, Str) {
   :yearly_bills        => (:ownership, "The yearly bills arrive")
   :road_trip           => (:fuel, "Back from the coast on fumes")
   :service             => (:repairs, "The brakes start to squeal")
@@ -53,8 +53,8 @@ table heading_of(story: Story) -> (Topic?, Str) {
   :custom(custom)      => (none, custom.title)
 }
 
-pub fn Story.topic(self) -> Topic? { heading_of(self).0 }
-pub fn Story.title(self) -> Str { heading_of(self).1 }
+pub fn Story.topic(self) -> Topic? { topic_and_title(self).0 }
+pub fn Story.title(self) -> Str { topic_and_title(self).1 }
 
 pub const custom_prefix = "ours-"
 
@@ -162,19 +162,21 @@ fn usual_lines(story: Story, neighbors: Neighbors) -> List<Line> {
   items_in(story).map(item => Line { item, figure: usual_figure(item, neighbors.price()) })
 }
 
-// A story, with particular people and bills. `is_own` marks one that the neighbors have changed.
+// A story, with particular people and bills. `is_what_if` marks a version that was changed under
+// "What if…". A situation of the neighbors' own is one whose story is `:custom`.
 pub data Situation {
   story: Story,
   driver: Seat,
   mover: Seat?,
   lines: List<Line>,
-  is_own: Bool = false,
+  is_what_if: Bool = false,
 }
   where mover != driver
     and (mover is not none or not story.needs_mover())
     and lines.map(line => line.item) == items_in(story)
 
-pub Situation is Json
+// Saved forms, links and the addresses of versions have the older name, so it has to stay in those.
+pub Situation is Json { is_what_if as "is_own" }
 
 // The situation once a neighbor is off the form, or none if they're in it. Where the story doesn't
 // mention the driver, no term turns on who that is, so any of the others will do.
@@ -196,13 +198,13 @@ pub spec fn Situation.reads_as(self, other: Situation) -> Bool {
   @story == other.story
     and @mover == other.mover
     and @lines == other.lines
-    and @is_own == other.is_own
+    and @is_what_if == other.is_what_if
     and (@driver == other.driver or not @story.mentions_driver())
 }
 
 // Whether it's a story with its usual bills, and with any of these neighbors in its parts.
 pub spec fn Situation.could_befall(self, neighbors: Neighbors) -> Bool {
-  not @is_own
+  not @is_what_if
     and @lines == usual_lines(@story, neighbors)
     and neighbors.has(@driver)
     and if @mover is some(seat) { neighbors.has(seat) }
@@ -212,24 +214,29 @@ pub spec fn Situation.could_befall(self, neighbors: Neighbors) -> Bool {
 pub fn Situation.has_added_move(self) -> Bool { @mover is not none and not @story.needs_mover() }
 
 pub fn Situation.title(self) -> Text {
-  if @is_own { "{@story.title()} (our version)" } else { @story.title() }
+  if @is_what_if { "{@story.title()} (our version)" } else { @story.title() }
 }
 
 // Nobody both drives and moves away, so a neighbor who's given one part trades the other.
 pub fn Situation.with_driver(self, driver: Seat) -> Situation {
-  Situation { ..self, driver, mover: if @mover == driver { @driver } else { @mover }, is_own: true }
+  Situation {
+    ..self,
+    driver,
+    mover: if @mover == driver { @driver } else { @mover },
+    is_what_if: true,
+  }
 }
 
 pub fn Situation.with_mover(self, mover: Seat?, neighbors: Neighbors) -> Situation {
-  if mover != @driver { return Situation { ..self, mover, is_own: true } }
+  if mover != @driver { return Situation { ..self, mover, is_what_if: true } }
   other = neighbors.all.first_where(it => it.seat != mover) else panic("there are two neighbors")
-  Situation { ..self, driver: @mover else other.seat, mover, is_own: true }
+  Situation { ..self, driver: @mover else other.seat, mover, is_what_if: true }
 }
 
 pub fn Situation.with_figure(self, position: Int, figure: Amount) -> Situation {
   var lines = @lines
   lines[position].figure = figure
-  Situation { ..self, lines, is_own: true }
+  Situation { ..self, lines, is_what_if: true }
 }
 
 pub fn Situation.tell(self, neighbors: Neighbors) -> Text {
@@ -280,7 +287,7 @@ fn in_every_part(story: Story, lines: List<Line>, seats: [Seat]) -> List<Situati
   claim every it in result {
     it.story == story
       and it.lines == lines
-      and not it.is_own
+      and not it.is_what_if
       and seats.has(it.driver)
       and if it.mover is some(seat) { seats.has(seat) }
   }

@@ -46,7 +46,7 @@ pub fn change_stories(make_change: pure fn(edit Form)) {
   if gone.is_empty() { return }
 
   // The first name begins the sentence.
-  names = listed(["“{gone[0].heading()}”"] + gone[1..].map(item => "“{item.phrase()}”"))
+  names = listed(["“{gone[0].capitalized_label()}”"] + gone[1..].map(item => "“{item.phrase()}”"))
   terms = gone.count(item => before.terms.all.any(term => term.speaks_to(item)))
   (are, they_are) = if gone.size == 1 { ("is", "it's") } else { ("are", "they're") }
   ending: Text = match terms {

@@ -22,7 +22,7 @@ pub view FindingCard(finding: Finding, lines: [Line], from: Story?) {
 
   <article id="finding-{item.slug()}" class="card finding is-{status.name}" tabindex="-1">
     <header class="row">
-      <h2>{item.heading()}</h2>
+      <h2>{item.capitalized_label()}</h2>
       if finding.bill is some(bill) { <span class="bill">{dollars(bill)}</span> }
       <span class="end"><Badge status={status}/></span>
     </header>

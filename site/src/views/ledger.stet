@@ -12,7 +12,7 @@ Entry is fields.Fields
 
 // A move that's been added to a story may change its shares, and its title doesn't mention one.
 fn caption(situation: Situation, neighbors: Neighbors) -> Text {
-  if not situation.is_own and situation.has_added_move() and situation.mover is some(mover) {
+  if not situation.is_what_if and situation.has_added_move() and situation.mover is some(mover) {
     return "{situation.title()}, with {neighbors.name(mover)} moved away"
   }
 
@@ -27,7 +27,11 @@ fn entries(trial: Trial, neighbors: Neighbors) -> List<Entry> {
       item = finding.line.item
       found.push(Entry {
         id: "{position}-{item.slug()}",
-        item: if item.kind() == :income { "{item.heading()} (received)" } else { item.heading() },
+        item: if item.kind() == :income {
+          "{item.capitalized_label()} (received)"
+        } else {
+          item.capitalized_label()
+        },
         situation: caption(outcome.situation, neighbors),
         bill: split.bill,
         shares: split.shares,

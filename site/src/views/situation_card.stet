@@ -1,7 +1,7 @@
 // A situation in brief, as a link to the whole of it.
 import icons { Icon }
 import ../draft
-import ../rules/agreement { heading }
+import ../rules/agreement { label_with_bill }
 import ../rules/finding { Finding }
 import ../rules/wording { portions }
 import ./links { Stop }
@@ -31,7 +31,7 @@ view LineSummary(finding: Finding) {
   status = status_of(finding.verdict)
 
   <li>
-    <span>"{heading(finding)} "</span>
+    <span>"{label_with_bill(finding)} "</span>
     match finding.verdict {
       :settled(:shares(split))
         if portions(split, draft.form.neighbors) is [only] => <span class="doer">{only.name}</span>

@@ -49,7 +49,7 @@ view Playthrough(stop: Stop) {
   live can_keep = stop.custom() is none
 
   fn try_version(version: Situation) {
-    is_as_it_was = version == Situation { ..stop.outcome.situation, is_own: true }
+    is_as_it_was = version == Situation { ..stop.outcome.situation, is_what_if: true }
     router.replace(if is_as_it_was { stop.address } else { "#{json.encode(version)}" })
   }
 
@@ -69,7 +69,7 @@ view Playthrough(stop: Stop) {
         <FindingCard
           finding={finding}
           lines={@situation.lines}
-          from={if @situation.is_own { none } else { @situation.story }}
+          from={if @situation.is_what_if { none } else { @situation.story }}
         />
       }
     </div>

@@ -27,7 +27,7 @@ fn option_for(pick: Pick) -> Text {
 pub view RowFields(
   row: Row,
   position: Int,
-  choices: [Item],
+  pickable: [Item],
   refusal: Refusal?,
   on.change: Row,
   on.remove,
@@ -35,7 +35,7 @@ pub view RowFields(
   live number = position + 1
 
   fn choose(option: Str) {
-    picks: List<Pick> = [Pick.nothing, :new] + choices.map(item => Pick.listed(item))
+    picks: List<Pick> = [Pick.nothing, :new] + pickable.map(item => Pick.listed(item))
     pick = picks.first_where(it => option_for(it) == option) else panic("it's one of the options")
     on.change(Row { ..row, pick })
   }
@@ -51,8 +51,8 @@ pub view RowFields(
       >
         <option value={option_for(:nothing)}>"Pick one…"</option>
         <option value={option_for(:new)}>"Something new"</option>
-        <Options title="Yours so far" items={choices.filter(item => item is :custom(_))}/>
-        <Options title="The form's" items={choices.filter(item => item is not :custom(_))}/>
+        <Options title="Yours so far" items={pickable.filter(item => item is :custom(_))}/>
+        <Options title="The form's" items={pickable.filter(item => item is not :custom(_))}/>
       </select>
       <Advice field={:pick(position)} refusal={refusal}/>
       match row.pick {
@@ -123,6 +123,8 @@ view Options(title: Str, items: [Item]) {
   if items.is_empty() { return }
 
   <optgroup label={title}>
-    for item in items key item.slug() { <option value={item.slug()}>{item.heading()}</option> }
+    for item in items key item.slug() {
+      <option value={item.slug()}>{item.capitalized_label()}</option>
+    }
   </optgroup>
 }

@@ -115,7 +115,7 @@ view Editor(original: CustomStory?) {
           <RowFields
             row={row}
             position={position}
-            choices={@sketch.choices_for(position, draft.form)}
+            pickable={@sketch.pickable_items(position, draft.form)}
             refusal={@refusal}
             on.change={change_rows(rows => rows[position] = copy value)}
             on.remove={change_rows(rows => _ = rows.remove(position))}

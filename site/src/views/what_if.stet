@@ -35,7 +35,8 @@ pub view WhatIf(situation: Situation, on.change: Situation, children: view()) {
 
 view Bill(situation: Situation, position: Int, on.change: Situation) {
   live line = situation.lines[position]
-  live label = "{if @line.item == :buyout { "The car's worth" } else { @line.item.heading() }} ($)"
+  live label =
+    "{if @line.item == :buyout { "The car's worth" } else { @line.item.capitalized_label() }} ($)"
 
   fn enter(entry: Str) {
     bill = bill_in(entry) else panic("the field passes on only what it accepts")
