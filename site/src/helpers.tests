@@ -2,8 +2,8 @@
 // page wrote are in golden/.
 import json
 import test_tabs { BrowserTab, css, open_tab }
-import ./rules/choices { Choice }
 import ./rules/form { Form }
+import ./rules/options { Option }
 
 // Opens the page with a form already saved in the browser.
 pub fn open_with(form: Form, address: Str, browser: Str = "tab") -> BrowserTab {
@@ -50,9 +50,9 @@ fn last_download(tab: BrowserTab) -> Text {
 }
 
 // This reloads the page, which forgets what to undo.
-pub fn pick_answer(tab: BrowserTab, choice: Choice) {
-  tab.visit("/questions?topic={choice.question.topic.name}")
-  tab.click(css("[data-choice={choice.name}]"))
+pub fn pick_answer(tab: BrowserTab, option: Option) {
+  tab.visit("/questions?topic={option.question.topic.name}")
+  tab.click(css("[data-choice={option.name}]"))
 }
 
 pub fn add_term(tab: BrowserTab, name: Str, sentence: Str, of_sentences: Int) {

@@ -1,9 +1,9 @@
 // The agreement: numbered clauses, and worked examples that cite them.
-import ./choices { questions_about }
 import ./correction { Correction }
 import ./finding { Finding }
 import ./form { Form }
 import ./money { dollars }
+import ./options { questions_about }
 import ./questions { Question, Topic }
 import ./terms { Ruling, Term, Terms }
 import ./trial { Outcome, Trial }
@@ -19,7 +19,7 @@ pub data Clause { key number: Int, source: Source, words: Text }
 // A term for a line that the neighbors named has no topic.
 pub fn Source.topic(self) -> Topic? {
   item = match self {
-    :term(:answer(answer)) => return answer.choice.question.topic
+    :term(:answer(answer)) => return answer.option.question.topic
     :term(:writing(writing)) => return writing.topic
     :term(:addition(addition)) => addition.item
     :ruling(ruling) => ruling.item
@@ -36,7 +36,7 @@ pub fn Source.topic(self) -> Topic? {
 fn Source.rank(self) -> (Int, Int, Int) {
   topic = if @topic() is some(known) { Int(known) } else { Topic.all.size }
   match self {
-    :term(:answer(answer)) => (topic, 0, Int(answer.choice.question))
+    :term(:answer(answer)) => (topic, 0, Int(answer.option.question))
     :term(:addition(_)) => (topic, 1, 0)
     :ruling(_) => (topic, 2, 0)
     :term(:writing(_)) => (topic, 3, 0)

@@ -2,7 +2,6 @@
 // that with the form's own answer. It shares no table and no arithmetic with the form.
 import random
 import ./agreement { Step }
-import ./choices { Choice, choices_for }
 import ./custom { can_be_picked, story_with }
 import ./document { Document, draw_up }
 import ./finding { examine }
@@ -11,6 +10,7 @@ import ./glossary { Meaning, Subject, every_term, meaning_of }
 import ./guesses { drawn_form, drawn_situation, one_of }
 import ./items { Basis, Circle, Item, form_items, payout, sample_items }
 import ./neighbors { Neighbor }
+import ./options { Option, options_for }
 import ./questions { Question }
 import ./reading { Case }
 import ./stories { Line, Situation, Story, cast, form_stories }
@@ -159,10 +159,10 @@ fn written(cents: Int) -> Text { "${(cents / 100).with_commas()}.{(cents % 100).
 // Other terms lean on the answers to these.
 pub const background_questions: [Question] = [:shares, :guest_unpaid, :moving, :handover, :price]
 
-pub fn every_background() -> List<List<Choice>> {
-  var found: List<List<Choice>> = [[]]
+pub fn every_background() -> List<List<Option>> {
+  var found: List<List<Option>> = [[]]
   for question in background_questions {
-    found = found.flat_map(so_far => choices_for(question).map(choice => so_far + [choice]))
+    found = found.flat_map(so_far => options_for(question).map(option => so_far + [option]))
   }
 
   found
@@ -180,7 +180,7 @@ pub fn with_and_without_a_mover() -> List<Situation> {
     + stories.filter(story => not story.needs_mover()).map(story => cast(story, 3, none))
 }
 
-fn check_every_term(answers: [Choice], situations: [Situation]) {
+fn check_every_term(answers: [Option], situations: [Situation]) {
   background = with_sample_items(form_with(answers))
   people = background.neighbors
   clauses = background.terms.all.map(term => meaning_of(sentence(term, people), people))

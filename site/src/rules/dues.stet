@@ -3,7 +3,7 @@ part of reading
 
 // Whether an owner takes part in a split. Only one who has moved away may not.
 pub spec fn Case.takes_part(self, person: Neighbor, circle: Circle) -> Bool {
-  moving = @form.terms.choice_for(:moving)
+  moving = @form.terms.option_for(:moving)
   still_pays = moving == :moving_pays
     or (moving == :moving_standing and @line.item is :insurance | :premium_rise | :registration)
 
@@ -12,7 +12,7 @@ pub spec fn Case.takes_part(self, person: Neighbor, circle: Circle) -> Bool {
 
 // What an owner's share is in proportion to.
 pub spec fn Case.stake(self, person: Neighbor, basis: Basis, circle: Circle) -> Int {
-  owned_by_money = @form.terms.choice_for(:shares) == :shares_by_money
+  owned_by_money = @form.terms.option_for(:shares) == :shares_by_money
   if not @takes_part(person, circle) { return 0 }
   if basis == :by_miles { return person.details.monthly_miles else 0 }
   if basis == :equally or (basis == :by_share and not owned_by_money) { return 1 }
@@ -57,7 +57,7 @@ pub spec fn Case.guest_refuses(self) -> Bool {
 pub spec fn Case.driver_stakes(self) -> [Int] {
   if not @is_a_guests_bill() { return @all_on(@situation.driver) }
   if not @guest_refuses() { return @form.neighbors.all.map(_ => 0) + [1] }
-  if @form.terms.choice_for(:guest_unpaid) == :guest_unpaid_host {
+  if @form.terms.option_for(:guest_unpaid) == :guest_unpaid_host {
     return @all_on(@situation.driver)
   }
 
@@ -99,7 +99,7 @@ pub proof fn the_leaver_gets_the_agreed_price(case: Case, party: Party, position
   require case.line.item == :buyout and 0 <= position < case.form.neighbors.all.size
   require case.form.neighbors.all[position].seat == case.situation.mover
 
-  spec price = case.form.terms.choice_for(:price)
+  spec price = case.form.terms.option_for(:price)
   spec owned = case.stakes(:by_share, :everyone)
   claim if case.read(party) returns :assigns(:shares(split), _) {
     if price == :price_refund {
@@ -123,7 +123,7 @@ pub proof fn each_job_has_its_doer(case: Case, party: Party) {
     match party {
       :borrower => assignment == :job(case.situation.driver)
       :named(seat) if seat != case.situation.mover => assignment == :job(seat)
-      :named(seat) if case.form.terms.choice_for(:handover) == :handover_keeps =>
+      :named(seat) if case.form.terms.option_for(:handover) == :handover_keeps =>
         assignment == :job(seat)
       else => assignment == :turns
     }
@@ -143,7 +143,7 @@ pub proof fn no_owner_pays_for_a_guest_who_will(case: Case, position: Int) {
 // An owner who was told that they'd stop paying is charged only by a term that names them, or that
 // says that they're included.
 pub proof fn a_mover_who_stopped_pays_nothing(case: Case, party: Party, position: Int) {
-  require case.form.terms.choice_for(:moving) == :moving_stops
+  require case.form.terms.option_for(:moving) == :moving_stops
   require 0 <= position < case.form.neighbors.all.size
   require case.form.neighbors.all[position].seat == case.situation.mover
   require party is not :split(_, :everyone)
@@ -161,15 +161,15 @@ pub proof fn nothing_is_guessed(case: Case, party: Party) {
   spec people = case.form.neighbors.all
 
   claim if case.read(party) returns :assigns(:shares(_), _) and party is :split(basis, circle) {
-    (basis != :by_share or terms.choice_for(:shares) is not none)
+    (basis != :by_share or terms.option_for(:shares) is not none)
       and (circle != :usual
         or case.situation.mover is none
-        or terms.choice_for(:moving) is not none)
+        or terms.option_for(:moving) is not none)
       and every person in people {
         if case.takes_part(person, circle) {
           match basis {
             :by_miles => person.details.monthly_miles is not none
-            :by_share if terms.choice_for(:shares) == :shares_equal => true
+            :by_share if terms.option_for(:shares) == :shares_equal => true
             :by_share | :by_money => person.details.paid_in is not none
             :equally => true
           }
@@ -178,7 +178,7 @@ pub proof fn nothing_is_guessed(case: Case, party: Party) {
   }
 
   claim if case.read(party) returns :needs(:answers(questions)) {
-    not questions.is_empty() and questions.all(question => terms.choice_for(question) is none)
+    not questions.is_empty() and questions.all(question => terms.option_for(question) is none)
   }
 }
 
@@ -189,17 +189,17 @@ pub proof fn nothing_falls_to_a_default(case: Case, party: Party) {
   spec is_unpaid =
     case.is_a_guests_bill() and case.guest_refuses() and party is :driver | :driver_first
   spec owners_pay_the_rest =
-    party == :driver_first or (is_unpaid and terms.choice_for(:guest_unpaid) != :guest_unpaid_host)
+    party == :driver_first or (is_unpaid and terms.option_for(:guest_unpaid) != :guest_unpaid_host)
   spec is_movers_job =
     case.line.item.kind() == :duty and party is :named(seat) and case.situation.mover == seat
-  spec is_priced_by_share = case.line.item == :buyout and terms.choice_for(:price) != :price_refund
+  spec is_priced_by_share = case.line.item == :buyout and terms.option_for(:price) != :price_refund
 
   claim if case.read(party) returns :assigns(_, _) {
-    (not is_unpaid or terms.choice_for(:guest_unpaid) is not none)
+    (not is_unpaid or terms.option_for(:guest_unpaid) is not none)
       and (not owners_pay_the_rest
         or case.situation.mover is none
-        or terms.choice_for(:moving) is not none)
-      and (not is_movers_job or terms.choice_for(:handover) is not none)
-      and (not is_priced_by_share or terms.choice_for(:shares) is not none)
+        or terms.option_for(:moving) is not none)
+      and (not is_movers_job or terms.option_for(:handover) is not none)
+      and (not is_priced_by_share or terms.option_for(:shares) is not none)
   }
 }

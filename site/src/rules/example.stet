@@ -1,7 +1,7 @@
 // Four neighbors who have answered nearly everything, and think that they're done.
-import ./choices { Choice }
 import ./form { Form }
 import ./neighbors { Details }
+import ./options { Option }
 import ./terms { Answer }
 
 const people = [
@@ -11,7 +11,7 @@ const people = [
   Details { name: "Dev", paid_in: 3000, monthly_miles: 90 },
 ]
 
-const chosen: [Choice] = [
+const chosen: [Option] = [
   :shares_by_money, :standing_by_share, :fuel_driver, :refill_borrower, :tickets_borrower,
   :upkeep_by_miles, :breakdown_equally, :shop_borrower, :damage_driver_first, :unexplained_equally,
   :insurer_borrower, :guests_welcome, :guest_costs_host, :guest_unpaid_host, :moving_pays,
@@ -25,7 +25,7 @@ pub fn example_form() -> Form {
   form.mark_as_example()
   form.car = "2021 Honda Fit"
   for seat, person in people { form.change_neighbor(seat, details => details = person) }
-  for choice in chosen { form.adopt(:answer(Answer { choice })) }
-  form.adopt(:answer(Answer { choice: :paperwork_named, keeper: 1 }))
+  for option in chosen { form.adopt(:answer(Answer { option: option })) }
+  form.adopt(:answer(Answer { option: :paperwork_named, keeper: 1 }))
   form
 }

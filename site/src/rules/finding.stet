@@ -1,12 +1,12 @@
 // Sets all the terms that speak to a cost or a duty side by side, and says whether they settle it.
-import ./choices { questions_about }
 import ./correction { Correction }
 import ./items { Item, Party }
 import ./money { Amount }
+import ./options { questions_about }
 import ./questions { Question }
 import ./reading {
-  Assignment, Case, Reading, agreement_is_no_luck, differ_only_in_guesses,
-  corrections_change_no_reading, corrections_keep_the_forms_line, is_corrected_case,
+  Assignment, Case, Reading, agreement_is_no_luck, corrections_change_no_reading,
+  corrections_keep_the_forms_line, differ_only_in_guesses, is_corrected_case,
   rulings_change_no_reading,
 }
 import ./stories { Line }
@@ -23,7 +23,7 @@ pub type Verdict = settled(Assignment) | contradiction | gap
 // did.
 pub spec fn is_excepted(case: Case, term: Term) -> Bool {
   term is :answer(answer)
-    and answer.choice == :breakdown_by_miles
+    and answer.option == :breakdown_by_miles
     and case.line.item is :tow | :breakdown
     and (case.has_line(:misfuel) or case.has_line(:deductible) or case.has_line(:guest_dent))
 }

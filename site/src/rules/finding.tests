@@ -1,9 +1,9 @@
 import ./by_hand { background_questions, every_background, with_and_without_a_mover }
-import ./choices { choices_for }
 import ./custom { story_with }
 import ./form { Form, adding, even_form_with, form_with, with_sample_items }
 import ./glossary { every_term }
 import ./money { Usd }
+import ./options { options_for }
 import ./stories { Situation, cast }
 import ./terms { Addition, answer }
 
@@ -158,8 +158,8 @@ fn check_links(form: Form, term: Term, situation: Situation, line: Line) {
   for question in background_questions {
     var other = copy form
     var matters = false
-    for choice in choices_for(question) {
-      other.adopt(answer(choice))
+    for option in options_for(question) {
+      other.adopt(answer(option))
       if examine(Case { form: other, situation, line }).verdict != finding.verdict {
         matters = true
       }

@@ -118,7 +118,7 @@ pub fn Form.adopt(edit self, term: Term) {
   // The neighbors never lose what they wrote, or an answer or added term about something else.
   claim every other in old @terms.all {
     @terms.all.has(other) or match other {
-      :answer(lost) => term is :answer(given) and given.choice.question == lost.choice.question
+      :answer(lost) => term is :answer(given) and given.option.question == lost.option.question
       :addition(lost) => term is :addition(added) and added.item == lost.item
       :writing(_) => false
     }

@@ -1,20 +1,20 @@
-import ./choices { Choice }
 import ./custom { story_with }
 import ./items { CustomItem, CustomKind, Party, permit, sample_items, tolls }
 import ./money { Usd }
 import ./neighbors { Miles, sample_neighbors }
+import ./options { Option }
 import ./stories { Story, cast, casts, form_stories }
 import ./terms { Addition, Answer, additions_for, answer, terms_with }
 
-pub fn form_with(choices: [Choice]) -> Form {
-  Form { car: "Blue Fit", neighbors: sample_neighbors(), terms: terms_with(choices), what_ifs: [] }
+pub fn form_with(options: [Option]) -> Form {
+  Form { car: "Blue Fit", neighbors: sample_neighbors(), terms: terms_with(options), what_ifs: [] }
 }
 
 pub fn blank_form_for(neighbors: Neighbors) -> Form { Form { ..Form.blank(), neighbors } }
 
 // These neighbors all guess the same miles, so a split by miles looks like an equal one.
-pub fn even_form_with(choices: [Choice]) -> Form {
-  var form = form_with(choices)
+pub fn even_form_with(options: [Option]) -> Form {
+  var form = form_with(options)
   for seat, dollars in [6000, 4500, 4500, 3000] {
     form.change_neighbor(seat, details => details.paid_in = Usd.units(dollars * 100))
     form.change_neighbor(seat, details => details.monthly_miles = 200)
@@ -48,7 +48,7 @@ pub fn with_miles(take start: Form, each_drives: [Miles]) -> Form {
 // The form as if the neighbors had entered all of it themselves.
 pub fn as_their_own(form: Form) -> Form { Form { ..form, is_example: false } }
 
-pub fn naming(choice: Choice, keeper: Seat) -> Term { :answer(Answer { choice, keeper }) }
+pub fn naming(option: Option, keeper: Seat) -> Term { :answer(Answer { option: option, keeper }) }
 
 pub fn adding(item: Item, party: Party) -> Term { :addition(Addition { item, party }) }
 

@@ -1,12 +1,12 @@
 // Reads a sentence of the agreement from its words alone, as a neighbor would. It never sees which
 // answer the sentence came from, so what a term says can be set beside what the situations do.
 // Every word has to be in the glossary, so a sentence that's reworded has to be read afresh.
-import ./choices { Choice }
 import ./items {
   Basis, Circle, Item, Party, form_items, impound_fee, payout, permit, permit_renewal, sample_items,
   tolls, washing,
 }
 import ./neighbors { Neighbors, sample_neighbors }
+import ./options { Option }
 import ./terms { Addition, Answer, Term }
 import ./wording { sentence }
 
@@ -207,11 +207,14 @@ fn Meaning.party_for(self, item: Item) -> Party? {
 // Every answer, and every term that could be added, with Ben and Dev as the ones who are named.
 pub fn every_term() -> List<Term> {
   var terms = List<Term>()
-  for choice in Choice.all {
-    if choice.names_someone() {
-      terms += [:answer(Answer { choice, keeper: 1 }), :answer(Answer { choice, keeper: 3 })]
+  for option in Option.all {
+    if option.names_someone() {
+      terms += [
+        :answer(Answer { option: option, keeper: 1 }),
+        :answer(Answer { option: option, keeper: 3 }),
+      ]
     } else {
-      terms.push(:answer(Answer { choice }))
+      terms.push(:answer(Answer { option: option }))
     }
   }
 
@@ -244,9 +247,9 @@ test "an answer's label names the measure or the person that its sentence does" 
   for term in every_term() {
     :answer(answer) = term else continue
     meaning = meaning_of(sentence(term, sample_neighbors()), sample_neighbors())
-    label = answer.choice.label.lower_ascii()
+    label = answer.option.label.lower_ascii()
     fits = match (meaning.subject, meaning.who, meaning.basis) {
-      _ if answer.choice.question is :guests | :moving | :old_wear => continue
+      _ if answer.option.question is :guests | :moving | :old_wear => continue
       (:price, _, some(:by_share)) => label == "its market value"
       (_, some(:driver), _) => label.starts_with("the driver")
       (_, some(:guest), _) => label == "the guest"
@@ -262,6 +265,6 @@ test "an answer's label names the measure or the person that its sentence does" 
       else => false
     }
 
-    expect (answer.choice, fits) == (answer.choice, true)
+    expect (answer.option, fits) == (answer.option, true)
   }
 }

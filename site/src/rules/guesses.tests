@@ -1,7 +1,7 @@
 // Draws forms that are full of coincidences, and checks each verdict the slow way: by trying other
 // miles and other bills, and looking only at the shares that come out.
 import random
-import ./choices { choices_for }
+import ./options as options { options_for }
 import ./custom { can_be_picked, custom_items, story_with }
 import ./finding { Finding, examine }
 import ./form { Form }
@@ -36,9 +36,9 @@ pub fn drawn_form(edit rng: random.Rng) -> Form {
   }
 
   for question in Question.all {
-    choice = one_of(choices_for(question), edit rng)
-    keeper = if choice.names_someone() { some(form.neighbors.all[0].seat) } else { none }
-    form.adopt(:answer(Answer { choice, keeper }))
+    option = one_of(options_for(question), edit rng)
+    keeper = if option.names_someone() { some(form.neighbors.all[0].seat) } else { none }
+    form.adopt(:answer(Answer { option: option, keeper }))
   }
 
   for number in 1..=4 {

@@ -1,4 +1,4 @@
-// The form's topics and questions. Their answers are in choices.stet.
+// The form's topics and questions. Their options are in options.stet.
 import json { Json }
 
 pub table Topic | title: Str      | intro: Str {

@@ -44,7 +44,7 @@ pub fn Case.read(self, party: Party) -> Reading {
     @spares_the_absent(party, split.shares.map(share => share.units))
   }
 
-  unanswered = @relies_on(party).filter(question => @form.terms.choice_for(question) is none)
+  unanswered = @relies_on(party).filter(question => @form.terms.option_for(question) is none)
   if not unanswered.is_empty() { return :needs(:answers(unanswered)) }
   if @line.item.kind() == :duty { return :assigns(@doer(party), none) }
   @share_out(party) catch need { :needs(need) }
@@ -54,7 +54,7 @@ pub fn Case.read(self, party: Party) -> Reading {
 spec fn Case.spares_the_absent(self, party: Party, parts: [Int]) -> Bool {
   people = @form.neighbors.all
   guest_may_pay = @is_a_guests_bill() and not @guest_refuses()
-  mover_is_out = party is :split(_, :usual) and @form.terms.choice_for(:moving) == :moving_stops
+  mover_is_out = party is :split(_, :usual) and @form.terms.option_for(:moving) == :moving_stops
 
   parts.size == people.size + 1
     and (guest_may_pay or parts[people.size] == 0)
@@ -76,7 +76,7 @@ pub fn Case.relies_on(self, party: Party) -> List<Question> {
 }
 
 fn Case.is_at_market_price(self) -> Bool {
-  @line.item == :buyout and @form.terms.choice_for(:price) == :price_market
+  @line.item == :buyout and @form.terms.option_for(:price) == :price_market
 }
 
 fn Case.is_driver_a_guest(self) -> Bool {
@@ -91,7 +91,7 @@ fn Case.is_left_unpaid(self, party: Party) -> Bool {
 
 fn Case.uses_usual_circle(self, party: Party) -> Bool {
   if party is :split(_, :usual) | :driver_first { return true }
-  @is_left_unpaid(party) and @form.terms.choice_for(:guest_unpaid) == :guest_unpaid_equally
+  @is_left_unpaid(party) and @form.terms.option_for(:guest_unpaid) == :guest_unpaid_equally
 }
 
 fn Case.names_mover(self, party: Party) -> Bool {
@@ -100,7 +100,7 @@ fn Case.names_mover(self, party: Party) -> Bool {
 
 fn Case.doer(self, party: Party) -> Assignment {
   match party {
-    :named(_) if @names_mover(party) and @form.terms.choice_for(:handover) == :handover_turns =>
+    :named(_) if @names_mover(party) and @form.terms.option_for(:handover) == :handover_turns =>
       :turns
     :named(seat) => :job(seat)
     :borrower => :job(@situation.driver)
@@ -113,7 +113,7 @@ fn Case.doer(self, party: Party) -> Assignment {
 pub fn Case.bill(self) -> Amount {
   if @line.item != :buyout { return @line.figure }
   position = @leaver()
-  match @form.terms.choice_for(:price) else fail Need.answers([:price]) {
+  match @form.terms.option_for(:price) else fail Need.answers([:price]) {
     :price_market => {
       parts = divide(@line.figure, @ownership()) else panic("someone owns the car")
       parts.shares[position]
@@ -186,7 +186,7 @@ fn Case.for_driver(self) -> Ratio {
     return :fixed(List.filled(@form.neighbors.all.size, 0) + [1])
   }
 
-  match @form.terms.choice_for(:guest_unpaid) {
+  match @form.terms.option_for(:guest_unpaid) {
     some(:guest_unpaid_host) => @alone(@situation.driver)
     else => @ratio_by(:equally, :usual)
   }
@@ -240,7 +240,7 @@ fn Case.weigh(self, measure: Basis, absent: Seat?) -> List<Int> {
 // Ownership shares are themselves either equal, or by money.
 fn Case.measure_for(self, basis: Basis) -> Basis {
   if basis != :by_share { return basis }
-  match @form.terms.choice_for(:shares) else fail Need.answers([:shares]) {
+  match @form.terms.option_for(:shares) else fail Need.answers([:shares]) {
     :shares_equal => :equally
     else => :by_money
   }
@@ -259,7 +259,7 @@ fn Case.absent_from(self, circle: Circle) -> Seat? {
 }
 
 fn Case.includes_mover(self, circle: Circle) -> Bool {
-  match (circle, @form.terms.choice_for(:moving)) {
+  match (circle, @form.terms.option_for(:moving)) {
     (:everyone, _) | (:usual, some(:moving_pays)) => true
     (:usual, some(:moving_standing)) => @line.item.is_standing_cost()
     else => false
@@ -404,7 +404,7 @@ pub proof fn corrections_change_no_reading(
   claim if before.read(party) returns was and after.read(party) returns now { now == was }
 
   prove every question: Question {
-    after.form.terms.choice_for(question) == before.form.terms.choice_for(question)
+    after.form.terms.option_for(question) == before.form.terms.option_for(question)
   } by {
     corrections_change_no_answer(before.form, after.form, correction, question)
   }

@@ -1,15 +1,15 @@
 // The neighbors are Ana, Ben, Cleo and Dev, and the last share in each list is a guest's.
-import ./choices { Choice }
 import ./form { form_with }
 import ./money { Usd }
+import ./options { Option }
 import ./stories { cast }
 
 fn read_in(form: Form, situation: Situation, party: Party, line: Int = 0) -> Reading {
   Case { form, situation, line: situation.lines[line] }.read(party)
 }
 
-fn shares(choices: [Choice], situation: Situation, party: Party) -> List<Usd> {
-  :assigns(:shares(split), _) = read_in(form_with(choices), situation, party) else return []
+fn shares(options: [Option], situation: Situation, party: Party) -> List<Usd> {
+  :assigns(:shares(split), _) = read_in(form_with(options), situation, party) else return []
   split.shares
 }
 

@@ -1,17 +1,20 @@
 // The terms that neighbors can agree to. Each comes from one thing that they selected or wrote.
 import json { Json }
 import ./causes { mistake_behind }
-import ./choices { Choice, covers }
 import ./correction { Correction }
 import ./custom { CustomStory }
 import ./items { Basis, Circle, Item, Party, Seat }
 import ./neighbors { Neighbors }
+import ./options { Option, covers }
 import ./questions { Question, Topic }
 import ./stories { Line }
 
-// `keeper` is the neighbor whom the choice names, if it names one.
-pub data Answer { choice: Choice, keeper: Seat? = none }
-  where choice.names_someone() == (keeper is not none)
+// The option that was picked for a question. `keeper` is the neighbor whom it names, if any.
+pub data Answer { option: Option, keeper: Seat? = none }
+  where option.names_someone() == (keeper is not none)
+
+// Saved forms and links have the older name, so it has to stay in those. It isn't a `Ruling`.
+pub Answer is Json { option as "choice" }
 
 // A term for a single cost or duty, which fills a gap between the answers.
 pub data Addition { item: Item, party: Party } where party.suits(item)
@@ -41,7 +44,8 @@ pub data Writing { topic: Topic, words: Words }
 
 pub type Term = answer(Answer) | addition(Addition) | writing(Writing)
 
-// The neighbors' decision that for one item, one term applies and another doesn't.
+// The neighbors' decision that for one item, one term applies and another doesn't. The screens and
+// README.md call this a choice, and saved forms have them as `rulings`.
 pub data Ruling { item: Item, winner: Term, loser: Term }
 
 pub Ruling is Json
@@ -61,7 +65,7 @@ pub fn Term.speaks_to(self, item: Item) -> Bool {
   }
 
   match self {
-    :answer(answer) => covers(answer.choice, item)
+    :answer(answer) => covers(answer.option, item)
     :addition(addition) => addition.covers(item)
     :writing(_) => false
   }
@@ -69,7 +73,7 @@ pub fn Term.speaks_to(self, item: Item) -> Bool {
 
 // Whether its sentence ends "unless a driver's mistake caused it".
 pub fn Term.excepts_mistakes(self) -> Bool {
-  self is :answer(answer) and answer.choice == :breakdown_by_miles
+  self is :answer(answer) and answer.option == :breakdown_by_miles
 }
 
 // Whether the term's own exception keeps it from this item, in a situation with these lines.
@@ -83,11 +87,11 @@ pub fn Term.party_for(self, item: Item) -> Party? {
   claim if result is some(party) { party.suits(item) }
 
   match self {
-    :answer(answer) if not covers(answer.choice, item) => none
+    :answer(answer) if not covers(answer.option, item) => none
     :answer(answer) => if answer.keeper is some(seat) {
       Party.named(seat)
     } else {
-      answer.choice.party()
+      answer.option.party()
     }
     :addition(addition) if addition.covers(item) => addition.party
     else => none
@@ -107,7 +111,7 @@ pub proof fn a_term_covers_the_parts(term: Term) {
 }
 
 pub fn Term.question(self) -> Question? {
-  if self is :answer(answer) { answer.choice.question } else { none }
+  if self is :answer(answer) { answer.option.question } else { none }
 }
 
 // The neighbor whom the term gives something to by name.
@@ -135,7 +139,7 @@ pub fn Term.is_stranded(self, stories: [CustomStory]) -> Bool {
 // does.
 pub fn Term.competes_with(self, other: Term) -> Bool {
   match (self, other) {
-    (:answer(a), :answer(b)) => a.choice.question == b.choice.question
+    (:answer(a), :answer(b)) => a.option.question == b.option.question
     (:addition(a), :addition(b)) => a.item == b.item
     (:writing(a), :writing(b)) => a == b
     else => false
@@ -173,18 +177,18 @@ pub fn Terms.new() -> Terms {
   Terms {}
 }
 
-pub fn Terms.choice_for(self, question: Question) -> Choice? { @answer_to(question)?.choice }
+pub fn Terms.option_for(self, question: Question) -> Option? { @answer_to(question)?.option }
 
 pub fn Terms.answer_to(self, question: Question) -> Answer? {
   // It's the neighbors' own answer, and is none only if they gave none.
   claim if result is some(answer) {
-    @all.has(:answer(answer)) and answer.choice.question == question
+    @all.has(:answer(answer)) and answer.option.question == question
   }
 
   claim (result is none) == @all.all(term => term.question() != question)
 
   for term in @all {
-    if term is :answer(answer) and answer.choice.question == question { return answer }
+    if term is :answer(answer) and answer.option.question == question { return answer }
   }
 
   none

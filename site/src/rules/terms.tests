@@ -1,11 +1,11 @@
 import ./items { form_items, sample_items }
 import ./neighbors { sample_neighbors }
 
-pub fn answer(choice: Choice) -> Term { :answer(Answer { choice }) }
+pub fn answer(option: Option) -> Term { :answer(Answer { option: option }) }
 
-pub fn terms_with(choices: [Choice]) -> Terms {
+pub fn terms_with(options: [Option]) -> Terms {
   var terms = Terms()
-  for choice in choices { terms.adopt(answer(choice)) }
+  for option in options { terms.adopt(answer(option)) }
   terms
 }
 
@@ -18,8 +18,8 @@ fn ruled_for_the_host() -> Terms {
 test "a second answer takes the place of the first" {
   terms = terms_with([:fuel_driver, :shares_equal, :fuel_equally])
   expect terms.all == [answer(:shares_equal), answer(:fuel_equally)]
-  expect terms.choice_for(:fuel) == :fuel_equally
-  expect terms.choice_for(:damage) is none
+  expect terms.option_for(:fuel) == :fuel_equally
+  expect terms.option_for(:damage) is none
 }
 
 test "a second added term for a cost takes the place of the first, but written terms all stay" {
@@ -58,7 +58,7 @@ test "a ruling covers only its own item" {
 
 test "a ruling goes when either of its answers changes, and doesn't come back with it" {
   for (other, first) in [
-    (Choice.damage_equally, Choice.damage_driver),
+    (Option.damage_equally, Option.damage_driver),
     (:guest_costs_guest, :guest_costs_host),
   ] {
     var terms = ruled_for_the_host()

@@ -1,6 +1,5 @@
 import random
 import ./by_hand { was_a_guest_driving }
-import ./choices { Choice, choices_for }
 import ./correction { Correction, kinds_like }
 import ./custom { CustomStory, StoryNumber, custom_items, story_with }
 import ./example { example_form }
@@ -9,6 +8,7 @@ import ./guesses { drawn_form }
 import ./items { CustomItem, Item, Party, Seat, permit, permit_renewal }
 import ./money { Amount }
 import ./neighbors { Contribution, Details, Miles }
+import ./options { Option, options_for }
 import ./stories { Line, cast }
 import ./terms { Addition, Answer, Term, additions_for }
 
@@ -143,17 +143,17 @@ fn close(edit form: Form, finding: Finding) {
 
   for offer in standing {
     if offer.reading is :needs(:answers(questions)) {
-      form.adopt(answering(choices_for(questions[0])[0], 0))
+      form.adopt(answering(options_for(questions[0])[0], 0))
     }
   }
 }
 
-fn answering(choice: Choice, keeper: Seat) -> Term {
-  :answer(Answer { choice, keeper: if choice.names_someone() { keeper } else { none } })
+fn answering(option: Option, keeper: Seat) -> Term {
+  :answer(Answer { option: option, keeper: if option.names_someone() { keeper } else { none } })
 }
 
 pub type Step =
-  | choose(Choice, Seat)
+  | choose(Option, Seat)
   | add_term(Item, Party)
   | join
   | leave(Seat)
@@ -169,7 +169,7 @@ pub fn after(steps: [Step]) -> Form {
   var form = example_form()
   for step in steps {
     match step {
-      :choose(choice, keeper) => form.adopt(answering(choice, keeper))
+      :choose(option, keeper) => form.adopt(answering(option, keeper))
       :add_term(item, party) => if party.suits(item) {
         form.adopt(:addition(Addition { item, party }))
       }
@@ -228,13 +228,13 @@ test "whatever is entered, every offer divides the whole bill, and nobody counts
 }
 
 test "whatever the answers, the open points can all be closed" (
-  choices: List<(Choice, Seat)>,
+  options: List<(Option, Seat)>,
   stories: List<CustomStory>,
 ) {
   set_time_limit(120s)
   var form = form_with([])
   for story in stories { form.put_story(story) }
-  for (choice, keeper) in choices { form.adopt(answering(choice, keeper)) }
+  for (option, keeper) in options { form.adopt(answering(option, keeper)) }
   expect run(finished(form)).is_settled()
 }
 

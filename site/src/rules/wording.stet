@@ -8,13 +8,13 @@ import ./terms { Term }
 
 pub fn sentence(term: Term, neighbors: Neighbors) -> Text {
   claim if term is :writing(writing) { result == writing.words }
-  claim if term is :answer(answer) and answer.keeper is none { result == answer.choice.sentence }
+  claim if term is :answer(answer) and answer.keeper is none { result == answer.option.sentence }
 
   match term {
     :answer(answer) => if answer.keeper is some(seat) {
-      answer.choice.sentence.replace("NAME", neighbors.name(seat))
+      answer.option.sentence.replace("NAME", neighbors.name(seat))
     } else {
-      answer.choice.sentence
+      answer.option.sentence
     }
     :addition(addition) => added_sentence(addition.item, addition.party, neighbors)
     :writing(writing) => writing.words

@@ -3,8 +3,8 @@ import test_tabs { BrowserTab, css, open_tab }
 import ../helpers {
   add_term, expect_standing, open_story, open_with, pick_answer, reopened_every_way, shares_on,
 }
-import ../rules/choices { Choice }
 import ../rules/form { ready_form }
+import ../rules/options { Option }
 
 with test_tabs
 
@@ -29,7 +29,7 @@ test "an added term for the repair after a breakdown counts for the wrong fuel" 
 
   open_story(tab, "Diesel in the gas tank")
   added = "We split the cost of the repair after a breakdown equally."
-  expect tab.texts(css(".is-contradiction .offer q")) == [Choice.damage_driver.sentence, added]
+  expect tab.texts(css(".is-contradiction .offer q")) == [Option.damage_driver.sentence, added]
   tab.click("Use this one: {added}")
   expect_the_diesel_split(tab)
   for opened in reopened_every_way(tab) { expect_the_diesel_split(opened) }

@@ -1,9 +1,9 @@
 import test_tabs { BrowserTab, css, open_tab, role }
 import ../golden/old_files { silent_file }
 import ../helpers { open_file, open_with, saved_form }
-import ../rules/choices { Choice }
 import ../rules/example { example_form }
 import ../rules/form { as_their_own, ready_form }
+import ../rules/options { Option }
 import ../rules/terms { answer }
 import ../rules/trial { finished, run }
 
@@ -17,8 +17,8 @@ test "the agreement has no terms until some are picked, and then has just those"
   tab.visit("/questions?topic=fuel")
   tab.type("A term in your own words", "Regular gas only.")
   tab.click("Add to the agreement")
-  for choice in ["refill_turns", "fuel_driver", "fuel_equally"] {
-    tab.click(css("[data-choice={choice}]"))
+  for option in ["refill_turns", "fuel_driver", "fuel_equally"] {
+    tab.click(css("[data-choice={option}]"))
   }
 
   selected = tab.texts(css(".option:has(:checked) .sentence"))
@@ -84,11 +84,11 @@ test "nobody signs without saying whether guests may drive" {
 test "nobody signs without saying who owns the car, even in a file that was once ready to sign" {
   set_time_limit(120s)
   var form = ready_form()
-  for choice in [Choice.standing_equally, :price_refund, :sale_by_money] {
-    form.adopt(answer(choice))
+  for option in [Option.standing_equally, :price_refund, :sale_by_money] {
+    form.adopt(answer(option))
   }
 
-  for choice in [Choice.shares_by_money, :guests_welcome] { form.withdraw(answer(choice)) }
+  for option in [Option.shares_by_money, :guests_welcome] { form.withdraw(answer(option)) }
 
   tab = open_tab("/")
   open_file(tab, silent_file)

@@ -4,9 +4,9 @@ import ../helpers {
   add_term, agreement_text, begin_story, expect_standing, name_line, open_story, open_with,
   pick_answer, pick_line, shares_on,
 }
-import ../rules/choices { Choice }
 import ../rules/custom { story_with }
 import ../rules/form { ready_form }
+import ../rules/options { Option }
 
 with test_tabs
 
@@ -24,7 +24,7 @@ test "a guest who crashes pays the rise and the tow, or else whoever stands behi
   tab = open_with(ready_form(), "/situations")
   pick_answer(tab, :damage_driver_all)
   open_story(tab, "A crash at the stop sign")
-  tab.click("Use this one: {Choice.damage_driver_all.sentence}")
+  tab.click("Use this one: {Option.damage_driver_all.sentence}")
   add_a_guests_crash(tab)
   expect shares_on(tab) == ["The guest $900.00", "The guest $300.00", "The guest $200.00"]
   driven = "This situation has “Guest's dent”, so the guest counts as the driver for this."
@@ -40,7 +40,7 @@ test "a guest who crashes pays the rise and the tow, or else whoever stands behi
   tab.click("The guest won't pay")
   tab.click("Save and try it")
   paper = agreement_text(tab)
-  expect paper.contains("18. {Choice.guest_unpaid_host.sentence}") and paper.ends_with("""
+  expect paper.contains("18. {Option.guest_unpaid_host.sentence}") and paper.ends_with("""
     Ana lent the car to a guest. The guest was driving for the rise in the premium and the tow. A driver's mistake caused the tow. The guest won't pay.
     - Guest's dent, $900.00: Ana pays $900.00. (terms 11, 17 and 18)
     - Rise in the premium, $300.00: Ana pays $300.00. (terms 11, 15 and 18)
@@ -126,7 +126,7 @@ test "a term that's added for that tow covers every tow, and isn't offered again
   expect shares_on(tab) == ["Ana $100.00", "Ben $100.00"]
 
   open_story(tab, "Stranded 90 miles from home")
-  tab.click("Use this one: {Choice.breakdown_by_miles.sentence}")
+  tab.click("Use this one: {Option.breakdown_by_miles.sentence}")
   open_story(tab, "Our story 1")
   expect tab.has_text(css(".is-gap"), "That answer leaves out a driver's mistake.")
   expect tab.texts(css(".is-gap button")) == ["Reopen the choice"]

@@ -77,7 +77,7 @@ view CorrectLineDialog(line: CustomItem, on.close) {
               @refusal = none
             }
           >
-            for choice in @kinds { <option value={choice.name}>{choice.label}</option> }
+            for option in @kinds { <option value={option.name}>{option.label}</option> }
           </select>
           <Advice field={:new_kind} refusal={@refusal}/>
         </label>

@@ -1,8 +1,8 @@
 // What the screens show once an owner has moved away, and when only that leaves a story open.
 import test_tabs { BrowserTab, css }
 import ../helpers { expect_standing, open_story, open_with, pick_answer, shares_on }
-import ../rules/choices { Choice }
 import ../rules/form { Form, naming, ready_form, with_miles }
+import ../rules/options { Option }
 import ../rules/terms { Addition, answer }
 
 with test_tabs
@@ -113,8 +113,8 @@ test "a mover keeps their job or hands it over, and their share of the bill is t
   form.adopt(naming(:shop_named, 3))
   tab = open_with(form, "/situations")
   for (handover, doer) in [
-    (Choice.handover_keeps, "Dev does it."),
-    (Choice.handover_turns, "Whoever's turn it is does it."),
+    (Option.handover_keeps, "Dev does it."),
+    (Option.handover_turns, "Whoever's turn it is does it."),
   ] {
     pick_answer(tab, handover)
     expect_standing(tab, situations: 15, terms: 22, is_ready: true)

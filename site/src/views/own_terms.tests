@@ -1,8 +1,8 @@
 import test_tabs { css, open_tab, role }
 import ../helpers { open_story, open_with, pick_answer, saved_form, shares_on }
-import ../rules/choices { Choice }
 import ../rules/example { example_form }
 import ../rules/form { ready_form }
+import ../rules/options { Option }
 
 with test_tabs
 
@@ -73,7 +73,7 @@ test "taking out a choice keeps both answers, and brings their contradiction bac
   tab.visit("/questions?topic=damage")
   expect tab.count(css(".trouble a", text: "Diesel in the gas tank")) == 0
   expect tab.texts(css(".words")) == [
-    "For a repair after an owner uses the wrong fuel, you chose “{Choice.breakdown_equally.sentence}” over “{Choice.damage_driver_first.sentence}”",
+    "For a repair after an owner uses the wrong fuel, you chose “{Option.breakdown_equally.sentence}” over “{Option.damage_driver_first.sentence}”",
   ]
   tab.click(css("#own-terms li button"))
   expect tab.count(css(".trouble a", text: "Diesel in the gas tank")) == 1
@@ -116,7 +116,7 @@ test "choosing one term over two is listed as two choices, and taking out one ta
   quarters: List<Text> = ["Ana $218.88", "Ben $218.88", "Cleo $218.87", "Dev $218.87"]
   expect tab.count(css(".offer")) == 3
   expect shares_on(tab) == ["Ben $875.50"] + quarters + ["Ben $875.50"]
-  tab.click("Use this one: {Choice.damage_equally.sentence}")
+  tab.click("Use this one: {Option.damage_equally.sentence}")
   expect shares_on(tab) == quarters
 
   tab.click("Agreement")

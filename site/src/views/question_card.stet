@@ -1,6 +1,6 @@
 // One question, with the sentence that each answer would put in the agreement.
 import ../draft
-import ../rules/choices { Choice, choices_for }
+import ../rules/options { Option, options_for }
 import ../rules/questions { Question }
 import ../rules/terms { Answer }
 import ../rules/wording { sentence }
@@ -17,14 +17,14 @@ pub view QuestionCard(question: Question, is_asked_for: Bool) {
   >
     <legend>{question.prompt}</legend>
     <div class="options">
-      for choice in choices_for(question) {
-        if choice.names_someone() {
-          <NamingOption choice={choice} given={@given}/>
+      for option in options_for(question) {
+        if option.names_someone() {
+          <NamingOption option={option} given={@given}/>
         } else {
           <label class="option">
-            <AnswerButton answer={Answer { choice }} given={@given}/>
-            <strong>{choice.label}</strong>
-            <span class="sentence">{choice.sentence}</span>
+            <AnswerButton answer={Answer { option: option }} given={@given}/>
+            <strong>{option.label}</strong>
+            <span class="sentence">{option.sentence}</span>
           </label>
         }
       }
@@ -62,22 +62,22 @@ view Trouble(answer: Answer) {
 }
 
 // Each neighbor is an answer of their own, so that nobody is volunteered by default.
-view NamingOption(choice: Choice, given: Answer?) {
+view NamingOption(option: Option, given: Answer?) {
   live people = draft.form.neighbors
 
   <div class="option naming">
-    <strong>{choice.label}</strong>
+    <strong>{option.label}</strong>
     <span class="sentence">
-      if given is some(answer) and answer.choice == choice {
+      if given is some(answer) and answer.option == option {
         {sentence(:answer(answer), @people)}
       } else {
-        {choice.sentence.replace("NAME", "____")}
+        {option.sentence.replace("NAME", "____")}
       }
     </span>
     <div class="row">
       for neighbor in @people.all {
         <label class="person">
-          <AnswerButton answer={Answer { choice, keeper: neighbor.seat }} given={given}/>
+          <AnswerButton answer={Answer { option: option, keeper: neighbor.seat }} given={given}/>
           {neighbor.name()}
         </label>
       }
@@ -88,8 +88,8 @@ view NamingOption(choice: Choice, given: Answer?) {
 view AnswerButton(answer: Answer, given: Answer?) {
   <input
     type="radio"
-    name="answer-{answer.choice.question.name}"
-    data-choice={answer.choice}
+    name="answer-{answer.option.question.name}"
+    data-choice={answer.option}
     data-keeper={answer.keeper}
     checked={given == answer}
     on.change={choose(answer)}

@@ -1,8 +1,8 @@
 import test_tabs { css, open_tab }
 import ../helpers { open_with, saved_form }
-import ../rules/choices { choices_for }
 import ../rules/example { example_form }
 import ../rules/form { form_with }
+import ../rules/options { options_for }
 import ../rules/terms { Answer }
 
 with test_tabs
@@ -37,20 +37,20 @@ test "every answer saves the term whose sentence is beside it, and no other" {
   topic = each(Topic.all)
   tab = open_with(form_with([]), "/questions?topic={topic.name}")
   for question in topic.questions() {
-    for choice in choices_for(question) {
-      if choice.names_someone() {
+    for option in options_for(question) {
+      if option.names_someone() {
         expect tab.texts(css("#question-{question.name} .naming .sentence"))
-          == [choice.sentence.replace("NAME", "____")]
+          == [option.sentence.replace("NAME", "____")]
         tab.click(css("#question-{question.name} .person", text: "Cleo"))
       } else {
         tab.click(
-          css("#question-{question.name} .option", text: "{choice.label} {choice.sentence}")
+          css("#question-{question.name} .option", text: "{option.label} {option.sentence}")
         )
       }
 
       saved = saved_form(tab).terms
       expect saved.answer_to(question)
-        == Answer { choice, keeper: if choice.names_someone() { 2 } else { none } }
+        == Answer { option: option, keeper: if option.names_someone() { 2 } else { none } }
     }
   }
 

@@ -20,7 +20,7 @@ pub view Advice(field: Field, refusal: Refusal?) {
   }
 }
 
-fn option_for(pick: Pick) -> Text {
+fn value_for(pick: Pick) -> Text {
   if pick is :listed(item) { item.slug() } else { pick.name }
 }
 
@@ -36,7 +36,7 @@ pub view RowFields(
 
   fn choose(option: Str) {
     picks: List<Pick> = [Pick.nothing, :new] + pickable.map(item => Pick.listed(item))
-    pick = picks.first_where(it => option_for(it) == option) else panic("it's one of the options")
+    pick = picks.first_where(it => value_for(it) == option) else panic("it's one of the options")
     on.change(Row { ..row, pick })
   }
 
@@ -46,11 +46,11 @@ pub view RowFields(
       <select
         id={id_of(:pick(position))}
         aria-label="Line {@number}"
-        value={option_for(row.pick)}
+        value={value_for(row.pick)}
         on.change={choose(value)}
       >
-        <option value={option_for(:nothing)}>"Pick one…"</option>
-        <option value={option_for(:new)}>"Something new"</option>
+        <option value={value_for(:nothing)}>"Pick one…"</option>
+        <option value={value_for(:new)}>"Something new"</option>
         <Options title="Yours so far" items={pickable.filter(item => item is :custom(_))}/>
         <Options title="The form's" items={pickable.filter(item => item is not :custom(_))}/>
       </select>

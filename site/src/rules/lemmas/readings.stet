@@ -9,7 +9,7 @@ proof fn corrections_change_no_answer(
 ) {
   require after.is_corrected_from(before, correction)
 
-  claim after.terms.choice_for(question) == before.terms.choice_for(question)
+  claim after.terms.option_for(question) == before.terms.option_for(question)
 }
 
 pub proof fn corrections_keep_the_forms_line(
@@ -31,7 +31,7 @@ spec fn are_alike(case: Case, other: Case) -> Bool {
 
   identical(case.form.neighbors, other.form.neighbors)
     and (every question: Question {
-      case.form.terms.choice_for(question) == other.form.terms.choice_for(question)
+      case.form.terms.option_for(question) == other.form.terms.option_for(question)
     })
     and case.situation.driver == other.situation.driver
     and case.situation.mover == other.situation.mover
@@ -54,8 +54,8 @@ proof fn alike_cases_read_alike(case: Case, other: Case, party: Party) {
 
   filter_same(
     case.relies_on(party),
-    question => case.form.terms.choice_for(question) is none,
-    question => other.form.terms.choice_for(question) is none,
+    question => case.form.terms.option_for(question) is none,
+    question => other.form.terms.option_for(question) is none,
   )
   prove if case.doer(party) returns here and other.doer(party) returns there { here == there }
 

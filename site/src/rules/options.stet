@@ -1,11 +1,12 @@
-// Every answer that the form offers: its words, and what the situations take those words to mean.
+// Every option that the questions offer: its words, and what the situations take those to mean. The
+// one that the neighbors pick becomes their `Answer`, in terms.stet.
 import json { Json }
 import ./items { Basis, Item, Party }
 import ./questions { Question }
 
-// The sentence is shown beside the choice, and goes into the agreement word for word. In one that
+// The sentence is shown beside the option, and goes into the agreement word for word. In one that
 // has NAME, the neighbors also pick who that is.
-pub table Choice       | question: Question | label: Str                        | sentence: Str {
+pub table Option       | question: Question | label: Str                        | sentence: Str {
   shares_equal         | :shares            | "In equal shares"                 | "We own the car in equal shares."
   shares_by_money      | :shares            | "By what each put in"             | "We own the car in proportion to the money that each of us put in."
 
@@ -81,19 +82,19 @@ pub table Choice       | question: Question | label: Str                        
   sale_by_money        | :sale              | "By what each put in"             | "If we sell the car, everyone who still owns part of it divides the money in proportion to what they put in."
 }
 
-pub Choice is Json
+pub Option is Json
 
-pub fn choices_for(question: Question) -> List<Choice> {
-  Choice.all.filter(choice => choice.question == question)
+pub fn options_for(question: Question) -> List<Option> {
+  Option.all.filter(option => option.question == question)
 }
 
-pub fn Choice.names_someone(self) -> Bool {
+pub fn Option.names_someone(self) -> Bool {
   self is :paperwork_named | :shop_named | :insurer_named
 }
 
-// Whether the choice's sentence says who answers for this item. Sentences overlap and leave holes,
+// Whether the option's sentence says who answers for this item. Sentences overlap and leave holes,
 // as people's own would, and that's what the situations find.
-pub table covers(choice: Choice, item: Item) -> Bool {
+pub table covers(option: Option, item: Item) -> Bool {
   _                                       | :custom(_)                              => false
   :standing_equally or :standing_by_share or :standing_by_miles | :insurance or :registration or :premium_rise => true
   :paperwork_turns or :paperwork_named    | :renewal                                => true
@@ -116,8 +117,8 @@ pub table covers(choice: Choice, item: Item) -> Bool {
   _                                       | _                                       => false
 }
 
-// Who the choice gives its items to. It's none for one that names someone, or covers nothing.
-pub fn Choice.party(self) -> Party? {
+// Who the option gives its items to. It's none for one that names someone, or covers nothing.
+pub fn Option.party(self) -> Party? {
   match self {
     :standing_equally | :fuel_equally | :upkeep_equally | :breakdown_equally => shared(:equally)
     :damage_equally | :unexplained_equally | :guest_costs_equally => shared(:equally)
@@ -141,16 +142,16 @@ pub fn Choice.party(self) -> Party? {
 
 fn shared(basis: Basis) -> Party { :split(basis, :usual) }
 
-// Whatever a choice covers, it gives to someone who could answer for it.
-claim every choice: Choice {
+// Whatever an option covers, it gives to someone who could answer for it.
+claim every option: Option {
   every item: Item {
-    if covers(choice, item) {
-      if choice.party() is some(party) { party.suits(item) } else { choice.names_someone() }
+    if covers(option, item) {
+      if option.party() is some(party) { party.suits(item) } else { option.names_someone() }
     }
   }
 }
 
-// The questions that someone would turn to about an item. No choice covers a lost key or the
+// The questions that someone would turn to about an item. No option covers a lost key or the
 // title, so those have the nearest question instead. A line that the neighbors named has none.
 pub fn questions_about(item: Item) -> List<Question> {
   match item {
@@ -158,6 +159,6 @@ pub fn questions_about(item: Item) -> List<Question> {
     :retitle => [:paperwork]
     :custom(_) => []
     else =>
-      Question.all.filter(question => choices_for(question).any(choice => covers(choice, item)))
+      Question.all.filter(question => options_for(question).any(option => covers(option, item)))
   }
 }

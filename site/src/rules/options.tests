@@ -1,7 +1,7 @@
 import ./items { driver_first_dollars, form_items }
 
 test "every question offers a real choice" {
-  for question in Question.all { expect choices_for(question).size >= 2 }
+  for question in Question.all { expect options_for(question).size >= 2 }
 }
 
 test "every item leads to a question" {
@@ -9,34 +9,34 @@ test "every item leads to a question" {
   expect questions_about(:guest_dent) == [:damage, :guests, :guest_costs]
 }
 
-test "a sentence has a place for a name just when its choice names someone" {
-  for choice in Choice.all {
-    expect choice.sentence.contains("NAME") == choice.names_someone()
+test "a sentence has a place for a name just when its option names someone" {
+  for option in Option.all {
+    expect option.sentence.contains("NAME") == option.names_someone()
   }
 }
 
 // A sentence and its meaning are written apart, so this looks for the words that tie them together.
-test "a choice's sentence says who the situations will charge" {
-  for choice in Choice.all {
-    words = match choice.party() else continue {
+test "an option's sentence says who the situations will charge" {
+  for option in Option.all {
+    words = match option.party() else continue {
       :split(:by_money, _) => "in proportion to what they put in"
       :split(basis, _) => "{basis.phrase}"
-      :driver => if choice == :guest_costs_guest { "A guest pays" } else { "Whoever " }
+      :driver => if option == :guest_costs_guest { "A guest pays" } else { "Whoever " }
       :driver_first => "the first ${driver_first_dollars}"
       :borrower => " owner who "
       :turns => "take turns"
       :named(_) => "NAME"
     }
 
-    expect choice.sentence.contains(words)
+    expect option.sentence.contains(words)
   }
 }
 
-test "a choice's sentence mentions the costs that it may or may not cover" {
+test "an option's sentence mentions the costs that it may or may not cover" {
   mentions = [(Item.tow, "the tow"), (:premium_rise, "rise in"), (:guest_mess, "cleaning")]
-  for choice in Choice.all {
+  for option in Option.all {
     for (item, words) in mentions {
-      expect covers(choice, item) == choice.sentence.contains(words)
+      expect covers(option, item) == option.sentence.contains(words)
     }
   }
 }
