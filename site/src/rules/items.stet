@@ -110,7 +110,7 @@ pub fn Item.slug(self) -> Text {
   if self is :custom(custom) { "{custom.kind.name}-{codec.hex(custom.name)}" } else { @name }
 }
 
-// The larger cost that this one is a part of, so that a term for that is a term for this.
+// The larger cost that this one is a part of. An answer or an added term for that covers this too.
 pub fn Item.whole(self) -> Item? {
   match self {
     :premium_rise => Item.insurance

@@ -92,29 +92,42 @@ pub fn Option.names_someone(self) -> Bool {
   self is :paperwork_named | :shop_named | :insurer_named
 }
 
-// Whether the option's sentence says who answers for this item. Sentences overlap and leave holes,
-// as people's own would, and that's what the situations find.
-pub table covers(option: Option, item: Item) -> Bool {
-  _                                       | :custom(_)                              => false
-  :standing_equally or :standing_by_share or :standing_by_miles | :insurance or :registration or :premium_rise => true
-  :paperwork_turns or :paperwork_named    | :renewal                                => true
+// Whether its sentence ends "unless a driver's mistake caused it". That takes effect in two places.
+// - The wrong fuel is always a mistake, so `covers` leaves it out, and no ruling about it can cite
+//   this option.
+// - A tow or a repair comes of a mistake only in some situations. So the option covers those, and a
+//   ruling can cite it, but `Term.leaves_out` keeps it from them in such a situation.
+pub fn Option.excepts_mistakes(self) -> Bool { self == :breakdown_by_miles }
+
+// Whether the option says who answers for this item, by naming it or the cost that it's a part of.
+pub fn covers(option: Option, item: Item) -> Bool {
+  if mentions(option, item) { return true }
+  whole = item.whole() else return false
+  mentions(option, whole) and not (item == :misfuel and option.excepts_mistakes())
+}
+
+// The items that each sentence names, before any parts or exceptions. Sentences overlap and leave
+// holes, as people's own would, and that's what the situations find.
+table mentions(option: Option, item: Item) -> Bool {
+  _                                        | :custom(_)                             => false
+  :standing_equally or :standing_by_share or :standing_by_miles | :insurance or :registration => true
+  :paperwork_turns or :paperwork_named     | :renewal                               => true
   :fuel_driver or :fuel_by_miles or :fuel_equally | :fuel or :guest_fuel            => true
-  :refill_borrower or :refill_turns       | :refill                                 => true
-  :tickets_driver or :tickets_borrower    | :ticket or :guest_ticket                => true
+  :refill_borrower or :refill_turns        | :refill                                => true
+  :tickets_driver or :tickets_borrower     | :ticket or :guest_ticket               => true
   :upkeep_equally or :upkeep_by_share or :upkeep_by_miles | :service or :old_wear   => true
-  :breakdown_equally                      | :breakdown or :misfuel                  => true
-  :breakdown_by_miles                     | :breakdown or :tow                      => true
-  :breakdown_driver                       | :breakdown or :tow or :misfuel          => true
+  :breakdown_equally                       | :breakdown                             => true
+  :breakdown_by_miles or :breakdown_driver | :breakdown or :tow                     => true
   :shop_borrower or :shop_turns or :shop_named | :shop_run                          => true
   :damage_driver or :damage_driver_first or :damage_equally | :deductible or :misfuel or :guest_dent => true
-  :damage_driver_all                      | :deductible or :misfuel or :guest_dent or :premium_rise => true
+  :damage_driver_all                       | :deductible or :misfuel or :guest_dent or :premium_rise => true
   :unexplained_equally or :unexplained_by_miles or :unexplained_borrower | :scratch => true
-  :insurer_borrower or :insurer_named     | :insurer_call                           => true
+  :insurer_borrower or :insurer_named      | :insurer_call                          => true
   :guests_banned or :guest_costs_host or :guest_costs_guest or :guest_costs_equally | _ => item.is_a_guests_own_cost()
-  :old_wear_everyone or :old_wear_stayers | :old_wear                               => true
-  :buyers_equally or :buyers_by_share     | :buyout                                 => true
-  :sale_by_share or :sale_by_money        | :sale                                   => true
-  _                                       | _                                       => false
+  :old_wear_everyone or :old_wear_stayers  | :old_wear                              => true
+  :buyers_equally or :buyers_by_share      | :buyout                                => true
+  :sale_by_share or :sale_by_money         | :sale                                  => true
+  _                                        | _                                      => false
 }
 
 // Who the option gives its items to. It's none for one that names someone, or covers nothing.
@@ -158,7 +171,9 @@ pub fn questions_about(item: Item) -> List<Question> {
     :lost_key => [:damage]
     :retitle => [:paperwork]
     :custom(_) => []
-    else =>
-      Question.all.filter(question => options_for(question).any(option => covers(option, item)))
+    else => {
+      covering = Option.all.filter(option => covers(option, item))
+      Question.all.filter(question => covering.any(option => option.question == question))
+    }
   }
 }

@@ -33,9 +33,9 @@ test "an option's sentence says who the situations will charge" {
 }
 
 test "an option's sentence mentions the costs that it may or may not cover" {
-  mentions = [(Item.tow, "the tow"), (:premium_rise, "rise in"), (:guest_mess, "cleaning")]
+  costs = [(Item.tow, "the tow"), (:premium_rise, "rise in"), (:guest_mess, "cleaning")]
   for option in Option.all {
-    for (item, words) in mentions {
+    for (item, words) in costs {
       expect covers(option, item) == option.sentence.contains(words)
     }
   }

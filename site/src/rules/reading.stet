@@ -65,14 +65,13 @@ spec fn Case.spares_the_absent(self, party: Party, parts: [Int]) -> Bool {
 
 // The other questions whose answers decide what this party means here.
 pub fn Case.relies_on(self, party: Party) -> List<Question> {
-  Question.all.filter(question => match question {
-    :shares => party is :split(:by_share, _) or @is_at_market_price()
-    :guest_unpaid => @is_left_unpaid(party)
-    :moving => @situation.mover is not none and @uses_usual_circle(party)
-    :handover => @line.item.kind() == :duty and @names_mover(party)
-    :price => @line.item == :buyout
-    else => false
-  })
+  var questions = List<Question>()
+  if party is :split(:by_share, _) or @is_at_market_price() { questions.push(:shares) }
+  if @is_left_unpaid(party) { questions.push(:guest_unpaid) }
+  if @situation.mover is not none and @uses_usual_circle(party) { questions.push(:moving) }
+  if @line.item.kind() == :duty and @names_mover(party) { questions.push(:handover) }
+  if @line.item == :buyout { questions.push(:price) }
+  questions
 }
 
 fn Case.is_at_market_price(self) -> Bool {

@@ -51,7 +51,7 @@ pub data Ruling { item: Item, winner: Term, loser: Term }
 pub Ruling is Json
 pub Term is Json
 
-// Whether the term says who answers for this item.
+// Whether the term says who answers for this item, though it may leave it out in some situations.
 pub fn Term.speaks_to(self, item: Item) -> Bool {
   // Only its own added term speaks to a line that the neighbors named, and that speaks to no other.
   claim if item is :custom(_) { result == (self is :addition(added) and added.item == item) }
@@ -71,9 +71,8 @@ pub fn Term.speaks_to(self, item: Item) -> Bool {
   }
 }
 
-// Whether its sentence ends "unless a driver's mistake caused it".
 pub fn Term.excepts_mistakes(self) -> Bool {
-  self is :answer(answer) and answer.option == :breakdown_by_miles
+  self is :answer(answer) and answer.option.excepts_mistakes()
 }
 
 // Whether the term's own exception keeps it from this item, in a situation with these lines.
