@@ -3,6 +3,16 @@
 import ./items { Item }
 import ./stories { Line }
 
+// What the other lines of a situation show about one of them.
+pub data Causes { follows_a_guests_dent: Bool, mistake: Item? }
+
+pub fn causes_of(item: Item, lines: [Line]) -> Causes {
+  Causes {
+    follows_a_guests_dent: follows_a_guests_dent(item, lines),
+    mistake: mistake_behind(item, lines),
+  }
+}
+
 // Whether the item isn't a guest's cost in itself, but comes of a guest's crash here.
 pub fn follows_a_guests_dent(item: Item, lines: [Line]) -> Bool {
   item is :premium_rise | :tow | :breakdown and lines.any(line => line.item == :guest_dent)

@@ -1,4 +1,5 @@
 // Sets all the terms that speak to a cost or a duty side by side, and says whether they settle it.
+import ./causes { Causes, causes_of }
 import ./correction { Correction }
 import ./items { Item, Party }
 import ./money { Amount }
@@ -54,9 +55,10 @@ pub fn offers_for(case: Case) -> List<Offer> {
     }
   }
 
+  causes = causes_of(case.line.item, case.situation.lines)
   case.form.terms.all.filter_map(term => {
     party = try term.party_for(case.line.item)
-    if term.leaves_out(case.line.item, case.situation.lines) { return none }
+    if term.leaves_out(causes) { return none }
     offer_of(case, term, party)
   })
 }
@@ -116,6 +118,7 @@ pub type Finding {
   pub readonly line: Line,
   // This is none for a duty, and for a buyout whose price isn't agreed.
   pub readonly bill: Amount?,
+  pub readonly causes: Causes,
   pub readonly offers: List<Offer>,
   pub readonly verdict: Verdict,
   // The questions that have a part in the verdict, or could close the gap.
@@ -149,6 +152,7 @@ pub fn examine(case: Case) -> Finding {
   Finding {
     line: case.line,
     bill: known_bill(case),
+    causes: causes_of(case.line.item, case.situation.lines),
     offers,
     verdict: judge(offers),
     questions: questions_behind(case, offers),

@@ -1,13 +1,12 @@
 // The terms that neighbors can agree to. Each comes from one thing that they selected or wrote.
 import json { Json }
-import ./causes { mistake_behind }
+import ./causes { Causes }
 import ./correction { Correction }
 import ./custom { CustomStory }
 import ./items { Basis, Circle, Item, Party, Seat }
 import ./neighbors { Neighbors }
 import ./options { Option, covers }
 import ./questions { Question, Topic }
-import ./stories { Line }
 
 // The option that was picked for a question. `keeper` is the neighbor whom it names, if any.
 pub data Answer { option: Option, keeper: Seat? = none }
@@ -75,9 +74,9 @@ pub fn Term.excepts_mistakes(self) -> Bool {
   self is :answer(answer) and answer.option.excepts_mistakes()
 }
 
-// Whether the term's own exception keeps it from this item, in a situation with these lines.
-pub fn Term.leaves_out(self, item: Item, lines: [Line]) -> Bool {
-  @excepts_mistakes() and mistake_behind(item, lines) is not none
+// Whether the term's own exception keeps it from a line with these causes.
+pub fn Term.leaves_out(self, causes: Causes) -> Bool {
+  @excepts_mistakes() and causes.mistake is not none
 }
 
 // Who the term gives this item to, or none if it says nothing about it.

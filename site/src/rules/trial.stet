@@ -1,8 +1,9 @@
 // Runs every situation through the neighbors' terms.
+import ./causes { causes_of }
 import ./finding { Finding, examine }
 import ./form { Form }
 import ./reading { Case }
-import ./stories { Situation, Story, casts, form_stories, items_in }
+import ./stories { Situation, Story, casts, form_stories }
 import ./terms { Term }
 
 pub type Outcome { pub readonly situation: Situation, pub readonly findings: List<Finding> }
@@ -38,10 +39,11 @@ pub spec fn Outcome.hears(self, term: Term) -> Bool {
   @findings.any(finding => finding.offers.any(offer => offer.term == term))
 }
 
+// Whether each term that speaks to a line is heard, unless it leaves that line out in this situation.
 pub spec fn Outcome.hears_every_term(self, form: Form) -> Bool {
   every term in form.terms.all {
     if @situation.lines.any(
-      line => term.speaks_to(line.item) and not term.leaves_out(line.item, @situation.lines)
+      line => term.speaks_to(line.item) and not term.leaves_out(causes_of(line.item, @situation.lines))
     ) {
       @hears(term)
     }
@@ -90,13 +92,7 @@ fn hardest_of_each(form: Form, stories: [Story]) -> List<Outcome> {
   }
 
   claim result.map(outcome => outcome.situation.story) == stories
-  claim every term in form.terms.all {
-    if not term.excepts_mistakes()
-        and stories.any(story => items_in(story).any(item => term.speaks_to(item))) {
-      result.any(outcome => outcome.hears(term))
-    }
-  }
-
+  claim every outcome in result { outcome.hears_every_term(form) }
   claim every outcome in result { outcome == try_out(form, outcome.situation) }
   claim every outcome in result { outcome.adds_no_needless_move(form) }
 

@@ -1,12 +1,11 @@
 // One cost or duty in a situation: how it's settled, or what would settle it.
 import ../draft
 import ../rules/agreement { Source }
-import ../rules/causes { follows_a_guests_dent, mistake_behind }
 import ../rules/finding { Finding, Offer }
 import ../rules/items { Item }
 import ../rules/money { dollars }
 import ../rules/reading { Assignment, Need }
-import ../rules/stories { Line, Story }
+import ../rules/stories { Story }
 import ../rules/terms { Term }
 import ../rules/wording { sentence }
 import ./add_term { AddTermButton, TermControls }
@@ -15,8 +14,7 @@ import ./links { QuestionLink }
 import ./shares { Assigned }
 import ./status { Badge, status_of }
 
-// `lines` are all of those in the situation.
-pub view FindingCard(finding: Finding, lines: [Line], from: Story?) {
+pub view FindingCard(finding: Finding, from: Story?) {
   item = finding.line.item
   status = status_of(finding.verdict)
 
@@ -26,15 +24,11 @@ pub view FindingCard(finding: Finding, lines: [Line], from: Story?) {
       if finding.bill is some(bill) { <span class="bill">{dollars(bill)}</span> }
       <span class="end"><Badge status={status}/></span>
     </header>
-    <Causes item={item} lines={lines}/>
+    <CauseNotes finding={finding}/>
     match finding.verdict {
       :settled(assignment) => <Settled finding={finding} assignment={assignment} from={from}/>
       :contradiction => <Contradiction finding={finding} from={from}/>
-      :gap if finding.standing().is_empty() => <Uncovered
-        finding={finding}
-        lines={lines}
-        from={from}
-      />
+      :gap if finding.standing().is_empty() => <Uncovered finding={finding} from={from}/>
       :gap => <Incomplete finding={finding} from={from}/>
     }
     if item is :custom(_) and finding.offers.first()?.term is :addition(addition) {
@@ -45,13 +39,13 @@ pub view FindingCard(finding: Finding, lines: [Line], from: Story?) {
   </article>
 }
 
-view Causes(item: Item, lines: [Line]) {
-  if follows_a_guests_dent(item, lines) {
+view CauseNotes(finding: Finding) {
+  if finding.causes.follows_a_guests_dent {
     <p class="cause">
       "This situation has “{Item.guest_dent.label()}”, so the guest counts as the driver for this."
     </p>
   }
-  if mistake_behind(item, lines) is some(mistake) {
+  if finding.causes.mistake is some(mistake) {
     <p class="cause">
       "This situation has “{mistake.label()}”, so this counts as caused by a driver's mistake."
     </p>
@@ -104,7 +98,7 @@ fn choose(finding: Finding, offer: Offer) {
   Window.focus("finding-{item.slug()}")
 }
 
-view Uncovered(finding: Finding, lines: [Line], from: Story?) {
+view Uncovered(finding: Finding, from: Story?) {
   item = finding.line.item
 
   <p>
@@ -126,7 +120,7 @@ view Uncovered(finding: Finding, lines: [Line], from: Story?) {
       }
     </div>
   }
-  if draft.form.terms.all.any(term => term.leaves_out(item, lines)) {
+  if draft.form.terms.all.any(term => term.leaves_out(finding.causes)) {
     <p class="needed">
       "That answer leaves out a driver's mistake. You can change the answer, or change this situation and name a line of your own in place of this one."
     </p>

@@ -68,7 +68,6 @@ view Playthrough(stop: Stop) {
       for finding in @outcome.findings key finding.line.item {
         <FindingCard
           finding={finding}
-          lines={@situation.lines}
           from={if @situation.is_what_if { none } else { @situation.story }}
         />
       }
