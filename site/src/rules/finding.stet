@@ -1,19 +1,20 @@
 // Sets all the terms that speak to a cost or a duty side by side, and says whether they settle it.
+// verdicts.stet has the claims that compare one verdict with another.
 import ./causes { Causes, causes_of }
 import ./correction { Correction }
-import ./items { Item, Party }
+import ./form { Form }
+import ./items { Basis, Circle, Item, Party, Seat }
 import ./money { Amount }
 import ./options { questions_about }
 import ./questions { Question }
-import ./reading {
-  Assignment, Case, Reading, agreement_is_no_luck, corrections_change_no_reading,
-  corrections_keep_the_forms_line, differ_only_in_guesses, is_corrected_case,
-  rulings_change_no_reading,
-}
+import ./reading { Assignment, Case, Reading }
 import ./stories { Line }
 import ./terms { Ruling, Term, Terms }
 
-part lemmas/verdicts
+part verdicts
+part lemmas/corrections
+part lemmas/guesses
+part lemmas/rulings
 
 // What one term says about a line.
 pub data Offer { term: Term, reading: Reading, is_overruled: Bool }
@@ -229,102 +230,4 @@ fn parted_by(a: Reading, b: Reading) -> Change? {
 
   // No miles make a difference to a bill of nothing.
   if a_split.bill == 0 { :both } else { :miles }
-}
-
-// Once a line is settled, no other miles and no other bill make two standing terms share it out
-// differently.
-pub proof fn no_guess_hides_a_difference(case: Case, other: Case, a: Term, b: Term) {
-  require differ_only_in_guesses(case, other) and examine(case).is_settled()
-  require case.form.terms.all.has(a) and not case.form.terms.is_overruled(a, case.line.item)
-  require case.form.terms.all.has(b) and not case.form.terms.is_overruled(b, case.line.item)
-  require not is_excepted(case, a) and not is_excepted(case, b)
-
-  claim if a.party_for(case.line.item) is some(a_party)
-      and b.party_for(case.line.item) is some(b_party)
-      and case.read(a_party) returns _
-      and case.read(b_party) returns _
-      and other.read(a_party) returns :assigns(by_a, _)
-      and other.read(b_party) returns :assigns(by_b, _) {
-    by_a == by_b
-  }
-
-  if a.party_for(case.line.item) is some(a_party) and b.party_for(case.line.item) is some(b_party) {
-    prove offers_for(case).has(offer_of(case, a, a_party))
-    prove offers_for(case).has(offer_of(case, b, b_party))
-    agreement_is_no_luck(case, other, a_party, b_party)
-  }
-}
-
-// Choosing a side as the page does is never refused, and settles the line as that side showed it.
-pub fn choosing_settles(case: Case, winner: Offer) -> Bool {
-  claim result
-
-  before = examine(case)
-  if not before.offers.has(winner) { return true }
-  :assigns(assignment, _) = winner.reading else return true
-  losers = before.losers_to(winner)
-  prove case.form.terms.can_rule(case.line.item, winner.term, losers)
-  var form = copy case.form
-  form.rule(case.line.item, winner.term, losers)
-  chosen = Case { form, situation: case.situation, line: case.line }
-  after = examine(chosen)
-  prove not form.terms.is_overruled(winner.term, case.line.item)
-  prove losers.all(loser => form.terms.is_overruled(loser, case.line.item))
-
-  // Each term still says what it said before the choice.
-  prove every offer in after.offers {
-    before.offers.any(was => was.term == offer.term and was.reading == offer.reading)
-  } by {
-    // A reading depends on the terms, and not on the choices between them.
-    if offer.term.party_for(case.line.item) is some(party) {
-      rulings_change_no_reading(case, chosen, party)
-    }
-  }
-
-  prove every offer in after.offers { offer.is_overruled or offer.reading == winner.reading }
-  prove after.offers.map(offer => offer.term).has(winner.term)
-  after.verdict == :settled(assignment)
-}
-
-// Where the agreement says that a term applies to a cost, that cost is never settled another way.
-pub proof fn the_chosen_term_applies(case: Case, ruling: Ruling) {
-  require case.form.terms.rulings.has(ruling) and ruling.item == case.line.item
-
-  claim ruling.winner.party_for(ruling.item) is not none
-  claim if examine(case) returns finding
-      and finding.verdict is :settled(assignment)
-      and ruling.winner.party_for(ruling.item) is some(party)
-      and case.read(party) returns reading {
-    reading is :assigns(given, _) and given == assignment
-  }
-
-  if examine(case) returns finding {
-    if is_excepted(case, ruling.winner) {
-      // The only other term that could settle it is the one that lost, so it's a gap.
-      prove ruling.loser != ruling.winner
-      prove every term in case.form.terms.all {
-        not term.speaks_to(ruling.item) or term == ruling.winner or term == ruling.loser
-      } by {
-        rivals_are_one(case.form.terms, term, ruling.winner)
-        rivals_are_one(case.form.terms, term, ruling.loser)
-        rivals_are_one(case.form.terms, ruling.winner, ruling.loser)
-      }
-
-      prove not finding.is_settled()
-    } else {
-      prove finding.offers.map(offer => offer.term).has(ruling.winner)
-    }
-  }
-}
-
-// A correction changes no verdict and no share, of that line or any other, whoever is in the story.
-pub proof fn a_correction_changes_no_share(before: Case, after: Case, correction: Correction) {
-  require is_corrected_case(before, after, correction)
-
-  claim if examine(before) returns was and examine(after) returns now { now.verdict == was.verdict }
-
-  if offers_for(before) returns was and offers_for(after) returns now {
-    corrections_change_no_offer(before, after, correction)
-    like_offers_are_judged_alike(was, now)
-  }
 }

@@ -1,6 +1,6 @@
-// What one term comes to in one situation: who pays how much, or who does the job.
+// What one term comes to in one situation: who pays how much, or who does the job. The
+// claims about that are in dues.stet, and a helper is `internal` only so that lemmas/ can name it.
 import ./causes { guest_was_driving }
-import ./correction { Correction }
 import ./form { Form }
 import ./items { Basis, Circle, Item, Party, Seat, driver_first_dollars }
 import ./money { Amount, Split, divide }
@@ -10,7 +10,6 @@ import ./stories { Line, Situation }
 
 part dues
 part lemmas/dues
-part lemmas/readings
 
 // A split has a share for each neighbor, in their order on the form, and then one for a guest.
 pub type Assignment = shares(Split) | job(Seat) | turns
@@ -78,17 +77,17 @@ fn Case.is_at_market_price(self) -> Bool {
   @line.item == :buyout and @form.terms.option_for(:price) == :price_market
 }
 
-fn Case.is_driver_a_guest(self) -> Bool {
+internal fn Case.is_driver_a_guest(self) -> Bool {
   claim result == @is_a_guests_bill()
 
   guest_was_driving(@line.item, @situation.lines)
 }
 
-fn Case.is_left_unpaid(self, party: Party) -> Bool {
+internal fn Case.is_left_unpaid(self, party: Party) -> Bool {
   @situation.story.guest_refuses() and @is_driver_a_guest() and party is :driver | :driver_first
 }
 
-fn Case.uses_usual_circle(self, party: Party) -> Bool {
+internal fn Case.uses_usual_circle(self, party: Party) -> Bool {
   if party is :split(_, :usual) | :driver_first { return true }
   @is_left_unpaid(party) and @form.terms.option_for(:guest_unpaid) == :guest_unpaid_equally
 }
@@ -97,7 +96,7 @@ fn Case.names_mover(self, party: Party) -> Bool {
   party is :named(seat) and @situation.mover == seat
 }
 
-fn Case.doer(self, party: Party) -> Assignment {
+internal fn Case.doer(self, party: Party) -> Assignment {
   match party {
     :named(_) if @names_mover(party) and @form.terms.option_for(:handover) == :handover_turns =>
       :turns
@@ -127,12 +126,12 @@ fn Case.leaver(self) -> Int {
 }
 
 // Every bill is made up, except a buyout's if it's a refund, or the leaver owns none of the car.
-fn Case.is_bill_a_fact(self) -> Bool {
+internal fn Case.is_bill_a_fact(self) -> Bool {
   if @line.item != :buyout { return false }
   not @is_at_market_price() or @ownership()[@leaver()] == 0
 }
 
-fn Case.share_out(self, party: Party) -> Reading {
+internal fn Case.share_out(self, party: Party) -> Reading {
   claim if succeeds and result is :assigns(:shares(split), _) {
     @spares_the_absent(party, split.shares.map(share => share.units))
   }
@@ -144,7 +143,7 @@ fn Case.share_out(self, party: Party) -> Reading {
   :assigns(:shares(split), if can_vary { formula } else { none })
 }
 
-fn Case.formula_for(self, party: Party) -> Formula {
+internal fn Case.formula_for(self, party: Party) -> Formula {
   first = match party {
     :split(basis, circle) => @ratio_by(basis, circle)
     :driver | :driver_first => @for_driver()
@@ -191,7 +190,7 @@ fn Case.for_driver(self) -> Ratio {
   }
 }
 
-fn Case.ratio_by(self, basis: Basis, circle: Circle) -> Ratio {
+internal fn Case.ratio_by(self, basis: Basis, circle: Circle) -> Ratio {
   (measure, absent) = (@measure_for(basis), @absent_from(circle))
   weights = @weigh(measure, absent)
   if measure != :by_miles { return :fixed(in_lowest_terms(weights)) }
@@ -225,7 +224,7 @@ fn common_divisor(weights: [Int]) -> Int {
 
 fn Case.ownership(self) -> List<Int> { @weigh(@measure_for(:by_share), none) }
 
-fn Case.weigh(self, measure: Basis, absent: Seat?) -> List<Int> {
+internal fn Case.weigh(self, measure: Basis, absent: Seat?) -> List<Int> {
   weights = @form.neighbors.all.map(neighbor => if neighbor.seat == absent {
     0
   } else {
@@ -263,154 +262,4 @@ fn Case.includes_mover(self, circle: Circle) -> Bool {
     (:usual, some(:moving_standing)) => @line.item.is_standing_cost()
     else => false
   }
-}
-
-// Whether two cases are the same but for the miles that were guessed and the bill that was made up.
-pub spec fn differ_only_in_guesses(case: Case, other: Case) -> Bool {
-  (people, others) = (case.form.neighbors.all, other.form.neighbors.all)
-
-  case.form.terms == other.form.terms
-    and case.line.item == other.line.item
-    and case.is_a_guests_bill() == other.is_a_guests_bill()
-    and case.guest_refuses() == other.guest_refuses()
-    and case.situation.driver == other.situation.driver
-    and case.situation.mover == other.situation.mover
-    and people.size == others.size
-    and every i in 0..people.size {
-      people[i].seat == others[i].seat and people[i].details.paid_in == others[i].details.paid_in
-    }
-}
-
-// Parties whose readings are equal are still given the same shares under any other guesses.
-pub proof fn agreement_is_no_luck(case: Case, other: Case, a: Party, b: Party) {
-  require differ_only_in_guesses(case, other)
-
-  claim if case.read(a) returns here_a
-      and case.read(b) returns here_b
-      and here_a is :assigns(_, _)
-      and here_a == here_b
-      and other.read(a) returns :assigns(by_a, _)
-      and other.read(b) returns :assigns(by_b, _) {
-    by_a == by_b
-  }
-
-  if case.line.item.kind() != :duty { shares_are_no_luck(case, other, a, b) }
-}
-
-proof fn shares_are_no_luck(case: Case, other: Case, a: Party, b: Party) {
-  require differ_only_in_guesses(case, other)
-
-  claim if case.share_out(a) returns here_a
-      and case.share_out(b) returns here_b
-      and here_a == here_b
-      and other.share_out(a) returns :assigns(by_a, _)
-      and other.share_out(b) returns :assigns(by_b, _) {
-    by_a == by_b
-  }
-
-  // Either the two have one formula, or else neither's shares can change.
-  formula_has_no_guess(case, other, a)
-  formula_has_no_guess(case, other, b)
-  fixed_shares_have_no_guess(case, other, a)
-  fixed_shares_have_no_guess(case, other, b)
-}
-
-proof fn fixed_shares_have_no_guess(case: Case, other: Case, party: Party) {
-  require differ_only_in_guesses(case, other)
-
-  claim if case.share_out(party) returns :assigns(here, none)
-      and other.share_out(party) returns :assigns(there, _) {
-    here == there
-  }
-
-  formula_has_no_guess(case, other, party)
-  fact_has_no_guess(case, other)
-}
-
-proof fn formula_has_no_guess(case: Case, other: Case, party: Party) {
-  require differ_only_in_guesses(case, other)
-
-  claim if case.formula_for(party) returns here and other.formula_for(party) returns there {
-    here == there
-  }
-
-  // An equal split takes what's above the driver's limit, and may take what a guest won't pay.
-  ratio_has_no_guess(case, other, :equally, :usual)
-}
-
-proof fn ratio_has_no_guess(case: Case, other: Case, basis: Basis, circle: Circle) {
-  require differ_only_in_guesses(case, other)
-
-  claim if case.ratio_by(basis, circle) returns here
-      and other.ratio_by(basis, circle) returns there {
-    here == there
-  }
-}
-
-proof fn weights_have_no_guess(case: Case, other: Case, measure: Basis, absent: Seat?) {
-  require differ_only_in_guesses(case, other) and measure != :by_miles
-
-  claim if case.weigh(measure, absent) returns here and other.weigh(measure, absent) returns there {
-    here == there
-  }
-}
-
-proof fn fact_has_no_guess(case: Case, other: Case) {
-  require differ_only_in_guesses(case, other)
-
-  claim if case.is_bill_a_fact() returns true
-      and case.bill() returns here
-      and other.bill() returns there {
-    here == there
-  }
-
-  // The car is owned either equally or by the money put in, and neither is a guess.
-  weights_have_no_guess(case, other, :equally, none)
-  weights_have_no_guess(case, other, :by_money, none)
-}
-
-// A choice between terms changes which of them stand, and not what any of them comes to.
-pub proof fn rulings_change_no_reading(case: Case, other: Case, party: Party) {
-  require case.form.terms.all == other.form.terms.all
-  require case.form.neighbors == other.form.neighbors
-  require case.situation == other.situation and case.line == other.line
-
-  claim if case.read(party) returns here and other.read(party) returns there { here == there }
-}
-
-// Whether it's the same line of the same story, with the same cast, before and after a correction.
-pub spec fn is_corrected_case(before: Case, after: Case, correction: Correction) -> Bool {
-  after.form.is_corrected_from(before.form, correction)
-    and correction.turns_line(before.line, after.line)
-    and (before.line.item is not :custom(_)
-      or before.form.custom_stories.any(story => story.has(before.line.item)))
-    and after.situation.driver == before.situation.driver
-    and after.situation.mover == before.situation.mover
-    and match before.situation.story {
-      :custom(was) => after.situation.story is :custom(now) and correction.turns_story(was, now)
-      else => after.situation.story == before.situation.story
-    }
-}
-
-pub proof fn corrections_change_no_reading(
-  before: Case,
-  after: Case,
-  correction: Correction,
-  party: Party,
-) {
-  require is_corrected_case(before, after, correction)
-
-  claim if before.read(party) returns was and after.read(party) returns now { now == was }
-
-  prove every question: Question {
-    after.form.terms.option_for(question) == before.form.terms.option_for(question)
-  } by {
-    corrections_change_no_answer(before.form, after.form, correction, question)
-  }
-
-  prove after.line.item.kind() == before.line.item.kind()
-
-  corrections_keep_the_forms_line(before, after, correction, :guest_dent)
-
-  alike_cases_read_alike(before, after, party)
 }

@@ -39,11 +39,13 @@ pub spec fn Outcome.hears(self, term: Term) -> Bool {
   @findings.any(finding => finding.offers.any(offer => offer.term == term))
 }
 
-// Whether each term that speaks to a line is heard, unless it leaves that line out in this situation.
+// Whether each term that speaks to a line is heard, unless it leaves that line out in this
+// situation.
 pub spec fn Outcome.hears_every_term(self, form: Form) -> Bool {
   every term in form.terms.all {
     if @situation.lines.any(
-      line => term.speaks_to(line.item) and not term.leaves_out(causes_of(line.item, @situation.lines))
+      line => term.speaks_to(line.item)
+        and not term.leaves_out(causes_of(line.item, @situation.lines))
     ) {
       @hears(term)
     }
