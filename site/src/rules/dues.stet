@@ -130,6 +130,19 @@ pub proof fn each_job_has_its_doer(case: Case, party: Party) {
   }
 }
 
+// A bill is never left with a guest who didn't run it up, or who won't pay. Their share is the
+// last.
+pub proof fn no_other_guest_is_charged(case: Case, party: Party) {
+  require not case.is_a_guests_bill() or case.guest_refuses()
+
+  spec guest = case.form.neighbors.all.size
+  claim if case.read(party) returns :assigns(:shares(split), _) {
+    split.shares.size == guest + 1 and split.shares[guest] == 0
+  }
+
+  each_pays_what_is_due(case, party)
+}
+
 // Where whoever was driving pays, no owner is charged a cent for a guest who drove and will pay.
 pub proof fn no_owner_pays_for_a_guest_who_will(case: Case, position: Int) {
   require case.is_a_guests_bill() and not case.guest_refuses()

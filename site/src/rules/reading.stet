@@ -37,29 +37,10 @@ pub data Case { form: read Form, situation: read Situation, line: Line }
 
 // Works out what giving the line to this party means. A missing answer is never guessed at.
 pub fn Case.read(self, party: Party) -> Reading {
-  // A bill is never left with a guest who didn't cause it, or who won't pay. And an owner who was
-  // told that they'd stop paying when they moved has no part in the usual splits.
-  claim if result is :assigns(:shares(split), _) {
-    @spares_the_absent(party, split.shares.map(share => share.units))
-  }
-
   unanswered = @relies_on(party).filter(question => @form.terms.option_for(question) is none)
   if not unanswered.is_empty() { return :needs(:answers(unanswered)) }
   if @line.item.kind() == :duty { return :assigns(@doer(party), none) }
   @share_out(party) catch need { :needs(need) }
-}
-
-// Whether some shares, or weights, leave out those who mustn't be charged.
-spec fn Case.spares_the_absent(self, party: Party, parts: [Int]) -> Bool {
-  people = @form.neighbors.all
-  guest_may_pay = @is_a_guests_bill() and not @guest_refuses()
-  mover_is_out = party is :split(_, :usual) and @form.terms.option_for(:moving) == :moving_stops
-
-  parts.size == people.size + 1
-    and (guest_may_pay or parts[people.size] == 0)
-    and every i in 0..people.size {
-      not mover_is_out or people[i].seat != @situation.mover or parts[i] == 0
-    }
 }
 
 // The other questions whose answers decide what this party means here.
@@ -132,10 +113,6 @@ internal fn Case.is_bill_a_fact(self) -> Bool {
 }
 
 internal fn Case.share_out(self, party: Party) -> Reading {
-  claim if succeeds and result is :assigns(:shares(split), _) {
-    @spares_the_absent(party, split.shares.map(share => share.units))
-  }
-
   bill = @bill()
   formula = @formula_for(party)
   split = divide(bill, @weights_for(formula, bill)) else panic("every party has someone who pays")

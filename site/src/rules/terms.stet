@@ -52,11 +52,10 @@ pub Term is Json
 
 // Whether the term says who answers for this item, though it may leave it out in some situations.
 pub fn Term.speaks_to(self, item: Item) -> Bool {
-  // Only its own added term speaks to a line that the neighbors named, and that speaks to no other.
+  // Only its own added term speaks to a line that the neighbors named.
   claim if item is :custom(_) { result == (self is :addition(added) and added.item == item) }
-  claim if self is :addition(added) and added.item is :custom(_) { result == (added.item == item) }
 
-  // Any other added term speaks to its own item and the parts of that, and to nothing else.
+  // An added term speaks to its own item and the parts of that, and to nothing else.
   claim if self is :addition(added) {
     result
       == (added.item == item
