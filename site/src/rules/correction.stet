@@ -1,8 +1,12 @@
 // A new name or kind for a line that the neighbors named, and what it makes of a story or a term.
-import ./custom { CustomStory }
+import ./custom { CustomStory, custom_items }
+import ./form { Form }
 import ./items { CustomItem, CustomKind, Item }
+import ./line_names { check_new_name, is_same_saved_name, name_in }
+import ./refusal { Refusal }
 import ./stories { Line }
 import ./terms { Addition, Term }
+import ./wording { sentence }
 
 // The kinds that a line can be corrected to, its own among them. No story then needs a new bill,
 // or a new answer about a guest.
@@ -14,6 +18,31 @@ pub table kinds_like(kind: CustomKind) -> List<CustomKind> {
 }
 
 pub data Correction { was: CustomItem, now: CustomItem } where kinds_like(was.kind).has(now.kind)
+
+pub type CorrectionField = name | kind
+
+// Makes the correction that was typed, or fails with the first thing that's wrong.
+pub fn correction_for(was: CustomItem, typed: Str, kind: CustomKind, form: Form) -> Correction {
+  require kinds_like(was.kind).has(kind)
+
+  name = name_in(typed, CorrectionField.name)
+
+  // A line can always keep the name that it has, in any capitals.
+  if not is_same_saved_name(name, was.name) {
+    others = custom_items(form.custom_stories).filter(other => other != :custom(was))
+    check_new_name(name, CorrectionField.name, others)
+  }
+
+  correction = Correction { was, now: CustomItem { name, kind } }
+  if form.terms.all.first_where(term => not correction.fits(term)) is some(term) {
+    fail Refusal {
+      field: CorrectionField.kind,
+      advice: "Your term “{sentence(term, form.neighbors)}” only makes sense after a trip. Change that term or take it out, and then correct the kind.",
+    }
+  }
+
+  correction
+}
 
 pub fn Correction.reversed(self) -> Correction { Correction { was: @now, now: @was } }
 

@@ -1,15 +1,15 @@
 import random
 import ./agreement { clauses }
-import ./custom { custom_items, story_with }
+import ./custom { story_with }
 import ./document { draw_up }
-import ./form { Form, adding, ready_form }
+import ./form { adding, form_with, ready_form, with_sample_items }
 import ./guesses { drawn_form }
 import ./items { Party, permit, sample_items, tolls, washing }
 import ./terms { Writing, additions_for }
 import ./trial { run }
 
 pub fn correcting(item: Item, name: Str, kind: CustomKind? = none) -> Correction {
-  :custom(was) = item else panic("it's a line that we named")
+  was = as_named(item)
   Correction { was, now: CustomItem { name, kind: kind else was.kind } }
 }
 
@@ -90,4 +90,62 @@ test "a new name is all that changes on the paper, whatever is agreed" (seed: u3
   expect before.contains(line.phrase())
   expect draw_up(form, run(form)).as_text()
     == before.replace(line.phrase(), "zebra wax").replace(line.capitalized_label(), "Zebra wax")
+}
+
+pub fn as_named(item: Item) -> CustomItem {
+  if item is :custom(custom) { custom } else { panic("it's a line that we named") }
+}
+
+pub fn refusal_to_correct(
+  item: Item,
+  name: Str,
+  kind: CustomKind,
+  form: Form,
+) -> Refusal<CorrectionField>? {
+  _ = correction_for(as_named(item), name, kind, form) catch refusal { return refusal }
+  none
+}
+
+test "a line can be given its own name in other capitals, or any that a new line could have" {
+  form = with_sample_items(form_with([]))
+  for name in ["tolls", "TOLLS", "toll", "🚗".repeat(60)] {
+    expected = correcting(tolls, name, kind: :car_cost)
+    expect correction_for(expected.was, " {name}\u{A0}", :car_cost, form) == expected
+  }
+
+  cases: List<(Text, Text)> = [
+    ("", "Give this line a name."),
+    (" \u{200E}", "Give this line a name."),
+    ("🚗".repeat(61), "Enter up to 60 characters. This has 61."),
+    ("tow", "The form already uses “tow” for a cost or duty."),
+    ("A lost key", "The form already uses “A lost key” for a cost or duty."),
+    ("the parking permit", "You already use “the parking permit” for a cost or duty."),
+    ("RENEWING  the permit", "You already use “renewing the permit” for a cost or duty."),
+  ]
+  for (name, advice) in cases {
+    expect refusal_to_correct(tolls, name, :car_cost, form) == Refusal { field: :name, advice }
+  }
+}
+
+test "a kind that the line's term doesn't fit is refused, in the words of that term" {
+  var form = with_sample_items(form_with([]))
+  form.adopt(adding(washing, :borrower))
+  expect refusal_to_correct(tolls, "tolls", :car_cost, form) is none
+  expect refusal_to_correct(washing, "washing it", :job, form) == Refusal {
+    field: :kind,
+    advice: "Your term “The owner who had the car is responsible for washing off the mud.” only makes sense after a trip. Change that term or take it out, and then correct the kind.",
+  }
+}
+
+test "a correction is either refused with a reason, or made" (typed: Text, party: Party) {
+  item = each(sample_items)
+  var form = with_sample_items(form_with([]))
+  if party.suits(item) { form.adopt(adding(item, party)) }
+  was = as_named(item)
+  for name in [typed, "Tolls", "Fuel", "wax"] {
+    for kind in kinds_like(was.kind) {
+      correction = correction_for(was, name, kind, form) catch _ { continue }
+      expect form.can_correct(correction)
+    }
+  }
 }

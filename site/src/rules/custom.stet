@@ -1,7 +1,7 @@
 // The situations that the neighbors make up for themselves.
 import ./causes { follows_a_guests_dent, guest_was_driving, mistake_behind }
-import ./items { Item, form_items }
-import ./names { line_key, looks_blank, name_key }
+import ./items { Item }
+import ./names { looks_blank }
 import ./stories { Line }
 import ./wording { followed_by, listed }
 
@@ -80,28 +80,4 @@ pub fn custom_items(stories: [CustomStory]) -> List<Item> {
   }
 
   found
-}
-
-// Each of the form's costs and duties has one name in headings, and another in sentences.
-const form_keys: List<Text> =
-  form_items.flat_map(item => [name_key(item.label()), name_key(item.phrase())])
-
-const form_line_keys: List<Text> = form_keys.map(key => line_key(key))
-
-pub fn is_the_forms(name: Str) -> Bool { form_line_keys.has(line_key(name)) }
-
-// Whether each line that the neighbors named can be told from the others, and from the form's. A
-// saved form has to pass this, and may have "the tow", so only a new name is held to `line_key`.
-pub fn has_clear_names(stories: [CustomStory]) -> Bool {
-  claim result == every item in custom_items(stories) {
-    not form_keys.has(name_key(item.label())) and every other in custom_items(stories) {
-      other == item or name_key(other.label()) != name_key(item.label())
-    }
-  }
-
-  keyed = custom_items(stories).map(item => (item, name_key(item.label())))
-  keyed.all(
-    ((item, key)) => not form_keys.has(key)
-      and keyed.all(((other, other_key)) => other_key != key or other == item)
-  )
 }

@@ -1,8 +1,9 @@
 // Everything that the neighbors have entered. This is what's saved and shared.
 import json { Json }
 import ./correction { Correction }
-import ./custom { CustomStory, StoryNumber, has_clear_names, max_custom_stories }
+import ./custom { CustomStory, StoryNumber, max_custom_stories }
 import ./items { Item, Seat }
+import ./line_names { saved_names_differ }
 import ./neighbors { Details, Neighbors }
 import ./stories { Situation }
 import ./terms { Term, Terms, ruled }
@@ -33,7 +34,7 @@ pub type Form {
     }
   }
   // A term for a line that they named is about one thing, which is in one of their stories.
-  claim @custom_stories.is_empty() or has_clear_names(@custom_stories)
+  claim @custom_stories.is_empty() or saved_names_differ(@custom_stories)
   claim every term in @terms.all { not term.is_stranded(@custom_stories) }
   // Nothing else that's done, such as removing a neighbor, touches their stories.
   claim every method except [put_story, remove_story, correct] {
@@ -209,7 +210,7 @@ fn with_story(stories: [CustomStory], story: CustomStory) -> List<CustomStory> {
 // Adds a story, or changes the one with its number. It does nothing if one of its names is taken,
 // as it may have been in another tab since the neighbors were asked.
 pub fn Form.put_story(edit self, story: CustomStory) {
-  claim if has_clear_names(with_story(old @custom_stories, story)) {
+  claim if saved_names_differ(with_story(old @custom_stories, story)) {
     @custom_stories.has(story) and @lost_only_what_is_stranded(old self)
   } else {
     self == old self
@@ -223,7 +224,7 @@ pub fn Form.put_story(edit self, story: CustomStory) {
   claim every other in @custom_stories { other == story or (old @custom_stories).has(other) }
 
   stories = with_story(@custom_stories, story)
-  if not has_clear_names(stories) { return }
+  if not saved_names_differ(stories) { return }
   @terms.withdraw_stranded(stories)
   @custom_stories = stories
 }
@@ -233,7 +234,7 @@ pub fn Form.remove_story(edit self, number: StoryNumber) {
   claim @lost_only_what_is_stranded(old self)
 
   @custom_stories.retain(story => story.number != number)
-  if not has_clear_names(@custom_stories) { panic("removing a story brings in no name") }
+  if not saved_names_differ(@custom_stories) { panic("removing a story brings in no name") }
   @terms.withdraw_stranded(@custom_stories)
 }
 
@@ -253,7 +254,7 @@ pub fn Form.can_correct(self, correction: Correction) -> Bool {
   @custom_stories.any(story => story.has(was))
     and (now == was or not @custom_stories.any(story => story.has(now)))
     and @terms.all.all(term => correction.fits(term))
-    and has_clear_names(@custom_stories.map(story => correction.of_story(story)))
+    and saved_names_differ(@custom_stories.map(story => correction.of_story(story)))
 }
 
 // Corrects a line in every story that has it and in its term, or else does nothing.

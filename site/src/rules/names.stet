@@ -18,18 +18,6 @@ pub fn looks_blank(name: Str) -> Bool { as_seen(name).is_empty() }
 // Two names are the same if they have the same key.
 pub fn name_key(name: Str) -> Text { unicode.name_key(as_seen(name)) }
 
-const apostrophes: [Str] = ["’", "‘", "‛", "ʼ", "ʻ", "ʹ", "′", "`", "´", "＇"]
-
-// A line's name is also the same without a leading "the", "a" or "an", and whatever the shape of
-// its apostrophes.
-pub fn line_key(name: Str) -> Text {
-  var plain = name_key(name)
-  for apostrophe in apostrophes { plain = plain.replace(apostrophe, "'") }
-  words = plain.words().list()
-  first = words.find_where(word => word is not "the" | "a" | "an") else return words.last() else ""
-  words[first..].join(" ")
-}
-
 // A name as it begins a heading or a sentence. The capital comes after any opening quote or symbol,
 // and a name that starts with a number, such as "2nd key", has none.
 pub fn capitalized(name: Str) -> Text {

@@ -1,18 +1,18 @@
-// A story or a correction as it's being typed, and what stops it from going on the form.
+// A story as it's being typed, and what stops it from going on the form.
 import json { Json }
-import unicode
-import ./correction { Correction, kinds_like }
+import ./correction { Correction }
 import ./custom {
-  CustomStory, StoryNumber, can_be_picked, custom_items, is_the_forms, max_custom_stories,
-  max_lines, max_story_length, max_title_length,
+  CustomStory, StoryNumber, can_be_picked, custom_items, max_custom_stories, max_lines,
+  max_story_length, max_title_length,
 }
 import ./form { Form }
-import ./items { CustomItem, CustomKind, Item, Kind, form_items, max_item_name_length }
+import ./items { CustomItem, CustomKind, Item, Kind, form_items }
+import ./line_names { already_used, check_new_name, name_in }
 import ./money { Amount, amount_advice }
-import ./names { line_key, looks_blank, name_key }
+import ./names { looks_blank }
+import ./refusal { Refusal, within }
 import ./stories { Line }
 import ./typed { read_dollars }
-import ./wording { sentence }
 
 pub type Pick = nothing | listed(Item) | new
 
@@ -80,35 +80,23 @@ pub fn Sketch.follow(edit self, correction: Correction) {
   })
 }
 
-// The fields of a row hold its position. The last two are a correction's.
-pub type Field =
-  | title
-  | words
-  | lines
-  | pick(Int)
-  | name(Int)
-  | kind(Int)
-  | bill(Int)
-  | guest
-  | new_name
-  | new_kind
-
-pub data Refusal { field: Field, advice: Text }
+// The fields of a row hold its position.
+pub type Field = title | words | lines | pick(Int) | name(Int) | kind(Int) | bill(Int) | guest
 
 // Makes the story, or fails with the first thing that's wrong. A row with nothing picked is left
 // out.
 pub fn Sketch.finish(self, form: Form, has_decimal_comma: Bool = false) -> CustomStory {
   number = @original?.number else form.free_number() else fail Refusal {
-    field: :title,
+    field: Field.title,
     advice: "You can have up to {max_custom_stories} situations of your own.",
   }
 
-  title = within(max_title_length, @title, :title)
+  title = within(max_title_length, @title, Field.title)
   if looks_blank(title) {
-    fail Refusal { field: :title, advice: "Give the situation a title." }
+    fail Refusal { field: Field.title, advice: "Give the situation a title." }
   }
 
-  words = within(max_story_length, @words, :words)
+  words = within(max_story_length, @words, Field.words)
 
   var lines = List<Line>()
   for position, row in @rows {
@@ -119,20 +107,20 @@ pub fn Sketch.finish(self, form: Form, has_decimal_comma: Bool = false) -> Custo
     field: Field = if row.pick == :new { :name(position) } else { :pick(position) }
     (named, earlier) = (custom_items(form.custom_stories), lines.map(line => line.item))
     if row.pick == :new or (item is :custom(_) and not named.has(item)) {
-      check_is_free(item, field, named + earlier)
+      check_new_name(item.label(), field, named + earlier)
     } else if earlier.has(item) {
-      fail already_used(item, field)
+      fail Refusal { field, advice: already_used(item) }
     }
 
     lines.push(Line { item, figure: row.figure(position, has_decimal_comma) })
   }
 
   if lines.is_empty() {
-    fail Refusal { field: :lines, advice: "Pick or name at least one line." }
+    fail Refusal { field: Field.lines, advice: "Pick or name at least one line." }
   }
 
   if @has_a_guest() and @guest_pays is none {
-    fail Refusal { field: :guest, advice: "Say whether the guest pays." }
+    fail Refusal { field: Field.guest, advice: "Say whether the guest pays." }
   }
 
   CustomStory {
@@ -144,27 +132,15 @@ pub fn Sketch.finish(self, form: Form, has_decimal_comma: Bool = false) -> Custo
   }
 }
 
-fn within(most: Int, typed: Str, field: Field) -> Text {
-  words = unicode.trim(typed)
-  length = words.char_count()
-  if length <= most { return words }
-  fail Refusal { field, advice: "Enter up to {most} characters. This has {length.with_commas()}." }
-}
-
-fn name_in(typed: Str, field: Field) -> Text {
-  name = within(max_item_name_length, typed, field)
-  if looks_blank(name) { fail Refusal { field, advice: "Give this line a name." } }
-  name
-}
-
 fn Row.item(self, position: Int) -> Item? {
   match @pick {
     :nothing => none
     :listed(item) if can_be_picked(item) => item
-    :listed(_) => fail Refusal { field: :pick(position), advice: "Pick another line." }
+    :listed(_) => fail Refusal { field: Field.pick(position), advice: "Pick another line." }
     :new => {
-      name = name_in(@name, :name(position))
-      kind = @kind else fail Refusal { field: :kind(position), advice: "Pick this line's kind." }
+      name = name_in(@name, Field.name(position))
+      kind = @kind
+        else fail Refusal { field: Field.kind(position), advice: "Pick this line's kind." }
       Item.custom(CustomItem { name, kind })
     }
   }
@@ -174,42 +150,5 @@ fn Row.figure(self, position: Int, has_decimal_comma: Bool) -> Amount {
   if not @needs_a_bill() { return 0 }
   bill = read_dollars(@bill, has_decimal_comma: has_decimal_comma)
   if bill is some(dollars) and Amount.of(dollars) is some(amount) { return amount }
-  fail Refusal { field: :bill(position), advice: "This line needs a bill. {amount_advice}" }
-}
-
-fn check_is_free(item: Item, field: Field, others: [Item]) {
-  if is_the_forms(item.label()) {
-    fail Refusal { field, advice: "The form already uses “{item.label()}” for a cost or duty." }
-  }
-
-  wanted = line_key(item.label())
-  if others.first_where(other => line_key(other.label()) == wanted) is some(namesake) {
-    fail already_used(namesake, field)
-  }
-}
-
-fn already_used(item: Item, field: Field) -> Refusal {
-  Refusal { field, advice: "You already use “{item.label()}” for a cost or duty." }
-}
-
-// Makes the correction, or fails with the first thing that's wrong.
-pub fn correction_for(was: CustomItem, name: Str, kind: CustomKind, form: Form) -> Correction {
-  require kinds_like(was.kind).has(kind)
-
-  correction = Correction { was, now: CustomItem { name: name_in(name, :new_name), kind } }
-
-  // A line can always keep the name that it has, in any capitals.
-  if name_key(correction.now.name) != name_key(was.name) {
-    others = custom_items(form.custom_stories).filter(other => other != :custom(was))
-    check_is_free(:custom(correction.now), :new_name, others)
-  }
-
-  if form.terms.all.first_where(term => not correction.fits(term)) is some(term) {
-    fail Refusal {
-      field: :new_kind,
-      advice: "Your term “{sentence(term, form.neighbors)}” only makes sense after a trip. Change that term or take it out, and then correct the kind.",
-    }
-  }
-
-  correction
+  fail Refusal { field: Field.bill(position), advice: "This line needs a bill. {amount_advice}" }
 }

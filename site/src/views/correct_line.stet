@@ -2,10 +2,10 @@
 import icons { Icon }
 import widgets/dialog
 import ../draft
-import ../rules/correction { kinds_like }
+import ../rules/correction { CorrectionField, correction_for, kinds_like }
 import ../rules/items { CustomItem, CustomKind, Item }
-import ../rules/sketch { Refusal, correction_for }
-import ./sketch_row { Advice, id_of }
+import ../rules/refusal { Refusal }
+import ./advice { Advice }
 
 pub view CorrectLineButton(line: CustomItem) {
   var is_open = false
@@ -20,10 +20,12 @@ pub view CorrectLineButton(line: CustomItem) {
   }
 }
 
+fn id_of(field: CorrectionField) -> HtmlName { "correction-{field.name}" }
+
 view CorrectLineDialog(line: CustomItem, on.close) {
   var name: Text = line.name
   var kind: CustomKind = line.kind
-  var refusal: Refusal? = none
+  var refusal: Refusal<CorrectionField>? = none
 
   live kinds = kinds_like(line.kind)
 
@@ -50,7 +52,7 @@ view CorrectLineDialog(line: CustomItem, on.close) {
       <label>
         "Name"
         <input
-          id={id_of(:new_name)}
+          id={id_of(:name)}
           aria-label="Name"
           autocomplete="off"
           autocapitalize="none"
@@ -60,7 +62,7 @@ view CorrectLineDialog(line: CustomItem, on.close) {
             @refusal = none
           }
         />
-        <Advice field={:new_name} refusal={@refusal}/>
+        <Advice field={:name} refusal={@refusal}/>
         <small>"Type it as it goes in the middle of a sentence."</small>
       </label>
       if @kinds.size == 1 {
@@ -69,7 +71,7 @@ view CorrectLineDialog(line: CustomItem, on.close) {
         <label>
           "Kind"
           <select
-            id={id_of(:new_kind)}
+            id={id_of(:kind)}
             aria-label="Kind"
             value={@kind}
             on.change={
@@ -79,7 +81,7 @@ view CorrectLineDialog(line: CustomItem, on.close) {
           >
             for option in @kinds { <option value={option.name}>{option.label}</option> }
           </select>
-          <Advice field={:new_kind} refusal={@refusal}/>
+          <Advice field={:kind} refusal={@refusal}/>
         </label>
       }
       <footer>

@@ -1,7 +1,9 @@
 // The fields for one line of a situation that the neighbors are making up.
 import icons { Icon }
 import ../rules/items { CustomKind, Item }
-import ../rules/sketch { Field, Pick, Refusal, Row }
+import ../rules/refusal { Refusal }
+import ../rules/sketch { Field, Pick, Row }
+import ./advice { Advice }
 
 pub fn id_of(field: Field) -> HtmlName {
   match field {
@@ -13,13 +15,6 @@ pub fn id_of(field: Field) -> HtmlName {
   }
 }
 
-// This is beside its field and isn't a toast, which a phone's keyboard could cover.
-pub view Advice(field: Field, refusal: Refusal?) {
-  if refusal is some(refused) and refused.field == field {
-    <small class="danger" role="alert">{refused.advice}</small>
-  }
-}
-
 fn value_for(pick: Pick) -> Text {
   if pick is :listed(item) { item.slug() } else { pick.name }
 }
@@ -28,7 +23,7 @@ pub view RowFields(
   row: Row,
   position: Int,
   pickable: [Item],
-  refusal: Refusal?,
+  refusal: Refusal<Field>?,
   on.change: Row,
   on.remove,
 ) {

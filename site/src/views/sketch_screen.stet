@@ -3,14 +3,16 @@ import icons { Icon }
 import router
 import ../draft
 import ../rules/custom { CustomStory, max_custom_stories, max_lines }
-import ../rules/sketch { Refusal, Row, Sketch, sketch_of }
+import ../rules/refusal { Refusal }
+import ../rules/sketch { Field, Row, Sketch, sketch_of }
 import ../sketches
+import ./advice { Advice }
 import ./custom_controls { change_stories }
 import ./entries { has_decimal_comma }
 import ./frame { Frame }
 import ./links { story_address }
 import ./situation_screen { Gone }
-import ./sketch_row { Advice, RowFields, id_of }
+import ./sketch_row { RowFields, id_of }
 
 pub view NewStoryScreen() at "/situations/new" in Frame {
   if draft.form.free_number() is none {
@@ -34,7 +36,7 @@ pub view ChangeStoryScreen(number: Int) at "/situations/change/{number}" in Fram
 }
 
 view Editor(original: CustomStory?) {
-  var refusal: Refusal? = none
+  var refusal: Refusal<Field>? = none
 
   // Changes that were typed for another story with this number aren't carried over to this one.
   live sketch = sketches.unfinished.first_where(it => it.original == original)

@@ -1,0 +1,1 @@
+small { overflow-wrap: anywhere }
