@@ -56,13 +56,6 @@ table topic_and_title(story: Story) -> (Topic?, Str) {
 pub fn Story.topic(self) -> Topic? { topic_and_title(self).0 }
 pub fn Story.title(self) -> Str { topic_and_title(self).1 }
 
-pub const custom_prefix = "ours-"
-
-// What an address calls the story.
-pub fn Story.slug(self) -> Text {
-  if self is :custom(custom) { "{custom_prefix}{custom.number}" } else { @name }
-}
-
 // DRIVER is the owner who had the car, and MOVER is the one who has moved away.
 table plot(story: Story) -> Str {
   :yearly_bills        => "The insurance and the registration both fall due in March. DRIVER finds the reminders in the glove box."

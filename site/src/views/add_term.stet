@@ -5,6 +5,7 @@ import ../draft
 import ../rules/items { Item }
 import ../rules/terms { Addition, Term, additions_for }
 import ../rules/wording { sentence }
+import ./links { finding_id }
 
 pub view AddTermButton(item: Item) {
   var is_open = false
@@ -24,7 +25,7 @@ pub view TermControls(addition: Addition) {
   fn take_out() {
     term = Term.addition(addition)
     draft.change(form => form.withdraw(term))
-    Window.focus("finding-{addition.item.slug()}")
+    Window.focus(finding_id(addition.item))
   }
 
   <div class="row">
@@ -62,7 +63,7 @@ view AddTermDialog(item: Item, given: Addition? = none, on.close) {
     addition = copy (@picked else return)
     draft.change(form => form.adopt(:addition(addition)))
     on.close()
-    Window.focus("finding-{item.slug()}")
+    Window.focus(finding_id(item))
   }
 
   <dialog.Dialog class="sentences" aria-label={@purpose} on.close={on.close()}>

@@ -3,9 +3,10 @@ import icons { Icon }
 import widgets/dialog
 import ../draft
 import ../rules/correction { CorrectionField, correction_for, kinds_like }
-import ../rules/items { CustomItem, CustomKind, Item }
+import ../rules/items { CustomItem, CustomKind }
 import ../rules/refusal { Refusal }
 import ./advice { Advice }
+import ./links { finding_id }
 
 pub view CorrectLineButton(line: CustomItem) {
   var is_open = false
@@ -42,7 +43,7 @@ view CorrectLineDialog(line: CustomItem, on.close) {
 
     draft.correct(correction)
     on.close()
-    Window.focus("finding-{Item.custom(correction.now).slug()}")
+    Window.focus(finding_id(:custom(correction.now)))
   }
 
   <dialog.Dialog aria-label="Correct a line" on.close={on.close()}>

@@ -6,7 +6,7 @@ import ../helpers {
   open_story, open_with, pick_line, refusals_on, reopened_every_way, saved_form, shares_on,
 }
 import ../rules/form { Form, adding, fullest_form, ready_form, with_sample_items, with_two_bridges }
-import ../rules/items { permit, sample_items, tolls }
+import ../rules/items { Item, permit, sample_items, tolls }
 
 with test_tabs
 

@@ -6,6 +6,7 @@ import ../draft
 import ../rules/custom { StoryNumber, custom_items, max_custom_stories }
 import ../rules/form { Form }
 import ../rules/wording { listed }
+import ./links { editor_address }
 
 pub view AddStoryButton() {
   <div class="row">
@@ -14,7 +15,7 @@ pub view AddStoryButton() {
         "You have {max_custom_stories} situations of your own. Remove one to make room for another."
       </small>
     } else {
-      <a class="button" href="/situations/new">
+      <a class="button" href={editor_address(:new)}>
         <Icon name={icons.plus}/>"Add a situation of your own"
       </a>
     }
@@ -23,7 +24,7 @@ pub view AddStoryButton() {
 
 pub view StoryButtons(number: StoryNumber) {
   <div class="row">
-    <a class="button" href="/situations/change/{number}">
+    <a class="button" href={editor_address(:numbered(number))}>
       <Icon name={icons.pencil}/>"Change this situation"
     </a>
     <button class="ghost danger" aria-label="Remove this situation" on.click={remove(number)}>

@@ -10,7 +10,7 @@ import ../rules/terms { Term }
 import ../rules/wording { sentence }
 import ./add_term { AddTermButton, TermControls }
 import ./correct_line { CorrectLineButton }
-import ./links { QuestionLink }
+import ./links { QuestionLink, finding_id, own_terms_address }
 import ./shares { Assigned }
 import ./status { Badge, status_of }
 
@@ -18,7 +18,7 @@ pub view FindingCard(finding: Finding, from: Story?) {
   item = finding.line.item
   status = status_of(finding.verdict)
 
-  <article id="finding-{item.slug()}" class="card finding is-{status.name}" tabindex="-1">
+  <article id={finding_id(item)} class="card finding is-{status.name}" tabindex="-1">
     <header class="row">
       <h2>{item.capitalized_label()}</h2>
       if finding.bill is some(bill) { <span class="bill">{dollars(bill)}</span> }
@@ -95,7 +95,7 @@ view Contradiction(finding: Finding, from: Story?) {
 fn choose(finding: Finding, offer: Offer) {
   (item, winner, losers) = (finding.line.item, copy offer.term, finding.losers_to(offer))
   draft.change(form => form.rule(item, winner, losers))
-  Window.focus("finding-{item.slug()}")
+  Window.focus(finding_id(item))
 }
 
 view Uncovered(finding: Finding, from: Story?) {
@@ -190,7 +190,7 @@ view Quote(term: Term, from: Story?) {
     if term.question() is some(question) {
       <QuestionLink question={question} from={from}/>
     } else if Source.term(term).topic() is some(topic) {
-      <a href="/questions?topic={topic.name}#own-terms">"A term that you added"</a>
+      <a href={own_terms_address(topic)}>"A term that you added"</a>
     } else {
       <span>"A term that you added"</span>
     }

@@ -5,6 +5,7 @@ import widgets/dialog
 import widgets/toasts
 import widgets/tooltips
 import ../draft
+import ./links { editing_at }
 import ./share_dialog { ShareDialog }
 
 pub view Frame(children: view()) {
@@ -89,14 +90,9 @@ action retrace(way: Retracing) {
 
   before = copy draft.form
   if way == :undo { draft.step_back() } else { draft.step_forward() }
-  is_this_one_changed = match router.segments() {
-    ["situations", "new"] => false
-    ["situations", "change", typed] => {
-      number = typed.to_int() else return
-      draft.form.story_numbered(number) != before.story_numbered(number)
-    }
-    else => return
-  }
+  editing = editing_at(router.segments()) else return
+  is_this_one_changed = editing is :numbered(number)
+    and draft.form.story_numbered(number) != before.story_numbered(number)
 
   notice = if is_this_one_changed {
     "{way.label} changed the form, including this situation. {way.opposite} brings back what was here."

@@ -7,6 +7,7 @@ import ../rules/agreement { Clause, Source, clauses }
 import ../rules/questions { Topic }
 import ../rules/terms { Words, Writing }
 import ../rules/wording { sentence }
+import ./links { own_terms_id }
 
 // Even at four bytes to a character, this many fit in `Words`.
 const max_characters = 500
@@ -30,7 +31,7 @@ pub view OwnTerms(topic: Topic) {
     set_unfinished(topic, "")
   }
 
-  <div id="own-terms" class="own-terms">
+  <div id={own_terms_id} class="own-terms">
     <h2>"Anything else?"</h2>
     if not @own.is_empty() {
       <ul class="list" tabindex="-1">

@@ -4,13 +4,13 @@ import ../rules/options { Option, options_for }
 import ../rules/questions { Question }
 import ../rules/terms { Answer }
 import ../rules/wording { sentence }
-import ./links { stops }
+import ./links { question_id, stops }
 
 pub view QuestionCard(question: Question, is_asked_for: Bool) {
   live given = draft.form.terms.answer_to(question)
 
   <fieldset
-    id="question-{question.name}"
+    id={question_id(question)}
     class="question"
     class.asked-for={is_asked_for}
     tabindex="-1"

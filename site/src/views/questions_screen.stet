@@ -5,7 +5,7 @@ import ../draft
 import ../rules/questions { Question, Topic }
 import ../rules/trial { Outcome }
 import ./frame { Frame }
-import ./links { Stop, stop_named, stops }
+import ./links { Stop, question_id, stop_named, stops }
 import ./situation_card { SituationCard }
 import ./status { OutcomeBadges }
 import ./own_terms { OwnTerms }
@@ -21,8 +21,8 @@ pub view QuestionsScreen(
     restart on @ask
 
     question = @ask else return
-    Window.scroll_to("question-{question.name}")
-    Window.focus("question-{question.name}")
+    Window.scroll_to(question_id(question))
+    Window.focus(question_id(question))
   }
 
   fn turn_to(next: Topic) {

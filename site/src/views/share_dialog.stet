@@ -7,6 +7,7 @@ import widgets/dialog
 import ../draft
 import ../rules/form { Form }
 import ../rules/sharing
+import ./links { shared_link }
 
 pub view ShareDialog(on.close) {
   var notice = ""
@@ -14,7 +15,7 @@ pub view ShareDialog(on.close) {
   action copy_link() {
     skip if running
 
-    link = "{window.origin}/shared#{sharing.to_code(draft.form)}"
+    link = shared_link(window.origin, sharing.to_code(draft.form))
     was_copied = await Clipboard.write(link)
     @notice = if was_copied {
       "Copied the link."

@@ -4,12 +4,12 @@ import json
 import router
 import ../draft
 import ../rules/form { Form }
-import ../rules/stories { Situation, Story, custom_prefix }
+import ../rules/stories { Situation, Story }
 import ../rules/trial { try_out }
 import ./custom_controls { StoryButtons }
 import ./finding_card { FindingCard }
 import ./frame { Frame, Nowhere }
-import ./links { Stop, kept_address, stop_named, stops }
+import ./links { Stop, is_custom_slug, kept_address, stop_named, stops }
 import ./status { icon_for }
 import ./street { Street }
 import ./what_if { WhatIf }
@@ -17,7 +17,7 @@ import ./what_if { WhatIf }
 pub view StoryScreen(slug: Text) at "/situations/{slug}" in Frame {
   if stop_named(slug, draft.results) is some(stop) {
     <Playthrough stop={stop}/>
-  } else if slug.starts_with(custom_prefix) {
+  } else if is_custom_slug(slug) {
     <Gone/>
   } else {
     <Nowhere/>
@@ -25,7 +25,7 @@ pub view StoryScreen(slug: Text) at "/situations/{slug}" in Frame {
 }
 
 pub view KeptScreen(number: Size) at "/situations/kept/{number}" in Frame {
-  if number >= 1 and stops(draft.results).filter(it => it.is_kept()).get(number - 1) is some(stop) {
+  if number >= 1 and stops(draft.results).filter(it => it.is_kept).get(number - 1) is some(stop) {
     <Playthrough stop={stop}/>
   } else {
     <Gone/>
@@ -80,7 +80,7 @@ view Playthrough(stop: Stop) {
         <button class="ghost" disabled={not @is_changed} on.click={router.replace(stop.address)}>
           "Put it back"
         </button>
-        if stop.is_kept() {
+        if stop.is_kept {
           <button
             class="ghost danger"
             disabled={@is_changed}
