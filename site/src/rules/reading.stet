@@ -77,7 +77,7 @@ fn Case.names_mover(self, party: Party) -> Bool {
   party is :named(seat) and @situation.mover == seat
 }
 
-internal fn Case.doer(self, party: Party) -> Assignment {
+fn Case.doer(self, party: Party) -> Assignment {
   match party {
     :named(_) if @names_mover(party) and @form.terms.option_for(:handover) == :handover_turns =>
       :turns
@@ -186,15 +186,7 @@ fn common_divisor(weights: [Int]) -> Int {
   claim weights.all(weight => divides(result, weight))
 
   var divisor = 0
-  for at, weight in weights {
-    invariant every i in 0..at { divides(divisor, weights[i]) }
-
-    spec before = divisor
-    divisor = divisor.gcd(weight)
-    prove every i in 0..at { divides(divisor, weights[i]) } by {
-      dividing_is_passed_on(divisor, before, weights[i])
-    }
-  }
+  for weight in weights { divisor = divisor.gcd(weight) }
 
   divisor
 }

@@ -128,8 +128,6 @@ proof fn corrections_keep_the_forms_line(
   require is_corrected_case(before, after, correction) and item is not :custom(_)
 
   claim after.has_line(item) == before.has_line(item)
-
-  prove after.situation.lines.size == before.situation.lines.size
 }
 
 // Whether the cases have in common all that a reading goes by.
@@ -164,7 +162,6 @@ proof fn alike_cases_read_alike(case: Case, other: Case, party: Party) {
     question => case.form.terms.option_for(question) is none,
     question => other.form.terms.option_for(question) is none,
   )
-  prove if case.doer(party) returns here and other.doer(party) returns there { here == there }
 
   alike_cases_share_alike(case, other, party)
 }

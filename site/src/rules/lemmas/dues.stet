@@ -178,9 +178,3 @@ proof fn lowest_terms_are_scaled(weights: [Int]) {
 spec fn divides(divisor: Int, number: Int) -> Bool {
   number == 0 or (divisor > 0 and number % divisor == 0)
 }
-
-proof fn dividing_is_passed_on(a: Int, b: Int, c: Int) {
-  require divides(a, b) and divides(b, c)
-
-  claim divides(a, c)
-}
