@@ -165,6 +165,10 @@ pub proof fn a_mover_who_stopped_pays_nothing(case: Case, party: Party, position
   claim if case.read(party) returns :assigns(:shares(split), _) { split.shares[position] == 0 }
 
   each_pays_what_is_due(case, party)
+  if case.read(party) returns :assigns(:shares(split), _) {
+    prove case.stakes(:equally, :usual)[position] == 0 and case.driver_stakes()[position] == 0
+    prove case.due(party, split.bill.units)[position] == 0
+  }
 }
 
 // A split never rests on an answer or a figure that wasn't given, and no question that has been
